@@ -1,0 +1,3 @@
+# Kin and Godparents
+
+Browses a village family register in the terminal.

@@ -1,0 +1,131 @@
+// Reads a register from CSV, with a row for each person.
+part of register
+
+pub data Problem { line: Int, message: Text }
+
+// All that has to be mended in a file, in the order of its lines.
+pub data Refused { problems: List<Problem> }
+
+// All of these have to be there, so that a misspelled heading can't silently lose its column.
+const columns = ["id", "name", "nicknames", "sex", "born", "died", "village"]
+
+const list_separators = ascii_set(";,")
+
+type Row { line: Int, cells: Map<Text, Text> }
+
+type Loader {
+  register: Register = Register {},
+  ids: Map<Text, Id> = Map(),
+  villages: Map<Text, Village> = Map(),
+  problems: List<Problem> = [],
+}
+
+pub fn Register.from_csv(text: Str) -> Register {
+  rows = read_rows(text) catch csv.ParseError(error) {
+    fail refusal(error.line, "{error.kind.message()}")
+  }
+
+  var loader = Loader {}
+  for row in rows { loader.add_person(row) }
+  if not loader.problems.is_empty() {
+    fail Refused { problems: loader.problems.sorted_by(problem => problem.line) }
+  }
+
+  loader.register
+}
+
+fn refusal(line: Int, message: Str) -> Refused { Refused { problems: [Problem { line, message }] } }
+
+fn read_rows(text: Str) -> List<Row> {
+  var reader = csv.named_reader(text, csv.guess_separator(text))
+  reader.rename_columns(name => name.trim().lower_ascii())
+  missing = columns.filter(column => not reader.names.has(column))
+  if not missing.is_empty() { fail refusal(1, "the headings lack {missing.join(", ")}") }
+
+  var rows = List<Row>()
+  while reader.next() {
+    // A spreadsheet saves an empty row as a row of empty cells.
+    if reader.row.all(cell => unicode.trim(cell).is_empty()) { continue }
+    var cells = Map<Text, Text>()
+    for at, name in reader.names { cells[name] = unicode.trim(reader.row[at]) }
+    rows.push(Row { line: reader.line, cells })
+  }
+
+  rows
+}
+
+fn Row.cell(self, column: Str) -> Str {
+  @cells.get(column) else panic("read_rows checks the headings")
+}
+
+fn Row.list(self, column: Str) -> List<Text> {
+  var items = List<Text>()
+  for part in @cell(column).split_in(list_separators) {
+    item = unicode.trim(part)
+    if not item.is_empty() { items.push_unique(item) }
+  }
+
+  items
+}
+
+fn Loader.complain(edit self, row: Row, message: Str) {
+  @problems.push(Problem { line: row.line, message })
+}
+
+// Adds a person even for a faulty row, so that each person has the position of their row.
+fn Loader.add_person(edit self, row: Row) {
+  if row.cell("name").is_empty() { @complain(row, "the name is blank") }
+  person = Person {
+    name: row.cell("name"),
+    nicknames: row.list("nicknames"),
+    sex: @read_sex(row),
+    born: @read_year(row, "born"),
+    died: @read_year(row, "died"),
+    village: @read_village(row),
+  }
+
+  @register.people.push(person)
+
+  key = row.cell("id")
+  if key.is_empty() {
+    @complain(row, "the id is blank")
+  } else if @ids.has(key) {
+    @complain(row, "the id \"{key}\" is already someone else's")
+  } else {
+    @ids[key] = Id.at(@register.people, @register.people.size - 1)
+  }
+}
+
+fn Loader.read_sex(edit self, row: Row) -> Sex {
+  match row.cell("sex").lower_ascii() {
+    "m" | "male" => :male
+    "f" | "female" => :female
+    "" => :unknown
+    else => {
+      @complain(row, "sex has to be M, F or blank, and not \"{row.cell("sex")}\"")
+      :unknown
+    }
+  }
+}
+
+fn Loader.read_year(edit self, row: Row, column: Str) -> Int? {
+  cell = row.cell(column)
+  if cell.is_empty() { return none }
+  if time.Date.parse(cell) is some(date) { return Int(date.year) }
+  if cell.size == 4 and cell.parse_digits(10) is some(year) { return Int(year) }
+  @complain(row, "{column} has to be like 1950 or 1950-03-27, or blank, and not \"{cell}\"")
+  none
+}
+
+// A village is spelled as it was the first time, whatever its capitals are later.
+fn Loader.read_village(edit self, row: Row) -> Village? {
+  name = row.cell("village")
+  if name.is_empty() { return none }
+  key = unicode.name_key(name)
+  if not @villages.has(key) {
+    @register.villages.push(name)
+    @villages[key] = Village.at(@register.villages, @register.villages.size - 1)
+  }
+
+  @villages.get(key)
+}

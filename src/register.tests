@@ -1,0 +1,56 @@
+const headings = "id,name,nicknames,sex,born,died,village\n"
+
+fn problems(text: Str) -> List<Text> {
+  _ = Register.from_csv(text) catch refused {
+    return refused.problems.map(problem => "{problem.line}: {problem.message}")
+  }
+
+  []
+}
+
+test "a row becomes a person" {
+  register = Register.from_csv(headings + "a, Ana Ilić ,Anka; Nana,f,1931-04-02,2011,Brod\n")
+  [ana] = register.people else panic("there's one row")
+  expect ana.full_name() == "Ana Ilić “Anka, Nana”"
+  expect ana.sex == :female and ana.years() == "1931–2011"
+  expect register.village_name(Id.at(register.people, 0)) == "Brod"
+}
+
+test "only the id and the name have to be filled in" {
+  register = Register.from_csv(headings + "a,Ana,,,,,\n")
+  expect register.people[0].years() == "" and register.people[0].village is none
+}
+
+test "a spreadsheet's semicolons, capitals, extra columns and empty rows are accepted" {
+  text =
+    "\u{feff}Notes;{headings.replace(",", ";")}x;a;Ana;;;;;\r\n;;;;;;;\r\n".replace("name", "Name")
+  expect Register.from_csv(text).people.map(person => person.name) == ["Ana"]
+}
+
+test "a village is the same one whatever its capitals" {
+  register = Register.from_csv(headings + "a,A,,,,,Ušće\nb,B,,,,,Brod\nc,C,,,,,UŠĆE\n")
+  expect register.villages == ["Ušće", "Brod"]
+  expect register.people[2].village == register.people[0].village
+}
+
+test "every problem is reported, with its line" {
+  expect problems(headings + "a,,,x,,,\n\na,Bo,,,19500,1950-02-30,\n,Cy,,,,,\n") == [
+    "2: the name is blank",
+    "2: sex has to be M, F or blank, and not \"x\"",
+    "4: born has to be like 1950 or 1950-03-27, or blank, and not \"19500\"",
+    "4: died has to be like 1950 or 1950-03-27, or blank, and not \"1950-02-30\"",
+    "4: the id \"a\" is already someone else's",
+    "5: the id is blank",
+  ]
+}
+
+test "a file that isn't a register is refused" {
+  expect problems(headings.replace("nicknames", "nickname")) == ["1: the headings lack nicknames"]
+  expect problems(headings + "a,\"Ana,,,,,\n") == ["2: a quote isn't closed"]
+  expect problems("").size == 1
+}
+
+test "no text makes the reader panic" (text: Text) {
+  _ = problems(text)
+  _ = problems(headings + text)
+}
