@@ -7,7 +7,10 @@ pub data Problem { line: Int, message: Text }
 pub data Refused { problems: List<Problem> }
 
 // All of these have to be there, so that a misspelled heading can't silently lose its column.
-const columns = ["id", "name", "nicknames", "sex", "born", "died", "village"]
+const columns = [
+  "id", "name", "nicknames", "sex", "born", "died", "village", "father", "mother", "spouses",
+  "godparents",
+]
 
 const list_separators = ascii_set(";,")
 
@@ -27,6 +30,10 @@ pub fn Register.from_csv(text: Str) -> Register {
 
   var loader = Loader {}
   for row in rows { loader.add_person(row) }
+
+  // A row may name people whose rows come later, so the ties wait until everyone is there.
+  for at, row in rows { loader.add_ties(row, Id.at(loader.register.people, at)) }
+  loader.check_ancestry(rows)
   if not loader.problems.is_empty() {
     fail Refused { problems: loader.problems.sorted_by(problem => problem.line) }
   }
@@ -128,4 +135,63 @@ fn Loader.read_village(edit self, row: Row) -> Village? {
   }
 
   @villages.get(key)
+}
+
+fn Loader.add_ties(edit self, row: Row, id: Id) {
+  @register.people[id].parents = Parents {
+    father: @add_parent(row, id, "father", :male),
+    mother: @add_parent(row, id, "mother", :female),
+  }
+
+  // It's enough for one of the two rows to record a marriage.
+  for key in row.list("spouses") {
+    spouse = @look_up(row, id, "spouse", key) else continue
+    @register.people[id].spouses.push_unique(spouse)
+    @register.people[spouse].spouses.push_unique(id)
+  }
+
+  for key in row.list("godparents") {
+    godparent = @look_up(row, id, "godparent", key) else continue
+    @register.people[id].godparents.push(godparent)
+    @register.people[godparent].godchildren.push(id)
+  }
+}
+
+// Being named as a father or a mother settles a sex that was left blank. So nobody can be both.
+fn Loader.add_parent(edit self, row: Row, child: Id, column: Str, sex: Sex) -> Id? {
+  key = row.cell(column)
+  if key.is_empty() { return none }
+  parent = try @look_up(row, child, column, key)
+  recorded = @register.people[parent].sex
+  if recorded != :unknown and recorded != sex {
+    @complain(row, "the {column} \"{key}\" is {recorded.name} elsewhere in the register")
+    return none
+  }
+
+  @register.people[parent].sex = sex
+  @register.people[parent].children.push(child)
+  parent
+}
+
+fn Loader.look_up(edit self, row: Row, own_id: Id, role: Str, key: Str) -> Id? {
+  id = @ids.get(key) else {
+    @complain(row, "the {role} \"{key}\" isn't anyone's id")
+    return none
+  }
+
+  if id == own_id {
+    @complain(row, "\"{key}\" can't be their own {role}")
+    return none
+  }
+
+  id
+}
+
+fn Loader.check_ancestry(edit self, rows: [Row]) {
+  ancestry =
+    Graph.of_lists(@register.people.map(person => person.parents.known().map(id => Int(id))))
+  _ = ancestry.reverse_toposort() catch cycle {
+    keys = cycle.nodes.map(node => "\"{rows[node].cell("id")}\"")
+    @complain(rows[cycle.nodes[0]], "these would be their own ancestors: {keys.join(", ")}")
+  }
 }

@@ -1,13 +1,18 @@
-// The people of a register. Nothing here changes once the file has been read.
+// The people of a register, and the ties that it records. Nothing here changes once the file has
+// been read.
 part reading
 
 import csv
+import graph { Graph }
 import time
 import unicode
 
 pub type Id = index of Register.people
 pub type Village = index of Register.villages
 pub type Sex = male | female | unknown
+
+// A parent is none if the register doesn't say who it was.
+pub data Parents { father: Id? = none, mother: Id? = none }
 
 pub type Person {
   pub readonly name: Text,
@@ -16,10 +21,19 @@ pub type Person {
   pub readonly born: Int?,
   pub readonly died: Int?,
   pub readonly village: Village?,
+  pub readonly parents: Parents = Parents {},
+  pub readonly children: List<Id> = [],
+  pub readonly spouses: List<Id> = [],
+  pub readonly godparents: List<Id> = [],
+  pub readonly godchildren: List<Id> = [],
 }
 
 // The people and the villages are in the order in which the file first names them.
 pub type Register { pub readonly people: List<Person> = [], pub readonly villages: List<Text> = [] }
+
+pub fn Parents.known(self) -> List<Id> { [@father, @mother].filter_map(parent => parent) }
+
+pub fn Parents.has(self, id: Id) -> Bool { @father == id or @mother == id }
 
 pub fn Register.village_name(self, id: Id) -> Str {
   if @people[id].village is some(village) { @villages[village] } else { "" }

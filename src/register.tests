@@ -1,4 +1,4 @@
-const headings = "id,name,nicknames,sex,born,died,village\n"
+import ./helpers { family, family_csv, headings, names }
 
 fn problems(text: Str) -> List<Text> {
   _ = Register.from_csv(text) catch refused {
@@ -9,7 +9,7 @@ fn problems(text: Str) -> List<Text> {
 }
 
 test "a row becomes a person" {
-  register = Register.from_csv(headings + "a, Ana Ilić ,Anka; Nana,f,1931-04-02,2011,Brod\n")
+  register = Register.from_csv(headings + "a, Ana Ilić ,Anka; Nana,f,1931-04-02,2011,Brod,,,,\n")
   [ana] = register.people else panic("there's one row")
   expect ana.full_name() == "Ana Ilić “Anka, Nana”"
   expect ana.sex == :female and ana.years() == "1931–2011"
@@ -17,24 +17,26 @@ test "a row becomes a person" {
 }
 
 test "only the id and the name have to be filled in" {
-  register = Register.from_csv(headings + "a,Ana,,,,,\n")
+  register = Register.from_csv(headings + "a,Ana,,,,,,,,,\n")
   expect register.people[0].years() == "" and register.people[0].village is none
 }
 
 test "a spreadsheet's semicolons, capitals, extra columns and empty rows are accepted" {
-  text =
-    "\u{feff}Notes;{headings.replace(",", ";")}x;a;Ana;;;;;\r\n;;;;;;;\r\n".replace("name", "Name")
+  text = "\u{feff}Notes;{headings.replace(",", ";")}x;a;Ana;;;;;;;;;\r\n;;;;;;;;;;;\r\n".replace(
+    "name",
+    "Name",
+  )
   expect Register.from_csv(text).people.map(person => person.name) == ["Ana"]
 }
 
 test "a village is the same one whatever its capitals" {
-  register = Register.from_csv(headings + "a,A,,,,,Ušće\nb,B,,,,,Brod\nc,C,,,,,UŠĆE\n")
+  register = Register.from_csv(headings + "a,A,,,,,Ušće,,,,\nb,B,,,,,Brod,,,,\nc,C,,,,,UŠĆE,,,,\n")
   expect register.villages == ["Ušće", "Brod"]
   expect register.people[2].village == register.people[0].village
 }
 
 test "every problem is reported, with its line" {
-  expect problems(headings + "a,,,x,,,\n\na,Bo,,,19500,1950-02-30,\n,Cy,,,,,\n") == [
+  expect problems(headings + "a,,,x,,,,,,,\n\na,Bo,,,19500,1950-02-30,,,,,\n,Cy,,,,,,,,,\n") == [
     "2: the name is blank",
     "2: sex has to be M, F or blank, and not \"x\"",
     "4: born has to be like 1950 or 1950-03-27, or blank, and not \"19500\"",
@@ -53,4 +55,40 @@ test "a file that isn't a register is refused" {
 test "no text makes the reader panic" (text: Text) {
   _ = problems(text)
   _ = problems(headings + text)
+}
+
+test "ties are recorded at both ends, and may name a later row" {
+  register = family("""
+    kid,,dad,mum,,aunt; aunt
+    dad,,,,mum
+    mum,,,,dad
+    aunt,f,,,dad
+    """)
+  [kid, dad, mum, aunt] = register.people else panic("there are four rows")
+  expect names(register, kid.parents.known()) == "dad mum"
+  expect names(register, dad.children) == "kid" and names(register, mum.children) == "kid"
+  expect names(register, dad.spouses) == "mum aunt" and names(register, mum.spouses) == "dad"
+  expect names(register, kid.godparents) == "aunt" and names(register, aunt.godchildren) == "kid"
+  expect (kid.sex, dad.sex, mum.sex) == (:unknown, :male, :female)
+}
+
+test "a tie to nobody, or to oneself, is refused" {
+  expect problems(family_csv("a,,x,a,a,y")) == [
+    "2: the father \"x\" isn't anyone's id",
+    "2: \"a\" can't be their own mother",
+    "2: \"a\" can't be their own spouse",
+    "2: the godparent \"y\" isn't anyone's id",
+  ]
+}
+
+test "nobody is both a father and a mother" {
+  expect problems(family_csv("a,f\nb,,a"))
+    == ["3: the father \"a\" is female elsewhere in the register"]
+  expect problems(family_csv("a\nb,,a,a"))
+    == ["3: the mother \"a\" is male elsewhere in the register"]
+}
+
+test "nobody is their own ancestor" {
+  expect problems(family_csv("d,,a\na,,b\nb,,,c\nc,,a"))
+    == ["3: these would be their own ancestors: \"a\", \"b\", \"c\""]
 }

@@ -9,8 +9,8 @@ import tasks
 import extra/tui
 
 const register = """
-  id,name,nicknames,sex,born,died,village
-  ana,Ana,,F,1950,,Brod
+  id,name,nicknames,sex,born,died,village,father,mother,spouses,godparents
+  ana,Ana,,F,1950,,Brod,,,,
   """
 
 // Plays the program's output on `screen`, which is a terminal emulator, until that shows `text`.

@@ -1,0 +1,29 @@
+// Small registers for tests, in which a person's id is also their name.
+import ./register { Id, Register }
+
+pub const headings = "id,name,nicknames,sex,born,died,village,father,mother,spouses,godparents\n"
+
+// Each line is `name,sex,father,mother,spouses,godparents`, and may stop early.
+pub fn family_csv(lines: Str) -> Text {
+  var text: Text = headings
+  for line in lines.lines() {
+    var cells: List<Text> = line.split(',').map(cell => "{cell}")
+    cells.grow_to(6, "")
+    text.add("{cells[0]},{cells[0]},,{cells[1]},,,,{cells[2..].join(",")}\n")
+  }
+
+  text
+}
+
+pub fn family(lines: Str) -> Register {
+  Register.from_csv(family_csv(lines)) catch refused { panic("{refused.problems}") }
+}
+
+pub fn id_of(register: Register, name: Str) -> Id {
+  at = register.people.find_where(person => person.name == name) else panic("there's no {name}")
+  Id.at(register.people, at)
+}
+
+pub fn names(register: Register, ids: [Id]) -> Text {
+  ids.map(id => register.people[id].name).join(" ")
+}
