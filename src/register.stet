@@ -35,6 +35,13 @@ pub fn Parents.known(self) -> List<Id> { [@father, @mother].filter_map(parent =>
 
 pub fn Parents.has(self, id: Id) -> Bool { @father == id or @mother == id }
 
+pub fn Parents.are_both_known(self) -> Bool { @father is not none and @mother is not none }
+
+// `parent` is one of the two.
+pub fn Parents.other_than(self, parent: Id) -> Id? {
+  if @father == parent { @mother } else { @father }
+}
+
 pub fn Register.village_name(self, id: Id) -> Str {
   if @people[id].village is some(village) { @villages[village] } else { "" }
 }

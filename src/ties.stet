@@ -1,0 +1,88 @@
+// The direct ties between two people, and the chains that are made of them.
+import ./register { Id, Parents, Register }
+
+pub table Kind  | title: Str {
+  blood         | "blood"
+  marriage      | "marriage"
+  shared_child  | "a shared child"
+  godparenthood | "godparenthood"
+}
+
+// What the next person in a chain is to the one before. A sibling has the same two recorded
+// parents, and any other brother or sister is reached as a parent's child. A co-parent is the other
+// parent of a child, where no marriage is recorded.
+pub table Tie | kind: Kind {
+  parent      | :blood
+  child       | :blood
+  sibling     | :blood
+  spouse      | :marriage
+  co_parent   | :shared_child
+  godparent   | :godparenthood
+  godchild    | :godparenthood
+}
+
+pub data Step { tie: Tie, to: Id }
+pub data Chain { start: Id, steps: List<Step> = [] }
+
+// The person who is reached after this many steps.
+pub fn Chain.person_at(self, position: Size) -> Id {
+  if position == 0 { @start } else { @steps[position - 1].to }
+}
+
+pub fn Chain.end(self) -> Id { @person_at(@steps.size) }
+
+pub fn Chain.is_blood(self) -> Bool {
+  claim result == every step in @steps { step.tie is :parent | :child | :sibling }
+
+  @steps.all(step => step.tie.kind == :blood)
+}
+
+// `uncertain` is for two people with one parent in common, who may or may not share the other.
+pub type Siblinghood = full | half | uncertain | unrelated
+
+pub spec fn are_same(a: Id?, b: Id?) -> Bool { a is some(x) and b is some(y) and x == y }
+pub spec fn are_known_to_differ(a: Id?, b: Id?) -> Bool { a is some(x) and b is some(y) and x != y }
+
+pub spec fn are_half_siblings(a: Parents, b: Parents) -> Bool {
+  (are_same(a.father, b.father) and are_known_to_differ(a.mother, b.mother))
+    or (are_same(a.mother, b.mother) and are_known_to_differ(a.father, b.father))
+}
+
+pub fn siblinghood(a: Parents, b: Parents) -> Siblinghood {
+  claim (result == :half) == are_half_siblings(a, b)
+  claim (result == :full) == (are_same(a.father, b.father) and are_same(a.mother, b.mother))
+
+  shares_father = a.father is not none and a.father == b.father
+  shares_mother = a.mother is not none and a.mother == b.mother
+  if shares_father and shares_mother { return :full }
+  if not shares_father and not shares_mother { return :unrelated }
+  if a.are_both_known() and b.are_both_known() { :half } else { :uncertain }
+}
+
+pub fn siblinghood_of(register: Register, a: Id, b: Id) -> Siblinghood {
+  siblinghood(register.people[a].parents, register.people[b].parents)
+}
+
+// Returns each direct tie that a person has, once.
+pub fn steps_from(register: Register, id: Id) -> List<Step> {
+  person = register.people[id]
+  var steps: List<Step> = person.parents.known().map(to => Step { tie: :parent, to })
+  if person.parents.father is some(father) {
+    for to in register.people[father].children {
+      if to != id and siblinghood_of(register, id, to) == :full {
+        steps.push(Step { tie: :sibling, to })
+      }
+    }
+  }
+
+  for to in person.spouses { steps.push(Step { tie: :spouse, to }) }
+  for child in person.children {
+    to = register.people[child].parents.other_than(id) else continue
+    if not person.spouses.has(to) { steps.push_unique(Step { tie: :co_parent, to }) }
+  }
+
+  for to in person.children { steps.push(Step { tie: :child, to }) }
+  for to in person.godparents { steps.push(Step { tie: :godparent, to }) }
+  for to in person.godchildren { steps.push(Step { tie: :godchild, to }) }
+  steps
+}

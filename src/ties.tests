@@ -1,0 +1,42 @@
+import ./helpers { family, id_of }
+
+const household = """
+  dad,m,,,mum
+  mum,f
+  lover,f
+  me,m,dad,mum,,lover
+  sister,f,dad,mum
+  half,f,dad,lover
+  half2,m,dad,lover
+  perhaps,m,dad
+  perhaps2,m,dad
+  foundling
+  foundling2
+  """
+
+fn ties_of(name: Str) -> Text {
+  register = family(household)
+  steps = steps_from(register, id_of(register, name))
+  steps.map(step => "{step.tie.name} {register.people[step.to].name}").join(", ")
+}
+
+fn between(a: Str, b: Str) -> Siblinghood {
+  register = family(household)
+  siblinghood_of(register, id_of(register, a), id_of(register, b))
+}
+
+expect between("me", "sister") == :full
+expect between("me", "half") == :half
+expect between("me", "perhaps") == :uncertain and between("perhaps", "me") == :uncertain
+expect between("perhaps", "perhaps2") == :uncertain
+expect between("foundling", "foundling2") == :unrelated
+
+test "only a full sibling is a direct tie" {
+  expect ties_of("me") == "parent dad, parent mum, sibling sister, godparent lover"
+  expect ties_of("perhaps") == "parent dad"
+}
+
+test "unmarried parents are tied once, however many children they have" {
+  expect ties_of("lover") == "co_parent dad, child half, child half2, godchild me"
+  expect ties_of("mum") == "spouse dad, child me, child sister"
+}
