@@ -1,0 +1,163 @@
+// Puts a chain into words. It's cut into terms, such as "second cousin" and "wife", which are
+// then joined: "second cousin's wife".
+import ./register { Register, Sex }
+import ./ties { Chain, Kind, Tie, are_half_siblings, siblinghood_of }
+
+// So many generations up to a common ancestor, and so many down again.
+data Descent { up: Size, down: Size, is_half: Bool }
+
+type Relation = blood(Descent) | link(Tie)
+
+// `end` is the position in the chain of the person whom the term names.
+data Term { relation: Relation, end: Size }
+
+// After this many, they're counted, as in "4× great-grandmother".
+const max_spelled_greats = 2
+
+const ordinals = [
+  "first", "second", "third", "fourth", "fifth", "sixth", "seventh", "eighth", "ninth",
+]
+
+// What the chain's last person is to its first.
+pub fn label(register: Register, chain: Chain) -> Text {
+  if chain.steps.is_empty() { return "self" }
+  var words = List<Text>(), position: Size = 0
+  while position < chain.steps.size {
+    term = term_at(register, chain, position)
+    sex = register.people[chain.person_at(term.end)].sex
+    words.push(match term.relation {
+      :blood(descent) => blood_words(descent, sex)
+      :link(tie) =>
+        "{if is_remarriage(chain, position) { "other " } else { "" }}{tie_word(tie, sex)}"
+    })
+
+    position = term.end
+  }
+
+  words.join("'s ")
+}
+
+// Says what a chain is made of, as in "by marriage". A relative's wife isn't a relative by blood,
+// so blood is named only when there's nothing else.
+pub fn basis(chain: Chain) -> Text {
+  if chain.is_blood() { return "by blood" }
+  kinds = Kind.all.filter(kind => kind != :blood and chain.steps.any(step => step.tie.kind == kind))
+  "by {kinds.map(kind => "{kind.title}").join(" and ")}"
+}
+
+// Returns the longest term that begins at this position.
+fn term_at(register: Register, chain: Chain, start: Size) -> Term {
+  require start < chain.steps.size
+  claim start < result.end <= chain.steps.size
+
+  // A word for a blood relative, such as "cousin", never stands for a marriage or a godparent.
+  claim (result.relation is :blood(_))
+    == every at in start..result.end { chain.steps[at].tie is :parent | :child | :sibling }
+
+  // It's called half just when the two lines of descent begin with known half siblings.
+  claim if result.relation is :blood(descent) {
+    descent.is_half == any top in (start + 1)..result.end {
+      chain.steps[top - 1].tie == :parent
+        and chain.steps[top].tie == :child
+        and are_half_siblings(
+          register.people[chain.person_at(top - 1)].parents,
+          register.people[chain.person_at(top + 1)].parents,
+        )
+    }
+  }
+
+  first = chain.steps[start].tie
+  if first.kind != :blood { return Term { relation: :link(first), end: start + 1 } }
+
+  top = end_of_run(chain, start, :parent)
+  crosses_over = top < chain.steps.size and chain.steps[top].tie == :sibling
+  end = end_of_run(chain, if crosses_over { top + 1 } else { top }, :child)
+  is_half = not crosses_over
+    and start < top < end
+    and siblinghood_of(register, chain.person_at(top - 1), chain.person_at(top + 1)) == :half
+
+  // A step to a sibling stands for one generation up and one down.
+  up = top - start + (if crosses_over { 1 } else { 0 })
+  Term { relation: :blood(Descent { up, down: end - top, is_half }), end }
+}
+
+fn end_of_run(chain: Chain, start: Size, tie: Tie) -> Size {
+  require start <= chain.steps.size
+  claim start <= result <= chain.steps.size
+  claim every at in start..result { chain.steps[at].tie == tie }
+  claim result == chain.steps.size or chain.steps[result].tie != tie
+
+  var end = start
+  while end < chain.steps.size and chain.steps[end].tie == tie { end += 1 }
+  end
+}
+
+// "Wife's husband" would sound like oneself.
+fn is_remarriage(chain: Chain, position: Size) -> Bool {
+  position > 0 and chain.steps[position - 1].tie == :spouse and chain.steps[position].tie == :spouse
+}
+
+pub fn tie_word(tie: Tie, sex: Sex) -> Str {
+  match tie {
+    :parent => by_sex(sex, "father", "mother", "parent")
+    :child => by_sex(sex, "son", "daughter", "child")
+    :sibling => by_sex(sex, "brother", "sister", "sibling")
+    :spouse => by_sex(sex, "husband", "wife", "spouse")
+    :co_parent => by_sex(sex, "child's father", "child's mother", "child's other parent")
+    :godparent => by_sex(sex, "godfather", "godmother", "godparent")
+    :godchild => by_sex(sex, "godson", "goddaughter", "godchild")
+  }
+}
+
+fn by_sex(sex: Sex, male: Str, female: Str, unknown: Str) -> Str {
+  match sex {
+    :male => male
+    :female => female
+    :unknown => unknown
+  }
+}
+
+fn blood_words(descent: Descent, sex: Sex) -> Text {
+  half = if descent.is_half { "half-" } else { "" }
+  match (descent.up, descent.down) {
+    (up, 0) => lineal_words(up, tie_word(:parent, sex))
+    (0, down) => lineal_words(down, tie_word(:child, sex))
+    (1, 1) => "{half}{tie_word(:sibling, sex)}"
+    (up, 1) => "{half}{greats(up - 2)}{by_sex(sex, "uncle", "aunt", "uncle or aunt")}"
+    (1, down) => "{half}{greats(down - 2)}{by_sex(sex, "nephew", "niece", "nephew or niece")}"
+    (up, down) => {
+      cousin = "{ordinal(min(up, down) - 1)} cousin{removal((up - down).abs())}"
+      if descent.is_half { "half {cousin}" } else { cousin }
+    }
+  }
+}
+
+fn lineal_words(generations: Size, word: Str) -> Text {
+  if generations == 1 { word } else { "{greats(generations - 2)}grand{word}" }
+}
+
+fn greats(count: Size) -> Text {
+  if count <= max_spelled_greats { "great-".repeat(count) } else { "{count}× great-" }
+}
+
+fn ordinal(number: Size) -> Text {
+  if ordinals.get(number - 1) is some(word) { return word }
+  suffix = match number % 10 {
+    _ if number % 100 is 11..=13 => "th"
+    1 => "st"
+    2 => "nd"
+    3 => "rd"
+    else => "th"
+  }
+
+  "{number}{suffix}"
+}
+
+fn removal(generations: Size) -> Text {
+  match generations {
+    0 => ""
+    1 => " once removed"
+    2 => " twice removed"
+    else => " {generations} times removed"
+  }
+}

@@ -1,0 +1,84 @@
+import ./helpers { family, id_of }
+import ./ties { steps_from }
+
+const village = """
+  grandpa,m,,,granny; widow
+  granny,f
+  widow,f,,,sailor
+  sailor,m
+  dad,m,grandpa,granny,mum
+  aunt,f,grandpa,granny,smith
+  half,m,grandpa,widow
+  perhaps,m,grandpa
+  mum,f
+  smith,m
+  me,m,dad,mum,,smith
+  cousin,f,smith,aunt
+  half_cousin,,half
+  perhaps_cousin,,perhaps
+  baby,,me,girlfriend,,cousin
+  girlfriend,f
+  """
+
+// Names the chain through these people, each of whom has one tie to the one before.
+fn named(path: Str) -> Text {
+  register = family(village)
+  ids = path.words().map(name => id_of(register, name))
+  var chain = Chain { start: ids[0] }
+  for to in ids[1..] {
+    [step] =
+      steps_from(register, chain.end()).filter(each => each.to == to) else panic("not one tie")
+    chain.steps.push(step)
+  }
+
+  "{label(register, chain)}, {basis(chain)}"
+}
+
+test "blood relatives" {
+  expect named("me dad granny") == "grandmother, by blood"
+  expect named("me dad aunt") == "aunt, by blood"
+  expect named("aunt dad me baby") == "great-nephew or niece, by blood"
+  expect named("me dad aunt cousin") == "first cousin, by blood"
+  expect named("baby me dad aunt cousin") == "first cousin once removed, by blood"
+}
+
+test "half is said only when the other parents are known to differ" {
+  expect named("dad grandpa half") == "half-brother, by blood"
+  expect named("me dad grandpa half") == "half-uncle, by blood"
+  expect named("me dad grandpa half half_cousin") == "half first cousin, by blood"
+  expect named("dad grandpa perhaps") == "brother, by blood"
+  expect named("perhaps grandpa aunt") == "sister, by blood"
+  expect named("me dad grandpa perhaps perhaps_cousin") == "first cousin, by blood"
+}
+
+test "marriages" {
+  expect named("dad aunt smith") == "sister's husband, by marriage"
+  expect named("dad grandpa widow") == "father's wife, by marriage"
+  expect named("mum dad grandpa half") == "husband's half-brother, by marriage"
+  expect named("grandpa widow sailor") == "wife's other husband, by marriage"
+  expect named("me girlfriend") == "child's mother, by a shared child"
+}
+
+test "a godparent's family aren't blood relatives" {
+  expect named("me baby cousin") == "child's godmother, by godparenthood"
+  expect named("me smith cousin") == "godfather's daughter, by godparenthood"
+  expect named("aunt smith me dad") == "husband's godson's father, by marriage and godparenthood"
+}
+
+fn woman(up: Size, down: Size) -> Text {
+  blood_words(Descent { up, down, is_half: false }, :female)
+}
+
+test "the table of kindred" {
+  expect [0, 1, 2, 3, 4].map(up => [1, 2, 3, 4].map(down => woman(up, down)).join(", ")) == [
+    "daughter, granddaughter, great-granddaughter, great-great-granddaughter",
+    "sister, niece, great-niece, great-great-niece",
+    "aunt, first cousin, first cousin once removed, first cousin twice removed",
+    "great-aunt, first cousin once removed, second cousin, second cousin once removed",
+    "great-great-aunt, first cousin twice removed, second cousin once removed, third cousin",
+  ]
+  expect woman(1, 0) == "mother" and woman(5, 0) == "3× great-grandmother"
+  expect woman(10, 13) == "ninth cousin 3 times removed"
+  expect [10, 11, 12, 21, 22, 23, 113].map(n => ordinal(n)).join(" ")
+    == "10th 11th 12th 21st 22nd 23rd 113th"
+}
