@@ -1,9 +1,10 @@
-// Small registers for tests, in which a person's id is also their name.
+// Registers for tests.
 import ./register { Id, Register }
 
 pub const headings = "id,name,nicknames,sex,born,died,village,father,mother,spouses,godparents\n"
 
-// Each line is `name,sex,father,mother,spouses,godparents`, and may stop early.
+// Each line is `name,sex,father,mother,spouses,godparents`, and may stop early. A name is also an
+// id.
 pub fn family_csv(lines: Str) -> Text {
   var text: Text = headings
   for line in lines.lines() {
@@ -26,4 +27,10 @@ pub fn id_of(register: Register, name: Str) -> Id {
 
 pub fn names(register: Register, ids: [Id]) -> Text {
   ids.map(id => register.people[id].name).join(" ")
+}
+
+const river_csv: Str = embed "../examples/river.csv"
+
+pub fn river() -> Register {
+  Register.from_csv(river_csv) catch refused { panic("{refused.problems}") }
 }

@@ -7,6 +7,7 @@ import screen_io { ScreenIo }
 import system
 import terminal
 import extra/term_ui as ui
+import ./app { App }
 import ./register { Refused, Register }
 import ./view
 
@@ -22,10 +23,10 @@ const time_to_stop = 5s
 
 // Takes over the terminal, runs the view until it ends, and then puts the terminal back.
 fn run_on_screen(take register: Register) -> ui.Ending {
-  var state = Frozen.of(register)
+  var state = App.new(register)
   (ending, received) = terminal.full_screen(time_to_stop, screen => with ScreenIo = screen.io() {
     ui.run(edit state, (edit draft, edit provider) => with ui.View = edit provider {
-      view.show(draft.value)
+      view.show(edit draft)
     })
   })
 

@@ -50,6 +50,9 @@ pub fn Person.full_name(self) -> Text {
   if @nicknames.is_empty() { @name } else { "{@name} “{@nicknames.join(", ")}”" }
 }
 
+// A key that sorts the eldest first, and last those whose birth isn't recorded.
+pub fn Person.birth_order(self) -> Int { @born else Int.max_value() }
+
 pub fn Person.years(self) -> Text {
   match (@born, @died) {
     (some(born), some(died)) => "{born}–{died}"

@@ -1,12 +1,26 @@
-// What the screen shows, and what each key does.
+// What the screen shows, and what each key does. The view runs several times for each key, so the
+// state changes only inside a handler, such as `if ui.is_pressed(…)`.
+part find_view, people_table
+
 import extra/term_ui as ui
-import ./register { Register }
+import extra/tui { Style }
+import ./app { App, FindScreen }
+import ./finder { Finder }
+import ./register { Id, Register }
+import ./naming
 
-pub fn show(register: Register) {
-  ui.panel("Everyone", () => ui.scroll_list("people", register.people.size, at => {
-    ui.label(register.people[at].full_name())
-  }))
+const muted = Style { dim: true }
+const strong = Style { bold: true }
 
-  if ui.is_pressed(:char('q'), mods: :ctrl, help: "quit") { ui.quit() }
+pub fn show(edit app: App) {
+  register = app.register.value
+  ui.row(padding: (1, 0), style: Style { reverse: true }, () => {
+    ui.label("Kin and Godparents", style: strong)
+  })
+
+  match edit app.screen {
+    :find(screen) => show_find(register, app.finder.value, edit screen)
+  }
+
   ui.key_help()
 }

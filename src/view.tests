@@ -1,0 +1,54 @@
+// A Session runs the view with no terminal.
+import ./helpers { family, river }
+
+const down = "\x1b[B"
+
+type Browser { app: App, session: ui.Session, frame: tui.Frame }
+
+fn Browser.new(take register: Register = river(), size: (Int, Int) = (80, 24)) -> Browser {
+  var browser = Browser {
+    app: App.new(register),
+    session: ui.Session.new(size),
+    frame: tui.Frame.new(size),
+  }
+
+  browser.draw()
+  browser
+}
+
+fn Browser.draw(edit self) {
+  @frame = @session.render((edit provider) => with ui.View = edit provider { show(edit @app) })
+}
+
+fn Browser.press(edit self, keys: Str) {
+  @session.send_keys(keys, uses_alt: false)
+  @draw()
+}
+
+// Leaves out the borders, and all but one of the spaces between words.
+fn squeezed(line: Str) -> Text {
+  line.replace("│", " ").replace("┃", " ").words().list().join(" ")
+}
+
+fn Browser.shows(self, text: Str) -> Bool {
+  @frame.text().lines().any(line => squeezed(line).contains(text))
+}
+
+// The first highlighted row is the title bar.
+fn Browser.selection(self) -> Text {
+  ui.highlighted_text(@frame).lines()[1..].map(line => squeezed(line)).join(" / ")
+}
+
+test "typing narrows the list, and namesakes are told apart by their parents" {
+  var browser = Browser.new()
+  browser.press("pera")
+  expect browser.selection() == "Petar Babić “Pera, Beekeeper” 1959 Vrbak"
+  browser.press(down)
+  expect browser.shows("Petar Ilić, son of Jovan Ilić and Milica Ilić")
+  browser.press("q")
+  expect browser.shows("Nobody has that name or nickname.") and not browser.session.has_quit()
+}
+
+test "a register with nobody in it can be shown" {
+  expect Browser.new(family("")).shows("Nobody has that name")
+}
