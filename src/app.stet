@@ -1,22 +1,47 @@
 // Where the user is in the register. This module knows nothing about the terminal.
+import ./family
 import ./finder { Finder }
 import ./register { Id, Register }
+import ./ties { Chain }
 
 // The state is copied at each key, so all that grows with the register is Frozen.
 pub type App {
   pub readonly register: Frozen<Register>,
   pub readonly finder: Frozen<Finder>,
   pub screen: Screen,
+  history: List<Screen> = [],  // the screens to go back to, the latest last
 }
 
-pub type Screen = find(FindScreen)
+pub type Screen = find(FindScreen) | family(FamilyScreen)
 
 pub data FindScreen { query: Text = "", found: Frozen<List<Id>>, selected: Size = 0 }
+
+pub data FamilyScreen { person: Id, members: Frozen<List<Chain>>, selected: Size = 0 }
+
+// What a key can ask for, apart from changes within one screen.
+pub type Action = find | open_family(Id) | back
 
 pub fn App.new(take register: Register) -> App {
   finder = Frozen.of(Finder.new(register))
   App { register: Frozen.of(register), screen: :find(FindScreen.new(finder.value)), finder }
 }
+
+// How many screens there are to go back to.
+pub fn App.depth(self) -> Size { @history.size }
+
+pub fn App.apply(edit self, action: Action) {
+  match action {
+    :find => @open(:find(FindScreen.new(@finder.value)))
+    :open_family(person) => {
+      if @screen is :family(shown) and shown.person == person { return }
+      members = Frozen.of(family.members(@register.value, person))
+      @open(:family(FamilyScreen { person, members }))
+    }
+    :back => if @history.pop() is some(earlier) { @screen = earlier }
+  }
+}
+
+fn App.open(edit self, take screen: Screen) { @history.push(replace(edit @screen, screen)) }
 
 pub fn FindScreen.new(finder: Finder, query: Str = "") -> FindScreen {
   FindScreen { query, found: Frozen.of(finder.find(query)) }

@@ -1,9 +1,10 @@
 // The screen that finds someone by name or nickname.
 part of view
 
-fn show_find(register: Register, finder: Finder, edit screen: FindScreen) {
+fn show_find(register: Register, finder: Finder, edit screen: FindScreen) -> Action? {
+  var is_chosen = false
   ui.panel("Find someone", () => {
-    _ = ui.text_input("query", edit screen.query, placeholder: "Type a name or a nickname")
+    is_chosen = ui.text_input("query", edit screen.query, placeholder: "Type a name or a nickname")
     if ui.has_changed("query", screen.query) { screen = FindScreen.new(finder, screen.query) }
     ui.separator()
 
@@ -24,13 +25,7 @@ fn show_find(register: Register, finder: Finder, edit screen: FindScreen) {
     }
   })
 
-  if ui.is_pressed(:char('q'), mods: :ctrl, help: "quit") { ui.quit() }
-}
-
-// Villages are full of namesakes, who are told apart by their parents.
-fn parentage(register: Register, id: Id) -> Text {
-  person = register.people[id]
-  parents = person.parents.known().map(parent => register.people[parent].name)
-  if parents.is_empty() { return "{person.name}, whose parents aren't recorded" }
-  "{person.name}, {naming.tie_word(:child, person.sex)} of {parents.join(" and ")}"
+  // The input gets Enter first. It's asked for here so that the help lists it.
+  selected = try screen.found.value.get(screen.selected)
+  if ui.is_pressed(:enter, help: "family") or is_chosen { :open_family(selected) } else { none }
 }

@@ -2,6 +2,7 @@
 import ./helpers { family, river }
 
 const down = "\x1b[B"
+const escape = "\x1b"
 
 type Browser { app: App, session: ui.Session, frame: tui.Frame }
 
@@ -51,4 +52,31 @@ test "typing narrows the list, and namesakes are told apart by their parents" {
 
 test "a register with nobody in it can be shown" {
   expect Browser.new(family("")).shows("Nobody has that name")
+}
+
+test "Enter opens a family, and Esc goes back to where one was" {
+  var browser = Browser.new()
+  browser.press("tica\r")
+  expect browser.shows("The family of Tijana Kovač")
+  expect browser.shows("half-brother Bojan Lazić 1981 Donji Brod")
+  browser.press("{down}\r")
+  expect browser.shows("The family of Milan Lazić")
+  browser.press(escape)
+  expect browser.selection() == "father Milan Lazić 1954 Donji Brod"
+  browser.press(escape)
+  expect browser.shows("Find someone") and browser.shows("tica")
+}
+
+test "/ starts a new search, and q quits" {
+  var browser = Browser.new()
+  browser.press("tica\r/hermit\r")
+  expect browser.shows("Mihailo Tomić, whose parents aren't recorded")
+  browser.press("q")
+  expect browser.session.has_quit()
+}
+
+test "Enter does nothing when nobody is found" {
+  var browser = Browser.new()
+  browser.press("zebedee\r")
+  expect browser.app.depth() == 0
 }

@@ -1,0 +1,33 @@
+import ./helpers { id_of, river }
+import ./naming
+
+fn listed(name: Str) -> List<Text> {
+  register = river()
+  members(register, id_of(register, name)).map(chain => {
+    "{naming.label(register, chain)}: {register.people[chain.end()].name}"
+  })
+}
+
+test "a family is listed by role, and the eldest first" {
+  expect listed("Milan Lazić") == [
+    "self: Milan Lazić",
+    "father: Radomir Lazić",
+    "mother: Desanka Lazić",
+    "sister: Gordana Babić",
+    "wife: Slavica Lazić",
+    "wife: Biljana Lazić",
+    "son: Bojan Lazić",
+    "daughter: Tijana Kovač",
+    "daughter: Sanja Lazić",
+    "godfather: Petar Ilić",
+    "godson: Lazar Savić",
+  ]
+}
+
+test "children of two recorded mothers are half siblings, but not those of unrecorded fathers" {
+  expect listed("Tijana Kovač")[3..5] == ["half-brother: Bojan Lazić", "sister: Sanja Lazić"]
+  expect listed("Uroš Savić")[1..4]
+    == ["mother: Smilja Savić", "sister: Dunja Savić", "child's mother: Sanja Lazić"]
+}
+
+expect listed("Mihailo Tomić") == ["self: Mihailo Tomić"]
