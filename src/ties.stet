@@ -11,14 +11,30 @@ pub table Kind  | title: Str {
 // What the next person in a chain is to the one before. A sibling has the same two recorded
 // parents, and any other brother or sister is reached as a parent's child. A co-parent is the other
 // parent of a child, where no marriage is recorded.
-pub table Tie | kind: Kind {
-  parent      | :blood
-  child       | :blood
-  sibling     | :blood
-  spouse      | :marriage
-  co_parent   | :shared_child
-  godparent   | :godparenthood
-  godchild    | :godparenthood
+//
+// A link outside blood counts as several steps. Villages are so full of them that a second cousin
+// would otherwise nearly always be called something like "aunt's goddaughter".
+pub table Tie | kind: Kind     | steps: Int {
+  parent      | :blood         | 1
+  child       | :blood         | 1
+  sibling     | :blood         | 1
+  spouse      | :marriage      | 2
+  co_parent   | :shared_child  | 2
+  godparent   | :godparenthood | 3
+  godchild    | :godparenthood | 3
+}
+
+// How far apart two people are. Fewer steps are closer, and then fewer links that aren't blood.
+pub data Distance { steps: Int = 0, links: Int = 0 }
+
+pub Distance is Ordered
+
+pub fn Distance.plus(self, other: Distance) -> Distance {
+  Distance { steps: @steps + other.steps, links: @links + other.links }
+}
+
+pub fn Tie.distance(self) -> Distance {
+  Distance { steps: @steps, links: if @kind == :blood { 0 } else { 1 } }
 }
 
 pub data Step { tie: Tie, to: Id }
@@ -85,4 +101,16 @@ pub fn steps_from(register: Register, id: Id) -> List<Step> {
   for to in person.godparents { steps.push(Step { tie: :godparent, to }) }
   for to in person.godchildren { steps.push(Step { tie: :godchild, to }) }
   steps
+}
+
+// Returns whether going from `from` by `first` and then by `second` stays within one couple and
+// their children. One step would do then, and "father's wife" isn't another way to be a mother.
+pub fn is_detour(register: Register, from: Id, first: Tie, second: Step) -> Bool {
+  match (first, second.tie) {
+    (:child | :sibling, :parent | :sibling) => true
+    (:parent, :child) => siblinghood_of(register, from, second.to) == :full
+    (:parent, :spouse | :co_parent) => register.people[from].parents.has(second.to)
+    (:spouse | :co_parent, :child) => register.people[second.to].parents.has(from)
+    else => false
+  }
 }

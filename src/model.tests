@@ -1,0 +1,143 @@
+// A slow and plain model, which tries every chain in a small world. It shares no code with the
+// program, and only uses its types to say what it found.
+import ./helpers { family }
+import ./register { Id, Register }
+import ./ties { Chain, Tie }
+
+const population = 8
+
+pub type Pick = Int where 0 <= it < population
+
+// People with even numbers are men. Parents have lower numbers than their children.
+pub type Fact =
+  | born(Pick, Pick, Pick)
+  | fathered(Pick, Pick)
+  | mothered(Pick, Pick)
+  | married(Pick, Pick)
+  | sponsored(Pick, Pick)
+
+// More would tie everyone to everyone, with too many chains to try.
+pub type Facts = List<Fact> where it.size <= 12
+
+pub type World {
+  fathers: Map<Int, Int> = Map(),
+  mothers: Map<Int, Int> = Map(),
+  marriages: Set<(Int, Int)> = Set(),
+  sponsorships: Set<(Int, Int)> = Set(),  // (godparent, godchild)
+}
+
+pub data Path { start: Int, steps: List<(Tie, Int)> }
+
+pub fn World.new(facts: [Fact]) -> World {
+  var world = World {}
+  for fact in facts {
+    match fact {
+      :born(child, father, mother) => {
+        world.set_father(child, father)
+        world.set_mother(child, mother)
+      }
+      :fathered(child, father) => world.set_father(child, father)
+      :mothered(child, mother) => world.set_mother(child, mother)
+      :married(a, b) => if a != b { world.marriages.add((a, b)) }
+      :sponsored(a, b) => if a != b { world.sponsorships.add((a, b)) }
+    }
+  }
+
+  world
+}
+
+fn World.set_father(edit self, child: Int, pick: Int) {
+  if child >= 1 { @fathers[child] = pick % ((child + 1) / 2) * 2 }
+}
+
+fn World.set_mother(edit self, child: Int, pick: Int) {
+  if child >= 2 { @mothers[child] = pick % (child / 2) * 2 + 1 }
+}
+
+pub fn World.register(self) -> Register {
+  var lines = ""
+  for person in 0..population {
+    father = @fathers.get(person).map(id => "{id}") else ""
+    mother = @mothers.get(person).map(id => "{id}") else ""
+    spouses = @marriages.keys().filter(pair => pair.0 == person).map(pair => "{pair.1}")
+    sponsors = @sponsorships.keys().filter(pair => pair.1 == person).map(pair => "{pair.0}")
+    lines.add("{person},,{father},{mother},{spouses.join(";")},{sponsors.join(";")}\n")
+  }
+
+  family(lines)
+}
+
+pub fn everyone(register: Register) -> List<Id> {
+  List.filled_by(population, at => Id.at(register.people, at))
+}
+
+pub fn path_of(chain: Chain) -> Path {
+  Path { start: Int(chain.start), steps: chain.steps.map(step => (step.tie, Int(step.to))) }
+}
+
+fn World.is_parent(self, parent: Int, child: Int) -> Bool {
+  @fathers.get(child) == parent or @mothers.get(child) == parent
+}
+
+fn couple(a: Int, b: Int) -> (Int, Int) { (min(a, b), max(a, b)) }
+
+fn World.born_to(self, child: Int) -> (Int, Int)? {
+  couple(try @fathers.get(child), try @mothers.get(child))
+}
+
+fn World.has_tie(self, from: Int, tie: Tie, to: Int) -> Bool {
+  are_married = @marriages.has((from, to)) or @marriages.has((to, from))
+  match tie {
+    :parent => @is_parent(to, from)
+    :child => @is_parent(from, to)
+    :sibling => @born_to(from) is not none and @born_to(from) == @born_to(to)
+    :spouse => are_married
+    :co_parent =>
+      not are_married and @fathers.any((child, _) => @born_to(child) == couple(from, to))
+    :godparent => @sponsorships.has((to, from))
+    :godchild => @sponsorships.has((from, to))
+  }
+}
+
+// The couple within whose household a step stays.
+fn World.household(self, from: Int, tie: Tie, to: Int) -> (Int, Int)? {
+  match tie {
+    :parent | :sibling => @born_to(from)
+    :child => @born_to(to)
+    :spouse | :co_parent => couple(from, to)
+    :godparent | :godchild => none
+  }
+}
+
+pub fn Path.end(self) -> Int {
+  if @steps.last() is some(step) { step.1 } else { @start }
+}
+
+pub fn Path.is_blood(self) -> Bool { @steps.all(step => step.0 is :parent | :child | :sibling) }
+
+// Lower is closer.
+pub fn Path.closeness(self) -> (Int, Int) {
+  godparents = @steps.count(step => step.0 is :godparent | :godchild)
+  couples = @steps.count(step => step.0 is :spouse | :co_parent)
+  (@steps.size + couples + 2 * godparents, godparents + couples)
+}
+
+// Every chain from this person that has nobody twice, and no two steps running in one household.
+pub fn World.paths_from(self, start: Int) -> List<Path> {
+  var found = List<Path>()
+  @extend(Path { start, steps: [] }, none, edit found)
+  found
+}
+
+fn World.extend(self, path: Path, last_household: (Int, Int)?, edit found: List<Path>) {
+  found.push(path)
+  for to in 0..population {
+    if to == path.start or path.steps.any(step => step.1 == to) { continue }
+    for tie in Tie.all {
+      if not @has_tie(path.end(), tie, to) { continue }
+      household = @household(path.end(), tie, to)
+      if household is not none and household == last_household { continue }
+      @extend(Path { ..path, steps: path.steps + [(tie, to)] }, household, edit found)
+    }
+  }
+}
