@@ -2,7 +2,7 @@
 
 ## Open questions about the spec
 - **What does a register look like?** The spec gives no format. It's a CSV file with a row for each person, so that it can be kept in a spreadsheet.
-- **Which tie is "closest"?** The one with the fewest steps. A parent, a child or a full sibling is one step, a spouse is two, and a godparent or a godchild is three. So a wife is a wife before she's a cousin, and an aunt is an aunt before she's a godmother. Between equals, the one with fewer links outside blood wins. This isn't canon law's count of degrees.
+- **Which tie is "closest"?** The one with the fewest steps. A parent, a child, a full sibling or a spouse is one step, and a godparent or a godchild is three. So a wife is a wife before she's a cousin, and an aunt is an aunt before she's a godmother. Between equals, the one with fewer links outside blood wins. This isn't canon law's count of degrees.
 - **Which village is "next"?** A register has no map, so he can narrow to any one village. They're offered in the order in which the register first names them.
 
 ## Rules that must always hold

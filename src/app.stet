@@ -2,24 +2,28 @@
 import ./family
 import ./finder { Finder }
 import ./register { Id, Register }
+import ./relatives { Viewpoint }
 import ./ties { Chain }
 
 // The state is copied at each key, so all that grows with the register is Frozen.
 pub type App {
   pub readonly register: Frozen<Register>,
   pub readonly finder: Frozen<Finder>,
+  pub readonly pin: Frozen<Viewpoint>? = none,
   pub screen: Screen,
   history: List<Screen> = [],  // the screens to go back to, the latest last
 }
 
-pub type Screen = find(FindScreen) | family(FamilyScreen)
+pub type Screen = find(FindScreen) | family(FamilyScreen) | relatives(RelativesScreen)
 
 pub data FindScreen { query: Text = "", found: Frozen<List<Id>>, selected: Size = 0 }
 
 pub data FamilyScreen { person: Id, members: Frozen<List<Chain>>, selected: Size = 0 }
 
+pub data RelativesScreen { pin: Frozen<Viewpoint>, shown: Frozen<List<Id>>, selected: Size = 0 }
+
 // What a key can ask for, apart from changes within one screen.
-pub type Action = find | open_family(Id) | back
+pub type Action = find | open_family(Id) | pin(Id) | list_relatives | back
 
 pub fn App.new(take register: Register) -> App {
   finder = Frozen.of(Finder.new(register))
@@ -37,11 +41,29 @@ pub fn App.apply(edit self, action: Action) {
       members = Frozen.of(family.members(@register.value, person))
       @open(:family(FamilyScreen { person, members }))
     }
+    :pin(person) => {
+      @pin = Frozen.of(Viewpoint.new(@register.value, person))
+      @apply(:list_relatives)
+
+      // Going back must never show labels that belong to an earlier pin.
+      @history.retain(screen => not screen.belongs_to_pin())
+    }
+    :list_relatives => if @pin is some(pin) {
+      shown = Frozen.of(relatives.closest_first(@register.value, pin.by_any_tie))
+      @open(:relatives(RelativesScreen { pin, shown }))
+    }
     :back => if @history.pop() is some(earlier) { @screen = earlier }
   }
 }
 
 fn App.open(edit self, take screen: Screen) { @history.push(replace(edit @screen, screen)) }
+
+fn Screen.belongs_to_pin(self) -> Bool {
+  match self {
+    :find(_) | :family(_) => false
+    :relatives(_) => true
+  }
+}
 
 pub fn FindScreen.new(finder: Finder, query: Str = "") -> FindScreen {
   FindScreen { query, found: Frozen.of(finder.find(query)) }

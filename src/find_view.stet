@@ -1,28 +1,20 @@
 // The screen that finds someone by name or nickname.
 part of view
 
-fn show_find(register: Register, finder: Finder, edit screen: FindScreen) -> Action? {
+fn show_find(
+  register: Register,
+  pin: Viewpoint?,
+  finder: Finder,
+  edit screen: FindScreen,
+) -> Action? {
   var is_chosen = false
   ui.panel("Find someone", () => {
     is_chosen = ui.text_input("query", edit screen.query, placeholder: "Type a name or a nickname")
     if ui.has_changed("query", screen.query) { screen = FindScreen.new(finder, screen.query) }
     ui.separator()
 
-    found = screen.found.value
-    screen.selected = ui.table_list(
-      "found",
-      person_columns,
-      found.size,
-      screen.selected,
-      takes_focus: false,
-      cell: (row, column) => person_cell(register, found[row], column),
-    )
-    ui.separator()
-    if found.get(screen.selected) is some(id) {
-      ui.label(parentage(register, id), style: muted)
-    } else {
-      ui.label("Nobody has that name or nickname.")
-    }
+    people_table(register, pin, screen.found.value, edit screen.selected, takes_focus: false)
+    if screen.found.is_empty() { ui.label("Nobody has that name or nickname.") }
   })
 
   // The input gets Enter first. It's asked for here so that the help lists it.

@@ -119,7 +119,7 @@ pub fn Path.is_blood(self) -> Bool { @steps.all(step => step.0 is :parent | :chi
 pub fn Path.closeness(self) -> (Int, Int) {
   godparents = @steps.count(step => step.0 is :godparent | :godchild)
   couples = @steps.count(step => step.0 is :spouse | :co_parent)
-  (@steps.size + couples + 2 * godparents, godparents + couples)
+  (@steps.size + 2 * godparents, godparents + couples)
 }
 
 // Every chain from this person that has nobody twice, and no two steps running in one household.

@@ -1,24 +1,111 @@
-// What every list of people shows.
+// What every list of people shows, and its keys.
 part of view
 
-const person_columns: List<ui.TableColumn> = [
-  ui.TableColumn { title: "Name", width: :weighted(4) },
-  ui.TableColumn { title: "Born", width: :fixed(9) },
-  ui.TableColumn { title: "Village", width: :at_most(14) },
-]
+table Column | title: Str             | width: ui.Length {
+  role       | "Family"               | :fit
+  name       | "Name"                 | :weighted(2)
+  years      | "Born"                 | :fixed(9)
+  village    | "Village"              | :at_most(14)
+  tie        | "To the pinned person" | :weighted(3)
+}
 
-fn person_cell(register: Register, id: Id, column: Size) {
-  match column {
-    0 => ui.label(register.people[id].full_name())
-    1 => ui.label(register.people[id].years(), style: muted)
-    else => ui.label(register.village_name(id))
+// On a narrower screen, five columns would leave the labels unreadable.
+const width_for_all_columns = 100
+
+fn columns_to_show(has_roles: Bool, has_pin: Bool, width: Size) -> List<Column> {
+  Column.all.filter(column => match column {
+    :name | :years => true
+    :role => has_roles
+    :village => not (has_roles and has_pin and width < width_for_all_columns)
+    :tie => has_pin
+  })
+}
+
+// In a family, `roles` has the chain to each of `people`. Otherwise it's empty.
+fn people_table(
+  register: Register,
+  pin: Viewpoint?,
+  people: [Id],
+  edit selected: Size,
+  roles: [Chain] = [],
+  takes_focus: Bool = true,
+) {
+  ui.with_size((width, _) => {
+    columns = columns_to_show(not roles.is_empty(), pin is not none, width)
+    headings = columns.map(column => ui.TableColumn { title: column.title, width: column.width })
+    selected = ui.table_list(
+      "people",
+      headings,
+      people.size,
+      selected,
+      takes_focus: takes_focus,
+      cell: (row, at) => {
+        id = people[row]
+        match columns[at] {
+          :role => ui.styled_text([label_run(register, roles[row])], wraps: false)
+          :name => ui.label(register.people[id].full_name())
+          :years => ui.label(register.people[id].years(), style: muted)
+          :village => ui.label(register.village_name(id))
+          :tie => if pin is some(viewpoint) {
+            ui.styled_text(tie_runs(register, viewpoint, id), wraps: false)
+          }
+        }
+      },
+    )
+  })
+
+  ui.separator()
+  if people.get(selected) is some(id) { person_details(register, pin, id) }
+}
+
+// A blood tie is worth knowing about even when another tie is closer.
+fn tie_runs(register: Register, pin: Viewpoint, id: Id) -> List<Run> {
+  if id == pin.person() { return [Run { text: "(pinned)", style: strong }] }
+  chain = pin.by_any_tie.chain_to(id) else return [Run { text: "no known tie", style: muted }]
+  var runs: List<Run> = [label_run(register, chain)]
+  if not chain.is_blood() and pin.by_blood.chain_to(id) is some(by_blood) {
+    runs.extend([Run { text: "; also ", style: muted }, label_run(register, by_blood)])
+  }
+
+  runs
+}
+
+fn label_run(register: Register, chain: Chain) -> Run {
+  color: tui.Color = if chain.is_blood() {
+    :green
+  } else if chain.steps.any(step => step.tie.kind == :godparenthood) {
+    :magenta
+  } else {
+    :yellow
+  }
+
+  Run { text: naming.label(register, chain), style: Style { color } }
+}
+
+// Says more about the selected person than their row has room for.
+fn person_details(register: Register, pin: Viewpoint?, id: Id) {
+  ui.label(introduction(register, id), style: muted)
+  if pin is some(viewpoint) {
+    lead = Run { text: "To {register.people[viewpoint.person()].name}: " }
+    ui.column(height: :fixed(2), () => ui.styled_text([lead] + tie_runs(register, viewpoint, id)))
   }
 }
 
 // Villages are full of namesakes, who are told apart by their parents.
-fn parentage(register: Register, id: Id) -> Text {
+fn introduction(register: Register, id: Id) -> Text {
   person = register.people[id]
   parents = person.parents.known().map(parent => register.people[parent].name)
-  if parents.is_empty() { return "{person.name}, whose parents aren't recorded" }
-  "{person.name}, {naming.tie_word(:child, person.sex)} of {parents.join(" and ")}"
+  who = if person.village is none {
+    person.name
+  } else {
+    "{person.name} of {register.village_name(id)}"
+  }
+
+  if parents.is_empty() { return "{who}, whose parents aren't recorded" }
+  "{who}, {naming.tie_word(:child, person.sex)} of {parents.join(" and ")}"
+}
+
+fn person_keys(selected: Id) -> Action? {
+  if ui.is_pressed(:enter, help: "family") { return :open_family(selected) }
+  if ui.is_pressed(:char('p'), help: "pin") { :pin(selected) } else { none }
 }

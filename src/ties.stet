@@ -12,14 +12,14 @@ pub table Kind  | title: Str {
 // parents, and any other brother or sister is reached as a parent's child. A co-parent is the other
 // parent of a child, where no marriage is recorded.
 //
-// A link outside blood counts as several steps. Villages are so full of them that a second cousin
+// A godparent counts as several steps. Villages are so full of godparents that a second cousin
 // would otherwise nearly always be called something like "aunt's goddaughter".
 pub table Tie | kind: Kind     | steps: Int {
   parent      | :blood         | 1
   child       | :blood         | 1
   sibling     | :blood         | 1
-  spouse      | :marriage      | 2
-  co_parent   | :shared_child  | 2
+  spouse      | :marriage      | 1
+  co_parent   | :shared_child  | 1
   godparent   | :godparenthood | 3
   godchild    | :godparenthood | 3
 }

@@ -1,29 +1,31 @@
 // What the screen shows, and what each key does. The view runs several times for each key, so the
 // state changes only inside a handler, such as `if ui.is_pressed(…)`.
-part family_view, find_view, people_table
+part family_view, find_view, people_table, relatives_view
 
 import extra/term_ui as ui
-import extra/tui { Style }
-import ./app { Action, App, FamilyScreen, FindScreen }
+import extra/tui { Run, Style }
+import ./app { Action, App, FamilyScreen, FindScreen, RelativesScreen }
 import ./finder { Finder }
-import ./register { Id, Register }
 import ./naming
+import ./register { Id, Register }
+import ./relatives { Viewpoint }
+import ./ties { Chain }
 
 const muted = Style { dim: true }
 const strong = Style { bold: true }
 
 pub fn show(edit app: App) {
   register = app.register.value
-  ui.row(padding: (1, 0), style: Style { reverse: true }, () => {
-    ui.label("Kin and Godparents", style: strong)
-  })
+  pin = app.pin?.value
+  title_bar(register, pin)
 
   // Each screen is a component of its own, so that it doesn't inherit another's scroll position.
   var action: Action? = none
   ui.component("screen {app.depth()}", () => {
     action = match edit app.screen {
-      :find(screen) => show_find(register, app.finder.value, edit screen)
-      :family(screen) => show_family(register, edit screen)
+      :find(screen) => show_find(register, pin, app.finder.value, edit screen)
+      :family(screen) => show_family(register, pin, edit screen)
+      :relatives(screen) => show_relatives(register, edit screen)
     }
   })
 
@@ -32,10 +34,29 @@ pub fn show(edit app: App) {
   if action is some(chosen) { app.apply(chosen) }
 }
 
+fn title_bar(register: Register, pin: Viewpoint?) {
+  ui.row(gap: 2, padding: (1, 0), style: Style { reverse: true }, () => {
+    ui.label("Kin and Godparents", style: strong)
+    status = if pin is some(viewpoint) {
+      "Pinned: {register.people[viewpoint.person()].full_name()}"
+    } else {
+      "Nobody is pinned"
+    }
+
+    ui.label(status, align: :right, width: :fill)
+  })
+}
+
 fn common_keys(app: App) -> Action? {
   // While a name is being typed, letters aren't commands.
   is_typing = app.screen is :find(_)
   var action: Action? = none
+  if app.pin is not none
+      and app.screen is :family(_)
+      and ui.is_pressed(:char('r'), help: "relatives") {
+    action = :list_relatives
+  }
+
   if not is_typing and ui.is_pressed(:char('/'), help: "find") { action = :find }
   if app.depth() > 0 and ui.is_pressed(:escape, help: "back") { action = :back }
   if not is_typing and ui.is_pressed(:char('q'), help: "quit") { ui.quit() }

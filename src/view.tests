@@ -45,7 +45,7 @@ test "typing narrows the list, and namesakes are told apart by their parents" {
   browser.press("pera")
   expect browser.selection() == "Petar Babić “Pera, Beekeeper” 1959 Vrbak"
   browser.press(down)
-  expect browser.shows("Petar Ilić, son of Jovan Ilić and Milica Ilić")
+  expect browser.shows("Petar Ilić of Vrelo, son of Jovan Ilić and Milica Ilić")
   browser.press("q")
   expect browser.shows("Nobody has that name or nickname.") and not browser.session.has_quit()
 }
@@ -70,7 +70,7 @@ test "Enter opens a family, and Esc goes back to where one was" {
 test "/ starts a new search, and q quits" {
   var browser = Browser.new()
   browser.press("tica\r/hermit\r")
-  expect browser.shows("Mihailo Tomić, whose parents aren't recorded")
+  expect browser.shows("Mihailo Tomić of Vrbak, whose parents aren't recorded")
   browser.press("q")
   expect browser.session.has_quit()
 }
@@ -79,4 +79,45 @@ test "Enter does nothing when nobody is found" {
   var browser = Browser.new()
   browser.press("zebedee\r")
   expect browser.app.depth() == 0
+}
+
+test "pinning someone lists their relatives, closest first" {
+  var browser = Browser.new()
+  browser.press("anka\rp")
+  expect browser.shows("Pinned: Ana Ilić “Anka”")
+  expect browser.shows("62 relatives of Ana Ilić")
+  expect browser.selection() == "Marko Ilić 1950 Vrelo father"
+  expect browser.shows("Goran Perić “Teacher” 1980 Gornji Brod sister's husband")
+}
+
+test "pinning someone relabels people on every screen" {
+  var browser = Browser.new()
+  browser.press("anka\rp/sanja")
+  expect browser.selection() == "Sanja Lazić 1991 Donji Brod second cousin"
+  browser.press("\r{down}")
+  expect browser.shows("To Ana Ilić: first cousin once removed")
+  browser.press("/hermit")
+  expect browser.shows("To Ana Ilić: no known tie")
+}
+
+test "a blood tie is mentioned beside a closer one" {
+  var browser = Browser.new()
+  browser.press("tica\rp/ivan")
+  expect browser.shows("To Tijana Kovač: husband; also second cousin")
+}
+
+test "after a new pin, going back shows no labels from the old one" {
+  var browser = Browser.new()
+  browser.press("anka\rpp")
+  expect browser.shows("relatives of Marko Ilić")
+  browser.press(escape)
+  expect browser.selection() == "self Ana Ilić “Anka” 1979 daughter"
+  browser.press("r")
+  expect browser.shows("relatives of Marko Ilić")
+}
+
+test "someone with no relatives can be pinned" {
+  var browser = Browser.new()
+  browser.press("hermit\rp\rp")
+  expect browser.shows("0 relatives of Mihailo Tomić")
 }

@@ -1,0 +1,29 @@
+// The list of everyone who is related to the pinned person.
+import ./register { Id, Register }
+import ./routes { Routes }
+import ./ties { Distance }
+
+// The register as one person sees it.
+pub type Viewpoint { pub readonly by_any_tie: Routes, pub readonly by_blood: Routes }
+
+pub fn Viewpoint.new(register: Register, person: Id) -> Viewpoint {
+  Viewpoint {
+    by_any_tie: Routes.new(register, person, :any_tie),
+    by_blood: Routes.new(register, person, :blood_only),
+  }
+}
+
+pub fn Viewpoint.person(self) -> Id { @by_any_tie.start }
+
+// Returns the closest relatives first, and among equals the eldest.
+pub fn closest_first(register: Register, routes: Routes) -> List<Id> {
+  var found = List<(Distance, Int, Id)>()
+  for id: Id, person in register.people {
+    if id != routes.start and routes.distance_to(id) is some(distance) {
+      found.push((distance, person.birth_order(), id))
+    }
+  }
+
+  found.sort()
+  found.map(((_, _, id)) => id)
+}
