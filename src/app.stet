@@ -1,8 +1,9 @@
 // Where the user is in the register. This module knows nothing about the terminal.
 import ./family
 import ./finder { Finder }
-import ./register { Id, Register }
+import ./register { Id, Register, Village }
 import ./relatives { Viewpoint }
+import ./routes { Scope }
 import ./ties { Chain }
 
 // The state is copied at each key, so all that grows with the register is Frozen.
@@ -20,7 +21,15 @@ pub data FindScreen { query: Text = "", found: Frozen<List<Id>>, selected: Size 
 
 pub data FamilyScreen { person: Id, members: Frozen<List<Chain>>, selected: Size = 0 }
 
-pub data RelativesScreen { pin: Frozen<Viewpoint>, shown: Frozen<List<Id>>, selected: Size = 0 }
+pub type RelativesScreen {
+  pub readonly pin: Frozen<Viewpoint>,
+  pub readonly scope: Scope,
+  pub readonly village: Village?,
+  in_any_village: Frozen<List<Id>>,
+  pub readonly shown: Frozen<List<Id>>,
+  pub selected: Size = 0,
+  pub menu_row: Size? = none,  // none unless the menu of villages is open
+}
 
 // What a key can ask for, apart from changes within one screen.
 pub type Action = find | open_family(Id) | pin(Id) | list_relatives | back
@@ -49,8 +58,7 @@ pub fn App.apply(edit self, action: Action) {
       @history.retain(screen => not screen.belongs_to_pin())
     }
     :list_relatives => if @pin is some(pin) {
-      shown = Frozen.of(relatives.closest_first(@register.value, pin.by_any_tie))
-      @open(:relatives(RelativesScreen { pin, shown }))
+      @open(:relatives(RelativesScreen.new(@register.value, pin, :any_tie, none)))
     }
     :back => if @history.pop() is some(earlier) { @screen = earlier }
   }
@@ -67,4 +75,27 @@ fn Screen.belongs_to_pin(self) -> Bool {
 
 pub fn FindScreen.new(finder: Finder, query: Str = "") -> FindScreen {
   FindScreen { query, found: Frozen.of(finder.find(query)) }
+}
+
+fn RelativesScreen.new(
+  register: Register,
+  pin: Frozen<Viewpoint>,
+  scope: Scope,
+  village: Village?,
+) -> RelativesScreen {
+  everyone = relatives.closest_first(register, pin.routes(scope))
+  shown = Frozen.of(relatives.living_in(register, everyone, village))
+  RelativesScreen { pin, scope, village, in_any_village: Frozen.of(everyone), shown }
+}
+
+pub fn RelativesScreen.narrow(edit self, register: Register, scope: Scope, village: Village?) {
+  self = RelativesScreen.new(register, @pin, scope, village)
+}
+
+pub fn RelativesScreen.open_village_menu(edit self) {
+  @menu_row = if @village is some(village) { Int(village) + 1 } else { 0 }
+}
+
+pub fn RelativesScreen.count_in(self, register: Register, village: Village?) -> Size {
+  relatives.living_in(register, @in_any_village.value, village).size
 }

@@ -28,6 +28,7 @@ fn people_table(
   people: [Id],
   edit selected: Size,
   roles: [Chain] = [],
+  scope: Scope = :any_tie,
   takes_focus: Bool = true,
 ) {
   ui.with_size((width, _) => {
@@ -47,7 +48,7 @@ fn people_table(
           :years => ui.label(register.people[id].years(), style: muted)
           :village => ui.label(register.village_name(id))
           :tie => if pin is some(viewpoint) {
-            ui.styled_text(tie_runs(register, viewpoint, id), wraps: false)
+            ui.styled_text(tie_runs(register, viewpoint, id, scope), wraps: false)
           }
         }
       },
@@ -55,13 +56,13 @@ fn people_table(
   })
 
   ui.separator()
-  if people.get(selected) is some(id) { person_details(register, pin, id) }
+  if people.get(selected) is some(id) { person_details(register, pin, id, scope) }
 }
 
 // A blood tie is worth knowing about even when another tie is closer.
-fn tie_runs(register: Register, pin: Viewpoint, id: Id) -> List<Run> {
+fn tie_runs(register: Register, pin: Viewpoint, id: Id, scope: Scope) -> List<Run> {
   if id == pin.person() { return [Run { text: "(pinned)", style: strong }] }
-  chain = pin.by_any_tie.chain_to(id) else return [Run { text: "no known tie", style: muted }]
+  chain = pin.routes(scope).chain_to(id) else return [Run { text: "no known tie", style: muted }]
   var runs: List<Run> = [label_run(register, chain)]
   if not chain.is_blood() and pin.by_blood.chain_to(id) is some(by_blood) {
     runs.extend([Run { text: "; also ", style: muted }, label_run(register, by_blood)])
@@ -83,11 +84,14 @@ fn label_run(register: Register, chain: Chain) -> Run {
 }
 
 // Says more about the selected person than their row has room for.
-fn person_details(register: Register, pin: Viewpoint?, id: Id) {
+fn person_details(register: Register, pin: Viewpoint?, id: Id, scope: Scope) {
   ui.label(introduction(register, id), style: muted)
   if pin is some(viewpoint) {
     lead = Run { text: "To {register.people[viewpoint.person()].name}: " }
-    ui.column(height: :fixed(2), () => ui.styled_text([lead] + tie_runs(register, viewpoint, id)))
+    ui.column(
+      height: :fixed(2),
+      () => ui.styled_text([lead] + tie_runs(register, viewpoint, id, scope)),
+    )
   }
 }
 

@@ -1,6 +1,6 @@
 // The list of everyone who is related to the pinned person.
-import ./register { Id, Register }
-import ./routes { Routes }
+import ./register { Id, Register, Village }
+import ./routes { Routes, Scope }
 import ./ties { Distance }
 
 // The register as one person sees it.
@@ -15,6 +15,10 @@ pub fn Viewpoint.new(register: Register, person: Id) -> Viewpoint {
 
 pub fn Viewpoint.person(self) -> Id { @by_any_tie.start }
 
+pub fn Viewpoint.routes(self, scope: Scope) -> read Routes {
+  if scope == :any_tie { @by_any_tie } else { @by_blood }
+}
+
 // Returns the closest relatives first, and among equals the eldest.
 pub fn closest_first(register: Register, routes: Routes) -> List<Id> {
   var found = List<(Distance, Int, Id)>()
@@ -26,4 +30,14 @@ pub fn closest_first(register: Register, routes: Routes) -> List<Id> {
 
   found.sort()
   found.map(((_, _, id)) => id)
+}
+
+// Keeps the order. With no village, it keeps everyone.
+pub fn living_in(register: Register, people: [Id], village: Village?) -> List<Id> {
+  claim every id in result { people.has(id) }
+  claim every id in people {
+    result.has(id) == (village is none or register.people[id].village == village)
+  }
+
+  people.filter(id => village is none or register.people[id].village == village)
 }

@@ -6,6 +6,10 @@ pub type Scope = any_tie | blood_only
 
 pub fn Scope.allows(self, tie: Tie) -> Bool { self == :any_tie or tie.kind == :blood }
 
+pub fn Scope.other(self) -> Scope {
+  if self == :any_tie { :blood_only } else { :any_tie }
+}
+
 // A line of blood can't go up again once it has turned down. So a search by blood keeps the two
 // ways of reaching a person apart, since the longer may lead on where the shorter can't.
 data Stop { person: Id, is_descending: Bool = false }

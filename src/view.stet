@@ -7,8 +7,9 @@ import extra/tui { Run, Style }
 import ./app { Action, App, FamilyScreen, FindScreen, RelativesScreen }
 import ./finder { Finder }
 import ./naming
-import ./register { Id, Register }
+import ./register { Id, Register, Village }
 import ./relatives { Viewpoint }
+import ./routes { Scope }
 import ./ties { Chain }
 
 const muted = Style { dim: true }

@@ -2,6 +2,8 @@
 import ./helpers { family, river }
 
 const down = "\x1b[B"
+const home = "\x1b[H"
+const end = "\x1b[F"
 const escape = "\x1b"
 
 type Browser { app: App, session: ui.Session, frame: tui.Frame }
@@ -120,4 +122,29 @@ test "someone with no relatives can be pinned" {
   var browser = Browser.new()
   browser.press("hermit\rp\rp")
   expect browser.shows("0 relatives of Mihailo Tomić")
+}
+
+test "v narrows the relatives to a village, and counts them in each" {
+  var browser = Browser.new()
+  browser.press("anka\rpv")
+  expect browser.shows("All villages 62") and browser.shows("Vrelo (home) 10")
+  browser.press("{down}{down}\r")
+  expect browser.shows("12 relatives of Ana Ilić in Gornji Brod")
+  expect browser.selection() == "Jelena Perić “Jeca” 1982 Gornji Brod sister"
+  expect not browser.shows("Marko Ilić 1950")
+  browser.press("v{down}{escape}")
+  expect browser.shows("12 relatives of Ana Ilić in Gornji Brod")
+  browser.press("v{home}\r")
+  expect browser.shows("62 relatives of Ana Ilić, closest first")
+}
+
+test "b leaves out godparents and in-laws, keeps the village, and labels by blood" {
+  var browser = Browser.new()
+  browser.press("anka\rpv{end}\r")
+  expect browser.shows("Dunja Savić 1990 Ušće daughter's godmother")
+  browser.press("b")
+  expect browser.shows("4 blood relatives of Ana Ilić in Ušće")
+  expect not browser.shows("Dunja") and not browser.shows("god")
+  browser.press("b")
+  expect browser.shows("Dunja")
 }
