@@ -19,36 +19,64 @@ data Arrival { from: Stop, tie: Tie }
 // The best way that's known to a stop. There's no arrival at the person who is searched from.
 data Visit { distance: Distance, arrival: Arrival? }
 
-data Queued { stop: Stop, distance: Distance }
+// `at_least` is `distance`, plus the least that's left to go if the search has a goal.
+data Queued { stop: Stop, distance: Distance, at_least: Distance }
 
 pub type Routes { pub readonly start: Id, pub readonly scope: Scope, visits: Map<Stop, Visit> }
 
 pub fn Routes.new(register: Register, start: Id, scope: Scope) -> Routes {
-  origin = Queued { stop: Stop { person: start }, distance: Distance {} }
+  search(register, Chain { start }, scope, none)
+}
+
+// Returns the closest chain that starts with `beginning`, passes nobody twice and ends at the
+// person whose routes these are.
+pub fn Routes.finish(self, register: Register, beginning: Chain) -> Chain? {
+  rest = try search(register, beginning, @scope, self).chain_to(@start)
+  Chain { start: beginning.start, steps: beginning.steps + rest.steps }
+}
+
+// Searches on from the end of `beginning`, and keeps clear of the people in it. Given the routes
+// from a goal, it uses them to head there (A*), and stops on arriving.
+fn search(register: Register, beginning: Chain, scope: Scope, from_goal: Routes?) -> Routes {
+  passed = Set.of(List.filled_by(beginning.steps.size + 1, at => beginning.person_at(at)))
+  origin = if beginning.steps.last() is some(last) {
+    stop_after(scope, last)
+  } else {
+    Stop { person: beginning.start }
+  }
+
   var visits = Map<Stop, Visit>(), queue = Heap<Queued>()
-  visits[origin.stop] = Visit { distance: origin.distance, arrival: none }
-  queue.push(origin, is_nearer)
+  visits[origin] = Visit { distance: Distance {}, arrival: none }
+  queue.push(Queued { stop: origin, distance: Distance {}, at_least: Distance {} }, is_nearer)
   while queue.pop(is_nearer) is some(here) {
+    if here.stop.person == from_goal?.start { break }
     visit = visits.get(here.stop) else panic("a stop is queued when it's visited")
     if visit.distance < here.distance { continue }  // A better way was found while this waited.
     for step in steps_from(register, here.stop.person) {
-      if not scope.allows(step.tie) { continue }
-      if visit.arrival is some(last) and is_detour(register, last.from.person, last.tie, step) {
-        continue
-      }
-
+      if not scope.allows(step.tie) or passed.has(step.to) { continue }
       stop = stop_after(scope, step)
       distance = here.distance.plus(step.tie.distance())
       if visits.get(stop) is some(known) and known.distance <= distance { continue }
+      is_needless = match visit.arrival {
+        some(last) => is_detour(register, last.from.person, last.tie, step)
+        none => beginning.would_detour(register, beginning.steps.size, step)
+      }
+
+      if is_needless { continue }
+      var at_least = distance
+      if from_goal is some(guide) {
+        at_least = distance.plus(guide.least_distance_after(step) else continue)
+      }
+
       visits[stop] = Visit { distance, arrival: Arrival { from: here.stop, tie: step.tie } }
-      queue.push(Queued { stop, distance }, is_nearer)
+      queue.push(Queued { stop, distance, at_least }, is_nearer)
     }
   }
 
-  Routes { start, scope, visits }
+  Routes { start: origin.person, scope, visits }
 }
 
-fn is_nearer(a: Queued, b: Queued) -> Bool { a.distance < b.distance }
+fn is_nearer(a: Queued, b: Queued) -> Bool { a.at_least < b.at_least }
 
 fn stop_after(scope: Scope, step: Step) -> Stop {
   Stop { person: step.to, is_descending: scope == :blood_only and step.tie != :parent }
@@ -57,6 +85,16 @@ fn stop_after(scope: Scope, step: Step) -> Stop {
 // Returns none if the two aren't related.
 pub fn Routes.distance_to(self, person: Id) -> Distance? {
   @visits.get(try @nearest_stop(person))?.distance
+}
+
+// How far it is back to the start from where `step` leads, at the least. It's none if no chain
+// could get there. A line of blood that's going down can only if it has come to an ancestor.
+pub fn Routes.least_distance_after(self, step: Step) -> Distance? {
+  if stop_after(@scope, step).is_descending {
+    @visits.get(Stop { person: step.to })?.distance
+  } else {
+    @distance_to(step.to)
+  }
 }
 
 // Returns the closest chain, or none if the two aren't related.

@@ -47,6 +47,17 @@ pub fn Chain.person_at(self, position: Size) -> Id {
 
 pub fn Chain.end(self) -> Id { @person_at(@steps.size) }
 
+pub fn Chain.distance(self) -> Distance {
+  var total = Distance {}
+  for step in @steps { total = total.plus(step.tie.distance()) }
+  total
+}
+
+// Returns whether `step` would be a detour if it came after this many of the chain's steps.
+pub fn Chain.would_detour(self, register: Register, position: Size, step: Step) -> Bool {
+  position > 0 and is_detour(register, @person_at(position - 1), @steps[position - 1].tie, step)
+}
+
 pub fn Chain.is_blood(self) -> Bool {
   claim result == every step in @steps { step.tie is :parent | :child | :sibling }
 

@@ -1,0 +1,80 @@
+// Lists every way in which two people are related, closest first.
+//
+// Villages that have intermarried for generations have far too many to list at once, so they're
+// found one at a time, by Lawler's method. Each way that's still to be found follows an earlier one
+// for some steps and then turns off it. So it's enough to keep the closest way on from each turn.
+import ./register { Id, Register }
+import ./routes { Routes }
+import ./ties { Chain, Distance, Step, steps_from }
+
+// Follows the first `shared` steps of the found way numbered `way`, and then takes `step`.
+data Turn { way: Size, shared: Size, step: Step }
+
+// A search is slow, so it waits until the turn is at the front of the queue. Until then there's no
+// `chain`, and `distance` is the least that it could be.
+data Candidate { turn: Turn, distance: Distance, chain: Chain? = none }
+
+pub type Ways {
+  pub readonly found: List<Chain> = [],
+  from_goal: Frozen<Routes>,
+  queue: Heap<Candidate> = Heap(),
+}
+
+// The first way is the one that `from_start` gives, so it agrees with the label that was opened.
+pub fn Ways.new(register: Register, from_start: Routes, goal: Id) -> Ways {
+  var ways = Ways { from_goal: Frozen.of(Routes.new(register, goal, from_start.scope)) }
+  if from_start.chain_to(goal) is some(closest) { ways.add(register, closest, 0) }
+  ways
+}
+
+// If this is false, there may be more ways.
+pub fn Ways.are_all_found(self) -> Bool { @queue.is_empty() }
+
+// Goes on until `count` ways have been found, or there are no more.
+pub fn Ways.find_up_to(edit self, register: Register, count: Int) {
+  while @found.size < count and @queue.pop(is_before) is some(candidate) {
+    turn = candidate.turn
+    if candidate.chain is some(chain) {
+      @add(register, chain, turn.shared + 1)
+      continue
+    }
+
+    followed = @found[turn.way]
+    var beginning = Chain { start: followed.start, steps: followed.steps[..turn.shared] }
+    beginning.steps.push(turn.step)
+    if @from_goal.finish(register, beginning) is some(chain) {
+      @queue.push(Candidate { turn, distance: chain.distance(), chain }, is_before)
+    }
+  }
+}
+
+fn is_before(a: Candidate, b: Candidate) -> Bool {
+  (a.distance, a.chain is none) < (b.distance, b.chain is none)
+}
+
+// The turns off its first `already_covered` steps were queued for the ways that it follows.
+fn Ways.add(edit self, register: Register, take chain: Chain, already_covered: Size) {
+  var passed = Set<Id>(), walked = Distance {}
+  for shared, taken in chain.steps {
+    passed.add(chain.person_at(shared))
+    if shared >= already_covered {
+      for step in steps_from(register, chain.person_at(shared)) {
+        if step == taken or passed.has(step.to) or not @from_goal.scope.allows(step.tie) {
+          continue
+        }
+
+        if chain.would_detour(register, shared, step) { continue }
+        rest = @from_goal.least_distance_after(step) else continue
+        distance = walked.plus(step.tie.distance()).plus(rest)
+        @queue.push(
+          Candidate { turn: Turn { way: @found.size, shared, step }, distance },
+          is_before,
+        )
+      }
+    }
+
+    walked = walked.plus(taken.tie.distance())
+  }
+
+  @found.push(chain)
+}
