@@ -3,8 +3,12 @@ import ./family
 import ./finder { Finder }
 import ./register { Id, Register, Village }
 import ./relatives { Viewpoint }
-import ./routes { Scope }
+import ./routes { Routes, Scope }
 import ./ties { Chain }
+import ./ways { Ways }
+
+// How many more ways are looked for when the user comes to the last that has been found.
+const ways_per_batch = 10
 
 // The state is copied at each key, so all that grows with the register is Frozen.
 pub type App {
@@ -15,7 +19,11 @@ pub type App {
   history: List<Screen> = [],  // the screens to go back to, the latest last
 }
 
-pub type Screen = find(FindScreen) | family(FamilyScreen) | relatives(RelativesScreen)
+pub type Screen =
+  | find(FindScreen)
+  | family(FamilyScreen)
+  | relatives(RelativesScreen)
+  | ways(WaysScreen)
 
 pub data FindScreen { query: Text = "", found: Frozen<List<Id>>, selected: Size = 0 }
 
@@ -31,8 +39,17 @@ pub type RelativesScreen {
   pub menu_row: Size? = none,  // none unless the menu of villages is open
 }
 
+pub type WaysScreen {
+  pub readonly start: Id,
+  pub readonly goal: Id,
+  pub readonly scope: Scope,
+  pub readonly ways: Frozen<Ways>,
+  pub readonly selected: Size = 0,
+  pub selected_person: Size = 0,  // a position in the selected way's chain
+}
+
 // What a key can ask for, apart from changes within one screen.
-pub type Action = find | open_family(Id) | pin(Id) | list_relatives | back
+pub type Action = find | open_family(Id) | pin(Id) | list_relatives | open_ways(Id) | back
 
 pub fn App.new(take register: Register) -> App {
   finder = Frozen.of(Finder.new(register))
@@ -60,8 +77,18 @@ pub fn App.apply(edit self, action: Action) {
     :list_relatives => if @pin is some(pin) {
       @open(:relatives(RelativesScreen.new(@register.value, pin, :any_tie, none)))
     }
+    :open_ways(goal) => if @labeled_from() is some(start) {
+      scope: Scope = if @screen is :relatives(list) { list.scope } else { :any_tie }
+      @open(:ways(WaysScreen.new(@register.value, start, goal, scope)))
+    }
     :back => if @history.pop() is some(earlier) { @screen = earlier }
   }
+}
+
+// Whose point of view the labels take. Until someone is pinned, only a family has labels.
+fn App.labeled_from(self) -> Id? {
+  if @pin is some(pin) { return pin.person() }
+  if @screen is :family(shown) { shown.person } else { none }
 }
 
 fn App.open(edit self, take screen: Screen) { @history.push(replace(edit @screen, screen)) }
@@ -69,7 +96,7 @@ fn App.open(edit self, take screen: Screen) { @history.push(replace(edit @screen
 fn Screen.belongs_to_pin(self) -> Bool {
   match self {
     :find(_) | :family(_) => false
-    :relatives(_) => true
+    :relatives(_) | :ways(_) => true
   }
 }
 
@@ -98,4 +125,21 @@ pub fn RelativesScreen.open_village_menu(edit self) {
 
 pub fn RelativesScreen.count_in(self, register: Register, village: Village?) -> Size {
   relatives.living_in(register, @in_any_village.value, village).size
+}
+
+fn WaysScreen.new(register: Register, start: Id, goal: Id, scope: Scope) -> WaysScreen {
+  var ways = Ways.new(register, Routes.new(register, start, scope), goal)
+  ways.find_up_to(register, ways_per_batch)
+  WaysScreen { start, goal, scope, ways: Frozen.of(ways) }
+}
+
+pub fn WaysScreen.switch_scope(edit self, register: Register) {
+  self = WaysScreen.new(register, @start, @goal, @scope.other())
+}
+
+pub fn WaysScreen.select(edit self, register: Register, way: Size) {
+  (@selected, @selected_person) = (way, 0)
+  if way + 1 == @ways.found.size {
+    @ways.edit_value(ways => ways.find_up_to(register, ways.found.size + ways_per_batch))
+  }
 }

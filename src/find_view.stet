@@ -17,7 +17,9 @@ fn show_find(
     if screen.found.is_empty() { ui.label("Nobody has that name or nickname.") }
   })
 
-  // The input gets Enter first. It's asked for here so that the help lists it.
   selected = try screen.found.value.get(screen.selected)
+  if pin is not none and ui.is_pressed(:tab, help: "chain") { return :open_ways(selected) }
+
+  // The input gets Enter first. It's asked for here so that the help lists it.
   if ui.is_pressed(:enter, help: "family") or is_chosen { :open_family(selected) } else { none }
 }

@@ -1,6 +1,6 @@
 // Puts a chain into words. It's cut into terms, such as "second cousin" and "wife", which are
 // then joined: "second cousin's wife".
-import ./register { Register, Sex }
+import ./register { Id, Register, Sex }
 import ./ties { Chain, Kind, Tie, are_half_siblings, siblinghood_of }
 
 // So many generations up to a common ancestor, and so many down again.
@@ -43,6 +43,48 @@ pub fn basis(chain: Chain) -> Text {
   if chain.is_blood() { return "by blood" }
   kinds = Kind.all.filter(kind => kind != :blood and chain.steps.any(step => step.tie.kind == kind))
   "by {kinds.map(kind => "{kind.title}").join(" and ")}"
+}
+
+// What the person at this position is to the one before, as in "her father".
+pub fn link_words(register: Register, chain: Chain, position: Size) -> Text {
+  require 1 <= position <= chain.steps.size
+
+  whose = by_sex(register.people[chain.person_at(position - 1)].sex, "his", "her", "their")
+  step = chain.steps[position - 1]
+  "{whose} {tie_word(step.tie, register.people[step.to].sex)}"
+}
+
+// Gives the evidence for the link to this position, where the chain's own people don't show it.
+pub fn remark(register: Register, chain: Chain, position: Size) -> Text? {
+  if position == 0 { return none }
+  step = chain.steps[position - 1]
+  person = register.people[step.to]
+  if step.tie == :sibling {
+    return "both are children of {names(register, person.parents.known())}"
+  }
+
+  if step.tie == :co_parent {
+    partner = chain.person_at(position - 1)
+    children = person.children.filter(child => register.people[child].parents.has(partner))
+    return "parents of {names(register, children)}; no marriage is recorded"
+  }
+
+  if step.tie != :child or position < 2 or chain.steps[position - 2].tie != :parent { return none }
+  pair = [chain.person_at(position - 2), step.to]
+  shared = chain.person_at(position - 1)
+  role = if person.parents.father == shared { "mother" } else { "father" }
+  if siblinghood_of(register, pair[0], pair[1]) == :half {
+    others = pair.filter_map(id => register.people[id].parents.other_than(shared))
+    return "half siblings: their {role}s are {names(register, others)}"
+  }
+
+  unrecorded = pair.filter(id => not register.people[id].parents.are_both_known())
+  whom = if unrecorded.size == pair.size { "either" } else { names(register, unrecorded) }
+  "full or half siblings: no {role} is recorded for {whom}"
+}
+
+pub fn names(register: Register, people: [Id]) -> Text {
+  people.map(id => register.people[id].name).join(" and ")
 }
 
 // Returns the longest term that begins at this position.

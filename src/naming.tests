@@ -1,5 +1,5 @@
 import ./helpers { family, id_of }
-import ./ties { steps_from }
+import ./ties { Step, steps_from }
 
 const village = """
   grandpa,m,,,granny; widow
@@ -63,6 +63,16 @@ test "a godparent's family aren't blood relatives" {
   expect named("me baby cousin") == "child's godmother, by godparenthood"
   expect named("me smith cousin") == "godfather's daughter, by godparenthood"
   expect named("aunt smith me dad") == "husband's godson's father, by marriage and godparenthood"
+}
+
+test "a chain names the sibling whose other parent isn't recorded" {
+  register = family(village)
+  steps: List<Step> = [
+    Step { tie: :parent, to: id_of(register, "grandpa") },
+    Step { tie: :child, to: id_of(register, "perhaps") },
+  ]
+  chain = Chain { start: id_of(register, "dad"), steps }
+  expect remark(register, chain, 2) == "full or half siblings: no mother is recorded for perhaps"
 }
 
 fn woman(up: Size, down: Size) -> Text {

@@ -98,7 +98,7 @@ fn person_details(register: Register, pin: Viewpoint?, id: Id, scope: Scope) {
 // Villages are full of namesakes, who are told apart by their parents.
 fn introduction(register: Register, id: Id) -> Text {
   person = register.people[id]
-  parents = person.parents.known().map(parent => register.people[parent].name)
+  parents = person.parents.known()
   who = if person.village is none {
     person.name
   } else {
@@ -106,10 +106,11 @@ fn introduction(register: Register, id: Id) -> Text {
   }
 
   if parents.is_empty() { return "{who}, whose parents aren't recorded" }
-  "{who}, {naming.tie_word(:child, person.sex)} of {parents.join(" and ")}"
+  "{who}, {naming.tie_word(:child, person.sex)} of {naming.names(register, parents)}"
 }
 
-fn person_keys(selected: Id) -> Action? {
+fn person_keys(selected: Id, has_label: Bool = true) -> Action? {
+  if has_label and ui.is_pressed(:tab, help: "chain") { return :open_ways(selected) }
   if ui.is_pressed(:enter, help: "family") { return :open_family(selected) }
   if ui.is_pressed(:char('p'), help: "pin") { :pin(selected) } else { none }
 }

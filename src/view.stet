@@ -1,16 +1,16 @@
 // What the screen shows, and what each key does. The view runs several times for each key, so the
 // state changes only inside a handler, such as `if ui.is_pressed(…)`.
-part family_view, find_view, people_table, relatives_view
+part family_view, find_view, people_table, relatives_view, ways_view
 
 import extra/term_ui as ui
 import extra/tui { Run, Style }
-import ./app { Action, App, FamilyScreen, FindScreen, RelativesScreen }
+import ./app { Action, App, FamilyScreen, FindScreen, RelativesScreen, WaysScreen }
 import ./finder { Finder }
 import ./naming
 import ./register { Id, Register, Village }
 import ./relatives { Viewpoint }
 import ./routes { Scope }
-import ./ties { Chain }
+import ./ties { Chain, Tie }
 
 const muted = Style { dim: true }
 const strong = Style { bold: true }
@@ -27,6 +27,7 @@ pub fn show(edit app: App) {
       :find(screen) => show_find(register, pin, app.finder.value, edit screen)
       :family(screen) => show_family(register, pin, edit screen)
       :relatives(screen) => show_relatives(register, edit screen)
+      :ways(screen) => show_ways(register, edit screen)
     }
   })
 

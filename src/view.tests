@@ -148,3 +148,52 @@ test "b leaves out godparents and in-laws, keeps the village, and labels by bloo
   browser.press("b")
   expect browser.shows("Dunja")
 }
+
+test "Tab opens a label, to show the closest way first and the people behind it" {
+  var browser = Browser.new()
+  browser.press("anka\rp/tica\t")
+  expect browser.shows("What Tijana Kovač is to Ana Ilić")
+  expect browser.selection() == "1. first cousin's wife by marriage"
+  expect browser.shows("↑ her father Marko Ilić") and browser.shows("→ his sister Olga Kovač")
+  expect browser.shows("both are children of Petar Ilić and Zorka Ilić")
+  expect browser.shows("↓ her son Ivan Kovač") and browser.shows("= his wife Tijana Kovač")
+  browser.press(down)
+  expect browser.selection() == "2. second cousin by blood"
+  expect browser.shows("→ his sister Desanka Lazić") and not browser.shows("Ivan Kovač")
+}
+
+test "going down the ways finds more, and b shows just those by blood" {
+  var browser = Browser.new()
+  browser.press("anka\rp/tica\t")
+  expect browser.shows("the 10 closest ways")
+  browser.press("{end}{end}")
+  expect browser.shows("the 30 closest ways") and browser.selection().starts_with("20. ")
+  browser.press("b")
+  expect browser.shows("1 way by blood in all")
+    and browser.selection() == "1. second cousin by blood"
+}
+
+test "a chain says why siblings are half siblings, or why that isn't known" {
+  var browser = Browser.new()
+  browser.press("tica\r{down.repeat(3)}\t")
+  expect browser.shows("half siblings: their mothers are Biljana Lazić and Slavica Lazić")
+  browser.press("/uros\r{down.repeat(2)}\t")
+  expect browser.selection() == "1. sister by blood"
+  expect browser.shows("full or half siblings: no father is recorded for either")
+  browser.press("{escape}{down}\t")
+  expect browser.shows("parents of Iva Savić; no marriage is recorded")
+}
+
+test "anyone in a chain can be opened" {
+  var browser = Browser.new()
+  browser.press("anka\rp/tica\t\t{down}{down}\r")
+  expect browser.shows("The family of Olga Kovač")
+}
+
+test "a godparent has no chain by blood, and a stranger has none at all" {
+  var browser = Browser.new()
+  browser.press("anka\rp/dunja\tb")
+  expect browser.shows("The register records no blood tie between them.")
+  browser.press("/hermit\t")
+  expect browser.shows("The register records no tie between them.")
+}
