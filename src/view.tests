@@ -197,3 +197,30 @@ test "a godparent has no chain by blood, and a stranger has none at all" {
   browser.press("/hermit\t")
   expect browser.shows("The register records no tie between them.")
 }
+
+test "no keys or clicks cause a panic, or leave an earlier pin's relatives" (choices: List<u8>) {
+  var browser = Browser.new()
+  browser.press("anka\r")
+  for choice in choices.first_items(40) {
+    events = browser.session.active_events()
+    browser.session.send_event(events[choice % events.size])
+    browser.draw()
+    if browser.app.screen is :relatives(list) {
+      expect list.pin.person() == browser.app.pin?.person()
+    }
+  }
+}
+
+test "every screen can be drawn at any size" {
+  var browser = Browser.new(size: (each(0, 1, 7, 40, 200), each(0, 1, 5, 60)))
+  for keys in ["anka", "\r", "p", "v", "{down}\r", "\t", "{end}\t{end}"] { browser.press(keys) }
+  expect browser.app.screen is :ways(_)
+}
+
+test "a register can't send commands to the terminal" {
+  var browser = Browser.new(family("mum\x1b[2J,f\nkid\x07,,,mum\x1b[2J"))
+  for keys in ["kid", "\r", "p", "\t"] {
+    browser.press(keys)
+    expect browser.shows("kid?") and not browser.frame.text().contains("\x1b")
+  }
+}

@@ -1,0 +1,49 @@
+// Runs the built program on registers far larger and deeper than a parish's.
+import random
+import ./driver
+
+const generations = 12
+const couples_per_generation = 1000
+
+// Six villages that have only ever married each other, so that any two people are related in more
+// ways than could be listed. Even numbers are men, each married to the next person.
+fn intermarried() -> Text {
+  size = 2 * couples_per_generation
+  var text: Text = driver.headings, rng = random.new(1)
+  for id in 0..(generations * size) {
+    generation = id / size
+    spouse = if id % 2 == 0 { "{id + 1}" } else { "" }
+    text.add("{id},Person {id},,,{1700 + 25 * generation},,Village {id % 6},")
+    if generation == 0 {
+      text.add(",,{spouse},\n")
+      continue
+    }
+
+    elders = (generation - 1) * size
+    father = elders + 2 * rng.below(couples_per_generation)
+    text.add("{father},{father + 1},{spouse},{elders + rng.below(size)}\n")
+  }
+
+  // Her only tie is to him, so each search for a second way between them has to try everyone.
+  text + "him,Husband,,M,,,,0,1,her,\nher,Outsider,,F,,,,,,,\n"
+}
+
+fn one_long_line() -> Text {
+  var text = driver.headings + "0,Adam,,M,,,,,,,\n"
+  for id in 1..=20_000 { text.add("{id},Son {id},,M,,,,{id - 1},,,\n") }
+  text
+}
+
+fn main() {
+  driver.play(intermarried(), [
+    ("person 23000\rp", "relatives of Person 23000"),
+    ("b", "blood relatives of Person 23000"),
+    ("v", "Village 5"),
+    ("\x1b[F\r", "in Village 5"),
+    ("/person 22500\t", "the 10 closest ways"),
+    ("\x1b[F", "the 20 closest ways"),
+    ("b", "the 10 closest ways by blood"),
+    ("/husband\rp/outsider\t", "1 way in all"),
+  ])
+  driver.play(one_long_line(), [("son 20000\rp/adam\t", "1. 19998× great-grandfather")])
+}
