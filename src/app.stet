@@ -42,7 +42,6 @@ pub type RelativesScreen {
 pub type WaysScreen {
   pub readonly start: Id,
   pub readonly goal: Id,
-  pub readonly scope: Scope,
   pub readonly ways: Frozen<Ways>,
   pub readonly selected: Size = 0,
   pub selected_person: Size = 0,  // a position in the selected way's chain
@@ -130,11 +129,11 @@ pub fn RelativesScreen.count_in(self, register: Register, village: Village?) -> 
 fn WaysScreen.new(register: Register, start: Id, goal: Id, scope: Scope) -> WaysScreen {
   var ways = Ways.new(register, Routes.new(register, start, scope), goal)
   ways.find_up_to(register, ways_per_batch)
-  WaysScreen { start, goal, scope, ways: Frozen.of(ways) }
+  WaysScreen { start, goal, ways: Frozen.of(ways) }
 }
 
 pub fn WaysScreen.switch_scope(edit self, register: Register) {
-  self = WaysScreen.new(register, @start, @goal, @scope.other())
+  self = WaysScreen.new(register, @start, @goal, @ways.scope().other())
 }
 
 pub fn WaysScreen.select(edit self, register: Register, way: Size) {

@@ -1,7 +1,7 @@
 // Puts a chain into words. It's cut into terms, such as "second cousin" and "wife", which are
 // then joined: "second cousin's wife".
 import ./register { Id, Register, Sex }
-import ./ties { Chain, Kind, Tie, are_half_siblings, siblinghood_of }
+import ./ties { Chain, Kind, Tie, are_half_siblings, is_by_birth, siblinghood_of }
 
 // So many generations up to a common ancestor, and so many down again.
 data Descent { up: Size, down: Size, is_half: Bool }
@@ -94,7 +94,7 @@ fn term_at(register: Register, chain: Chain, start: Size) -> Term {
 
   // A word for a blood relative, such as "cousin", never stands for a marriage or a godparent.
   claim (result.relation is :blood(_))
-    == every at in start..result.end { chain.steps[at].tie is :parent | :child | :sibling }
+    == every at in start..result.end { is_by_birth(chain.steps[at].tie) }
 
   // It's called half just when the two lines of descent begin with known half siblings.
   claim if result.relation is :blood(descent) {

@@ -5,6 +5,7 @@ import ./ties { Distance }
 
 // The register as one person sees it.
 pub type Viewpoint { pub readonly by_any_tie: Routes, pub readonly by_blood: Routes }
+  claim @by_any_tie.scope == :any_tie and @by_blood.scope == :blood_only
 
 pub fn Viewpoint.new(register: Register, person: Id) -> Viewpoint {
   Viewpoint {
@@ -16,6 +17,8 @@ pub fn Viewpoint.new(register: Register, person: Id) -> Viewpoint {
 pub fn Viewpoint.person(self) -> Id { @by_any_tie.start }
 
 pub fn Viewpoint.routes(self, scope: Scope) -> read Routes {
+  claim result.scope == scope
+
   if scope == :any_tie { @by_any_tie } else { @by_blood }
 }
 

@@ -1,10 +1,15 @@
 // Finds the closest chain from one person to everyone else, by Dijkstra's algorithm.
 import ./register { Id, Register }
-import ./ties { Chain, Distance, Step, Tie, is_detour, steps_from }
+import ./ties { Chain, Distance, Step, Tie, is_by_birth, is_detour, steps_from }
 
 pub type Scope = any_tie | blood_only
 
 pub fn Scope.allows(self, tie: Tie) -> Bool { self == :any_tie or tie.kind == :blood }
+
+// A chain by blood never passes through a godparent or a marriage.
+pub spec fn stays_within(scope: Scope, steps: [Step]) -> Bool {
+  scope == :any_tie or every step in steps { is_by_birth(step.tie) }
+}
 
 pub fn Scope.other(self) -> Scope {
   if self == :any_tie { :blood_only } else { :any_tie }
@@ -23,14 +28,23 @@ data Visit { distance: Distance, arrival: Arrival? }
 data Queued { stop: Stop, distance: Distance, at_least: Distance }
 
 pub type Routes { pub readonly start: Id, pub readonly scope: Scope, visits: Map<Stop, Visit> }
+  claim @scope == :any_tie or every _, visit in @visits {
+    if visit.arrival is some(arrival) { is_by_birth(arrival.tie) }
+  }
 
 pub fn Routes.new(register: Register, start: Id, scope: Scope) -> Routes {
+  claim result.scope == scope and result.start == start
+
   search(register, Chain { start }, scope, none)
 }
 
 // Returns the closest chain that starts with `beginning`, passes nobody twice and ends at the
 // person whose routes these are.
 pub fn Routes.finish(self, register: Register, beginning: Chain) -> Chain? {
+  claim if result is some(chain) and stays_within(@scope, beginning.steps) {
+    stays_within(@scope, chain.steps)
+  }
+
   rest = try search(register, beginning, @scope, self).chain_to(@start)
   Chain { start: beginning.start, steps: beginning.steps + rest.steps }
 }
@@ -38,6 +52,8 @@ pub fn Routes.finish(self, register: Register, beginning: Chain) -> Chain? {
 // Searches on from the end of `beginning`, and keeps clear of the people in it. Given the routes
 // from a goal, it uses them to head there (A*), and stops on arriving.
 fn search(register: Register, beginning: Chain, scope: Scope, from_goal: Routes?) -> Routes {
+  claim result.scope == scope and result.start == beginning.end()
+
   passed = Set.of(List.filled_by(beginning.steps.size + 1, at => beginning.person_at(at)))
   origin = if beginning.steps.last() is some(last) {
     stop_after(scope, last)
@@ -99,6 +115,8 @@ pub fn Routes.least_distance_after(self, step: Step) -> Distance? {
 
 // Returns the closest chain, or none if the two aren't related.
 pub fn Routes.chain_to(self, person: Id) -> Chain? {
+  claim if result is some(chain) { stays_within(@scope, chain.steps) }
+
   var stop = try @nearest_stop(person), steps = List<Step>()
   while @visits.get(stop)?.arrival is some(arrival) {
     steps.push(Step { tie: arrival.tie, to: stop.person })

@@ -58,8 +58,10 @@ pub fn Chain.would_detour(self, register: Register, position: Size, step: Step) 
   position > 0 and is_detour(register, @person_at(position - 1), @steps[position - 1].tie, step)
 }
 
+pub spec fn is_by_birth(tie: Tie) -> Bool { tie is :parent | :child | :sibling }
+
 pub fn Chain.is_blood(self) -> Bool {
-  claim result == every step in @steps { step.tie is :parent | :child | :sibling }
+  claim result == every step in @steps { is_by_birth(step.tie) }
 
   @steps.all(step => step.tie.kind == :blood)
 }

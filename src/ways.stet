@@ -4,8 +4,8 @@
 // found one at a time, by Lawler's method. Each way that's still to be found follows an earlier one
 // for some steps and then turns off it. So it's enough to keep the closest way on from each turn.
 import ./register { Id, Register }
-import ./routes { Routes }
-import ./ties { Chain, Distance, Step, steps_from }
+import ./routes { Routes, Scope, stays_within }
+import ./ties { Chain, Distance, Step, is_by_birth, steps_from }
 
 // Follows the first `shared` steps of the found way numbered `way`, and then takes `step`.
 data Turn { way: Size, shared: Size, step: Step }
@@ -19,19 +19,32 @@ pub type Ways {
   from_goal: Frozen<Routes>,
   queue: Heap<Candidate> = Heap(),
 }
+  claim every chain in @found { stays_within(@from_goal.scope, chain.steps) }
+  claim every candidate in @queue.items() { candidate.stays_within(@from_goal.scope) }
+
+spec fn Candidate.stays_within(self, scope: Scope) -> Bool {
+  (scope == :any_tie or is_by_birth(@turn.step.tie))
+    and if @chain is some(chain) { stays_within(scope, chain.steps) }
+}
 
 // The first way is the one that `from_start` gives, so it agrees with the label that was opened.
 pub fn Ways.new(register: Register, from_start: Routes, goal: Id) -> Ways {
+  claim result.scope() == from_start.scope
+
   var ways = Ways { from_goal: Frozen.of(Routes.new(register, goal, from_start.scope)) }
   if from_start.chain_to(goal) is some(closest) { ways.add(register, closest, 0) }
   ways
 }
+
+pub fn Ways.scope(self) -> Scope { @from_goal.scope }
 
 // If this is false, there may be more ways.
 pub fn Ways.are_all_found(self) -> Bool { @queue.is_empty() }
 
 // Goes on until `count` ways have been found, or there are no more.
 pub fn Ways.find_up_to(edit self, register: Register, count: Int) {
+  claim @scope() == (old self).scope()
+
   while @found.size < count and @queue.pop(is_before) is some(candidate) {
     turn = candidate.turn
     if candidate.chain is some(chain) {
@@ -54,14 +67,15 @@ fn is_before(a: Candidate, b: Candidate) -> Bool {
 
 // The turns off its first `already_covered` steps were queued for the ways that it follows.
 fn Ways.add(edit self, register: Register, take chain: Chain, already_covered: Size) {
+  proved require stays_within(@from_goal.scope, chain.steps)
+  claim @scope() == (old self).scope()
+
   var passed = Set<Id>(), walked = Distance {}
   for shared, taken in chain.steps {
     passed.add(chain.person_at(shared))
     if shared >= already_covered {
       for step in steps_from(register, chain.person_at(shared)) {
-        if step == taken or passed.has(step.to) or not @from_goal.scope.allows(step.tie) {
-          continue
-        }
+        if step == taken or passed.has(step.to) or not @scope().allows(step.tie) { continue }
 
         if chain.would_detour(register, shared, step) { continue }
         rest = @from_goal.least_distance_after(step) else continue

@@ -16,7 +16,10 @@ fn show_ways(register: Register, edit screen: WaysScreen) -> Action? {
     ui.spacer()
   }
 
-  if ui.is_pressed(:char('b'), help: scope_help(screen.scope)) { screen.switch_scope(register) }
+  if ui.is_pressed(:char('b'), help: scope_help(screen.ways.scope())) {
+    screen.switch_scope(register)
+  }
+
   action
 }
 
@@ -27,7 +30,7 @@ fn ways_panel(register: Register, edit screen: WaysScreen) {
       found = screen.ways.found
       if found.is_empty() {
         ui.label(
-          "The register records no {if screen.scope == :blood_only { "blood " } else { "" }}tie between them."
+          "The register records no {if screen.ways.scope() == :blood_only { "blood " } else { "" }}tie between them."
         )
         return
       }
@@ -49,7 +52,7 @@ fn ways_panel(register: Register, edit screen: WaysScreen) {
 
 fn ways_count(screen: WaysScreen) -> Text {
   count = screen.ways.found.size
-  by = if screen.scope == :blood_only { " by blood" } else { "" }
+  by = if screen.ways.scope() == :blood_only { " by blood" } else { "" }
   if screen.ways.are_all_found() {
     "{count.with_noun("way", "ways")}{by} in all"
   } else {
