@@ -1,4 +1,5 @@
 import ./helpers { family, id_of }
+import ./model { Facts, Pick, World, everyone }
 import ./ties { Step, steps_from }
 
 const village = """
@@ -91,4 +92,24 @@ test "the table of kindred" {
   expect woman(10, 13) == "ninth cousin 3 times removed"
   expect [10, 11, 12, 21, 22, 23, 113].map(n => ordinal(n)).join(" ")
     == "10th 11th 12th 21st 22nd 23rd 113th"
+}
+
+test "a label hides no godparent and no marriage, and invents none" (facts: Facts, start: Pick) {
+  world = World.new(facts)
+  register = world.register()
+  ids = everyone(register)
+  for path in world.paths_from(start) {
+    chain = Chain {
+      start: ids[start],
+      steps: path.steps.map(((tie, to)) => Step { tie, to: ids[to] }),
+    }
+
+    words = label(register, chain)
+    expect words.count("god") == path.steps.count(step => step.0 is :godparent | :godchild)
+    spouses = words.count("husband") + words.count("wife") + words.count("spouse")
+    expect spouses == path.steps.count(step => step.0 == :spouse)
+    expect words.contains("'s") or path.is_blood() or path.steps.size == 1
+    if path.is_blood() { expect not words.contains("'s") }
+    expect (basis(chain) == "by blood") == path.is_blood()
+  }
 }
