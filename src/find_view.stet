@@ -9,7 +9,12 @@ fn show_find(
 ) -> Action? {
   var is_chosen = false
   ui.panel("Find someone", () => {
-    is_chosen = ui.text_input("query", edit screen.query, placeholder: "Type a name or a nickname")
+    ui.row(gap: 2, () => {
+      is_chosen =
+        ui.text_input("query", edit screen.query, placeholder: "Type a name or a nickname")
+      ui.label("enter opens their family", style: muted)
+    })
+
     if ui.has_changed("query", screen.query) { screen = FindScreen.new(finder, screen.query) }
     ui.separator()
 
@@ -19,7 +24,5 @@ fn show_find(
 
   selected = try screen.found.value.get(screen.selected)
   if pin is not none and ui.is_pressed(:tab, help: "chain") { return :open_ways(selected) }
-
-  // The input gets Enter first. It's asked for here so that the help lists it.
-  if ui.is_pressed(:enter, help: "family") or is_chosen { :open_family(selected) } else { none }
+  if is_chosen { :open_family(selected) } else { none }
 }

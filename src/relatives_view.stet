@@ -24,7 +24,7 @@ fn show_relatives(register: Register, edit screen: RelativesScreen) -> Action? {
 }
 
 fn scope_help(scope: Scope) -> Str {
-  if scope == :any_tie { "blood" } else { "all ties" }
+  if scope == :any_tie { "blood" } else { "all" }
 }
 
 fn relatives_title(register: Register, screen: RelativesScreen) -> Text {

@@ -190,6 +190,23 @@ test "anyone in a chain can be opened" {
   expect browser.shows("The family of Olga Kovač")
 }
 
+test "keys don't act on a person in the chain until one has gone into it" {
+  var browser = Browser.new()
+  browser.press("anka\rp/tica\tp\r")
+  expect browser.shows("What Tijana Kovač is to Ana Ilić")
+  expect browser.selection() == "Ana Ilić “Anka” 1979 Vrelo"
+  browser.press("\t")
+  expect browser.selection() == "1. first cousin's wife by marriage"
+}
+
+test "the help fits 80 columns on every screen" {
+  var browser = Browser.new()
+  for keys in ["anka", "\r", "p", "b", "\t", "\t", "\r", "/"] {
+    browser.press(keys)
+    expect browser.shows("q quit")
+  }
+}
+
 test "a godparent has no chain by blood, and a stranger has none at all" {
   var browser = Browser.new()
   browser.press("anka\rp/dunja\tb")

@@ -8,9 +8,11 @@ fn show_ways(register: Register, edit screen: WaysScreen) -> Action? {
   ways_panel(register, edit screen)
   if screen.ways.found.get(screen.selected) is some(chain) {
     chain_panel(register, chain, edit screen.selected_person)
-    action = person_keys(chain.person_at(screen.selected_person), has_label: false)
-    if ui.is_pressed(:tab, help: "ways/chain") {
-      ui.focus(if ui.has_focus("ways") { "chain" } else { "ways" })
+    if ui.has_focus("chain") {
+      if ui.is_pressed(:tab, help: "ways") { ui.focus("ways") }
+      action = person_keys(chain.person_at(screen.selected_person), has_label: false)
+    } else if ui.is_pressed(:tab, help: "go into the chain") or ui.is_pressed(:enter) {
+      ui.focus("chain")
     }
   } else {
     ui.spacer()
@@ -29,9 +31,8 @@ fn ways_panel(register: Register, edit screen: WaysScreen) {
     () => {
       found = screen.ways.found
       if found.is_empty() {
-        ui.label(
-          "The register records no {if screen.ways.scope() == :blood_only { "blood " } else { "" }}tie between them."
-        )
+        noun = if screen.ways.scope() == :blood_only { "blood tie" } else { "tie" }
+        ui.label("The register records no {noun} between them.")
         return
       }
 
