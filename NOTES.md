@@ -13,3 +13,18 @@
 5. A label says what its chain shows, and every link of that chain is in the register.
 6. Narrowing to a village shows all the relatives who live there, and nobody else.
 7. A register that contradicts itself is refused, with the line to mend, and is never guessed at. The file is never changed.
+
+## Other rules
+- A way is any chain that has nobody twice, and doesn't take two steps in a row within one couple and their children. So "father's wife" isn't a second way to be a mother. Ways are found ten at a time, with no limit.
+- Equally close ways come in no promised order. Equally close relatives are listed eldest first.
+- Anyone whom a chain reaches, however long, is a relative. Anyone else is labeled "no known tie".
+- When the closest tie isn't by blood, the closest one that is follows it: "husband; also second cousin".
+- Two people with one parent in common, where either's other parent isn't recorded, are plain brothers or sisters, and their chain says that it may be full or half. Like half siblings, they're two steps apart.
+- Labels follow the chain and use the recorded sex: "sister's husband", "father's wife" and "daughter's godmother". A label says "child" or "sibling" if the sex isn't recorded.
+- Parents with no recorded marriage are each other's "child's mother" and "child's father". That's as close as a marriage, and is neither blood nor marriage.
+- A marriage still counts after a death or a remarriage, and the dead are listed with the living.
+- A blank sex is filled in for anyone who's named as a father or a mother.
+- A person has at most one village. Someone with none is listed only under "All villages".
+- Until someone is pinned, a family's labels open from the point of view of the person whose family it is.
+- A new pin drops the earlier pin's lists and chains from the screens that Esc goes back to.
+- A register is refused for a blank or repeated id, a blank name, an unreadable sex or date, a tie to an unknown id or to oneself, a female father or a male mother, or someone who is their own ancestor. Dates only sort and describe people, and aren't compared with each other.
