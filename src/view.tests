@@ -1,5 +1,5 @@
 // A Session runs the view with no terminal.
-import ./helpers { family, river }
+import ./helpers { family, headings, river }
 
 const down = "\x1b[B"
 const home = "\x1b[H"
@@ -147,6 +147,85 @@ test "b leaves out godparents and in-laws, keeps the village, and labels by bloo
   expect not browser.shows("Dunja") and not browser.shows("god")
   browser.press("b")
   expect browser.shows("Dunja")
+}
+
+// The daughters were born in one year, and the younger has the earlier row.
+const parents_rows = "marko,Marko Ilić,,M,1950,,Vrelo,,,nada,\nnada,Nada Ilić,,F,1957,,Vrelo,,,,"
+const jelena_row = "jelena,Jelena Ilić,,F,1979-12-20,,Vrelo,marko,nada,,"
+const ana_row = "ana,Ana Ilić,,F,1979-01-15,,Vrelo,marko,nada,,"
+
+fn Browser.with_rows(rows: [Str]) -> Browser {
+  Browser.new(Register.from_csv(headings + rows.join("\n")))
+}
+
+// The first names in the screen's table, from the top down.
+fn Browser.listed(self) -> Text {
+  lines = @frame.text().lines().map(line => squeezed(line))
+  heading = lines.find_where(line => line.contains("Name Born")) else panic("there's no table")
+  var names = List<Text>()
+  for row in lines[heading + 1..] {
+    name = row.words().first_where(word => word[0] is 'A'..='Z') else break
+    names.push(name)
+  }
+
+  names.join(" ")
+}
+
+test "sisters born in one year are listed eldest first, whichever row comes first" {
+  var browser = Browser.with_rows(
+    each([parents_rows, jelena_row, ana_row], [parents_rows, ana_row, jelena_row])
+  )
+  browser.press("marko\r")
+  expect browser.listed() == "Marko Nada Ana Jelena"
+  browser.press("p")
+  expect browser.listed() == "Ana Jelena Nada"
+  browser.press("v{down}\r")
+  expect browser.shows("in Vrelo") and browser.listed() == "Ana Jelena Nada"
+  browser.press("b")
+  expect browser.listed() == "Ana Jelena"
+}
+
+test "namesakes born in one year are found eldest first, and show just the year" {
+  namesake = "ana2,Ana Ilić,,F,1979-01-03,,Vrbak,,,,"
+  var browser = Browser.with_rows([parents_rows, jelena_row, ana_row, namesake])
+  browser.press("ana")
+  expect browser.selection() == "Ana Ilić 1979 Vrbak"
+  browser.press(down)
+  expect browser.selection() == "Ana Ilić 1979 Vrelo"
+}
+
+test "a year alone comes after that year's full dates, and no date comes last" {
+  var browser = Browser.with_rows([
+    parents_rows,
+    "iva,Iva Ilić,,F,,,Vrelo,marko,nada,,",
+    "sara,Sara Ilić,,F,1980-01-01,,Vrelo,marko,nada,,",
+    "mila,Mila Ilić,,F,1979,,Vrelo,marko,nada,,",
+    jelena_row,
+    ana_row,
+  ])
+  browser.press("marko\rp")
+  expect browser.listed() == "Ana Jelena Mila Sara Iva Nada"
+}
+
+test "twins keep the order of their rows" {
+  twin = "vera,Vera Ilić,,F,1979-01-15,,Vrelo,marko,nada,,"
+  var browser = Browser.with_rows([parents_rows, jelena_row, ana_row, twin])
+  browser.press("marko\rp")
+  expect browser.listed() == "Ana Vera Jelena Nada"
+}
+
+test "godparents are listed eldest first, but after a younger sister" {
+  var browser = Browser.with_rows([
+    parents_rows,
+    jelena_row,
+    "{ana_row}rada; sava",
+    "rada,Rada Marić,,F,1956-11-02,,Vrbak,,,,",
+    "sava,Sava Kovač,,M,1956-02-11,,Vrbak,,,,",
+  ])
+  browser.press("ana\r")
+  expect browser.listed() == "Ana Marko Nada Jelena Sava Rada"
+  browser.press("p")
+  expect browser.listed() == "Marko Nada Jelena Sava Rada"
 }
 
 test "Tab opens a label, to show the closest way first and the people behind it" {
