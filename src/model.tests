@@ -1,10 +1,10 @@
 // A slow and plain model, which tries every chain in a small world. It shares no code with the
 // program, and only uses its types to say what it found.
-import ./helpers { family }
+import ./helpers { headings }
 import ./register { Id, Register }
 import ./ties { Chain, Tie }
 
-const population = 8
+pub const population = 8
 
 pub type Pick = Int where 0 <= it < population
 
@@ -25,6 +25,9 @@ pub type World {
   marriages: Set<(Int, Int)> = Set(),
   sponsorships: Set<(Int, Int)> = Set(),  // (godparent, godchild)
 }
+
+// What a register says of someone, apart from their ties.
+pub data Row { person: Int, name: Text, born: Text = "", village: Text = "" }
 
 pub data Path { start: Int, steps: List<(Tie, Int)> }
 
@@ -55,16 +58,22 @@ fn World.set_mother(edit self, child: Int, pick: Int) {
 }
 
 pub fn World.register(self) -> Register {
-  var lines = ""
-  for person in 0..population {
+  @register_of(List.filled_by(population, person => Row { person, name: "{person}" }))
+}
+
+pub fn World.register_of(self, rows: [Row]) -> Register {
+  var text: Text = headings
+  for row in rows {
+    person = row.person
     father = @fathers.get(person).map(id => "{id}") else ""
     mother = @mothers.get(person).map(id => "{id}") else ""
     spouses = @marriages.keys().filter(pair => pair.0 == person).map(pair => "{pair.1}")
     sponsors = @sponsorships.keys().filter(pair => pair.1 == person).map(pair => "{pair.0}")
-    lines.add("{person},,{father},{mother},{spouses.join(";")},{sponsors.join(";")}\n")
+    text.add("{person},{row.name},,,{row.born},,{row.village},")
+    text.add("{father},{mother},{spouses.join(";")},{sponsors.join(";")}\n")
   }
 
-  family(lines)
+  Register.from_csv(text) catch refused { panic("{refused.problems}") }
 }
 
 pub fn everyone(register: Register) -> List<Id> {
@@ -140,4 +149,12 @@ fn World.extend(self, path: Path, last_household: (Int, Int)?, edit found: List<
       @extend(Path { ..path, steps: path.steps + [(tie, to)] }, household, edit found)
     }
   }
+}
+
+// Takes two `born` cells. Dates that are written like 1950-03-27 sort as their texts do.
+pub fn is_listed_before(a: Str, b: Str) -> Bool {
+  if a.is_empty() { return false }
+  if b.is_empty() { return true }
+  if a[..4] != b[..4] { return a[..4] < b[..4] }
+  if a.size == b.size { a < b } else { a.size > b.size }
 }
