@@ -13,10 +13,13 @@
 5. A label says what its chain shows, and every link of that chain is in the register.
 6. Narrowing to a village shows all the relatives who live there, and nobody else.
 7. A register that contradicts itself is refused, with the line to mend, and is never guessed at. The file is never changed.
+8. Of two people who are otherwise level in a list, the one whom the register shows to be older comes first, whatever the order of its rows. They're level if they're equally close, in the same part of a family, or namesakes who fit a search equally well.
+9. Age never puts a more distant relative before a closer one.
 
 ## Other rules
 - A way is any chain that has nobody twice, and doesn't take two steps in a row within one couple and their children. So "father's wife" isn't a second way to be a mother. Ways are found ten at a time, with no limit.
-- Equally close ways come in no promised order. Equally close relatives are listed eldest first.
+- Equally close ways come in no promised order.
+- People who are level and have the same date, the same year alone or no date are in the order of their rows. But in a family, a father comes before a mother, full siblings before a father's other children, and those before a mother's. Godparents come as their cell names them, and spouses and children's other parents as the register first ties them.
 - Anyone whom a chain reaches, however long, is a relative. Anyone else is labeled "no known tie".
 - When the closest tie isn't by blood, the closest one that is follows it: "husband; also second cousin".
 - Two people with one parent in common, where either's other parent isn't recorded, are plain brothers or sisters, and their chain says that it may be full or half. Like half siblings, they're two steps apart.
@@ -27,4 +30,4 @@
 - A person has at most one village. Someone with none is listed only under "All villages".
 - Until someone is pinned, a family's labels open from the point of view of the person whose family it is.
 - A new pin drops the earlier pin's lists and chains from the screens that Esc goes back to.
-- A register is refused for a blank or repeated id, a blank name, an unreadable sex or date, a tie to an unknown id or to oneself, a female father or a male mother, or someone who is their own ancestor. Dates only sort and describe people, and aren't compared with each other.
+- A register is refused for a blank or repeated id, a blank name, an unreadable sex or date, a tie to an unknown id or to oneself, a female father or a male mother, or someone who is their own ancestor. Dates only sort and describe people, so none is refused for disagreeing with another.

@@ -35,6 +35,8 @@ It's a CSV file in UTF-8, with a row for each person, in any order. It's only re
 
 All eleven headings have to be there, and other columns are ignored. Only `id` and `name` have to be filled in. The last four columns hold ids. Put `;` between several nicknames, spouses or godparents. A marriage needs to be in only one of its two rows. Leave an unknown parent blank, since a row called "unknown" would make all its children siblings. If the file has mistakes, they're listed with their lines, and nothing is shown.
 
+A date is a full one, like `1979-04-02`, or a year alone. Equally close relatives, people in the same part of a family, and namesakes in a search are listed eldest first, by the full date, though the screens show just the year. Someone with only a year comes after those with a full date in that year, and before anyone born in a later year. Someone with no date of birth comes last.
+
 With 24,000 people, pinning someone or opening a label usually takes about a tenth of a second.
 
 ## What's proved and what's tested
@@ -46,5 +48,6 @@ Proved, for every register:
 
 Only tested:
 - That every link of a chain is in the register, that the closest way comes first, that every other way is listed once, and that no relative is left out. These are compared with a model that tries every chain, in generated registers of eight people.
+- That each list of people is in order of age where they're otherwise level. Searches, families and relatives are compared with a model, in generated registers with full dates, years alone and blanks.
 - The words of the labels, such as which cousin and how many times removed, and putting them on the screen.
 - Reading and refusing registers, finding names, and the keys.

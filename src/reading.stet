@@ -86,8 +86,8 @@ fn Loader.add_person(edit self, row: Row) {
     name: row.cell("name"),
     nicknames: row.list("nicknames"),
     sex: @read_sex(row),
-    born: @read_year(row, "born"),
-    died: @read_year(row, "died"),
+    born: @read_date(row, "born"),
+    died: @read_date(row, "died"),
     village: @read_village(row),
   }
 
@@ -115,11 +115,11 @@ fn Loader.read_sex(edit self, row: Row) -> Sex {
   }
 }
 
-fn Loader.read_year(edit self, row: Row, column: Str) -> Int? {
+fn Loader.read_date(edit self, row: Row, column: Str) -> RecordedDate? {
   cell = row.cell(column)
   if cell.is_empty() { return none }
-  if time.Date.parse(cell) is some(date) { return Int(date.year) }
-  if cell.size == 4 and cell.parse_digits(10) is some(year) { return Int(year) }
+  if time.Date.parse(cell) is some(date) { return :on(date) }
+  if cell.size == 4 and cell.parse_digits(10) is some(year) { return :in_year(Int(year)) }
   @complain(row, "{column} has to be like 1950 or 1950-03-27, or blank, and not \"{cell}\"")
   none
 }

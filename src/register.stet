@@ -11,6 +11,9 @@ pub type Id = index of Register.people
 pub type Village = index of Register.villages
 pub type Sex = male | female | unknown
 
+// A date, as exactly as the register gives it.
+pub type RecordedDate = on(time.Date) | in_year(time.Year)
+
 // A parent is none if the register doesn't say who it was.
 pub data Parents { father: Id? = none, mother: Id? = none }
 
@@ -18,8 +21,8 @@ pub type Person {
   pub readonly name: Text,
   pub readonly nicknames: List<Text>,
   pub readonly sex: Sex,
-  pub readonly born: Int?,
-  pub readonly died: Int?,
+  pub readonly born: RecordedDate?,
+  pub readonly died: RecordedDate?,
   pub readonly village: Village?,
   pub readonly parents: Parents = Parents {},
   pub readonly children: List<Id> = [],
@@ -30,6 +33,13 @@ pub type Person {
 
 // The people and the villages are in the order in which the file first names them.
 pub type Register { pub readonly people: List<Person> = [], pub readonly villages: List<Text> = [] }
+
+pub fn RecordedDate.year(self) -> time.Year {
+  match self {
+    :on(date) => date.year
+    :in_year(year) => year
+  }
+}
 
 pub fn Parents.known(self) -> List<Id> { [@father, @mother].filter_map(parent => parent) }
 
@@ -50,11 +60,18 @@ pub fn Person.full_name(self) -> Text {
   if @nicknames.is_empty() { @name } else { "{@name} “{@nicknames.join(", ")}”" }
 }
 
-// A key that sorts the eldest first, and last those whose birth isn't recorded.
-pub fn Person.birth_order(self) -> Int { @born else Int.max_value() }
+// A key that sorts the eldest first, such as 1950_03_27. A year alone follows that year's full
+// dates, and those whose birth isn't recorded come last.
+pub fn Person.birth_order(self) -> Int {
+  match @born {
+    some(:on(date)) => date.year * 10_000 + date.month * 100 + date.day
+    some(:in_year(year)) => year * 10_000 + 9999
+    none => Int.max_value()
+  }
+}
 
 pub fn Person.years(self) -> Text {
-  match (@born, @died) {
+  match (@born?.year(), @died?.year()) {
     (some(born), some(died)) => "{born}–{died}"
     (some(born), none) => "{born}"
     (none, some(died)) => "?–{died}"

@@ -214,6 +214,19 @@ test "twins keep the order of their rows" {
   expect browser.listed() == "Ana Vera Jelena Nada"
 }
 
+test "in a family, those born on one day keep the order in which their ties are recorded" {
+  var browser = Browser.with_rows([
+    parents_rows,
+    "iva,Iva Ilić,,F,1979-12-20,,Vrelo,marko,,,",
+    jelena_row,
+    "{ana_row}sava; rada",
+    "rada,Rada Marić,,F,1956-02-11,,Vrbak,,,,",
+    "sava,Sava Kovač,,M,1956-02-11,,Vrbak,,,,",
+  ])
+  browser.press("ana\r")
+  expect browser.listed() == "Ana Marko Nada Jelena Iva Sava Rada"
+}
+
 test "godparents are listed eldest first, but after a younger sister" {
   var browser = Browser.with_rows([
     parents_rows,
