@@ -45,9 +45,10 @@ Proved, for every register:
 - The part of a chain that's named by a blood word, such as "cousin", has only parents, children and siblings in it.
 - No chain that's found by blood, whether the closest or a later one, passes through a godparent or a marriage.
 - Narrowing a list to a village keeps everyone in it who lives there, and nobody else.
+- Relatives are sorted by the distances that were found for them, whatever their ages, and a family by its parts. Among those who are level in either, nobody is sorted after someone whose date of birth is certainly later. Finding the distances and reading the dates are only tested.
 
 Only tested:
 - That every link of a chain is in the register, that the closest way comes first, that every other way is listed once, and that no relative is left out. These are compared with a model that tries every chain, in generated registers of eight people.
-- That each list of people is in order of age where they're otherwise level. Searches, families and relatives are compared with a model, in generated registers with full dates, years alone and blanks.
+- The rest of the order by age: namesakes in a search, where a year alone or no date comes, and equal dates. The whole order of searches, families and narrowed relatives is compared with a model, in generated registers with full dates, years alone and blanks.
 - The words of the labels, such as which cousin and how many times removed, and putting them on the screen.
 - Reading and refusing registers, finding names, and the keys.

@@ -5,6 +5,15 @@ import ./ties { Chain, Step, Tie, siblinghood_of, steps_from }
 // Returns a chain from this person to each member of their family, and first one to themselves.
 // Someone who has two roles, such as a brother who's also a godfather, is listed for each.
 pub fn members(register: Register, id: Id) -> List<Chain> {
+  claim every later in 1..result.size, earlier in 1..later {
+    section(result[earlier]) <= section(result[later])
+      and if section(result[earlier]) == section(result[later]) {
+        not register.people[result[later].end()].is_older_than(
+          register.people[result[earlier].end()]
+        )
+      }
+  }
+
   direct = steps_from(register, id).map(step => Chain { start: id, steps: [step] })
   var chains = direct + siblings_through_one_parent(register, id)
   chains.sort_by(chain => (section(chain), register.people[chain.end()].birth_order()))

@@ -60,6 +60,15 @@ pub fn Person.full_name(self) -> Text {
   if @nicknames.is_empty() { @name } else { "{@name} “{@nicknames.join(", ")}”" }
 }
 
+// Whether the register shows this person to be the elder. A year alone could be any day in it.
+pub spec fn Person.is_older_than(self, other: Person) -> Bool {
+  match (@born, other.born) {
+    (some(:on(own)), some(:on(others))) => own < others
+    (some(own), some(others)) => own.year() < others.year()
+    else => false
+  }
+}
+
 // A key that sorts the eldest first, such as 1950_03_27. A year alone follows that year's full
 // dates, and those whose birth isn't recorded come last.
 pub fn Person.birth_order(self) -> Int {

@@ -24,14 +24,34 @@ pub fn Viewpoint.routes(self, scope: Scope) -> read Routes {
 
 // Returns the closest relatives first, and among equals the eldest.
 pub fn closest_first(register: Register, routes: Routes) -> List<Id> {
+  claim every later in 0..result.size, earlier in 0..later {
+    routes.distance_to(result[earlier]) is some(first)
+      and routes.distance_to(result[later]) is some(second)
+      and first <= second
+      and if first == second {
+        not register.people[result[later]].is_older_than(register.people[result[earlier]])
+      }
+  }
+
   var found = List<(Distance, Int, Id)>()
   for id: Id, person in register.people {
+    invariant every entry in found { entry.1 == register.people[entry.2].birth_order() }
+
     if id != routes.start and routes.distance_to(id) is some(distance) {
       found.push((distance, person.birth_order(), id))
     }
   }
 
   found.sort()
+  prove every later in 0..found.size, earlier in 0..later {
+    if found[earlier].0 == found[later].0 { found[earlier].1 <= found[later].1 }
+  }
+
+  prove every entry in found { routes.distance_to(entry.2) == entry.0 }
+  prove every a in found, b in found {
+    if register.people[a.2].is_older_than(register.people[b.2]) { a.1 < b.1 }
+  }
+
   found.map(((_, _, id)) => id)
 }
 
