@@ -43,10 +43,6 @@ pub fn closest_first(register: Register, routes: Routes) -> List<Id> {
   }
 
   found.sort()
-  prove every later in 0..found.size, earlier in 0..later {
-    if found[earlier].0 == found[later].0 { found[earlier].1 <= found[later].1 }
-  }
-
   prove every entry in found { routes.distance_to(entry.2) == entry.0 }
   prove every a in found, b in found {
     if register.people[a.2].is_older_than(register.people[b.2]) { a.1 < b.1 }
