@@ -1,9 +1,7 @@
 # Notes
 
 ## Open questions about the spec
-- **What does a register look like?** The spec gives no format. It's a CSV file with a row for each person, so that it can be kept in a spreadsheet.
-- **Which tie is "closest"?** The one with the fewest steps. A parent, a child, a full sibling or a spouse is one step, and a godparent or a godchild is three. So a wife is a wife before she's a cousin, and an aunt is an aunt before she's a godmother. Between equals, the one with fewer links outside blood wins. This isn't canon law's count of degrees.
-- **Which village is "next"?** A register has no map, so he can narrow to any one village. They're offered in the order in which the register first names them.
+None.
 
 ## Rules that must always hold
 1. Nobody is called a half-brother or half-sister (or a half-uncle, or a half cousin) unless the other parents are both recorded, and differ.
@@ -17,6 +15,9 @@
 9. Age never puts a more distant relative before a closer one.
 
 ## Other rules
+- A register is a CSV file with a row for each person, so that it can be kept in a spreadsheet.
+- The closest tie is the one with the fewest steps. A parent, a child, a full sibling or a spouse is one step, and a godparent or a godchild is three. So a wife is a wife before she's a cousin, and an aunt is an aunt before she's a godmother. Between equals, the one with fewer links outside blood wins. This isn't canon law's count of degrees.
+- A register has no map, so "the next village" is any one that's picked from a menu. They're offered in the order in which the register first names them.
 - A way is any chain that has nobody twice, and doesn't take two steps in a row within one couple and their children. So "father's wife" isn't a second way to be a mother. Ways are found ten at a time, with no limit.
 - Equally close ways come in no promised order.
 - People who are level and have the same date, the same year alone or no date are in the order of their rows. But in a family, a father comes before a mother, full siblings before a father's other children, and those before a mother's. Godparents come as their cell names them, and spouses and children's other parents as the register first ties them.
