@@ -138,39 +138,30 @@ fn Loader.read_village(edit self, row: Row) -> Village? {
 }
 
 fn Loader.add_ties(edit self, row: Row, id: Id) {
-  @register.people[id].parents = Parents {
-    father: @add_parent(row, id, "father", :male),
-    mother: @add_parent(row, id, "mother", :female),
-  }
-
-  // It's enough for one of the two rows to record a marriage.
+  @add_parent(row, id, "father", :male)
+  @add_parent(row, id, "mother", :female)
   for key in row.list("spouses") {
-    spouse = @look_up(row, id, "spouse", key) else continue
-    @register.people[id].spouses.push_unique(spouse)
-    @register.people[spouse].spouses.push_unique(id)
+    if @look_up(row, id, "spouse", key) is some(spouse) { @register.add_marriage(id, spouse) }
   }
 
   for key in row.list("godparents") {
     godparent = @look_up(row, id, "godparent", key) else continue
-    @register.people[id].godparents.push(godparent)
-    @register.people[godparent].godchildren.push(id)
+    @register.add_godparent(id, godparent)
   }
 }
 
-// Being named as a father or a mother settles a sex that was left blank. So nobody can be both.
-fn Loader.add_parent(edit self, row: Row, child: Id, column: Str, sex: Sex) -> Id? {
+// Nobody can be both a father and a mother.
+fn Loader.add_parent(edit self, row: Row, child: Id, column: Str, sex: Sex) {
   key = row.cell(column)
-  if key.is_empty() { return none }
-  parent = try @look_up(row, child, column, key)
+  if key.is_empty() { return }
+  parent = @look_up(row, child, column, key) else return
   recorded = @register.people[parent].sex
   if recorded != :unknown and recorded != sex {
     @complain(row, "the {column} \"{key}\" is {recorded.name} elsewhere in the register")
-    return none
+    return
   }
 
-  @register.people[parent].sex = sex
-  @register.people[parent].children.push(child)
-  parent
+  @register.add_parent(child, parent, sex)
 }
 
 fn Loader.look_up(edit self, row: Row, own_id: Id, role: Str, key: Str) -> Id? {

@@ -33,6 +33,89 @@ pub type Person {
 
 // The people and the villages are in the order in which the file first names them.
 pub type Register { pub readonly people: List<Person> = [], pub readonly villages: List<Text> = [] }
+  // A father is a man, a mother is a woman, and each is someone else in the register.
+  claim every id: Id, person in @people {
+    if person.parents.father is some(father) {
+      are_other(@people, id, father) and @people[father].sex == :male
+    }
+  }
+  claim every id: Id, person in @people {
+    if person.parents.mother is some(mother) {
+      are_other(@people, id, mother) and @people[mother].sex == :female
+    }
+  }
+  // Each tie is recorded at both of its ends.
+  claim every id: Id, person in @people {
+    (if person.parents.father is some(father) { @people[father].children.has(id) })
+      and (if person.parents.mother is some(mother) { @people[mother].children.has(id) })
+  }
+  claim every id: Id, person in @people {
+    every child in person.children {
+      are_other(@people, id, child) and @people[child].parents.has(id)
+    }
+  }
+  claim every id: Id, person in @people {
+    every spouse in person.spouses {
+      are_other(@people, id, spouse) and @people[spouse].spouses.has(id)
+    }
+  }
+  claim every id: Id, person in @people {
+    every godparent in person.godparents {
+      are_other(@people, id, godparent) and @people[godparent].godchildren.has(id)
+    }
+  }
+  claim every id: Id, person in @people {
+    every godchild in person.godchildren {
+      are_other(@people, id, godchild) and @people[godchild].godparents.has(id)
+    }
+  }
+  // No tie is recorded twice.
+  claim every person in @people {
+    has_no_repeats(person.children)
+      and has_no_repeats(person.spouses)
+      and has_no_repeats(person.godparents)
+      and has_no_repeats(person.godchildren)
+  }
+
+spec fn are_other(people: [Person], id: Id, other: Id) -> Bool {
+  Int(other) < people.size and other != id
+}
+
+pub spec fn has_no_repeats<T: Exact>(items: [T]) -> Bool { items.all_distinct(item => item) }
+
+pub spec fn Register.has(self, id: Id) -> Bool { Int(id) < @people.size }
+
+// Being named as a father or a mother settles a sex that was left blank.
+fn Register.add_parent(edit self, child: Id, parent: Id, sex: Sex) {
+  require child != parent and sex != :unknown
+  require @people[parent].sex == :unknown or @people[parent].sex == sex
+
+  edit place = if sex == :male {
+    @people[child].parents.father
+  } else {
+    @people[child].parents.mother
+  }
+
+  if place is not none { panic("a row is read once") }
+  place = parent
+  @people[parent].sex = sex
+  @people[parent].children.push(child)
+}
+
+// It's enough for one of the two rows to record a marriage.
+fn Register.add_marriage(edit self, a: Id, b: Id) {
+  require a != b
+
+  @people[a].spouses.push_unique(b)
+  @people[b].spouses.push_unique(a)
+}
+
+fn Register.add_godparent(edit self, child: Id, godparent: Id) {
+  require child != godparent and not @people[child].godparents.has(godparent)
+
+  @people[child].godparents.push(godparent)
+  @people[godparent].godchildren.push(child)
+}
 
 pub fn RecordedDate.year(self) -> time.Year {
   match self {
