@@ -178,11 +178,17 @@ fn Loader.look_up(edit self, row: Row, own_id: Id, role: Str, key: Str) -> Id? {
   id
 }
 
+// Reports each circle of people who would be each other's ancestors, on the first of their lines.
 fn Loader.check_ancestry(edit self, rows: [Row]) {
   ancestry =
     Graph.of_lists(@register.people.map(person => person.parents.known().map(id => Int(id))))
-  _ = ancestry.reverse_toposort() catch cycle {
-    keys = cycle.nodes.map(node => "\"{rows[node].cell("id")}\"")
-    @complain(rows[cycle.nodes[0]], "these would be their own ancestors: {keys.join(", ")}")
+  var circles = Map<Int, List<Int>>()
+  for at, circle in ancestry.cycles() {
+    if circle is some(number) { circles.get_or_insert(number, []).push(at) }
+  }
+
+  for _, members in circles {
+    keys = members.map(at => "\"{rows[at].cell("id")}\"")
+    @complain(rows[members[0]], "these would be their own ancestors: {keys.join(", ")}")
   }
 }

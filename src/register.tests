@@ -104,3 +104,21 @@ test "nobody is their own ancestor" {
   expect problems(family_csv("d,,a\na,,b\nb,,,c\nc,,a"))
     == ["3: these would be their own ancestors: \"a\", \"b\", \"c\""]
 }
+
+test "each circle of ancestors is reported, on its first line" {
+  expect problems(family_csv("kid,,b\na,,b\nb,,a\nc,,d\nd,,c")) == [
+    "3: these would be their own ancestors: \"a\", \"b\"",
+    "5: these would be their own ancestors: \"c\", \"d\"",
+  ]
+}
+
+test "two columns for one fact, or a row with a cell too many or too few, aren't guessed at" {
+  expect problems(headings.replace("\n", ",Father\n")) == ["1: two columns have the same name"]
+  expect problems(headings + each("a,Ana,,\n", "a,Ana,,,,,,,,,,b\n"))
+    == ["2: a row has a different number of cells than the header"]
+}
+
+test "a problem's line counts the line breaks inside a cell" {
+  expect problems(headings + "a,Ana,\"Anka\nNana\",,,,,,,,\nb,,,,,,,,,,\n")
+    == ["4: the name is blank"]
+}
