@@ -1,5 +1,5 @@
 // The direct ties between two people, and the chains that are made of them.
-import ./register { Id, Parents, Register }
+import ./register { Id, Parents, Person, Register, has_no_repeats }
 
 pub table Kind  | title: Str {
   blood         | "blood"
@@ -72,6 +72,10 @@ pub type Siblinghood = full | half | uncertain | unrelated
 pub spec fn are_same(a: Id?, b: Id?) -> Bool { a is some(x) and b is some(y) and x == y }
 pub spec fn are_known_to_differ(a: Id?, b: Id?) -> Bool { a is some(x) and b is some(y) and x != y }
 
+pub spec fn are_full_siblings(a: Parents, b: Parents) -> Bool {
+  are_same(a.father, b.father) and are_same(a.mother, b.mother)
+}
+
 pub spec fn are_half_siblings(a: Parents, b: Parents) -> Bool {
   (are_same(a.father, b.father) and are_known_to_differ(a.mother, b.mother))
     or (are_same(a.mother, b.mother) and are_known_to_differ(a.father, b.father))
@@ -79,7 +83,7 @@ pub spec fn are_half_siblings(a: Parents, b: Parents) -> Bool {
 
 pub fn siblinghood(a: Parents, b: Parents) -> Siblinghood {
   claim (result == :half) == are_half_siblings(a, b)
-  claim (result == :full) == (are_same(a.father, b.father) and are_same(a.mother, b.mother))
+  claim (result == :full) == are_full_siblings(a, b)
 
   shares_father = a.father is not none and a.father == b.father
   shares_mother = a.mother is not none and a.mother == b.mother
@@ -92,28 +96,128 @@ pub fn siblinghood_of(register: Register, a: Id, b: Id) -> Siblinghood {
   siblinghood(register.people[a].parents, register.people[b].parents)
 }
 
+pub spec fn is_child_of(person: Person, parent: Id) -> Bool {
+  person.parents.father == parent or person.parents.mother == parent
+}
+
+// Whether the register has this tie. It reads only what a row says of its own person: their father,
+// mother, spouses and godparents.
+pub spec fn is_recorded(register: Register, from: Id, step: Step) -> Bool {
+  if not register.has(from) or not register.has(step.to) or from == step.to { return false }
+  own = register.people[from]
+  other = register.people[step.to]
+  match step.tie {
+    :parent => is_child_of(own, step.to)
+    :child => is_child_of(other, from)
+    :sibling => are_full_siblings(own.parents, other.parents)
+    :spouse => own.spouses.has(step.to)
+    :co_parent => not own.spouses.has(step.to) and any _child: Id, child in register.people {
+      is_child_of(child, from) and is_child_of(child, step.to)
+    }
+    :godparent => own.godparents.has(step.to)
+    :godchild => other.godparents.has(from)
+  }
+}
+
 // Returns each direct tie that a person has, once.
 pub fn steps_from(register: Register, id: Id) -> List<Step> {
-  person = register.people[id]
-  var steps: List<Step> = person.parents.known().map(to => Step { tie: :parent, to })
-  if person.parents.father is some(father) {
-    for to in register.people[father].children {
-      if to != id and siblinghood_of(register, id, to) == :full {
-        steps.push(Step { tie: :sibling, to })
-      }
-    }
+  claim every step in result { is_recorded(register, id, step) }
+  claim every step: Step {
+    if is_recorded(register, id, step) { result.has(step) }
   }
 
-  for to in person.spouses { steps.push(Step { tie: :spouse, to }) }
-  for child in person.children {
+  claim has_no_repeats(result)
+
+  person = register.people[id]
+  var steps: List<Step> = person.parents.known().map(to => Step { tie: :parent, to })
+  add_siblings(register, id, edit steps)
+  add_each(:spouse, person.spouses, edit steps)
+  add_co_parents(register, id, edit steps)
+  add_each(:child, person.children, edit steps)
+  add_each(:godparent, person.godparents, edit steps)
+  add_each(:godchild, person.godchildren, edit steps)
+  steps
+}
+
+fn add_each(tie: Tie, people: [Id], edit steps: List<Step>) {
+  proved require has_no_repeats(people) and has_no_repeats(steps)
+  proved require every step in steps { step.tie != tie }
+  claim has_no_repeats(steps)
+  claim every step: Step {
+    steps.has(step) == ((old steps).has(step) or (step.tie == tie and people.has(step.to)))
+  }
+
+  for at, to in people {
+    invariant steps == old steps + people[..at].map(each => Step { tie, to: each })
+
+    steps.push(Step { tie, to })
+  }
+}
+
+fn add_siblings(register: Register, id: Id, edit steps: List<Step>) {
+  proved require has_no_repeats(steps) and every step in steps { step.tie != :sibling }
+  claim has_no_repeats(steps)
+  claim every step: Step {
+    steps.has(step)
+      == ((old steps).has(step) or (step.tie == :sibling and is_recorded(register, id, step)))
+  }
+
+  father = register.people[id].parents.father else return
+  children = register.people[father].children
+  for at, to in children {
+    invariant has_no_repeats(steps)
+    invariant every step: Step {
+      steps.has(step)
+        == ((old steps).has(step)
+          or (step.tie == :sibling
+            and is_recorded(register, id, step)
+            and children[..at].has(step.to)))
+    }
+
+    if to != id and siblinghood_of(register, id, to) == :full {
+      steps.push(Step { tie: :sibling, to })
+    }
+  }
+}
+
+fn add_co_parents(register: Register, id: Id, edit steps: List<Step>) {
+  proved require has_no_repeats(steps)
+  claim has_no_repeats(steps)
+  claim every step: Step {
+    steps.has(step)
+      == ((old steps).has(step) or (step.tie == :co_parent and is_recorded(register, id, step)))
+  }
+
+  person = register.people[id]
+  for at, child in person.children {
+    invariant has_no_repeats(steps)
+    invariant every step: Step {
+      steps.has(step)
+        == ((old steps).has(step)
+          or (step.tie == :co_parent
+            and step.to != id
+            and not person.spouses.has(step.to)
+            and any each in person.children[..at] { is_child_of(register.people[each], step.to) }))
+    }
+
     to = register.people[child].parents.other_than(id) else continue
     if not person.spouses.has(to) { steps.push_unique(Step { tie: :co_parent, to }) }
   }
 
-  for to in person.children { steps.push(Step { tie: :child, to }) }
-  for to in person.godparents { steps.push(Step { tie: :godparent, to }) }
-  for to in person.godchildren { steps.push(Step { tie: :godchild, to }) }
-  steps
+  prove every child: Id, other in register.people {
+    if is_child_of(other, id) { person.children.has(child) }
+  }
+
+  prove every _child: Id, other in register.people {
+    every to: Id {
+      if is_child_of(other, id)
+          and is_child_of(other, to)
+          and to != id
+          and not person.spouses.has(to) {
+        steps.has(Step { tie: :co_parent, to })
+      }
+    }
+  }
 }
 
 // Returns whether going from `from` by `first` and then by `second` stays within one couple and
