@@ -40,12 +40,14 @@ pub type RelativesScreen {
 }
 
 pub type WaysScreen {
+  register: Frozen<Register>,
   pub readonly start: Id,
   pub readonly goal: Id,
   pub readonly ways: Frozen<Ways>,
   pub readonly selected: Size = 0,
   pub selected_person: Size = 0,  // a position in the selected way's chain
 }
+  claim @ways.are_between(@register.value, @start, @goal)
 
 // What a key can ask for, apart from changes within one screen.
 pub type Action = find | open_family(Id) | pin(Id) | list_relatives | open_ways(Id) | back
@@ -78,7 +80,7 @@ pub fn App.apply(edit self, action: Action) {
     }
     :open_ways(goal) => if @labeled_from() is some(start) {
       scope: Scope = if @screen is :relatives(list) { list.scope } else { :any_tie }
-      @open(:ways(WaysScreen.new(@register.value, start, goal, scope)))
+      @open(:ways(WaysScreen.new(@register, start, goal, scope)))
     }
     :back => if @history.pop() is some(earlier) { @screen = earlier }
   }
@@ -126,19 +128,19 @@ pub fn RelativesScreen.count_in(self, register: Register, village: Village?) -> 
   relatives.living_in(register, @in_any_village.value, village).size
 }
 
-fn WaysScreen.new(register: Register, start: Id, goal: Id, scope: Scope) -> WaysScreen {
-  var ways = Ways.new(register, Routes.new(register, start, scope), goal)
-  ways.find_up_to(register, ways_per_batch)
-  WaysScreen { start, goal, ways: Frozen.of(ways) }
+fn WaysScreen.new(register: Frozen<Register>, start: Id, goal: Id, scope: Scope) -> WaysScreen {
+  var ways = Ways.new(register.value, Routes.new(register.value, start, scope), goal)
+  ways.find_up_to(register.value, ways_per_batch)
+  WaysScreen { register, start, goal, ways: Frozen.of(ways) }
 }
 
-pub fn WaysScreen.switch_scope(edit self, register: Register) {
-  self = WaysScreen.new(register, @start, @goal, @ways.scope().other())
+pub fn WaysScreen.switch_scope(edit self) {
+  self = WaysScreen.new(@register, @start, @goal, @ways.scope().other())
 }
 
-pub fn WaysScreen.select(edit self, register: Register, way: Size) {
+pub fn WaysScreen.select(edit self, way: Size) {
   (@selected, @selected_person) = (way, 0)
   if way + 1 == @ways.found.size {
-    @ways.edit_value(ways => ways.find_up_to(register, ways.found.size + ways_per_batch))
+    @ways.edit_value(ways => ways.find_up_to(@register.value, ways.found.size + ways_per_batch))
   }
 }

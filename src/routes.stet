@@ -1,14 +1,27 @@
 // Finds the closest chain from one person to everyone else, by Dijkstra's algorithm.
+part routes_proof
+
 import ./register { Id, Register }
-import ./ties { Chain, Distance, Step, Tie, is_by_birth, is_detour, steps_from }
+import ./ties { Chain, Distance, Step, Tie, is_by_birth, is_detour, is_recorded, steps_from }
 
 pub type Scope = any_tie | blood_only
 
 pub fn Scope.allows(self, tie: Tie) -> Bool { self == :any_tie or tie.kind == :blood }
 
-// A chain by blood never passes through a godparent or a marriage.
+// A chain by blood never passes through a godparent or a marriage. Nor does it go up or across once
+// it has turned down, since having a child in common doesn't make people blood relatives.
 pub spec fn stays_within(scope: Scope, steps: [Step]) -> Bool {
-  scope == :any_tie or every step in steps { is_by_birth(step.tie) }
+  scope == :any_tie
+    or ((every step in steps { is_by_birth(step.tie) })
+      and every at in 1..steps.size { steps[at - 1].tie == :parent or steps[at].tie == :child })
+}
+
+// Whether the register has this chain between these two people, and it's within the scope.
+pub spec fn connects(register: Register, scope: Scope, chain: Chain, start: Id, end: Id) -> Bool {
+  chain.start == start
+    and chain.end() == end
+    and chain.is_in(register)
+    and stays_within(scope, chain.steps)
 }
 
 pub fn Scope.other(self) -> Scope {
@@ -27,23 +40,38 @@ data Visit { distance: Distance, arrival: Arrival? }
 // `at_least` is `distance`, plus the least that's left to go if the search has a goal.
 data Queued { stop: Stop, distance: Distance, at_least: Distance }
 
-pub type Routes { pub readonly start: Id, pub readonly scope: Scope, visits: Map<Stop, Visit> }
-  claim @scope == :any_tie or every _, visit in @visits {
-    if visit.arrival is some(arrival) { is_by_birth(arrival.tie) }
-  }
+// What a search has found. If it had a goal, it may have stopped before it came to everyone.
+type Tree { register: ProofOnly<Register>, scope: Scope, origin: Stop, visits: Map<Stop, Visit> }
+  claim is_tree(@register, @scope, @origin, @visits)
+
+pub type Routes {
+  pub readonly register: ProofOnly<Register>,
+  pub readonly start: Id,
+  pub readonly scope: Scope,
+  tree: Tree,
+}
+  claim @register.has(@start)
+  claim @tree.register == @register
+    and @tree.scope == @scope
+    and @tree.origin == Stop { person: @start }
 
 pub fn Routes.new(register: Register, start: Id, scope: Scope) -> Routes {
-  claim result.scope == scope and result.start == start
+  require Int(start) < register.people.size
+  claim result.register == register and result.scope == scope and result.start == start
 
-  search(register, Chain { start }, scope, none)
+  Routes {
+    register: proof_only(register),
+    start,
+    scope,
+    tree: search(register, Chain { start }, scope, none),
+  }
 }
 
 // Returns the closest chain that starts with `beginning`, passes nobody twice and ends at the
 // person whose routes these are.
 pub fn Routes.finish(self, register: Register, beginning: Chain) -> Chain? {
-  claim if result is some(chain) and stays_within(@scope, beginning.steps) {
-    stays_within(@scope, chain.steps)
-  }
+  proved require beginning.is_in(register) and stays_within(@scope, beginning.steps)
+  claim if result is some(chain) { connects(register, @scope, chain, beginning.start, @start) }
 
   rest = try search(register, beginning, @scope, self).chain_to(@start)
   Chain { start: beginning.start, steps: beginning.steps + rest.steps }
@@ -51,8 +79,10 @@ pub fn Routes.finish(self, register: Register, beginning: Chain) -> Chain? {
 
 // Searches on from the end of `beginning`, and keeps clear of the people in it. Given the routes
 // from a goal, it uses them to head there (A*), and stops on arriving.
-fn search(register: Register, beginning: Chain, scope: Scope, from_goal: Routes?) -> Routes {
-  claim result.scope == scope and result.start == beginning.end()
+fn search(register: Register, beginning: Chain, scope: Scope, from_goal: Routes?) -> Tree {
+  proved require beginning.is_in(register) and stays_within(scope, beginning.steps)
+  claim result.register == register and result.scope == scope
+  claim result.origin == stop_at_end(scope, beginning)
 
   passed = Set.of(List.filled_by(beginning.steps.size + 1, at => beginning.person_at(at)))
   origin = if beginning.steps.last() is some(last) {
@@ -65,10 +95,14 @@ fn search(register: Register, beginning: Chain, scope: Scope, from_goal: Routes?
   visits[origin] = Visit { distance: Distance {}, arrival: none }
   queue.push(Queued { stop: origin, distance: Distance {}, at_least: Distance {} }, is_nearer)
   while queue.pop(is_nearer) is some(here) {
+    invariant is_tree(register, scope, origin, visits)
+
     if here.stop.person == from_goal?.start { break }
     visit = visits.get(here.stop) else panic("a stop is queued when it's visited")
     if visit.distance < here.distance { continue }  // A better way was found while this waited.
     for step in steps_from(register, here.stop.person) {
+      invariant is_tree(register, scope, origin, visits) and visits.has(here.stop)
+
       if not scope.allows(step.tie) or passed.has(step.to) { continue }
       stop = stop_after(scope, step)
       distance = here.distance.plus(step.tie.distance())
@@ -89,7 +123,7 @@ fn search(register: Register, beginning: Chain, scope: Scope, from_goal: Routes?
     }
   }
 
-  Routes { start: origin.person, scope, visits }
+  Tree { register: proof_only(register), scope, origin, visits }
 }
 
 fn is_nearer(a: Queued, b: Queued) -> Bool { a.at_least < b.at_least }
@@ -100,14 +134,14 @@ fn stop_after(scope: Scope, step: Step) -> Stop {
 
 // Returns none if the two aren't related.
 pub fn Routes.distance_to(self, person: Id) -> Distance? {
-  @visits.get(try @nearest_stop(person))?.distance
+  @tree.visits.get(try @tree.nearest_stop(person))?.distance
 }
 
 // How far it is back to the start from where `step` leads, at the least. It's none if no chain
 // could get there. A line of blood that's going down can only if it has come to an ancestor.
 pub fn Routes.least_distance_after(self, step: Step) -> Distance? {
   if stop_after(@scope, step).is_descending {
-    @visits.get(Stop { person: step.to })?.distance
+    @tree.visits.get(Stop { person: step.to })?.distance
   } else {
     @distance_to(step.to)
   }
@@ -115,19 +149,37 @@ pub fn Routes.least_distance_after(self, step: Step) -> Distance? {
 
 // Returns the closest chain, or none if the two aren't related.
 pub fn Routes.chain_to(self, person: Id) -> Chain? {
-  claim if result is some(chain) { stays_within(@scope, chain.steps) }
+  claim if result is some(chain) { connects(@register, @scope, chain, @start, person) }
+
+  @tree.chain_to(person)
+}
+
+fn Tree.chain_to(self, person: Id) -> Chain? {
+  claim if result is some(chain) {
+    leads(@register, @scope, @origin, chain.steps, person) and chain.start == @origin.person
+  }
 
   var stop = try @nearest_stop(person), steps = List<Step>()
   while @visits.get(stop)?.arrival is some(arrival) {
+    invariant @visits.has(stop) and leads(@register, @scope, stop, steps.reversed(), person)
+
+    proof leads_from_earlier(
+      @register,
+      @scope,
+      arrival.from,
+      Step { tie: arrival.tie, to: stop.person },
+      steps.reversed(),
+      person,
+    )
     steps.push(Step { tie: arrival.tie, to: stop.person })
     stop = arrival.from
   }
 
   steps.reverse()
-  Chain { start: @start, steps }
+  Chain { start: @origin.person, steps }
 }
 
-fn Routes.nearest_stop(self, person: Id) -> Stop? {
+fn Tree.nearest_stop(self, person: Id) -> Stop? {
   rising = Stop { person }
   falling = Stop { person, is_descending: true }
   match (@visits.get(rising)?.distance, @visits.get(falling)?.distance) {

@@ -47,6 +47,11 @@ pub fn Chain.person_at(self, position: Size) -> Id {
 
 pub fn Chain.end(self) -> Id { @person_at(@steps.size) }
 
+// Whether the register has each link of this chain.
+pub spec fn Chain.is_in(self, register: Register) -> Bool {
+  register.has(@start) and every at, step in @steps { is_recorded(register, @person_at(at), step) }
+}
+
 pub fn Chain.distance(self) -> Distance {
   var total = Distance {}
   for step in @steps { total = total.plus(step.tie.distance()) }

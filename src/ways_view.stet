@@ -18,9 +18,7 @@ fn show_ways(register: Register, edit screen: WaysScreen) -> Action? {
     ui.spacer()
   }
 
-  if ui.is_pressed(:char('b'), help: scope_help(screen.ways.scope())) {
-    screen.switch_scope(register)
-  }
+  if ui.is_pressed(:char('b'), help: scope_help(screen.ways.scope())) { screen.switch_scope() }
 
   action
 }
@@ -46,7 +44,7 @@ fn ways_panel(register: Register, edit screen: WaysScreen) {
       })
 
       ui.label(ways_count(screen), style: muted, align: :right)
-      if selected != screen.selected { screen.select(register, selected) }
+      if selected != screen.selected { screen.select(selected) }
     },
   )
 }
