@@ -47,7 +47,7 @@ pub type WaysScreen {
   pub readonly selected: Size = 0,
   pub selected_person: Size = 0,  // a position in the selected way's chain
 }
-  claim @ways.are_between(@register.value, @start, @goal)
+  claim @ways.are_between(@register.value, @start, @goal) and @ways.has_closest_first()
 
 // What a key can ask for, apart from changes within one screen.
 pub type Action = find | open_family(Id) | pin(Id) | list_relatives | open_ways(Id) | back

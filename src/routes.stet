@@ -2,7 +2,9 @@
 part routes_proof
 
 import ./register { Id, Register }
-import ./ties { Chain, Distance, Step, Tie, is_by_birth, is_detour, is_recorded, steps_from }
+import ./ties {
+  Chain, Distance, Step, Tie, is_by_birth, is_detour, is_recorded, length_of, steps_from, weight_of,
+}
 
 pub type Scope = any_tie | blood_only
 
@@ -54,6 +56,9 @@ pub type Routes {
   claim @tree.register == @register
     and @tree.scope == @scope
     and @tree.origin == Stop { person: @start }
+  claim every stop, visit in @tree.visits {
+    is_explored(@register, @scope, @start, @tree.visits, stop, visit)
+  }
 
 pub fn Routes.new(register: Register, start: Id, scope: Scope) -> Routes {
   require Int(start) < register.people.size
@@ -80,9 +85,15 @@ pub fn Routes.finish(self, register: Register, beginning: Chain) -> Chain? {
 // Searches on from the end of `beginning`, and keeps clear of the people in it. Given the routes
 // from a goal, it uses them to head there (A*), and stops on arriving.
 fn search(register: Register, beginning: Chain, scope: Scope, from_goal: Routes?) -> Tree {
+  spec is_whole = from_goal is none and beginning.steps.is_empty()
   proved require beginning.is_in(register) and stays_within(scope, beginning.steps)
   claim result.register == register and result.scope == scope
-  claim result.origin == stop_at_end(scope, beginning)
+  claim result.origin == stop_at(scope, beginning, beginning.steps.size)
+  claim if is_whole {
+    every stop, visit in result.visits {
+      is_explored(register, scope, beginning.start, result.visits, stop, visit)
+    }
+  }
 
   passed = Set.of(List.filled_by(beginning.steps.size + 1, at => beginning.person_at(at)))
   origin = if beginning.steps.last() is some(last) {
@@ -96,12 +107,40 @@ fn search(register: Register, beginning: Chain, scope: Scope, from_goal: Routes?
   queue.push(Queued { stop: origin, distance: Distance {}, at_least: Distance {} }, is_nearer)
   while queue.pop(is_nearer) is some(here) {
     invariant is_tree(register, scope, origin, visits)
+    invariant every entry in queue.items() {
+      visits.get(entry.stop) is some(known) and known.distance <= entry.distance
+    }
+
+    invariant if is_whole {
+      every stop, known in visits {
+        is_waiting(queue.items(), stop, known)
+          or is_explored(register, scope, beginning.start, visits, stop, known)
+      }
+    }
 
     if here.stop.person == from_goal?.start { break }
     visit = visits.get(here.stop) else panic("a stop is queued when it's visited")
     if visit.distance < here.distance { continue }  // A better way was found while this waited.
-    for step in steps_from(register, here.stop.person) {
-      invariant is_tree(register, scope, origin, visits) and visits.has(here.stop)
+    steps = steps_from(register, here.stop.person)
+    for done, step in steps {
+      invariant is_tree(register, scope, origin, visits) and visits.get(here.stop) == visit
+      invariant every entry in queue.items() {
+        visits.get(entry.stop) is some(known) and known.distance <= entry.distance
+      }
+
+      invariant if is_whole {
+        every stop, known in visits {
+          stop == here.stop
+            or is_waiting(queue.items(), stop, known)
+            or is_explored(register, scope, beginning.start, visits, stop, known)
+        }
+      }
+
+      invariant if is_whole {
+        every at in 0..done {
+          is_tried(register, scope, beginning.start, visits, here.stop, visit, steps[at])
+        }
+      }
 
       if not scope.allows(step.tie) or passed.has(step.to) { continue }
       stop = stop_after(scope, step)
@@ -133,9 +172,7 @@ fn stop_after(scope: Scope, step: Step) -> Stop {
 }
 
 // Returns none if the two aren't related.
-pub fn Routes.distance_to(self, person: Id) -> Distance? {
-  @tree.visits.get(try @tree.nearest_stop(person))?.distance
-}
+pub fn Routes.distance_to(self, person: Id) -> Distance? { @tree.distance_to(person) }
 
 // How far it is back to the start from where `step` leads, at the least. It's none if no chain
 // could get there. A line of blood that's going down can only if it has come to an ancestor.
@@ -151,17 +188,54 @@ pub fn Routes.least_distance_after(self, step: Step) -> Distance? {
 pub fn Routes.chain_to(self, person: Id) -> Chain? {
   claim if result is some(chain) { connects(@register, @scope, chain, @start, person) }
 
+  // Nobody whom a chain reaches is missed, and no chain in the register is closer.
+  claim every other: Chain {
+    if connects(@register, @scope, other, @start, person) {
+      result is some(chain) and length_of(chain.steps) <= length_of(other.steps)
+    }
+  }
+
+  // The distance that relatives are sorted by is this chain's.
+  claim match result {
+    some(chain) =>
+      @distance_to(person) is some(distance) and distance.length() == length_of(chain.steps)
+    none => @distance_to(person) is none
+  }
+
+  prove every other: Chain {
+    if connects(@register, @scope, other, @start, person) {
+      @distance_to(person) is some(distance) and distance.length() <= length_of(other.steps)
+    }
+  } by {
+    chain_is_covered(self, other, other.steps.size)
+  }
+
   @tree.chain_to(person)
 }
 
+fn Tree.distance_to(self, person: Id) -> Distance? {
+  @visits.get(try @nearest_stop(person))?.distance
+}
+
 fn Tree.chain_to(self, person: Id) -> Chain? {
+  claim terminates
+  claim (result is none) == (@distance_to(person) is none)
+  claim if result is some(chain) and @distance_to(person) is some(distance) {
+    length_of(chain.steps) <= distance.length()
+  }
+
   claim if result is some(chain) {
     leads(@register, @scope, @origin, chain.steps, person) and chain.start == @origin.person
   }
 
   var stop = try @nearest_stop(person), steps = List<Step>()
   while @visits.get(stop)?.arrival is some(arrival) {
+    decreases @visits.get(stop)?.distance.steps else 0
     invariant @visits.has(stop) and leads(@register, @scope, stop, steps.reversed(), person)
+    invariant @visits.get(stop) is some(visit)
+      and @distance_to(person) is some(distance)
+      and (visit.distance.steps + length_of(steps).0, visit.distance.links + length_of(steps).1)
+        <= distance.length()
 
     proof leads_from_earlier(
       @register,

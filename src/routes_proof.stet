@@ -1,13 +1,11 @@
-// Why a search finds only chains that the register has. Nothing here runs.
+// Why a search finds only chains that the register has, and the closest of them. Nothing here runs.
 part of routes
 
-// The stop that a chain has come to.
-spec fn stop_at_end(scope: Scope, chain: Chain) -> Stop {
-  if chain.steps.last() is some(last) {
-    stop_after(scope, last)
-  } else {
-    Stop { person: chain.start }
-  }
+// The stop that a chain has come to after this many steps.
+spec fn stop_at(scope: Scope, chain: Chain, count: Int) -> Stop {
+  require 0 <= count <= chain.steps.size
+
+  if count == 0 { Stop { person: chain.start } } else { stop_after(scope, chain.steps[count - 1]) }
 }
 
 // Whether a chain that has come to `stop` can go on by `step`.
@@ -41,11 +39,113 @@ proof fn leads_from_earlier(
 spec fn is_tree(register: Register, scope: Scope, origin: Stop, visits: Map<Stop, Visit>) -> Bool {
   visits.get(origin) == Visit { distance: Distance {}, arrival: none }
     and every stop, visit in visits {
-      match visit.arrival {
-        some(last) => visits.has(last.from)
+      visit.distance.steps >= 0 and visit.distance.links >= 0 and match visit.arrival {
+        some(last) => visits.get(last.from) is some(earlier)
+          and longer(earlier.distance.length(), last.tie) <= visit.distance.length()
           and can_take(register, scope, last.from, Step { tie: last.tie, to: stop.person })
           and stop == stop_after(scope, Step { tie: last.tie, to: stop.person })
         none => stop == origin
       }
     }
+}
+
+spec fn longer(length: (Int, Int), tie: Tie) -> (Int, Int) {
+  (length.0 + weight_of(tie).0, length.1 + weight_of(tie).1)
+}
+
+spec fn is_within(visits: Map<Stop, Visit>, stop: Stop, length: (Int, Int)) -> Bool {
+  visits.get(stop) is some(visit) and visit.distance.length() <= length
+}
+
+// Whether taking this step from `stop` could teach a search from `start` nothing more.
+spec fn is_tried(
+  register: Register,
+  scope: Scope,
+  start: Id,
+  visits: Map<Stop, Visit>,
+  stop: Stop,
+  visit: Visit,
+  step: Step,
+) -> Bool {
+  not can_take(register, scope, stop, step)
+    or step.to == start
+    or is_within(visits, stop_after(scope, step), longer(visit.distance.length(), step.tie))
+    or (visit.arrival is some(last)
+      and register.has(last.from.person)
+      and is_detour(register, last.from.person, last.tie, step))
+}
+
+spec fn is_explored(
+  register: Register,
+  scope: Scope,
+  start: Id,
+  visits: Map<Stop, Visit>,
+  stop: Stop,
+  visit: Visit,
+) -> Bool {
+  every step: Step { is_tried(register, scope, start, visits, stop, visit, step) }
+}
+
+spec fn is_waiting(queue: [Queued], stop: Stop, visit: Visit) -> Bool {
+  any entry in queue { entry.stop == stop and entry.distance == visit.distance }
+}
+
+// Someone who is reached going up can go on in every way that they could if reached going down.
+spec fn Tree.reaches(self, stop: Stop, length: (Int, Int)) -> Bool {
+  is_within(@visits, stop, length) or is_within(@visits, Stop { person: stop.person }, length)
+}
+
+// Even a step that was passed over as a detour leads nowhere new, since its shortcut was tried.
+proof fn step_is_covered(routes: Routes, stop: Stop, visit: Visit, step: Step) {
+  require routes.tree.visits.get(stop) == visit
+  require can_take(routes.register, routes.scope, stop, step)
+  decreases visit.distance.steps
+  claim routes.tree.reaches(
+    stop_after(routes.scope, step),
+    longer(visit.distance.length(), step.tie),
+  )
+
+  prove is_tried(routes.register, routes.scope, routes.start, routes.tree.visits, stop, visit, step)
+
+  if visit.arrival is some(last)
+      and routes.tree.visits.get(last.from) is some(earlier)
+      and is_detour(routes.register, last.from.person, last.tie, step) {
+    ties.detour_has_shortcut(
+      routes.register,
+      last.from.person,
+      Step { tie: last.tie, to: stop.person },
+      step,
+    )
+    if step.to != last.from.person {
+      step_is_covered(
+        routes,
+        last.from,
+        earlier,
+        ties.shortcut(routes.register, last.from.person, last.tie, step),
+      )
+    }
+  }
+}
+
+// The search came to each person of any chain, in no greater a distance than the chain does.
+proof fn chain_is_covered(routes: Routes, chain: Chain, count: Int) {
+  require chain.start == routes.start,
+    chain.is_in(routes.register),
+    stays_within(routes.scope, chain.steps)
+  require 0 <= count <= chain.steps.size
+  decreases count
+  claim routes.tree.reaches(stop_at(routes.scope, chain, count), length_of(chain.steps[..count]))
+
+  if count > 0 {
+    chain_is_covered(routes, chain, count - 1)
+    stop = stop_at(routes.scope, chain, count - 1)
+    rising = Stop { person: stop.person }
+    step = chain.steps[count - 1]
+    prove length_of(chain.steps[..count]) == longer(length_of(chain.steps[..count - 1]), step.tie)
+    prove can_take(routes.register, routes.scope, stop, step)
+    if routes.tree.visits.get(stop) is some(visit) { step_is_covered(routes, stop, visit, step) }
+    if routes.tree.visits.get(rising) is some(visit) {
+      step_is_covered(routes, rising, visit, step)
+    }
+  }
 }

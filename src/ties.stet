@@ -52,7 +52,20 @@ pub spec fn Chain.is_in(self, register: Register) -> Bool {
   register.has(@start) and every at, step in @steps { is_recorded(register, @person_at(at), step) }
 }
 
+// How long these steps are, as NOTES.md counts. It doesn't read the table of ties.
+pub spec fn length_of(steps: [Step]) -> (Int, Int) {
+  (steps.sum(step => weight_of(step.tie).0), steps.sum(step => weight_of(step.tie).1))
+}
+
+pub spec fn weight_of(tie: Tie) -> (Int, Int) {
+  if is_by_birth(tie) { (1, 0) } else if tie is :godparent | :godchild { (3, 1) } else { (1, 1) }
+}
+
+pub spec fn Distance.length(self) -> (Int, Int) { (@steps, @links) }
+
 pub fn Chain.distance(self) -> Distance {
+  claim result.length() == length_of(@steps)
+
   var total = Distance {}
   for step in @steps { total = total.plus(step.tie.distance()) }
   total
@@ -235,4 +248,25 @@ pub fn is_detour(register: Register, from: Id, first: Tie, second: Step) -> Bool
     (:spouse | :co_parent, :child) => register.people[second.to].parents.has(from)
     else => false
   }
+}
+
+// The one tie that does for a detour, unless that comes back to where it began.
+pub spec fn shortcut(register: Register, from: Id, first: Tie, second: Step) -> Step {
+  are_married = register.people.get(Int(from)) is some(person) and person.spouses.has(second.to)
+  tie: Tie = match (first, second.tie) {
+    (:child, :parent) => if are_married { :spouse } else { :co_parent }
+    (:sibling, :sibling) | (:parent, :child) => :sibling
+    (:sibling | :parent, _) => :parent
+    else => :child
+  }
+
+  Step { tie, to: second.to }
+}
+
+// So leaving out detours loses no relative, and no closest chain.
+pub proof fn detour_has_shortcut(register: Register, from: Id, first: Step, second: Step) {
+  require is_recorded(register, from, first), is_recorded(register, first.to, second)
+  require is_detour(register, from, first.tie, second)
+  claim second.to == from
+    or is_recorded(register, from, shortcut(register, from, first.tie, second))
 }

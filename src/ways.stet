@@ -5,7 +5,7 @@
 // for some steps and then turns off it. So it's enough to keep the closest way on from each turn.
 import ./register { Id, Register }
 import ./routes { Routes, Scope, connects, stays_within }
-import ./ties { Chain, Distance, Step, is_by_birth, is_recorded, steps_from }
+import ./ties { Chain, Distance, Step, is_by_birth, is_recorded, length_of, steps_from }
 
 // Follows the first `shared` steps of the found way numbered `way`, and then takes `step`.
 data Turn { way: Size, shared: Size, step: Step }
@@ -46,6 +46,7 @@ spec fn can_turn(from_goal: Routes, chain: Chain, shared: Size, step: Step) -> B
 pub fn Ways.new(register: Register, from_start: Routes, goal: Id) -> Ways {
   proved require from_start.register == register
   claim result.are_between(register, from_start.start, goal) and result.scope() == from_start.scope
+  claim result.has_closest_first() and result.found.first() == from_start.chain_to(goal)
 
   from_goal = Frozen.of(Routes.new(register, goal, from_start.scope))
   var ways = Ways { start: proof_only(from_start.start), from_goal }
@@ -55,6 +56,15 @@ pub fn Ways.new(register: Register, from_start: Routes, goal: Id) -> Ways {
 
 pub spec fn Ways.are_between(self, register: Register, start: Id, goal: Id) -> Bool {
   @from_goal.register == register and @start == start and @from_goal.start == goal
+}
+
+// If the register has any chain between the two, there's a first way, and it's no longer.
+pub spec fn Ways.has_closest_first(self) -> Bool {
+  every other: Chain {
+    if is_way(@from_goal.value, @start, other) {
+      @found.first() is some(first) and length_of(first.steps) <= length_of(other.steps)
+    }
+  }
 }
 
 pub spec fn Ways.register(self) -> Register { @from_goal.register }
