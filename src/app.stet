@@ -2,7 +2,7 @@
 import ./family
 import ./finder { Finder }
 import ./register { Id, Register, Village }
-import ./relatives { Viewpoint }
+import ./relatives { Viewpoint, are_closest_first, are_the_relatives }
 import ./routes { Routes, Scope }
 import ./ties { Chain }
 import ./ways { Ways }
@@ -18,6 +18,7 @@ pub type App {
   pub screen: Screen,
   history: List<Screen> = [],  // the screens to go back to, the latest last
 }
+  claim if @pin is some(pin) { pin.register() == @register.value }
 
 pub type Screen =
   | find(FindScreen)
@@ -30,6 +31,7 @@ pub data FindScreen { query: Text = "", found: Frozen<List<Id>>, selected: Size 
 pub data FamilyScreen { person: Id, members: Frozen<List<Chain>>, selected: Size = 0 }
 
 pub type RelativesScreen {
+  register: Frozen<Register>,
   pub readonly pin: Frozen<Viewpoint>,
   pub readonly scope: Scope,
   pub readonly village: Village?,
@@ -38,6 +40,11 @@ pub type RelativesScreen {
   pub selected: Size = 0,
   pub menu_row: Size? = none,  // none unless the menu of villages is open
 }
+  claim @pin.register() == @register.value
+  // The list is that of the screen's own pin, scope and village.
+  claim are_the_relatives(@pin.routes(@scope), @village, @shown.value)
+  claim are_closest_first(@pin.routes(@scope), @shown.value)
+  claim are_the_relatives(@pin.routes(@scope), none, @in_any_village.value)
 
 pub type WaysScreen {
   register: Frozen<Register>,
@@ -61,6 +68,23 @@ pub fn App.new(take register: Register) -> App {
 pub fn App.depth(self) -> Size { @history.size }
 
 pub fn App.apply(edit self, action: Action) {
+  // Pinning someone lists all their relatives.
+  claim if action is :pin(person) {
+    @pin?.person() == person
+      and @screen is :relatives(list)
+      and list.pin.person() == person
+      and list.scope == :any_tie
+      and list.village is none
+  }
+
+  claim if action is :list_relatives and old @pin is some(pin) {
+    identical(@pin, old @pin)
+      and @screen is :relatives(list)
+      and identical(list.pin, pin)
+      and list.scope == :any_tie
+      and list.village is none
+  }
+
   match action {
     :find => @open(:find(FindScreen.new(@finder.value)))
     :open_family(person) => {
@@ -76,7 +100,7 @@ pub fn App.apply(edit self, action: Action) {
       @history.retain(screen => not screen.belongs_to_pin())
     }
     :list_relatives => if @pin is some(pin) {
-      @open(:relatives(RelativesScreen.new(@register.value, pin, :any_tie, none)))
+      @open(:relatives(RelativesScreen.new(@register, pin, :any_tie, none)))
     }
     :open_ways(goal) => if @labeled_from() is some(start) {
       scope: Scope = if @screen is :relatives(list) { list.scope } else { :any_tie }
@@ -106,26 +130,30 @@ pub fn FindScreen.new(finder: Finder, query: Str = "") -> FindScreen {
 }
 
 fn RelativesScreen.new(
-  register: Register,
+  register: Frozen<Register>,
   pin: Frozen<Viewpoint>,
   scope: Scope,
   village: Village?,
 ) -> RelativesScreen {
-  everyone = relatives.closest_first(register, pin.routes(scope))
-  shown = Frozen.of(relatives.living_in(register, everyone, village))
-  RelativesScreen { pin, scope, village, in_any_village: Frozen.of(everyone), shown }
+  proved require pin.register() == register.value
+
+  everyone = relatives.closest_first(register.value, pin.routes(scope))
+  shown = Frozen.of(relatives.living_in(register.value, everyone, village))
+  RelativesScreen { register, pin, scope, village, in_any_village: Frozen.of(everyone), shown }
 }
 
-pub fn RelativesScreen.narrow(edit self, register: Register, scope: Scope, village: Village?) {
-  self = RelativesScreen.new(register, @pin, scope, village)
+pub fn RelativesScreen.narrow(edit self, scope: Scope, village: Village?) {
+  claim @scope == scope and @village == village and identical(@pin, old @pin)
+
+  self = RelativesScreen.new(@register, @pin, scope, village)
 }
 
 pub fn RelativesScreen.open_village_menu(edit self) {
   @menu_row = if @village is some(village) { Int(village) + 1 } else { 0 }
 }
 
-pub fn RelativesScreen.count_in(self, register: Register, village: Village?) -> Size {
-  relatives.living_in(register, @in_any_village.value, village).size
+pub fn RelativesScreen.count_in(self, village: Village?) -> Size {
+  relatives.living_in(@register.value, @in_any_village.value, village).size
 }
 
 fn WaysScreen.new(register: Frozen<Register>, start: Id, goal: Id, scope: Scope) -> WaysScreen {

@@ -106,7 +106,7 @@ test "in every list, age decides between those who are otherwise level, and only
   expect_order(app, world, rows)
   for scope in Scope.all {
     for village in Set.of(register.people.map(person => person.village)) {
-      if edit app.screen is :relatives(list) { list.narrow(register, scope, village) }
+      if edit app.screen is :relatives(list) { list.narrow(scope, village) }
       expect_order(app, world, rows)
     }
   }

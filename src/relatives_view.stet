@@ -16,7 +16,7 @@ fn show_relatives(register: Register, edit screen: RelativesScreen) -> Action? {
   action = if screen.shown.get(screen.selected) is some(id) { person_keys(id) } else { none }
   if ui.is_pressed(:char('v'), help: "village") { screen.open_village_menu() }
   if ui.is_pressed(:char('b'), help: scope_help(screen.scope)) {
-    screen.narrow(register, screen.scope.other(), screen.village)
+    screen.narrow(screen.scope.other(), screen.village)
   }
 
   if screen.menu_row is some(row) { village_menu(register, edit screen, row) }
@@ -55,14 +55,12 @@ fn village_menu(register: Register, edit screen: RelativesScreen, row: Size) {
             if village is not none and village == home { "{name} (home)" } else { name },
             width: :fill,
           )
-          ui.label("{screen.count_in(register, village)}")
+          ui.label("{screen.count_in(village)}")
         })
       },
     )
     screen.menu_row = selected
-    if ui.is_pressed(:enter, help: "choose") {
-      screen.narrow(register, screen.scope, village_at[selected])
-    }
+    if ui.is_pressed(:enter, help: "choose") { screen.narrow(screen.scope, village_at[selected]) }
 
     if ui.is_pressed(:escape, help: "cancel") { screen.menu_row = none }
   })
