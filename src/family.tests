@@ -1,4 +1,5 @@
 import ./helpers { id_of, river }
+import ./model { Facts, World, everyone, path_of }
 import ./naming
 
 fn listed(name: Str) -> List<Text> {
@@ -31,3 +32,17 @@ test "children of two recorded mothers are half siblings, but not those of unrec
 }
 
 expect listed("Mihailo Tomić") == ["self: Mihailo Tomić"]
+
+test "a family has just the model's members, each once for each role" (facts: Facts) {
+  world = World.new(facts)
+  register = world.register()
+  for start, id in everyone(register) {
+    expected = world.paths_from(start).filter(path => {
+      ties = path.steps.map(step => step.0)
+      ties.size <= 1 or ties == [:parent, :child]
+    })
+
+    listed = members(register, id).map(chain => path_of(chain))
+    expect listed.size == expected.size and Set.of(listed) == Set.of(expected)
+  }
+}
