@@ -26,6 +26,11 @@ pub spec fn connects(register: Register, scope: Scope, chain: Chain, start: Id, 
     and stays_within(scope, chain.steps)
 }
 
+// A way is a chain that has nobody twice, and no detour.
+pub spec fn is_way(register: Register, scope: Scope, chain: Chain, start: Id, end: Id) -> Bool {
+  connects(register, scope, chain, start, end) and chain.is_direct(register)
+}
+
 pub fn Scope.other(self) -> Scope {
   if self == :any_tie { :blood_only } else { :any_tie }
 }
@@ -186,7 +191,7 @@ pub fn Routes.least_distance_after(self, step: Step) -> Distance? {
 
 // Returns the closest chain, or none if the two aren't related.
 pub fn Routes.chain_to(self, person: Id) -> Chain? {
-  claim if result is some(chain) { connects(@register, @scope, chain, @start, person) }
+  claim if result is some(chain) { is_way(@register, @scope, chain, @start, person) }
 
   // Nobody whom a chain reaches is missed, and no chain in the register is closer.
   claim every other: Chain {
@@ -210,7 +215,9 @@ pub fn Routes.chain_to(self, person: Id) -> Chain? {
     chain_is_covered(self, other, other.steps.size)
   }
 
-  @tree.chain_to(person)
+  closest = try @tree.chain_to(person)
+  proof closest_is_direct(@register, @scope, closest, 0)
+  closest
 }
 
 fn Tree.distance_to(self, person: Id) -> Distance? {

@@ -110,13 +110,13 @@ proof fn step_is_covered(routes: Routes, stop: Stop, visit: Visit, step: Step) {
   if visit.arrival is some(last)
       and routes.tree.visits.get(last.from) is some(earlier)
       and is_detour(routes.register, last.from.person, last.tie, step) {
-    ties.detour_has_shortcut(
-      routes.register,
-      last.from.person,
-      Step { tie: last.tie, to: stop.person },
-      step,
-    )
     if step.to != last.from.person {
+      ties.detour_has_shortcut(
+        routes.register,
+        last.from.person,
+        Step { tie: last.tie, to: stop.person },
+        step,
+      )
       step_is_covered(
         routes,
         last.from,
@@ -146,6 +146,102 @@ proof fn chain_is_covered(routes: Routes, chain: Chain, count: Int) {
     if routes.tree.visits.get(stop) is some(visit) { step_is_covered(routes, stop, visit, step) }
     if routes.tree.visits.get(rising) is some(visit) {
       step_is_covered(routes, rising, visit, step)
+    }
+  }
+}
+
+// Whether `other` follows the first `count` steps of `chain`, and then goes on to `end` without
+// coming back to anyone in them or making a detour of the last.
+spec fn goes_on(
+  register: Register,
+  scope: Scope,
+  chain: Chain,
+  count: Int,
+  other: Chain,
+  end: Id,
+) -> Bool {
+  connects(register, scope, other, chain.start, end)
+    and 0 <= count <= min(chain.steps.size, other.steps.size)
+    and other.steps[..count] == chain.steps[..count]
+    and (count == 0
+      or (not other.is_roundabout_at(register, count)
+        and every later in count..other.steps.size, earlier in 0..count + 1 {
+          other.steps[later].to != chain.person_at(earlier)
+        }))
+}
+
+// `chain` without its steps in `from..to`, and with `bridge` in their place.
+spec fn spliced(chain: Chain, from: Int, to: Int, bridge: [Step]) -> Chain {
+  require 0 <= from <= to <= chain.steps.size, bridge.size <= to - from
+
+  Chain { start: chain.start, steps: chain.steps[..from] + bridge + chain.steps[to..] }
+}
+
+proof fn loop_can_be_cut(
+  register: Register,
+  scope: Scope,
+  chain: Chain,
+  count: Int,
+  from: Int,
+  to: Int,
+) {
+  require goes_on(register, scope, chain, count, chain, chain.end())
+  require count <= from < to <= chain.steps.size, chain.person_at(from) == chain.person_at(to)
+
+  spec cut = spliced(chain, from, to, [])
+  claim goes_on(register, scope, chain, count, cut, chain.end())
+  claim length_of(cut.steps) < length_of(chain.steps)
+
+  prove chain.steps == chain.steps[..from] + chain.steps[from..to] + chain.steps[to..]
+  prove length_of(chain.steps[from..to]).0 > 0
+  if scope == :blood_only and from > 0 and chain.steps[from - 1].tie != :parent {
+    prove every at in from..chain.steps.size { chain.steps[at].tie == :child }
+  }
+}
+
+proof fn detour_can_be_cut(register: Register, scope: Scope, chain: Chain, count: Int, at: Int) {
+  require goes_on(register, scope, chain, count, chain, chain.end())
+  require count < at,
+    chain.is_roundabout_at(register, at),
+    chain.person_at(at - 1) != chain.person_at(at + 1)
+
+  spec bridge =
+    ties.shortcut(register, chain.person_at(at - 1), chain.steps[at - 1].tie, chain.steps[at])
+  spec cut = spliced(chain, at - 1, at + 1, [bridge])
+  claim goes_on(register, scope, chain, count, cut, chain.end())
+  claim length_of(cut.steps) < length_of(chain.steps)
+
+  prove is_recorded(register, chain.person_at(at - 1), chain.steps[at - 1])
+  prove is_recorded(register, chain.steps[at - 1].to, chain.steps[at])
+  prove is_detour(register, chain.person_at(at - 1), chain.steps[at - 1].tie, chain.steps[at])
+  ties.detour_has_shortcut(register, chain.person_at(at - 1), chain.steps[at - 1], chain.steps[at])
+  prove chain.steps
+    == chain.steps[..at - 1] + [chain.steps[at - 1], chain.steps[at]] + chain.steps[at + 1..]
+}
+
+// The closest chain on from a direct beginning is direct, since a loop or a detour could be cut.
+proof fn closest_is_direct(register: Register, scope: Scope, chain: Chain, count: Int) {
+  require goes_on(register, scope, chain, count, chain, chain.end())
+  require Chain { start: chain.start, steps: chain.steps[..count] }.is_direct(register)
+  require every other: Chain {
+    if goes_on(register, scope, chain, count, other, chain.end()) {
+      length_of(chain.steps) <= length_of(other.steps)
+    }
+  }
+
+  claim chain.is_direct(register)
+
+  prove every to in 0..chain.steps.size + 1, from in 0..to {
+    chain.person_at(from) != chain.person_at(to)
+  } by {
+    if from >= count and chain.person_at(from) == chain.person_at(to) {
+      loop_can_be_cut(register, scope, chain, count, from, to)
+    }
+  }
+
+  prove every at in 0..chain.steps.size { not chain.is_roundabout_at(register, at) } by {
+    if at > count and chain.is_roundabout_at(register, at) {
+      detour_can_be_cut(register, scope, chain, count, at)
     }
   }
 }

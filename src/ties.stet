@@ -238,9 +238,51 @@ fn add_co_parents(register: Register, id: Id, edit steps: List<Step>) {
   }
 }
 
+// The couple within whose household a step stays, if any.
+pub spec fn household(register: Register, from: Id, step: Step) -> (Int, Int)? {
+  match step.tie {
+    :parent | :sibling => born_to(register, from)
+    :child => born_to(register, step.to)
+    :spouse | :co_parent => couple(from, step.to)
+    :godparent | :godchild => none
+  }
+}
+
+spec fn born_to(register: Register, child: Id) -> (Int, Int)? {
+  parents = (try register.people.get(Int(child))).parents
+  couple(try parents.father, try parents.mother)
+}
+
+spec fn couple(a: Id, b: Id) -> (Int, Int) { (min(Int(a), Int(b)), max(Int(a), Int(b))) }
+
+// Whether two steps in a row stay within one couple and their children.
+pub spec fn is_roundabout(register: Register, from: Id, first: Step, second: Step) -> Bool {
+  household(register, from, first) is some(home) and household(register, first.to, second) == home
+}
+
+// Whether the step at this position is roundabout after the one before it.
+pub spec fn Chain.is_roundabout_at(self, register: Register, at: Int) -> Bool {
+  0 < at < @steps.size and is_roundabout(register, @person_at(at - 1), @steps[at - 1], @steps[at])
+}
+
+// Whether a chain has nobody twice, and takes no two steps in a row within one household.
+pub spec fn Chain.is_direct(self, register: Register) -> Bool {
+  (every later in 0..@steps.size + 1, earlier in 0..later {
+    @person_at(earlier) != @person_at(later)
+  }) and every at in 0..@steps.size { not @is_roundabout_at(register, at) }
+}
+
 // Returns whether going from `from` by `first` and then by `second` stays within one couple and
 // their children. One step would do then, and "father's wife" isn't another way to be a mother.
 pub fn is_detour(register: Register, from: Id, first: Tie, second: Step) -> Bool {
+  claim every via: Id {
+    if is_recorded(register, from, Step { tie: first, to: via })
+        and is_recorded(register, via, second)
+        and second.to != from {
+      result == is_roundabout(register, from, Step { tie: first, to: via }, second)
+    }
+  }
+
   match (first, second.tie) {
     (:child | :sibling, :parent | :sibling) => true
     (:parent, :child) => siblinghood_of(register, from, second.to) == :full
@@ -266,7 +308,9 @@ pub spec fn shortcut(register: Register, from: Id, first: Tie, second: Step) -> 
 // So leaving out detours loses no relative, and no closest chain.
 pub proof fn detour_has_shortcut(register: Register, from: Id, first: Step, second: Step) {
   require is_recorded(register, from, first), is_recorded(register, first.to, second)
-  require is_detour(register, from, first.tie, second)
-  claim second.to == from
-    or is_recorded(register, from, shortcut(register, from, first.tie, second))
+  require is_detour(register, from, first.tie, second), second.to != from
+
+  spec step = shortcut(register, from, first.tie, second)
+  claim is_recorded(register, from, step)
+  claim household(register, from, step) == household(register, from, first)
 }
