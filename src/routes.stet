@@ -61,9 +61,9 @@ pub type Routes {
   claim @tree.register == @register
     and @tree.scope == @scope
     and @tree.origin == Stop { person: @start }
-  claim every stop, visit in @tree.visits {
-    is_explored(@register, @scope, @start, @tree.visits, stop, visit)
-  }
+  claim Quest { register: @register, scope: @scope, beginning: Chain { start: @start } }.is_done(
+    @tree
+  )
 
 pub fn Routes.new(register: Register, start: Id, scope: Scope) -> Routes {
   require Int(start) < register.people.size
@@ -80,25 +80,55 @@ pub fn Routes.new(register: Register, start: Id, scope: Scope) -> Routes {
 // Returns the closest chain that starts with `beginning`, passes nobody twice and ends at the
 // person whose routes these are.
 pub fn Routes.finish(self, register: Register, beginning: Chain) -> Chain? {
-  proved require beginning.is_in(register) and stays_within(@scope, beginning.steps)
-  claim if result is some(chain) { connects(register, @scope, chain, beginning.start, @start) }
+  spec shared = beginning.steps.size
+  proved require register == @register
+    and beginning.is_in(register)
+    and beginning.is_direct(register)
+  proved require shared > 0 and stays_within(@scope, beginning.steps)
+  claim if result is some(chain) {
+    is_way(register, @scope, chain, beginning.start, @start)
+      and beginning.steps.is_prefix_of(chain.steps)
+  }
 
-  rest = try search(register, beginning, @scope, self).chain_to(@start)
-  Chain { start: beginning.start, steps: beginning.steps + rest.steps }
+  claim every other: Chain {
+    if is_way(register, @scope, other, beginning.start, @start)
+        and beginning.steps.is_prefix_of(other.steps) {
+      result is some(chain) and length_of(chain.steps) <= length_of(other.steps)
+    }
+  }
+
+  spec quest = Quest { register, scope: @scope, beginning, guide: @tree }
+  tree = search(register, beginning, @scope, self)
+  prove every other: Chain {
+    if goes_on(register, @scope, beginning, shared, other, @start) {
+      tree.distance_to(@start) is some(rest)
+        and joined(length_of(beginning.steps), rest.length()) <= length_of(other.steps)
+    }
+  } by {
+    ending_is_covered(self, quest, tree, other)
+  }
+
+  prove every other: Chain {
+    if is_way(register, @scope, other, beginning.start, @start)
+        and beginning.steps.is_prefix_of(other.steps) {
+      goes_on(register, @scope, beginning, shared, other, @start)
+    }
+  }
+
+  rest = try tree.chain_to(@start)
+  chain = Chain { start: beginning.start, steps: beginning.steps + rest.steps }
+  prove goes_on(register, @scope, beginning, shared, chain, @start)
+  proof closest_is_direct(register, @scope, chain, shared)
+  chain
 }
 
 // Searches on from the end of `beginning`, and keeps clear of the people in it. Given the routes
 // from a goal, it uses them to head there (A*), and stops on arriving.
 fn search(register: Register, beginning: Chain, scope: Scope, from_goal: Routes?) -> Tree {
-  spec is_whole = from_goal is none and beginning.steps.is_empty()
+  spec quest = Quest { register, scope, beginning, guide: from_goal?.tree }
   proved require beginning.is_in(register) and stays_within(scope, beginning.steps)
-  claim result.register == register and result.scope == scope
-  claim result.origin == stop_at(scope, beginning, beginning.steps.size)
-  claim if is_whole {
-    every stop, visit in result.visits {
-      is_explored(register, scope, beginning.start, result.visits, stop, visit)
-    }
-  }
+  proved require if from_goal is some(guide) { guide.scope == scope }
+  claim quest.is_done(result)
 
   passed = Set.of(List.filled_by(beginning.steps.size + 1, at => beginning.person_at(at)))
   origin = if beginning.steps.last() is some(last) {
@@ -107,45 +137,29 @@ fn search(register: Register, beginning: Chain, scope: Scope, from_goal: Routes?
     Stop { person: beginning.start }
   }
 
+  prove every person: Id { passed.has(person) == beginning.passes(person) }
   var visits = Map<Stop, Visit>(), queue = Heap<Queued>()
   visits[origin] = Visit { distance: Distance {}, arrival: none }
   queue.push(Queued { stop: origin, distance: Distance {}, at_least: Distance {} }, is_nearer)
   while queue.pop(is_nearer) is some(here) {
     invariant is_tree(register, scope, origin, visits)
-    invariant every entry in queue.items() {
-      visits.get(entry.stop) is some(known) and known.distance <= entry.distance
-    }
-
-    invariant if is_whole {
-      every stop, known in visits {
-        is_waiting(queue.items(), stop, known)
-          or is_explored(register, scope, beginning.start, visits, stop, known)
-      }
-    }
+    invariant quest.allows_all(visits)
+    invariant is_heap(queue.items(), is_nearer)
+    invariant quest.has_queued_rightly(visits, queue.items())
+    invariant quest.forgets_none(visits, queue.items(), none)
 
     if here.stop.person == from_goal?.start { break }
     visit = visits.get(here.stop) else panic("a stop is queued when it's visited")
     if visit.distance < here.distance { continue }  // A better way was found while this waited.
     steps = steps_from(register, here.stop.person)
     for done, step in steps {
-      invariant is_tree(register, scope, origin, visits) and visits.get(here.stop) == visit
-      invariant every entry in queue.items() {
-        visits.get(entry.stop) is some(known) and known.distance <= entry.distance
-      }
-
-      invariant if is_whole {
-        every stop, known in visits {
-          stop == here.stop
-            or is_waiting(queue.items(), stop, known)
-            or is_explored(register, scope, beginning.start, visits, stop, known)
-        }
-      }
-
-      invariant if is_whole {
-        every at in 0..done {
-          is_tried(register, scope, beginning.start, visits, here.stop, visit, steps[at])
-        }
-      }
+      invariant is_tree(register, scope, origin, visits)
+      invariant quest.allows_all(visits)
+      invariant is_heap(queue.items(), is_nearer)
+      invariant quest.has_queued_rightly(visits, queue.items())
+      invariant quest.forgets_none(visits, queue.items(), here.stop)
+      invariant visits.get(here.stop) == visit
+      invariant every at in 0..done { quest.is_tried(visits, here.stop, visit, steps[at]) }
 
       if not scope.allows(step.tie) or passed.has(step.to) { continue }
       stop = stop_after(scope, step)
@@ -182,10 +196,14 @@ pub fn Routes.distance_to(self, person: Id) -> Distance? { @tree.distance_to(per
 // How far it is back to the start from where `step` leads, at the least. It's none if no chain
 // could get there. A line of blood that's going down can only if it has come to an ancestor.
 pub fn Routes.least_distance_after(self, step: Step) -> Distance? {
-  if stop_after(@scope, step).is_descending {
-    @tree.visits.get(Stop { person: step.to })?.distance
+  @tree.least_distance_from(stop_after(@scope, step))
+}
+
+fn Tree.least_distance_from(self, stop: Stop) -> Distance? {
+  if stop.is_descending {
+    @visits.get(Stop { person: stop.person })?.distance
   } else {
-    @distance_to(step.to)
+    @distance_to(stop.person)
   }
 }
 
@@ -235,10 +253,13 @@ fn Tree.chain_to(self, person: Id) -> Chain? {
     leads(@register, @scope, @origin, chain.steps, person) and chain.start == @origin.person
   }
 
+  claim if result is some(chain) { @has_steps(@origin, chain.steps) }
+
   var stop = try @nearest_stop(person), steps = List<Step>()
   while @visits.get(stop)?.arrival is some(arrival) {
     decreases @visits.get(stop)?.distance.steps else 0
     invariant @visits.has(stop) and leads(@register, @scope, stop, steps.reversed(), person)
+    invariant @has_steps(stop, steps.reversed())
     invariant @visits.get(stop) is some(visit)
       and @distance_to(person) is some(distance)
       and (visit.distance.steps + length_of(steps).0, visit.distance.links + length_of(steps).1)

@@ -57,33 +57,103 @@ spec fn is_within(visits: Map<Stop, Visit>, stop: Stop, length: (Int, Int)) -> B
   visits.get(stop) is some(visit) and visit.distance.length() <= length
 }
 
-// Whether taking this step from `stop` could teach a search from `start` nothing more.
-spec fn is_tried(
-  register: Register,
-  scope: Scope,
-  start: Id,
+spec fn joined(a: (Int, Int), b: (Int, Int)) -> (Int, Int) { (a.0 + b.0, a.1 + b.1) }
+
+// Whether the search arrived by each of these steps, the first of them from `stop`.
+spec fn Tree.has_steps(self, stop: Stop, steps: [Step]) -> Bool {
+  (every step in steps { @visits.get(stop_after(@scope, step))?.arrival is not none })
+    and if steps.first() is some(first) {
+      @visits.get(stop_after(@scope, first))?.arrival == Arrival { from: stop, tie: first.tie }
+    }
+}
+
+// What a search is asked. If it has a goal, `guide` is the whole search from there.
+spec data Quest { register: Register, scope: Scope, beginning: Chain, guide: Tree? = none }
+
+spec fn Quest.origin(self) -> Stop { stop_at(@scope, @beginning, @beginning.steps.size) }
+
+// Whether the step neither comes back to the beginning, nor makes a detour of its last step.
+spec fn Quest.allows(self, stop: Stop, step: Step) -> Bool {
+  size = @beginning.steps.size
+  not @beginning.passes(step.to)
+    and if stop == @origin() and size > 0 {
+      not ties.is_roundabout(
+        @register,
+        @beginning.person_at(size - 1),
+        @beginning.steps[size - 1],
+        step,
+      )
+    }
+}
+
+// The least that's left to go from a stop, by which the queue is ordered.
+spec fn Quest.left_from(self, stop: Stop) -> (Int, Int) {
+  if stop != @origin() and @guide is some(guide) and guide.least_distance_from(stop) is some(left) {
+    left.length()
+  } else {
+    (0, 0)
+  }
+}
+
+// Whether `step` goes straight back the way that `stop` was reached, or is a detour after it.
+spec fn Arrival.makes_needless(self, register: Register, stop: Stop, step: Step) -> Bool {
+  step.to == @from.person
+    or ties.is_roundabout(register, @from.person, Step { tie: @tie, to: stop.person }, step)
+}
+
+// Whether taking this step from `stop` could teach the search nothing more.
+spec fn Quest.is_tried(
+  self,
   visits: Map<Stop, Visit>,
   stop: Stop,
   visit: Visit,
   step: Step,
 ) -> Bool {
-  not can_take(register, scope, stop, step)
-    or step.to == start
-    or is_within(visits, stop_after(scope, step), longer(visit.distance.length(), step.tie))
-    or (visit.arrival is some(last)
-      and register.has(last.from.person)
-      and is_detour(register, last.from.person, last.tie, step))
+  next = stop_after(@scope, step)
+  not can_take(@register, @scope, stop, step)
+    or not @allows(stop, step)
+    or (@guide is some(guide) and guide.least_distance_from(next) is none)
+    or is_within(visits, next, longer(visit.distance.length(), step.tie))
+    or (visit.arrival is some(last) and last.makes_needless(@register, stop, step))
 }
 
-spec fn is_explored(
-  register: Register,
-  scope: Scope,
-  start: Id,
-  visits: Map<Stop, Visit>,
-  stop: Stop,
-  visit: Visit,
-) -> Bool {
-  every step: Step { is_tried(register, scope, start, visits, stop, visit, step) }
+spec fn Quest.is_explored(self, visits: Map<Stop, Visit>, stop: Stop, visit: Visit) -> Bool {
+  every step: Step { @is_tried(visits, stop, visit, step) }
+}
+
+spec fn Quest.allows_all(self, visits: Map<Stop, Visit>) -> Bool {
+  every stop, visit in visits {
+    if visit.arrival is some(last) { @allows(last.from, Step { tie: last.tie, to: stop.person }) }
+  }
+}
+
+spec fn Quest.has_queued_rightly(self, visits: Map<Stop, Visit>, queue: [Queued]) -> Bool {
+  every entry in queue {
+    visits.get(entry.stop) is some(known)
+      and known.distance <= entry.distance
+      and entry.at_least.length() == joined(entry.distance.length(), @left_from(entry.stop))
+  }
+}
+
+// Each stop that has been found is explored, or is being explored, or waits its turn in the queue.
+spec fn Quest.forgets_none(self, visits: Map<Stop, Visit>, queue: [Queued], busy: Stop?) -> Bool {
+  every stop, visit in visits {
+    stop == busy or is_waiting(queue, stop, visit) or @is_explored(visits, stop, visit)
+  }
+}
+
+// Each stop that was found is explored, unless it couldn't lead to the goal by a closer chain.
+spec fn Quest.is_done(self, tree: Tree) -> Bool {
+  tree.register == @register
+    and tree.scope == @scope
+    and tree.origin == @origin()
+    and @allows_all(tree.visits)
+    and every stop, visit in tree.visits {
+      @is_explored(tree.visits, stop, visit)
+        or (@guide is some(guide)
+          and tree.distance_to(guide.origin.person) is some(best)
+          and best.length() <= joined(visit.distance.length(), @left_from(stop)))
+    }
 }
 
 spec fn is_waiting(queue: [Queued], stop: Stop, visit: Visit) -> Bool {
@@ -105,11 +175,15 @@ proof fn step_is_covered(routes: Routes, stop: Stop, visit: Visit, step: Step) {
     longer(visit.distance.length(), step.tie),
   )
 
-  prove is_tried(routes.register, routes.scope, routes.start, routes.tree.visits, stop, visit, step)
+  prove Quest {
+    register: routes.register,
+    scope: routes.scope,
+    beginning: Chain { start: routes.start },
+  }.is_tried(routes.tree.visits, stop, visit, step)
 
   if visit.arrival is some(last)
       and routes.tree.visits.get(last.from) is some(earlier)
-      and is_detour(routes.register, last.from.person, last.tie, step) {
+      and last.makes_needless(routes.register, stop, step) {
     if step.to != last.from.person {
       ties.detour_has_shortcut(
         routes.register,
@@ -148,6 +222,114 @@ proof fn chain_is_covered(routes: Routes, chain: Chain, count: Int) {
       step_is_covered(routes, rising, visit, step)
     }
   }
+}
+
+proof fn leads_on(register: Register, scope: Scope, stop: Stop, steps: [Step], person: Id) {
+  require steps.size > 0, leads(register, scope, stop, steps, person)
+  claim can_take(register, scope, stop, steps[0])
+  claim leads(register, scope, stop_after(scope, steps[0]), steps[1..], person)
+  claim length_of(steps) == longer(length_of(steps[1..]), steps[0].tie)
+}
+
+// The routes from a goal never overstate what's left to go, since any chain there can be reversed.
+proof fn guide_is_modest(routes: Routes, stop: Stop, steps: [Step]) {
+  require leads(routes.register, routes.scope, stop, steps, routes.start)
+  require routes.scope == :blood_only or not stop.is_descending
+  decreases steps.size
+  claim routes.tree.least_distance_from(stop) is some(left) and left.length() <= length_of(steps)
+
+  if steps.size > 0 {
+    next = stop_after(routes.scope, steps[0])
+    back = Step { tie: ties.reverse_of(steps[0].tie), to: stop.person }
+    leads_on(routes.register, routes.scope, stop, steps, routes.start)
+    guide_is_modest(routes, next, steps[1..])
+    ties.tie_is_mutual(routes.register, stop.person, steps[0])
+    rising = Stop { person: next.person }
+    falling = Stop { person: next.person, is_descending: true }
+    if routes.tree.visits.get(rising) is some(visit) {
+      step_is_covered(routes, rising, visit, back)
+    }
+
+    if not next.is_descending and routes.tree.visits.get(falling) is some(visit) {
+      step_is_covered(routes, falling, visit, back)
+    }
+  }
+}
+
+// A search that heads for a goal gets there in no greater a distance than any steps on from a stop.
+proof fn rest_is_covered(
+  routes: Routes,
+  quest: Quest,
+  tree: Tree,
+  stop: Stop,
+  visit: Visit,
+  steps: [Step],
+) {
+  require quest.register == routes.register,
+    quest.scope == routes.scope,
+    identical(quest.guide, some(routes.tree))
+  require quest.is_done(tree), tree.visits.get(stop) == visit
+  require leads(quest.register, quest.scope, stop, steps, routes.start)
+  require every step in steps { not quest.beginning.passes(step.to) }
+  require steps.is_empty() or quest.allows(stop, steps[0])
+  decreases (steps.size, visit.distance.steps)
+  claim tree.distance_to(routes.start) is some(best)
+    and best.length() <= joined(visit.distance.length(), length_of(steps))
+
+  guide_is_modest(routes, stop, steps)
+  if steps.is_empty() or not quest.is_explored(tree.visits, stop, visit) { return }
+  step = steps[0]
+  next = stop_after(quest.scope, step)
+  leads_on(quest.register, quest.scope, stop, steps, routes.start)
+  guide_is_modest(routes, next, steps[1..])
+  prove quest.is_tried(tree.visits, stop, visit, step)
+  if tree.visits.get(next) is some(later) {
+    rest_is_covered(routes, quest, tree, next, later, steps[1..])
+  }
+
+  if visit.arrival is some(last)
+      and tree.visits.get(last.from) is some(earlier)
+      and last.makes_needless(quest.register, stop, step) {
+    if step.to == last.from.person {
+      prove earlier.distance.steps < visit.distance.steps
+      prove length_of(steps[1..]).0 < length_of(steps).0
+      rest_is_covered(routes, quest, tree, last.from, earlier, steps[1..])
+    } else {
+      bridge = ties.shortcut(quest.register, last.from.person, last.tie, step)
+      ties.detour_has_shortcut(
+        quest.register,
+        last.from.person,
+        Step { tie: last.tie, to: stop.person },
+        step,
+      )
+      prove stop_after(quest.scope, bridge) == next
+      leads_from_earlier(quest.register, quest.scope, last.from, bridge, steps[1..], routes.start)
+      rest_is_covered(routes, quest, tree, last.from, earlier, [bridge] + steps[1..])
+    }
+  }
+}
+
+proof fn ending_is_covered(routes: Routes, quest: Quest, tree: Tree, other: Chain) {
+  spec shared = quest.beginning.steps.size
+
+  require quest.register == routes.register,
+    quest.scope == routes.scope,
+    identical(quest.guide, some(routes.tree))
+  require quest.is_done(tree), shared > 0
+  require goes_on(quest.register, quest.scope, quest.beginning, shared, other, routes.start)
+
+  claim tree.distance_to(routes.start) is some(rest)
+    and joined(length_of(quest.beginning.steps), rest.length()) <= length_of(other.steps)
+
+  prove other.steps == quest.beginning.steps + other.steps[shared..]
+  rest_is_covered(
+    routes,
+    quest,
+    tree,
+    tree.origin,
+    Visit { distance: Distance {}, arrival: none },
+    other.steps[shared..],
+  )
 }
 
 // Whether `other` follows the first `count` steps of `chain`, and then goes on to `end` without
@@ -213,7 +395,6 @@ proof fn detour_can_be_cut(register: Register, scope: Scope, chain: Chain, count
 
   prove is_recorded(register, chain.person_at(at - 1), chain.steps[at - 1])
   prove is_recorded(register, chain.steps[at - 1].to, chain.steps[at])
-  prove is_detour(register, chain.person_at(at - 1), chain.steps[at - 1].tie, chain.steps[at])
   ties.detour_has_shortcut(register, chain.person_at(at - 1), chain.steps[at - 1], chain.steps[at])
   prove chain.steps
     == chain.steps[..at - 1] + [chain.steps[at - 1], chain.steps[at]] + chain.steps[at + 1..]

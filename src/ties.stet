@@ -47,6 +47,10 @@ pub fn Chain.person_at(self, position: Size) -> Id {
 
 pub fn Chain.end(self) -> Id { @person_at(@steps.size) }
 
+pub spec fn Chain.passes(self, person: Id) -> Bool {
+  any at in 0..@steps.size + 1 { @person_at(at) == person }
+}
+
 // Whether the register has each link of this chain.
 pub spec fn Chain.is_in(self, register: Register) -> Bool {
   register.has(@start) and every at, step in @steps { is_recorded(register, @person_at(at), step) }
@@ -308,9 +312,32 @@ pub spec fn shortcut(register: Register, from: Id, first: Tie, second: Step) -> 
 // So leaving out detours loses no relative, and no closest chain.
 pub proof fn detour_has_shortcut(register: Register, from: Id, first: Step, second: Step) {
   require is_recorded(register, from, first), is_recorded(register, first.to, second)
-  require is_detour(register, from, first.tie, second), second.to != from
+  require is_roundabout(register, from, first, second), second.to != from
 
   spec step = shortcut(register, from, first.tie, second)
   claim is_recorded(register, from, step)
   claim household(register, from, step) == household(register, from, first)
+
+  // A line of blood has only one kind of detour: up to a parent, and down to a full sibling.
+  claim if is_by_birth(first.tie)
+      and is_by_birth(second.tie)
+      and (first.tie == :parent or second.tie == :child) {
+    first.tie == :parent and second.tie == :child
+  }
+}
+
+pub spec fn reverse_of(tie: Tie) -> Tie {
+  match tie {
+    :parent => :child
+    :child => :parent
+    :godparent => :godchild
+    :godchild => :godparent
+    :sibling | :spouse | :co_parent => tie
+  }
+}
+
+// Each tie can be followed from either end.
+pub proof fn tie_is_mutual(register: Register, from: Id, step: Step) {
+  require is_recorded(register, from, step)
+  claim is_recorded(register, step.to, Step { tie: reverse_of(step.tie), to: from })
 }

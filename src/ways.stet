@@ -25,7 +25,7 @@ pub type Ways {
   claim every candidate in @queue.items() { candidate.is_sound(@from_goal.value, @start, @found) }
 
 spec fn is_way(from_goal: Routes, start: Id, chain: Chain) -> Bool {
-  connects(from_goal.register, from_goal.scope, chain, start, from_goal.start)
+  routes.is_way(from_goal.register, from_goal.scope, chain, start, from_goal.start)
 }
 
 spec fn Candidate.is_sound(self, from_goal: Routes, start: Id, found: [Chain]) -> Bool {
@@ -34,9 +34,18 @@ spec fn Candidate.is_sound(self, from_goal: Routes, start: Id, found: [Chain]) -
     and if @chain is some(chain) { is_way(from_goal, start, chain) }
 }
 
+// Whether a way could follow this many of the chain's steps, and then take `step`.
 spec fn can_turn(from_goal: Routes, chain: Chain, shared: Size, step: Step) -> Bool {
   shared < chain.steps.size
     and is_recorded(from_goal.register, chain.person_at(shared), step)
+    and (every at in 0..shared + 1 { chain.person_at(at) != step.to })
+    and (shared == 0
+      or not ties.is_roundabout(
+        from_goal.register,
+        chain.person_at(shared - 1),
+        chain.steps[shared - 1],
+        step,
+      ))
     and (from_goal.scope == :any_tie
       or (is_by_birth(step.tie)
         and (shared == 0 or chain.steps[shared - 1].tie == :parent or step.tie == :child)))
@@ -61,7 +70,7 @@ pub spec fn Ways.are_between(self, register: Register, start: Id, goal: Id) -> B
 // If the register has any chain between the two, there's a first way, and it's no longer.
 pub spec fn Ways.has_closest_first(self) -> Bool {
   every other: Chain {
-    if is_way(@from_goal.value, @start, other) {
+    if connects(@register(), @scope(), other, @start, @from_goal.start) {
       @found.first() is some(first) and length_of(first.steps) <= length_of(other.steps)
     }
   }
@@ -110,6 +119,10 @@ fn Ways.add(edit self, register: Register, take chain: Chain, already_covered: S
   for shared, taken in chain.steps {
     invariant every candidate in @queue.items() {
       candidate.is_sound(@from_goal.value, @start, @found + [chain])
+    }
+
+    invariant every person: Id {
+      passed.has(person) == any at in 0..shared { chain.person_at(at) == person }
     }
 
     passed.add(chain.person_at(shared))
