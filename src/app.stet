@@ -167,6 +167,9 @@ pub fn WaysScreen.switch_scope(edit self) {
 }
 
 pub fn WaysScreen.select(edit self, way: Size) {
+  // The last way that's listed can only be selected if there are no more.
+  claim if way < old @ways.found.size { way + 1 < @ways.found.size or @ways.are_all_found() }
+
   (@selected, @selected_person) = (way, 0)
   if way + 1 == @ways.found.size {
     @ways.edit_value(ways => ways.find_up_to(@register.value, ways.found.size + ways_per_batch))

@@ -199,6 +199,15 @@ pub fn Routes.least_distance_after(self, step: Step) -> Distance? {
   @tree.least_distance_from(stop_after(@scope, step))
 }
 
+pub proof fn least_distance_is_least(routes: Routes, chain: Chain, at: Int) {
+  require connects(routes.register, routes.scope, chain, chain.start, routes.start),
+    0 <= at < chain.steps.size
+  claim routes.least_distance_after(chain.steps[at]) is some(left)
+    and left.length() <= length_of(chain.steps[at + 1..])
+
+  guide_is_modest(routes, stop_after(routes.scope, chain.steps[at]), chain.steps[at + 1..])
+}
+
 fn Tree.least_distance_from(self, stop: Stop) -> Distance? {
   if stop.is_descending {
     @visits.get(Stop { person: stop.person })?.distance

@@ -42,6 +42,8 @@ pub data Chain { start: Id, steps: List<Step> = [] }
 
 // The person who is reached after this many steps.
 pub fn Chain.person_at(self, position: Size) -> Id {
+  require position <= @steps.size
+
   if position == 0 { @start } else { @steps[position - 1].to }
 }
 
