@@ -111,8 +111,9 @@ fn Register.add_marriage(edit self, a: Id, b: Id) {
 }
 
 fn Register.add_godparent(edit self, child: Id, godparent: Id) {
-  require child != godparent and not @people[child].godparents.has(godparent)
+  require child != godparent
 
+  if @people[child].godparents.has(godparent) { return }
   @people[child].godparents.push(godparent)
   @people[godparent].godchildren.push(child)
 }
