@@ -59,12 +59,11 @@ fn people_table(
   if people.get(selected) is some(id) { person_details(register, pin, id, scope) }
 }
 
-// A blood tie is worth knowing about even when another tie is closer.
 fn tie_runs(register: Register, pin: Viewpoint, id: Id, scope: Scope) -> List<Run> {
   if id == pin.person() { return [Run { text: "(pinned)", style: strong }] }
-  chain = pin.routes(scope).chain_to(id) else return [Run { text: "no known tie", style: muted }]
-  var runs: List<Run> = [label_run(register, chain)]
-  if not chain.is_blood() and pin.by_blood.chain_to(id) is some(by_blood) {
+  label = pin.label(id, scope) else return [Run { text: "no known tie", style: muted }]
+  var runs: List<Run> = [label_run(register, label.closest)]
+  if label.also is some(by_blood) {
     runs.extend([Run { text: "; also ", style: muted }, label_run(register, by_blood)])
   }
 

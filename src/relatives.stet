@@ -1,7 +1,7 @@
 // The list of everyone who is related to the pinned person.
 import ./register { Id, Register, Village, has_no_repeats }
-import ./routes { Routes, Scope }
-import ./ties { Distance }
+import ./routes { Routes, Scope, connects, is_way }
+import ./ties { Chain, Distance, length_of }
 
 // The register as one person sees it.
 pub type Viewpoint { pub readonly by_any_tie: Routes, pub readonly by_blood: Routes }
@@ -25,6 +25,37 @@ pub fn Viewpoint.routes(self, scope: Scope) -> read Routes {
   claim result.scope == scope and result.start == @person() and result.register == @register()
 
   if scope == :any_tie { @by_any_tie } else { @by_blood }
+}
+
+// The chains behind a label, such as "husband; also second cousin".
+pub data Label { closest: Chain, also: Chain? }
+
+// A blood tie is worth knowing about even when another tie is closer.
+pub fn Viewpoint.label(self, id: Id, scope: Scope) -> Label? {
+  claim result?.closest == @routes(scope).chain_to(id)
+  claim if result is some(label) {
+    label.also == if label.closest.is_blood() { none } else { @by_blood.chain_to(id) }
+  }
+
+  // What follows "also" is really by blood, and is no closer than what comes first.
+  claim if result is some(label) and label.also is some(also) {
+    is_way(@register(), :blood_only, also, @person(), id)
+      and length_of(label.closest.steps) <= length_of(also.steps)
+  }
+
+  // No blood tie goes unmentioned, and the one that's mentioned is the closest.
+  claim every other: Chain {
+    if connects(@register(), :blood_only, other, @person(), id) {
+      result is some(label)
+        and is_way(@register(), :blood_only, label.also else label.closest, @person(), id)
+        and length_of((label.also else label.closest).steps) <= length_of(other.steps)
+    }
+  }
+
+  closest = try @routes(scope).chain_to(id)
+  proof routes.way_by_birth_is_blood(@register(), closest)
+  also = if closest.is_blood() { none } else { @by_blood.chain_to(id) }
+  Label { closest, also }
 }
 
 // Whether `people` has each relative who lives in the village once, and nobody else. With no
