@@ -1,5 +1,7 @@
 // Puts a chain into words. It's cut into terms, such as "second cousin" and "wife", which are
 // then joined: "second cousin's wife".
+part naming_proof
+
 import ./register { Id, Register, Sex }
 import ./ties { Chain, Kind, Tie, are_half_siblings, is_by_birth, siblinghood_of }
 
@@ -18,23 +20,52 @@ const ordinals = [
   "first", "second", "third", "fourth", "fifth", "sixth", "seventh", "eighth", "ninth",
 ]
 
+// Whether the chain goes up to the person at `top` and down again, between two of their children
+// whose other parents are both recorded, and differ.
+spec fn turns_at_half_siblings(register: Register, chain: Chain, top: Int) -> Bool {
+  0 < top < chain.steps.size
+    and chain.steps[top - 1].tie == :parent
+    and chain.steps[top].tie == :child
+    and register.people.get(Int(chain.person_at(top - 1))) is some(one)
+    and register.people.get(Int(chain.person_at(top + 1))) is some(other)
+    and are_half_siblings(one.parents, other.parents)
+}
+
 // What the chain's last person is to its first.
 pub fn label(register: Register, chain: Chain) -> Text {
+  claim result.contains("half")
+    == any top in 0..chain.steps.size { turns_at_half_siblings(register, chain, top) }
+
   if chain.steps.is_empty() { return "self" }
   var words = List<Text>(), position: Size = 0
   while position < chain.steps.size {
-    term = term_at(register, chain, position)
-    sex = register.people[chain.person_at(term.end)].sex
-    words.push(match term.relation {
-      :blood(descent) => blood_words(descent, sex)
-      :link(tie) =>
-        "{if is_remarriage(chain, position) { "other " } else { "" }}{tie_word(tie, sex)}"
-    })
+    invariant position <= chain.steps.size and not turns_at_half_siblings(register, chain, position)
+    invariant every word in words { word.starts_with("half") or lacks_half(word) }
+    invariant (any word in words { word.starts_with("half") })
+      == any top in 0..position { turns_at_half_siblings(register, chain, top) }
 
+    term = term_at(register, chain, position)
+    words.push(term_words(register, chain, position, term))
     position = term.end
   }
 
+  proof half_survives_joining(words)
   words.join("'s ")
+}
+
+fn term_words(register: Register, chain: Chain, start: Size, term: Term) -> Text {
+  claim result.starts_with("half")
+    == (term.relation is :blood(descent)
+      and descent.is_half
+      and descent.up > 0
+      and descent.down > 0)
+  claim result.starts_with("half") or lacks_half(result)
+
+  sex = register.people[chain.person_at(term.end)].sex
+  match term.relation {
+    :blood(descent) => blood_words(descent, sex)
+    :link(tie) => "{if is_remarriage(chain, start) { "other " } else { "" }}{tie_word(tie, sex)}"
+  }
 }
 
 // Says what a chain is made of, as in "by marriage". A relative's wife isn't a relative by blood,
@@ -96,17 +127,21 @@ fn term_at(register: Register, chain: Chain, start: Size) -> Term {
   claim (result.relation is :blood(_))
     == every at in start..result.end { is_by_birth(chain.steps[at].tie) }
 
+  claim if result.relation is :link(tie) {
+    result.end == start + 1 and tie == chain.steps[start].tie
+  }
+
   // It's called half just when the two lines of descent begin with known half siblings.
   claim if result.relation is :blood(descent) {
-    descent.is_half == any top in (start + 1)..result.end {
-      chain.steps[top - 1].tie == :parent
-        and chain.steps[top].tie == :child
-        and are_half_siblings(
-          register.people[chain.person_at(top - 1)].parents,
-          register.people[chain.person_at(top + 1)].parents,
-        )
-    }
+    descent.is_half
+      == any top in (start + 1)..result.end { turns_at_half_siblings(register, chain, top) }
   }
+
+  claim if result.relation is :blood(descent) and descent.is_half {
+    descent.up > 0 and descent.down > 0
+  }
+
+  claim not turns_at_half_siblings(register, chain, result.end)
 
   first = chain.steps[start].tie
   if first.kind != :blood { return Term { relation: :link(first), end: start + 1 } }
@@ -140,6 +175,8 @@ fn is_remarriage(chain: Chain, position: Size) -> Bool {
 }
 
 pub fn tie_word(tie: Tie, sex: Sex) -> Str {
+  claim lacks_half(result)
+
   match tie {
     :parent => by_sex(sex, "father", "mother", "parent")
     :child => by_sex(sex, "son", "daughter", "child")
@@ -160,6 +197,12 @@ fn by_sex(sex: Sex, male: Str, female: Str, unknown: Str) -> Str {
 }
 
 fn blood_words(descent: Descent, sex: Sex) -> Text {
+  claim if descent.is_half and descent.up > 0 and descent.down > 0 {
+    result.starts_with("half")
+  } else {
+    lacks_half(result)
+  }
+
   half = if descent.is_half { "half-" } else { "" }
   match (descent.up, descent.down) {
     (up, 0) => lineal_words(up, tie_word(:parent, sex))
@@ -175,14 +218,20 @@ fn blood_words(descent: Descent, sex: Sex) -> Text {
 }
 
 fn lineal_words(generations: Size, word: Str) -> Text {
+  claim if lacks_half(word) { lacks_half(result) }
+
   if generations == 1 { word } else { "{greats(generations - 2)}grand{word}" }
 }
 
 fn greats(count: Size) -> Text {
+  claim lacks_half(result)
+
   if count <= max_spelled_greats { "great-".repeat(count) } else { "{count}× great-" }
 }
 
 fn ordinal(number: Size) -> Text {
+  claim lacks_half(result)
+
   if ordinals.get(number - 1) is some(word) { return word }
   suffix = match number % 10 {
     _ if number % 100 is 11..=13 => "th"
@@ -196,6 +245,8 @@ fn ordinal(number: Size) -> Text {
 }
 
 fn removal(generations: Size) -> Text {
+  claim lacks_half(result)
+
   match generations {
     0 => ""
     1 => " once removed"
