@@ -2,7 +2,9 @@
 // then joined: "second cousin's wife".
 part naming_proof
 
+import ./ancestry { generations_down, generations_up, share_an_ancestor }
 import ./register { Id, Register, Sex }
+import ./routes { stays_within }
 import ./ties { Chain, Kind, Tie, are_half_siblings, is_by_birth, siblinghood_of }
 
 // So many generations up to a common ancestor, and so many down again.
@@ -71,6 +73,8 @@ fn term_words(register: Register, chain: Chain, start: Size, term: Term) -> Text
 // Says what a chain is made of, as in "by marriage". A relative's wife isn't a relative by blood,
 // so blood is named only when there's nothing else.
 pub fn basis(chain: Chain) -> Text {
+  claim (result == "by blood") == every step in chain.steps { is_by_birth(step.tie) }
+
   if chain.is_blood() { return "by blood" }
   kinds = Kind.all.filter(kind => kind != :blood and chain.steps.any(step => step.tie.kind == kind))
   "by {kinds.map(kind => "{kind.title}").join(" and ")}"
@@ -131,6 +135,24 @@ fn term_at(register: Register, chain: Chain, start: Size) -> Term {
     result.end == start + 1 and tie == chain.steps[start].tie
   }
 
+  // Its degree is the chain's, and the register has an ancestor that many generations above each.
+  claim if result.relation is :blood(descent) {
+    descent.up == generations_up(chain.steps[start..result.end])
+      and descent.down == generations_down(chain.steps[start..result.end])
+      and if chain.is_in(register) {
+        share_an_ancestor(
+          register,
+          chain.person_at(start),
+          descent.up,
+          chain.person_at(result.end),
+          descent.down,
+        )
+      }
+  }
+
+  // A line of blood is one term, so a cousin is never an "aunt's daughter".
+  claim if stays_within(:blood_only, chain.steps[start..]) { result.end == chain.steps.size }
+
   // It's called half just when the two lines of descent begin with known half siblings.
   claim if result.relation is :blood(descent) {
     descent.is_half
@@ -155,6 +177,14 @@ fn term_at(register: Register, chain: Chain, start: Size) -> Term {
 
   // A step to a sibling stands for one generation up and one down.
   up = top - start + (if crosses_over { 1 } else { 0 })
+  spec across = if crosses_over { top + 1 } else { top }
+  prove chain.steps[start..end]
+    == chain.steps[start..top] + chain.steps[top..across] + chain.steps[across..end]
+  prove generations_up(chain.steps[start..top]) == top - start
+    and generations_down(chain.steps[start..top]) == 0
+  prove generations_up(chain.steps[across..end]) == 0
+    and generations_down(chain.steps[across..end]) == end - across
+  proof if chain.is_in(register) { ancestry.line_has_an_ancestor(register, chain, start, end) }
   Term { relation: :blood(Descent { up, down: end - top, is_half }), end }
 }
 
