@@ -1,7 +1,8 @@
 // A slow and plain model, which tries every chain in a small world. It shares no code with the
 // program, and only uses its types to say what it found.
+import random
 import ./helpers { headings }
-import ./register { Id, Register }
+import ./register { Id, Register, Sex }
 import ./ties { Chain, Tie }
 
 pub const population = 8
@@ -27,7 +28,7 @@ pub type World {
 }
 
 // What a register says of someone, apart from their ties.
-pub data Row { person: Int, name: Text, born: Text = "", village: Text = "" }
+pub data Row { person: Int, name: Text, born: Text = "", village: Text = "", has_sex: Bool = false }
 
 pub data Path { start: Int, steps: List<(Tie, Int)> }
 
@@ -69,7 +70,8 @@ pub fn World.register_of(self, rows: [Row]) -> Register {
     mother = @mothers.get(person).map(id => "{id}") else ""
     spouses = @marriages.keys().filter(pair => pair.0 == person).map(pair => "{pair.1}")
     sponsors = @sponsorships.keys().filter(pair => pair.1 == person).map(pair => "{pair.0}")
-    text.add("{person},{row.name},,,{row.born},,{row.village},")
+    sex = if not row.has_sex { "" } else if person % 2 == 0 { "M" } else { "F" }
+    text.add("{person},{row.name},,{sex},{row.born},,{row.village},")
     text.add("{father},{mother},{spouses.join(";")},{sponsors.join(";")}\n")
   }
 
@@ -157,4 +159,101 @@ pub fn is_listed_before(a: Str, b: Str) -> Bool {
   if b.is_empty() { return true }
   if a[..4] != b[..4] { return a[..4] < b[..4] }
   if a.size == b.size { a < b } else { a.size > b.size }
+}
+
+// A word for a man, for a woman, and for someone whose sex isn't recorded.
+fn gendered(words: Str, sex: Sex) -> Text {
+  words.split('/').get(Int(sex)) else panic("there are three")
+}
+
+const cousin_degrees = [
+  "first", "second", "third", "fourth", "fifth", "sixth", "seventh", "eighth", "ninth", "10th",
+  "11th", "12th", "13th",
+]
+
+fn with_greats(count: Int, word: Str) -> Text {
+  "{["", "great-", "great-great-"].get(count) else "{count}× great-"}{word}"
+}
+
+// Takes how many generations their common ancestor is above oneself, and above the relative.
+pub fn kin_term(own: Int, theirs: Int, is_half: Bool, sex: Sex) -> Text {
+  if own == 0 or theirs == 0 {
+    word = gendered(if own == 0 { "son/daughter/child" } else { "father/mother/parent" }, sex)
+    return if own + theirs == 1 { word } else { with_greats(own + theirs - 2, "grand{word}") }
+  }
+
+  if own == 1 or theirs == 1 {
+    side = if own == 1 { "nephew/niece/nephew or niece" } else { "uncle/aunt/uncle or aunt" }
+    word = if own == theirs {
+      gendered("brother/sister/sibling", sex)
+    } else {
+      with_greats(own + theirs - 3, gendered(side, sex))
+    }
+
+    return if is_half { "half-{word}" } else { word }
+  }
+
+  // First cousins share grandparents.
+  gap = max(own, theirs) - min(own, theirs)
+  removed = ["", " once removed", " twice removed"].get(gap).map(words => "{words}")
+    else " {gap} times removed"
+  "{if is_half { "half " } else { "" }}{cousin_degrees[min(own, theirs) - 2]} cousin{removed}"
+}
+
+fn World.sex_of(self, rows: [Row], person: Int) -> Sex {
+  is_known = rows.any(row => row.person == person and row.has_sex)
+    or (@fathers.values() + @mothers.values()).has(person)
+  if not is_known { :unknown } else if person % 2 == 0 { :male } else { :female }
+}
+
+// The label for one of `paths_from`, in which blood never goes up again once it has gone down.
+pub fn World.words_for(self, rows: [Row], path: Path) -> Text {
+  people = [path.start] + path.steps.map(step => step.1)
+  var terms = List<Text>(), own = 0, theirs = 0, is_half = false
+  for at, (tie, to) in path.steps {
+    sex = @sex_of(rows, to)
+    before = path.steps.get(at - 1).map(step => step.0)
+    if tie is :parent | :sibling { own += 1 }
+    if tie is :child | :sibling { theirs += 1 }
+    if before == :parent and tie == :child {
+      is_half =
+        @born_to(people[at - 1]) is some(one) and @born_to(to) is some(other) and one != other
+    }
+
+    match tie {
+      :parent | :child | :sibling => {
+        if path.steps.get(at + 1) is some((:parent | :child | :sibling, _)) { continue }
+        terms.push(kin_term(own, theirs, is_half, sex))
+        (own, theirs, is_half) = (0, 0, false)
+      }
+      :spouse => terms.push(
+        "{if before == :spouse { "other " } else { "" }}{gendered("husband/wife/spouse", sex)}"
+      )
+      :co_parent => terms.push("child's {gendered("father/mother/other parent", sex)}")
+      :godparent => terms.push("god{gendered("father/mother/parent", sex)}")
+      :godchild => terms.push("god{gendered("son/daughter/child", sex)}")
+    }
+  }
+
+  if terms.is_empty() { "self" } else { terms.join("'s ") }
+}
+
+// Generated facts are mostly sparse. Here most people have a parent or two, and lines often cross.
+pub fn World.close_knit(edit rng: random.Rng) -> World {
+  var facts = List<Fact>()
+  for child in 2..population {
+    match rng.below(6) {
+      0 => {}
+      1 => facts.push(:fathered(child, rng.below(population)))
+      2 => facts.push(:mothered(child, rng.below(population)))
+      else => facts.push(:born(child, rng.below(population), rng.below(population)))
+    }
+  }
+
+  for _ in 0..2 {
+    facts.push(:married(rng.below(population), rng.below(population)))
+  }
+
+  facts.push(:sponsored(rng.below(population), rng.below(population)))
+  World.new(facts)
 }

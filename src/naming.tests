@@ -1,5 +1,8 @@
+import random
+import ./family as kin
 import ./helpers { family, id_of }
-import ./model { Facts, Pick, World, everyone }
+import ./model { Facts, Pick, Row, World, everyone, kin_term, population }
+import ./routes { Routes, Scope }
 import ./ties { Step, steps_from }
 
 const village = """
@@ -111,5 +114,81 @@ test "a label hides no godparent and no marriage, and invents none" (facts: Fact
     expect words.contains("'s") or path.is_blood() or path.steps.size == 1
     if path.is_blood() { expect not words.contains("'s") }
     expect (basis(chain) == "by blood") == path.is_blood()
+  }
+}
+
+test "every chain has the model's label, word for word" (seed: u64, start: Pick) {
+  var rng = random.new(seed)
+  world = World.close_knit(edit rng)
+  rows = List.filled_by(population, person => Row {
+    person,
+    name: "{person}",
+    has_sex: rng.below(2) == 0,
+  })
+
+  register = world.register_of(rows)
+  ids = everyone(register)
+  for path in world.paths_from(start) {
+    steps = path.steps.map(((tie, to)) => Step { tie, to: ids[to] })
+    expect label(register, Chain { start: ids[start], steps }) == world.words_for(rows, path)
+  }
+}
+
+// The `father,mother` cells of the two people with whom two lines of descent begin.
+table Origin     | left: Str  | right: Str  | is_half: Bool {
+  one_couple     | "adam,eve" | "adam,eve"  | false
+  two_mothers    | "adam,eve" | "adam,lily" | true
+  two_fathers    | "adam,eve" | "seth,eve"  | true
+  one_mother_out | "adam,eve" | "adam,"     | false
+  one_father_out | ",eve"     | "adam,eve"  | false
+  no_mothers     | "adam,"    | "adam,"     | false
+  no_fathers     | ",eve"     | ",eve"      | false
+}
+
+// Rows for a line of this many generations, through sons and daughters, that ends with `name`.
+fn line_of_descent(name: Str, sex: Str, first_parents: Str, generations: Int) -> Text {
+  var rows = "", parents: Text = first_parents
+  for at in 1..generations {
+    rows.add("{name}{at},,{parents}\n")
+    parents = if at % 2 == 0 { "{name}{at}," } else { ",{name}{at}" }
+  }
+
+  "{rows}{name},{sex},{parents}\n"
+}
+
+test "two lines of descent give the right degree, removal and half, from the register onward" {
+  for origin in Origin.all {
+    for own in 1..=14 {
+      for theirs in 1..=14 {
+        sex = Sex.all[(own + theirs + Int(origin)) % 3]
+        register = family(
+          "adam\neve\nseth\nlily\n"
+            + line_of_descent("me", "", origin.left, own)
+            + line_of_descent("kin", ["m", "f", ""][Int(sex)], origin.right, theirs)
+        )
+        for scope in Scope.all {
+          chain =
+            Routes.new(register, id_of(register, "me"), scope).chain_to(id_of(register, "kin"))
+          expect label(register, chain else panic("they're related"))
+            == kin_term(own, theirs, origin.is_half, sex)
+        }
+      }
+    }
+  }
+}
+
+test "the remark on two children of one parent says half only when the label does" (seed: u64) {
+  var rng = random.new(seed)
+  register = World.close_knit(edit rng).register()
+  for id in everyone(register) {
+    for chain in kin.members(register, id).filter(each => each.steps.size == 2) {
+      opening = if label(register, chain).starts_with("half-") {
+        "half siblings: "
+      } else {
+        "full or half siblings: "
+      }
+
+      expect remark(register, chain, 2) is some(words) and words.starts_with(opening)
+    }
   }
 }
