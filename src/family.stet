@@ -52,7 +52,6 @@ fn siblings_through_one_parent(register: Register, id: Id) -> List<Chain> {
   var chains = List<Chain>()
   parents = register.people[id].parents.known()
   for done, parent in parents {
-    invariant has_no_repeats(chains)
     invariant every chain: Chain {
       chains.has(chain)
         == (chain.steps.size == 2

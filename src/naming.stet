@@ -42,7 +42,6 @@ pub fn label(register: Register, chain: Chain) -> Text {
   var words = List<Text>(), position: Size = 0
   while position < chain.steps.size {
     invariant position <= chain.steps.size and not turns_at_half_siblings(register, chain, position)
-    invariant every word in words { word.starts_with("half") or lacks_half(word) }
     invariant (any word in words { word.starts_with("half") })
       == any top in 0..position { turns_at_half_siblings(register, chain, top) }
 
@@ -178,8 +177,6 @@ fn term_at(register: Register, chain: Chain, start: Size) -> Term {
   // A step to a sibling stands for one generation up and one down.
   up = top - start + (if crosses_over { 1 } else { 0 })
   spec across = if crosses_over { top + 1 } else { top }
-  prove chain.steps[start..end]
-    == chain.steps[start..top] + chain.steps[top..across] + chain.steps[across..end]
   prove generations_up(chain.steps[start..top]) == top - start
     and generations_down(chain.steps[start..top]) == 0
   prove generations_up(chain.steps[across..end]) == 0

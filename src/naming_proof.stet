@@ -20,17 +20,5 @@ proof fn half_survives_joining(words: [[u8]]) {
     lacks_half(joined) and not joined.contains("half")
   }
 
-  if words.size > 1 {
-    earlier = words[..words.size - 1].join("'s ")
-    half_survives_joining(words[..words.size - 1])
-    prove if words[words.size - 1].starts_with("half") {
-      appears_at(joined, "half", earlier.size + 3)
-    }
-
-    prove every at in 0..earlier.size + 1 {
-      if appears_at(earlier, "half", at) { appears_at(joined, "half", at) }
-    }
-  }
-
-  prove if words.size == 1 and words[0].starts_with("half") { appears_at(joined, "half", 0) }
+  if words.size > 1 { half_survives_joining(words[..words.size - 1]) }
 }

@@ -36,17 +36,6 @@ pub spec fn is_way(register: Register, scope: Scope, chain: Chain, start: Id, en
 pub proof fn way_by_birth_is_blood(register: Register, chain: Chain) {
   require chain.is_in(register), chain.is_direct(register)
   claim chain.is_blood() == stays_within(:blood_only, chain.steps)
-
-  prove every at in 1..chain.steps.size {
-    if chain.steps[at - 1].tie is :child | :sibling {
-      chain.steps[at].tie is not :parent | :sibling
-    }
-  } by {
-    prove not chain.is_roundabout_at(register, at)
-    prove chain.person_at(at - 1) != chain.person_at(at + 1)
-    prove is_recorded(register, chain.person_at(at - 1), chain.steps[at - 1])
-    prove is_recorded(register, chain.steps[at - 1].to, chain.steps[at])
-  }
 }
 
 pub fn Scope.other(self) -> Scope {

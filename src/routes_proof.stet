@@ -215,8 +215,6 @@ proof fn chain_is_covered(routes: Routes, chain: Chain, count: Int) {
     stop = stop_at(routes.scope, chain, count - 1)
     rising = Stop { person: stop.person }
     step = chain.steps[count - 1]
-    prove length_of(chain.steps[..count]) == longer(length_of(chain.steps[..count - 1]), step.tie)
-    prove can_take(routes.register, routes.scope, stop, step)
     if routes.tree.visits.get(stop) is some(visit) { step_is_covered(routes, stop, visit, step) }
     if routes.tree.visits.get(rising) is some(visit) {
       step_is_covered(routes, rising, visit, step)
@@ -321,7 +319,6 @@ proof fn ending_is_covered(routes: Routes, quest: Quest, tree: Tree, other: Chai
   claim tree.distance_to(routes.start) is some(rest)
     and joined(length_of(quest.beginning.steps), rest.length()) <= length_of(other.steps)
 
-  prove other.steps == quest.beginning.steps + other.steps[shared..]
   rest_is_covered(
     routes,
     quest,
@@ -374,11 +371,7 @@ proof fn loop_can_be_cut(
   claim goes_on(register, scope, chain, count, cut, chain.end())
   claim length_of(cut.steps) < length_of(chain.steps)
 
-  prove chain.steps == chain.steps[..from] + chain.steps[from..to] + chain.steps[to..]
   prove length_of(chain.steps[from..to]).0 > 0
-  if scope == :blood_only and from > 0 and chain.steps[from - 1].tie != :parent {
-    prove every at in from..chain.steps.size { chain.steps[at].tie == :child }
-  }
 }
 
 proof fn detour_can_be_cut(register: Register, scope: Scope, chain: Chain, count: Int, at: Int) {

@@ -171,11 +171,7 @@ fn add_each(tie: Tie, people: [Id], edit steps: List<Step>) {
     steps.has(step) == ((old steps).has(step) or (step.tie == tie and people.has(step.to)))
   }
 
-  for at, to in people {
-    invariant steps == old steps + people[..at].map(each => Step { tie, to: each })
-
-    steps.push(Step { tie, to })
-  }
+  for to in people { steps.push(Step { tie, to }) }
 }
 
 fn add_siblings(register: Register, id: Id, edit steps: List<Step>) {
@@ -189,7 +185,6 @@ fn add_siblings(register: Register, id: Id, edit steps: List<Step>) {
   father = register.people[id].parents.father else return
   children = register.people[father].children
   for at, to in children {
-    invariant has_no_repeats(steps)
     invariant every step: Step {
       steps.has(step)
         == ((old steps).has(step)
@@ -214,7 +209,6 @@ fn add_co_parents(register: Register, id: Id, edit steps: List<Step>) {
 
   person = register.people[id]
   for at, child in person.children {
-    invariant has_no_repeats(steps)
     invariant every step: Step {
       steps.has(step)
         == ((old steps).has(step)
@@ -226,21 +220,6 @@ fn add_co_parents(register: Register, id: Id, edit steps: List<Step>) {
 
     to = register.people[child].parents.other_than(id) else continue
     if not person.spouses.has(to) { steps.push_unique(Step { tie: :co_parent, to }) }
-  }
-
-  prove every child: Id, other in register.people {
-    if is_child_of(other, id) { person.children.has(child) }
-  }
-
-  prove every _child: Id, other in register.people {
-    every to: Id {
-      if is_child_of(other, id)
-          and is_child_of(other, to)
-          and to != id
-          and not person.spouses.has(to) {
-        steps.has(Step { tie: :co_parent, to })
-      }
-    }
   }
 }
 

@@ -83,9 +83,6 @@ proof fn comes_next(
     candidate.leads_to(way) == shares(way, chain, candidate.turn.shared + 1)
   }
 
-  prove candidate.turn.beginning == chain.steps[..candidate.turn.shared + 1]
-  prove leads_to(queue, chain) >= 0
-  prove not found.has(chain)
   prove every way: Chain {
     if is_way(from_goal, start, way) and not found.has(way) {
       length_of(chain.steps) <= length_of(way.steps)
@@ -129,9 +126,6 @@ proof fn way_turns_well(from_goal: Routes, chain: Chain, shared: Size, way: Chai
   claim turns_well(from_goal, chain, shared, way)
 
   prove every at in 0..shared + 1 { way.person_at(at) == chain.person_at(at) }
-  prove shared < way.steps.size
-  prove not way.is_roundabout_at(from_goal.register, shared)
 
   routes.least_distance_is_least(from_goal, way, shared)
-  prove way.steps == chain.steps[..shared] + [way.steps[shared]] + way.steps[shared + 1..]
 }
