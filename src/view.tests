@@ -507,12 +507,7 @@ fn Guide.make_move(edit self, edit browser: Browser, move: Move) {
   }
 }
 
-test "whatever is pinned and narrowed, the screen has the model's people and labels" (
-  seed: u64,
-  start: Pick,
-  moves: Moves,
-) {
-  set_time_limit(120s)
+fn compare_with_guide(seed: u64, start: Pick, moves: [Move]) {
   var rng = random.new(seed)
   var rows = List.filled_by(population, person => Row {
     person,
@@ -530,6 +525,34 @@ test "whatever is pinned and narrowed, the screen has the model's people and lab
   for move in moves {
     guide.make_move(edit browser, move)
     guide.expect_relatives(browser)
+  }
+}
+
+test "whatever is pinned and narrowed, the screen has the model's people and labels" (
+  seed: u64,
+  start: Pick,
+  moves: Moves,
+) {
+  set_time_limit(120s)
+  compare_with_guide(seed, start, moves)
+}
+
+// Few drawn moves narrow in both ways at once, and then go on.
+test "the same holds when the scope and the village are changed in turn" {
+  set_time_limit(120s)
+  for round in 0..40 {
+    pick = round % population
+    compare_with_guide(u64(round), pick, [
+      :switch_scope,
+      :open_label(pick),
+      :choose_village(1),
+      :visit(pick),
+      :cancel_menu(2),
+      :switch_scope,
+      :open_label(pick),
+      :switch_scope,
+      :pin(pick),
+    ])
   }
 }
 
