@@ -40,15 +40,30 @@ A date is a full one, like `1979-04-02`, or a year alone. Equally close relative
 With 24,000 people, pinning someone or opening a label usually takes about a tenth of a second.
 
 ## What's proved and what's tested
-Proved, for every register:
-- A blood tie is marked half exactly when its two lines begin with people who share one parent, and whose other parents are both recorded and differ.
-- The part of a chain that's named by a blood word, such as "cousin", has only parents, children and siblings in it.
-- No chain that's found by blood, whether the closest or a later one, passes through a godparent or a marriage.
-- Narrowing a list to a village keeps everyone in it who lives there, and nobody else.
-- Relatives are sorted by the distances that were found for them, whatever their ages, and a family by its parts. Among those who are level in either, nobody is sorted after someone whose date of birth is certainly later. Finding the distances and reading the dates are only tested.
+The proofs begin with the register as it was read, and end at the lists and labels that are handed to the screen. They hold for registers of any size. They don't show that a search ends, or that nothing panics.
+
+Proved:
+- **Ties.** A person's direct ties are just those that the recorded fathers, mothers, spouses and godparents give, each once and of the right kind.
+- **Chains.** Every link of a label's chain, and of every way, is in the register. None has anyone twice, or takes two steps in a row within one couple and their children.
+- **The closest first.** No chain in the register is closer than the one that's chosen for a label, and that one is the first of the ways. Anyone whom a chain reaches has one.
+- **The other ways.** They come closest first, each once, and none is skipped. Selecting the last finds more, if there are any, and they're only reported as all found when they are.
+- **Blood.** No chain by blood passes through a godparent or a marriage, and the two people have an ancestor in common, or one is the other's. A way is described as "by blood" just when it has only parents, children and siblings.
+- **"; also".** If two people are related by blood at all, their closest blood tie is either the label's own chain or the one that's chosen to follow "also". Nothing else follows it.
+- **Half.** A label has the word "half" exactly when its chain turns at two people who share one parent, and whose other parents are both recorded and differ.
+- **Degrees.** A blood term is worked out from the chain's generations up and down, and the register has a common ancestor at just those generations. Turning the two numbers into "second cousin once removed" is only tested.
+- **Relatives.** The list has everyone who is related to its pin, within its scope, and lives in its village, each once, and nobody else. It's sorted by the length of each person's closest chain, whatever their ages. Pinning someone opens their list, for all ties and all villages.
+- **Families.** A family has the person, their direct ties and their parents' other children, once for each role, and nobody else. It's sorted by its parts.
+- **Age.** Among those who are level, in the relatives or in a family, nobody comes after someone whose date of birth is certainly later.
+- **The register.** Each tie is held once, and at both of its ends.
+
+Checked as the program runs:
+- As each tie is added to the register, that it isn't to oneself, and that a father isn't a woman or a mother a man. The proofs rely on that check. The reader refuses such a file first, which is only tested.
+- The program may only read the file that it's given, by the limits in package.stet.
 
 Only tested:
-- That every link of a chain is in the register, that the closest way comes first, that every other way is listed once, and that no relative is left out. These are compared with a model that tries every chain, in generated registers of eight people.
-- The rest of the order by age: namesakes in a search, where a year alone or no date comes, and equal dates. The whole order of searches, families and narrowed relatives is compared with a model, in generated registers with full dates, years alone and blanks.
-- The words of the labels, such as which cousin and how many times removed, and putting them on the screen.
-- Reading and refusing registers, finding names, and the keys.
+- Reading a register, and refusing one, which includes anyone being their own ancestor. On generated sheets of six rows, a model gives each mistake and its line, or else each sex and each tie. Dates, names, villages and the forms of CSV have fixed cases.
+- The words of a label, apart from "half". They're compared with a model for every chain in generated registers of eight people, and for two lines of descent out to 13th cousins. The remarks in a chain have fixed cases, and generated ones for half siblings.
+- The keys and the drawing: that a key asks for the right person, scope and village, that going back shows no earlier pin's list, and that the screen shows what was worked out. Under generated keys, the rows, counts, labels and chains are read back from the screen and compared with the model.
+- The rest of the order: which part of a family comes first, namesakes in a search, where a year alone or no date comes, and equal dates. It's compared with a model, in generated registers with full dates, years alone and blanks.
+- Finding names.
+- That the searches end, and soon. The built program is run on 24,000 people, and on a line of 20,000 generations.

@@ -26,6 +26,7 @@ pub type Ways {
   // Each way leads from the one person to the other, by links that the register has.
   claim every chain in @found { is_way(@from_goal.value, @start, chain) }
   claim are_the_closest(@from_goal.value, @start, @found)
+  // The queue leads to all the others.
   claim has_the_rest(@from_goal.value, @start, @found, @queue.items())
   claim are_sound(@from_goal.value, @start, @found, @queue.items())
 
