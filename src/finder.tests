@@ -27,3 +27,7 @@ test "nothing typed finds everyone, and a stranger's name nobody" {
   expect found("").size == river().people.size
   expect found("ana zebedee").is_empty()
 }
+
+test "a name is found as the screen writes it, or with the surname first" {
+  expect found(each("Ana Ilić “Anka”", "\"anka\"", "Ilić, Anka")) == ["Ana Ilić 1979"]
+}
