@@ -1,4 +1,5 @@
-import ./helpers { river }
+import random
+import ./helpers { headings, river }
 
 fn found(query: Str) -> List<Text> {
   register = river()
@@ -30,4 +31,47 @@ test "nothing typed finds everyone, and a stranger's name nobody" {
 
 test "a name is found as the screen writes it, or with the surname first" {
   expect found(each("Ana Ilić “Anka”", "\"anka\"", "Ilić, Anka")) == ["Ana Ilić 1979"]
+}
+
+// Some are the start or the end of another, so that every kind of fit comes up.
+const name_words = ["Ana", "Anastasija", "Stana", "Ilić", "Mila", "Milan"]
+
+// What stands between the words of a name, in a register or as it's typed.
+const gaps = [" ", "  ", "\u{a0}", "\n", "-", ", ", ". ", " (", ") ", " “", "” ", "’", " / "]
+
+fn drawn_words(edit rng: random.Rng, count: Int) -> List<Text> {
+  List.filled_by(count, _ => "{name_words[rng.below(name_words.size)]}")
+}
+
+// Text that's pasted from elsewhere may also have a soft hyphen inside a word.
+fn punctuated(edit rng: random.Rng, words: [Text]) -> Text {
+  var text = ""
+  for word in words {
+    text.add(if rng.below(4) == 0 { "{word[..1]}\u{ad}{word[1..]}" } else { word })
+    text.add(gaps[rng.below(gaps.size)])
+  }
+
+  text
+}
+
+fn register_of(people: [(Text, Text)]) -> Register {
+  var text: Text = headings
+  for id, (name, nickname) in people { text.add("{id},\"{name}\",\"{nickname}\",,,,,,,,\n") }
+  Register.from_csv(text) catch refused { panic("{refused.problems}") }
+}
+
+test "only the words of a name count, in who is found and in what order" (seed: u64) {
+  var rng = random.new(seed)
+  people = List.filled_by(6, _ => (drawn_words(edit rng, 2), drawn_words(edit rng, rng.below(2))))
+  plain = register_of(people.map(((name, nickname)) => (name.join(" "), nickname.join(" "))))
+  written = register_of(
+    people.map(((name, nickname)) => (punctuated(edit rng, name), punctuated(edit rng, nickname)))
+  )
+
+  finder = Finder.new(written)
+  for id: Id, person in written.people { expect finder.find(person.full_name()).has(id) }
+  for count in 0..3 {
+    typed = drawn_words(edit rng, count)
+    expect finder.find(punctuated(edit rng, typed)) == Finder.new(plain).find(typed.join(" "))
+  }
 }
