@@ -20,7 +20,7 @@ Browses a village family register in the terminal, from anyone's point of view. 
 | `r` | From a family, list the pinned person's relatives |
 | `v` | Narrow the relatives to a village |
 | `b` | Show only ties by blood, or all ties again |
-| `/` | Find someone by name or nickname. Capitals and accents don't matter |
+| `/` | Find someone by name or nickname. Capitals, accents and punctuation don't matter |
 | Esc | Go back |
 | `q` | Quit. While typing a name, use Ctrl-Q |
 

@@ -1,6 +1,8 @@
-// Finds people by name or nickname, whatever the capitals and accents.
+// Finds people by name or nickname, whatever the capitals, accents and punctuation.
 import text_search
+import unicode
 import ./register { Id, Register }
+import ./spelling
 
 // `words` are the folded words of a person's name and nicknames.
 type Entry { id: Id, words: List<Text> }
@@ -19,7 +21,7 @@ pub fn Finder.new(register: Register) -> Finder {
 
   entries.sort_by(entry => {
     person = register.people[entry.id]
-    (text_search.fold(person.name), person.birth_order())
+    (folded_words(person.name), person.birth_order())
   })
 
   Finder { entries }
@@ -51,4 +53,10 @@ fn Entry.fit(self, typed: Str) -> Fit? {
   if @words.any(word => word.contains(typed)) { :inside_word } else { none }
 }
 
-fn folded_words(text: Str) -> List<Text> { text_search.fold(text).words().map(word => "{word}") }
+fn folded_words(text: Str) -> List<Text> {
+  folded = text_search.fold(spelling.as_seen(text))
+  unicode
+    .split_where(folded, c => c == ' ' or unicode.is_punctuation_or_symbol(c))
+    .filter(word => not word.is_empty())
+    .map(word => "{word}")
+}

@@ -30,7 +30,8 @@ test "nothing typed finds everyone, and a stranger's name nobody" {
 }
 
 test "a name is found as the screen writes it, or with the surname first" {
-  expect found(each("Ana Ilić “Anka”", "\"anka\"", "Ilić, Anka")) == ["Ana Ilić 1979"]
+  expect found(each("Ana Ilić “Anka”", "Ilić, Anka")) == ["Ana Ilić 1979"]
+  expect found("\"anka\"") == ["Ana Ilić 1979", "Desanka Lazić 1931–2020"]
 }
 
 // Some are the start or the end of another, so that every kind of fit comes up.
