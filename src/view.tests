@@ -565,3 +565,13 @@ test "until someone is pinned, only a family's labels open, from that person's p
   browser.press("\r{down}\t")
   expect browser.shows("What Marko Ilić is to Ana Ilić")
 }
+
+test "a village that's written with a no-break space is still the same village" {
+  var browser = Browser.with_rows([
+    "marko,Marko Ilić,,M,1950,,Gornji Brod,,,,",
+    "ana,Ana Ilić,,F,1979,,Gornji Brod,marko,,,",
+    "jelena,Jelena Ilić,,F,1982,,Gornji\u{a0}Brod,marko,,,",
+  ])
+  browser.press("marko\rpv{down}\r")
+  expect browser.listed() == "Ana Jelena"
+}
