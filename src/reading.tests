@@ -202,3 +202,34 @@ test "the drawn sheets include good ones, and each kind of mistake by itself" {
 
   expect accepted >= 1000 and met_alone == Set.of(Mistake.all)
 }
+
+const village_names = ["", "Ušće", "Brod", "Gornji Brod", "Donji Brod"]
+const spaces = [" ", "  ", "\u{a0}", "\u{202f}", "\t", "\n", " \u{200b} "]
+const invisibles = ["\u{ad}", "\u{200b}", "\u{200e}", "\u{feff}"]
+
+// The same name to anyone who reads it, as it might be typed or pasted.
+fn respelled(edit rng: random.Rng, name: Str) -> Text {
+  var text = ""
+  for letter in " {if rng.below(2) == 0 { "{name}" } else { unicode.nfd(name) }} ".chars {
+    if rng.below(8) == 0 { text.add(pick(edit rng, invisibles)) }
+    text.add(if letter == ' ' { pick(edit rng, spaces) } else { "{letter}" })
+  }
+
+  if rng.below(2) == 0 { text } else { unicode.upper(text) }
+}
+
+test "two people share a village just when its name reads the same" (seed: u64) {
+  var rng = random.new(seed), text: Text = headings
+  homes = List.filled_by(8, _ => pick(edit rng, village_names))
+  for id, home in homes {
+    text.add("{id},Ana,,,,,\"{respelled(edit rng, home)}\",,,,\n")
+  }
+
+  people = Register.from_csv(text).people
+  for at, person in people {
+    expect (person.village is none) == homes[at].is_empty()
+    for other_at, other in people {
+      expect (person.village == other.village) == (homes[at] == homes[other_at])
+    }
+  }
+}
