@@ -126,7 +126,7 @@ fn Loader.read_date(edit self, row: Row, column: Str) -> RecordedDate? {
 
 // A village is spelled as it was the first time, whatever its capitals are later.
 fn Loader.read_village(edit self, row: Row) -> Village? {
-  name = row.cell("village")
+  name = spelling.as_seen(row.cell("village"))
   if name.is_empty() { return none }
   key = unicode.name_key(name)
   if not @villages.has(key) {

@@ -6,6 +6,7 @@ import csv
 import graph { Graph }
 import time
 import unicode
+import ./spelling
 
 pub type Id = index of Register.people
 pub type Village = index of Register.villages
