@@ -122,3 +122,17 @@ test "a problem's line counts the line breaks inside a cell" {
   expect problems(headings + "a,Ana,\"Anka\nNana\",,,,,,,,\nb,,,,,,,,,,\n")
     == ["4: the name is blank"]
 }
+
+test "an id with a comma names one person" {
+  register = Register.from_csv(
+    headings + """
+      1,Jovan,,M,,,,,,,
+      234,Mara,,F,,,,,,,
+      "1,234",Stana,,F,,,,,,,
+      "1,235",Petar,,M,,,,,,"1,234",
+      "1,236",Iva,,F,,,,,,,"1,234; 1,235"
+      """
+  )
+  expect names(register, register.people[3].spouses) == "Stana"
+  expect names(register, register.people[4].godparents) == "Stana Petar"
+}
