@@ -1,7 +1,7 @@
 // Draws small sheets, some with mistakes, and checks what's refused and what's read against a
 // model.
 import random
-import ./helpers { headings }
+import ./helpers { headings, names }
 
 const keys = ["a", "b", "c", "d", "e", "f"]
 const good_dates = ["", "1950", "1950-03-27", "2000-02-29"]
@@ -232,4 +232,33 @@ test "two people share a village just when its name reads the same" (seed: u64) 
       expect (person.village == other.village) == (homes[at] == homes[other_at])
     }
   }
+}
+
+// Two ids and one of these make a third id, which mustn't be taken for the two.
+const joints = [",", ", ", ";", "; ", " ", ".", "/", "-", "+", "|", " & ", " and "]
+
+test "a cell never ties anyone but the person whose id it holds" {
+  joint = each(joints)
+  column = each("father", "mother", "spouses", "godparents")
+  is_an_id = each(true, false)
+  var text = headings + "1,A,,,,,,,,,\n2,B,,,,,,,,,\n"
+  cells = columns.map(name => {
+    if name == column { "\"1{joint}2\"" } else if name is "id" | "name" { "me" } else { "" }
+  })
+
+  text.add("{cells.join(",")}\n")
+  if is_an_id { text.add("\"1{joint}2\",Meant,,,,,,,,,\n") }
+
+  register = Register.from_csv(text) catch refused {
+    // An id that could be taken for a list is a mistake, and so is naming nobody.
+    expect refused.problems.map(problem => problem.line) == if is_an_id { [5] } else { [4] }
+    expect joint.contains(";") or not is_an_id
+    return
+  }
+
+  me = register.people[2]
+  is_list = joint.contains(";") and column is "spouses" | "godparents"
+  expect is_an_id != is_list
+  expect names(register, me.parents.known() + me.spouses + me.godparents)
+    == if is_an_id { "Meant" } else { "A B" }
 }
