@@ -32,4 +32,4 @@ None.
 - Villages whose names differ only in capitals, in the size or kind of their spaces, or by invisible characters are one village. Accents count.
 - Until someone is pinned, a family's labels open from the point of view of the person whose family it is.
 - A new pin drops the earlier pin's lists and chains from the screens that Esc goes back to.
-- A register is refused for a blank or repeated id, a blank name, an unreadable sex or date, a tie to an unknown id or to oneself, a female father or a male mother, or someone who is their own ancestor. People who would be each other's ancestors are named together, on the first of their lines. Dates only sort and describe people, so none is refused for disagreeing with another.
+- A register is refused for a blank or repeated id, an id with a `;`, a blank name, an unreadable sex or date, a tie to an unknown id or to oneself, a female father or a male mother, or someone who is their own ancestor. People who would be each other's ancestors are named together, on the first of their lines. Dates only sort and describe people, so none is refused for disagreeing with another.

@@ -12,7 +12,8 @@ const columns = [
   "godparents",
 ]
 
-const list_separators = ascii_set(";,")
+// A comma won't do as well, since a spreadsheet may write an id as 1,234.
+const list_separator = ';'
 
 type Row { line: Int, cells: Map<Text, Text> }
 
@@ -67,7 +68,7 @@ fn Row.cell(self, column: Str) -> Str {
 
 fn Row.list(self, column: Str) -> List<Text> {
   var items = List<Text>()
-  for part in @cell(column).split_in(list_separators) {
+  for part in @cell(column).split(list_separator) {
     item = unicode.trim(part)
     if not item.is_empty() { items.push_unique(item) }
   }
@@ -94,6 +95,10 @@ fn Loader.add_person(edit self, row: Row) {
   @register.people.push(person)
 
   key = row.cell("id")
+  if key.has(list_separator) {
+    @complain(row, "the id \"{key}\" has a semicolon, so it would be read as several ids")
+  }
+
   if key.is_empty() {
     @complain(row, "the id is blank")
   } else if @ids.has(key) {
