@@ -136,3 +136,19 @@ test "an id with a comma names one person" {
   expect names(register, register.people[3].spouses) == "Stana"
   expect names(register, register.people[4].godparents) == "Stana Petar"
 }
+
+test "other columns are ignored, even two with one heading" {
+  text = headings.replace("\n", ",Source,Source\n") + "a,Ana,,,,,,,,,,baptisms,marriages\n"
+  expect problems(text).is_empty()
+}
+
+test "a row that has something only in another column is an empty row" {
+  text = "No.,{headings}1,a,Ana,,,,,,,,,\n2,,,,,,,,,,,\n"
+  expect problems(text).is_empty()
+}
+
+test "the headings may come after empty rows, and a mistake in them has their line" {
+  expect problems(",,,,,,,,,,\n{headings}a,Ana,,,,,,,,,\n").is_empty()
+  expect problems("\n\n" + headings.replace("nicknames", "nickname"))
+    == ["3: the headings lack nicknames"]
+}
