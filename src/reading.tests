@@ -262,3 +262,36 @@ test "a cell never ties anyone but the person whose id it holds" {
   expect names(register, me.parents.known() + me.spouses + me.godparents)
     == if is_an_id { "Meant" } else { "A B" }
 }
+
+const other_cells = ["", "Notes", "notes ", "a", "1;2, 3"]
+
+// The register, or else its mistakes.
+fn outcome(rows: [List<Text>], separator: csv.Separator) -> (Register?, List<Problem>) {
+  var writer = csv.Writer.for_programs(separator)
+  for row in rows { writer.write_row(row) }
+  register = Register.from_csv(writer.take_text()) catch refused { return (none, refused.problems) }
+  (register, [])
+}
+
+test "other columns and empty rows change nothing but the lines of the mistakes" (seed: u64) {
+  var rng = random.new(seed)
+  plain = csv.rows(as_csv(drawn_sheet(edit rng)), ',')
+  var rows = List<List<Text>>(), lines = List<Int>()
+  for row in plain {
+    while rng.below(4) == 0 { rows.push(List.filled(columns.size, "")) }
+    rows.push(row)
+    lines.push(rows.size)
+  }
+
+  for _ in 0..rng.below(4) {
+    at = rng.below(rows[0].size + 1)
+    for number, edit row in rows {
+      is_above_headings = number + 1 < lines[0]
+      row.insert(at, if is_above_headings { "" } else { pick(edit rng, other_cells) })
+    }
+  }
+
+  (register, problems) = outcome(plain, ',')
+  moved = problems.map(problem => Problem { ..problem, line: lines[problem.line - 1] })
+  expect outcome(rows, each(',', ';', '\t')) == (register, moved)
+}
