@@ -33,7 +33,7 @@ It's a CSV file in UTF-8, with a row for each person, in any order. It's only re
     rada,Radmila Marić,Rada,F,1956,,Gornji Brod,,,,
     ana,Ana Ilić,Anka; Nana,F,1979-04-02,,Vrelo,marko,nada,,rada
 
-All eleven headings have to be there, and other columns are ignored. Only `id` and `name` have to be filled in. The last four columns hold ids. Put `;` between several nicknames, spouses or godparents, and never inside an id. A comma doesn't separate them. A marriage needs to be in only one of its two rows. Leave an unknown parent blank, since a row called "unknown" would make all its children siblings. If the file has mistakes, they're listed with their lines, and nothing is shown.
+All eleven headings have to be there, in the first row that isn't empty. Other columns are ignored, and so is a row that has nothing in these eleven. Only `id` and `name` have to be filled in. The last four columns hold ids. Put `;` between several nicknames, spouses or godparents, and never inside an id. A comma doesn't separate them. A marriage needs to be in only one of its two rows. Leave an unknown parent blank, since a row called "unknown" would make all its children siblings. If the file has mistakes, they're listed with their lines, and nothing is shown. A mistake in the form of the CSV, such as a row with a cell too few, is reported by itself.
 
 A date is a full one, like `1979-04-02`, or a year alone. Equally close relatives, people in the same part of a family, and namesakes in a search are listed eldest first, by the full date, though the screens show just the year. Someone with only a year comes after those with a full date in that year, and before anyone born in a later year. Someone with no date of birth comes last.
 

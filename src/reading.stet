@@ -44,26 +44,53 @@ pub fn Register.from_csv(text: Str) -> Register {
 
 fn refusal(line: Int, message: Str) -> Refused { Refused { problems: [Problem { line, message }] } }
 
+// Keeps only the cells that are in `columns`.
 fn read_rows(text: Str) -> List<Row> {
-  var reader = csv.named_reader(text, csv.guess_separator(text))
-  reader.rename_columns(name => name.trim().lower_ascii())
-  missing = columns.filter(column => not reader.names.has(column))
-  if not missing.is_empty() { fail refusal(1, "the headings lack {missing.join(", ")}") }
+  var reader = csv.reader(text, csv.guess_separator(text))
+  if not next_filled_row(edit reader) { fail refusal(1, "there are no headings") }
+  positions = find_columns(reader.row, reader.line)
+  width = reader.row.size
 
   var rows = List<Row>()
-  while reader.next() {
-    // A spreadsheet saves an empty row as a row of empty cells.
-    if reader.row.all(cell => unicode.trim(cell).is_empty()) { continue }
+  while next_filled_row(edit reader) {
+    if reader.row.size != width {
+      fail refusal(reader.line, "a row has a different number of cells than the header")
+    }
+
     var cells = Map<Text, Text>()
-    for at, name in reader.names { cells[name] = unicode.trim(reader.row[at]) }
-    rows.push(Row { line: reader.line, cells })
+    for column, at in positions { cells[column] = unicode.trim(reader.row[at]) }
+    if cells.any((_, cell) => not cell.is_empty()) { rows.push(Row { line: reader.line, cells }) }
   }
 
   rows
 }
 
+// A spreadsheet saves an empty row as a row of empty cells.
+fn next_filled_row(edit reader: csv.Reader) -> Bool {
+  while reader.next() {
+    if reader.row.any(cell => not unicode.trim(cell).is_empty()) { return true }
+  }
+
+  false
+}
+
+// Returns where each of `columns` is among the headings.
+fn find_columns(headings: [Text], line: Int) -> Map<Text, Size> {
+  var positions = Map<Text, Size>()
+  for at, heading in headings {
+    column = heading.trim().lower_ascii()
+    if not columns.has(column) { continue }
+    if positions.has(column) { fail refusal(line, "two columns have the same name") }
+    positions[column] = at
+  }
+
+  missing = columns.filter(column => not positions.has(column))
+  if not missing.is_empty() { fail refusal(line, "the headings lack {missing.join(", ")}") }
+  positions
+}
+
 fn Row.cell(self, column: Str) -> Str {
-  @cells.get(column) else panic("read_rows checks the headings")
+  @cells.get(column) else panic("find_columns checks the headings")
 }
 
 fn Row.list(self, column: Str) -> List<Text> {
