@@ -21,8 +21,12 @@ fn intermarried() -> Text {
 
     elders = (generation - 1) * size
     father = elders + 2 * rng.below(couples_per_generation)
-    text.add("{father},{father + 1},{spouse},{elders + rng.below(size)}\n")
+    midwife = if id % 2 == 0 { ";midwife" } else { "" }
+    text.add("{father},{father + 1},{spouse},{elders + rng.below(size)}{midwife}\n")
   }
+
+  // The midwife is godmother to half the parish, and to one who has nobody else.
+  text.add("midwife,Midwife,,F,,,,,,,\nfoundling,Foundling,,F,,,,,,,midwife\n")
 
   // Her only tie is to him, so each search for a second way between them has to try everyone.
   text + "him,Husband,,M,,,,0,1,her,\nher,Outsider,,F,,,,,,,\n"
@@ -44,6 +48,7 @@ fn main() {
     ("\x1b[F", "the 20 closest ways"),
     ("b", "the 10 closest ways by blood"),
     ("/husband\rp/outsider\t", "1 way in all"),
+    ("/midwife\rp/foundling\t", "What Foundling is to Midwife"),
   ])
   driver.play(one_long_line(), [("son 20000\rp/adam\t", "1. 19998× great-grandfather")])
 }
