@@ -87,3 +87,33 @@ test "the same holds where nearly everyone has two parents" {
     compare_with_model(facts, round % 8)
   }
 }
+
+// `cells` are the father, mother, spouses and godparents of each person in the hub's crowd.
+table Crowd   | word: Str  | cells: Str | size: Int {
+  children    | "child"    | "hub,,,"   | 3000
+  spouses     | "spouse"   | ",,hub,"   | 15_000
+  godchildren | "godchild" | ",,,hub"   | 15_000
+}
+
+// Each of the crowd is the godchild of the one before. The loner is tied to the hub as they are,
+// and to the first of them by a line of this many people, if any.
+fn hub_and_loner(crowd: Crowd, line_length: Int) -> Register {
+  var rows = "hub,m\np0,,{crowd.cells}\n", sponsor = ""
+  for at in 1..crowd.size { rows.add("p{at},,{crowd.cells};p{at - 1}\n") }
+  for at in 0..line_length {
+    rows.add("line{at},,,,,{if at == 0 { "p0" } else { sponsor }}\n")
+    sponsor = "line{at}"
+  }
+
+  family("{rows}loner,,{crowd.cells};{sponsor}")
+}
+
+// A search of the register for each of the hub's ties would run past the limit on a test's steps.
+test "someone with very many ties, of any kind, costs only a few searches" {
+  crowd = each(Crowd.all)
+  line_length = each(0, 20)
+  found = labels(hub_and_loner(crowd, line_length), "hub", "loner", 2)
+  long_way = "{crowd.word}{"'s godchild".repeat(line_length + 1)}"
+  expect found[0] == crowd.word
+  expect found[1..] == if line_length == 0 { [] } else { [long_way] }
+}
