@@ -68,9 +68,11 @@ pub type Routes {
   claim @tree.register == @register
     and @tree.scope == @scope
     and @tree.origin == Stop { person: @start }
-  claim Quest { register: @register, scope: @scope, beginning: Chain { start: @start } }.is_done(
-    @tree
-  )
+  claim @tree.is_whole(Set())
+
+// How far everyone is from a person, by chains that keep clear of some others.
+pub type Bypasses { avoided: ProofOnly<Set<Id>>, tree: Tree }
+  claim @tree.is_whole(@avoided)
 
 pub fn Routes.new(register: Register, start: Id, scope: Scope) -> Routes {
   require Int(start) < register.people.size
@@ -82,6 +84,23 @@ pub fn Routes.new(register: Register, start: Id, scope: Scope) -> Routes {
     scope,
     tree: search(register, Chain { start }, scope, none),
   }
+}
+
+pub fn Routes.bypassing(self, register: Register, people: Set<Id>) -> Bypasses {
+  proved require register == @register
+  claim result.are_for(self, people)
+
+  Bypasses {
+    avoided: proof_only(people),
+    tree: search(register, Chain { start: @start }, @scope, none, people),
+  }
+}
+
+pub spec fn Bypasses.are_for(self, routes: Routes, people: Set<Id>) -> Bool {
+  @avoided == people
+    and @tree.register == routes.register
+    and @tree.scope == routes.scope
+    and @tree.origin.person == routes.start
 }
 
 // Returns the closest chain that starts with `beginning`, passes nobody twice and ends at the
@@ -129,10 +148,16 @@ pub fn Routes.finish(self, register: Register, beginning: Chain) -> Chain? {
   chain
 }
 
-// Searches on from the end of `beginning`, and keeps clear of the people in it. Given the routes
-// from a goal, it uses them to head there (A*), and stops on arriving.
-fn search(register: Register, beginning: Chain, scope: Scope, from_goal: Routes?) -> Tree {
-  spec quest = Quest { register, scope, beginning, guide: from_goal?.tree }
+// Searches on from the end of `beginning`, and keeps clear of the people in it and in `avoided`.
+// Given the routes from a goal, it uses them to head there (A*), and stops on arriving.
+fn search(
+  register: Register,
+  beginning: Chain,
+  scope: Scope,
+  from_goal: Routes?,
+  avoided: Set<Id> = Set(),
+) -> Tree {
+  spec quest = Quest { register, scope, beginning, guide: from_goal?.tree, avoided }
   proved require beginning.is_in(register) and stays_within(scope, beginning.steps)
   proved require if from_goal is some(guide) { guide.scope == scope }
   claim quest.is_done(result)
@@ -168,7 +193,7 @@ fn search(register: Register, beginning: Chain, scope: Scope, from_goal: Routes?
       invariant visits.get(here.stop) == visit
       invariant every at in 0..done { quest.is_tried(visits, here.stop, visit, steps[at]) }
 
-      if not scope.allows(step.tie) or passed.has(step.to) { continue }
+      if not scope.allows(step.tie) or passed.has(step.to) or avoided.has(step.to) { continue }
       stop = stop_after(scope, step)
       distance = here.distance.plus(step.tie.distance())
       if visits.get(stop) is some(known) and known.distance <= distance { continue }
@@ -212,7 +237,39 @@ pub proof fn least_distance_is_least(routes: Routes, chain: Chain, at: Int) {
   claim routes.least_distance_after(chain.steps[at]) is some(left)
     and left.length() <= length_of(chain.steps[at + 1..])
 
-  guide_is_modest(routes, stop_after(routes.scope, chain.steps[at]), chain.steps[at + 1..])
+  guide_is_modest(
+    routes.tree,
+    Set(),
+    stop_after(routes.scope, chain.steps[at]),
+    chain.steps[at + 1..],
+  )
+}
+
+// The same, for a chain that keeps clear of the people who are bypassed.
+pub fn Bypasses.least_distance_after(self, step: Step) -> Distance? {
+  @tree.least_distance_from(stop_after(@tree.scope, step))
+}
+
+pub proof fn least_bypass_is_least(
+  bypasses: Bypasses,
+  routes: Routes,
+  avoided: Set<Id>,
+  chain: Chain,
+  at: Int,
+) {
+  require bypasses.are_for(routes, avoided)
+  require connects(routes.register, routes.scope, chain, chain.start, routes.start),
+    0 <= at < chain.steps.size
+  require every later in at..chain.steps.size { not avoided.has(chain.steps[later].to) }
+  claim bypasses.least_distance_after(chain.steps[at]) is some(left)
+    and left.length() <= length_of(chain.steps[at + 1..])
+
+  guide_is_modest(
+    bypasses.tree,
+    bypasses.avoided,
+    stop_after(routes.scope, chain.steps[at]),
+    chain.steps[at + 1..],
+  )
 }
 
 fn Tree.least_distance_from(self, stop: Stop) -> Distance? {

@@ -68,14 +68,22 @@ spec fn Tree.has_steps(self, stop: Stop, steps: [Step]) -> Bool {
 }
 
 // What a search is asked. If it has a goal, `guide` is the whole search from there.
-spec data Quest { register: Register, scope: Scope, beginning: Chain, guide: Tree? = none }
+spec data Quest {
+  register: Register,
+  scope: Scope,
+  beginning: Chain,
+  guide: Tree? = none,
+  avoided: Set<Id> = Set(),
+}
 
 spec fn Quest.origin(self) -> Stop { stop_at(@scope, @beginning, @beginning.steps.size) }
 
-// Whether the step neither comes back to the beginning, nor makes a detour of its last step.
+// Whether the step keeps clear of the beginning and of those to avoid, and makes no detour of the
+// beginning's last step.
 spec fn Quest.allows(self, stop: Stop, step: Step) -> Bool {
   size = @beginning.steps.size
   not @beginning.passes(step.to)
+    and not @avoided.has(step.to)
     and if stop == @origin() and size > 0 {
       not ties.is_roundabout(
         @register,
@@ -156,6 +164,13 @@ spec fn Quest.is_done(self, tree: Tree) -> Bool {
     }
 }
 
+spec fn Tree.whole_quest(self, avoided: Set<Id>) -> Quest {
+  Quest { register: @register, scope: @scope, beginning: Chain { start: @origin.person }, avoided }
+}
+
+// Whether the search began with one person and had no goal, so that it came to everyone it could.
+spec fn Tree.is_whole(self, avoided: Set<Id>) -> Bool { @whole_quest(avoided).is_done(self) }
+
 spec fn is_waiting(queue: [Queued], stop: Stop, visit: Visit) -> Bool {
   any entry in queue { entry.stop == stop and entry.distance == visit.distance }
 }
@@ -166,36 +181,31 @@ spec fn Tree.reaches(self, stop: Stop, length: (Int, Int)) -> Bool {
 }
 
 // Even a step that was passed over as a detour leads nowhere new, since its shortcut was tried.
-proof fn step_is_covered(routes: Routes, stop: Stop, visit: Visit, step: Step) {
-  require routes.tree.visits.get(stop) == visit
-  require can_take(routes.register, routes.scope, stop, step)
+proof fn step_is_covered(tree: Tree, avoided: Set<Id>, stop: Stop, visit: Visit, step: Step) {
+  require tree.is_whole(avoided), not avoided.has(step.to)
+  require tree.visits.get(stop) == visit
+  require can_take(tree.register, tree.scope, stop, step)
   decreases visit.distance.steps
-  claim routes.tree.reaches(
-    stop_after(routes.scope, step),
-    longer(visit.distance.length(), step.tie),
-  )
+  claim tree.reaches(stop_after(tree.scope, step), longer(visit.distance.length(), step.tie))
 
-  prove Quest {
-    register: routes.register,
-    scope: routes.scope,
-    beginning: Chain { start: routes.start },
-  }.is_tried(routes.tree.visits, stop, visit, step)
+  prove tree.whole_quest(avoided).is_tried(tree.visits, stop, visit, step)
 
   if visit.arrival is some(last)
-      and routes.tree.visits.get(last.from) is some(earlier)
-      and last.makes_needless(routes.register, stop, step) {
+      and tree.visits.get(last.from) is some(earlier)
+      and last.makes_needless(tree.register, stop, step) {
     if step.to != last.from.person {
       ties.detour_has_shortcut(
-        routes.register,
+        tree.register,
         last.from.person,
         Step { tie: last.tie, to: stop.person },
         step,
       )
       step_is_covered(
-        routes,
+        tree,
+        avoided,
         last.from,
         earlier,
-        ties.shortcut(routes.register, last.from.person, last.tie, step),
+        ties.shortcut(tree.register, last.from.person, last.tie, step),
       )
     }
   }
@@ -215,9 +225,12 @@ proof fn chain_is_covered(routes: Routes, chain: Chain, count: Int) {
     stop = stop_at(routes.scope, chain, count - 1)
     rising = Stop { person: stop.person }
     step = chain.steps[count - 1]
-    if routes.tree.visits.get(stop) is some(visit) { step_is_covered(routes, stop, visit, step) }
+    if routes.tree.visits.get(stop) is some(visit) {
+      step_is_covered(routes.tree, Set(), stop, visit, step)
+    }
+
     if routes.tree.visits.get(rising) is some(visit) {
-      step_is_covered(routes, rising, visit, step)
+      step_is_covered(routes.tree, Set(), rising, visit, step)
     }
   }
 }
@@ -230,26 +243,28 @@ proof fn leads_on(register: Register, scope: Scope, stop: Stop, steps: [Step], p
 }
 
 // The routes from a goal never overstate what's left to go, since any chain there can be reversed.
-proof fn guide_is_modest(routes: Routes, stop: Stop, steps: [Step]) {
-  require leads(routes.register, routes.scope, stop, steps, routes.start)
-  require routes.scope == :blood_only or not stop.is_descending
+proof fn guide_is_modest(tree: Tree, avoided: Set<Id>, stop: Stop, steps: [Step]) {
+  require tree.is_whole(avoided)
+  require not avoided.has(stop.person), every step in steps { not avoided.has(step.to) }
+  require leads(tree.register, tree.scope, stop, steps, tree.origin.person)
+  require tree.scope == :blood_only or not stop.is_descending
   decreases steps.size
-  claim routes.tree.least_distance_from(stop) is some(left) and left.length() <= length_of(steps)
+  claim tree.least_distance_from(stop) is some(left) and left.length() <= length_of(steps)
 
   if steps.size > 0 {
-    next = stop_after(routes.scope, steps[0])
+    next = stop_after(tree.scope, steps[0])
     back = Step { tie: ties.reverse_of(steps[0].tie), to: stop.person }
-    leads_on(routes.register, routes.scope, stop, steps, routes.start)
-    guide_is_modest(routes, next, steps[1..])
-    ties.tie_is_mutual(routes.register, stop.person, steps[0])
+    leads_on(tree.register, tree.scope, stop, steps, tree.origin.person)
+    guide_is_modest(tree, avoided, next, steps[1..])
+    ties.tie_is_mutual(tree.register, stop.person, steps[0])
     rising = Stop { person: next.person }
     falling = Stop { person: next.person, is_descending: true }
-    if routes.tree.visits.get(rising) is some(visit) {
-      step_is_covered(routes, rising, visit, back)
+    if tree.visits.get(rising) is some(visit) {
+      step_is_covered(tree, avoided, rising, visit, back)
     }
 
-    if not next.is_descending and routes.tree.visits.get(falling) is some(visit) {
-      step_is_covered(routes, falling, visit, back)
+    if not next.is_descending and tree.visits.get(falling) is some(visit) {
+      step_is_covered(tree, avoided, falling, visit, back)
     }
   }
 }
@@ -265,7 +280,8 @@ proof fn rest_is_covered(
 ) {
   require quest.register == routes.register,
     quest.scope == routes.scope,
-    identical(quest.guide, some(routes.tree))
+    identical(quest.guide, some(routes.tree)),
+    quest.avoided.is_empty()
   require quest.is_done(tree), tree.visits.get(stop) == visit
   require leads(quest.register, quest.scope, stop, steps, routes.start)
   require every step in steps { not quest.beginning.passes(step.to) }
@@ -274,12 +290,12 @@ proof fn rest_is_covered(
   claim tree.distance_to(routes.start) is some(best)
     and best.length() <= joined(visit.distance.length(), length_of(steps))
 
-  guide_is_modest(routes, stop, steps)
+  guide_is_modest(routes.tree, Set(), stop, steps)
   if steps.is_empty() or not quest.is_explored(tree.visits, stop, visit) { return }
   step = steps[0]
   next = stop_after(quest.scope, step)
   leads_on(quest.register, quest.scope, stop, steps, routes.start)
-  guide_is_modest(routes, next, steps[1..])
+  guide_is_modest(routes.tree, Set(), next, steps[1..])
   prove quest.is_tried(tree.visits, stop, visit, step)
   if tree.visits.get(next) is some(later) {
     rest_is_covered(routes, quest, tree, next, later, steps[1..])
@@ -312,7 +328,8 @@ proof fn ending_is_covered(routes: Routes, quest: Quest, tree: Tree, other: Chai
 
   require quest.register == routes.register,
     quest.scope == routes.scope,
-    identical(quest.guide, some(routes.tree))
+    identical(quest.guide, some(routes.tree)),
+    quest.avoided.is_empty()
   require quest.is_done(tree), shared > 0
   require goes_on(quest.register, quest.scope, quest.beginning, shared, other, routes.start)
 

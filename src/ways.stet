@@ -6,8 +6,13 @@
 part ways_proof
 
 import ./register { Id, Register, has_no_repeats }
-import ./routes { Routes, Scope, connects, stays_within }
+import ./routes { Bypasses, Routes, Scope, connects, stays_within }
 import ./ties { Chain, Distance, Step, is_by_birth, is_recorded, length_of, steps_from }
+
+// The routes from the goal may lead back through the people whom a way has passed. The turns there
+// then look closer than they are, and each takes a search to find out. So where there are more than
+// this many, one search measures them all.
+const max_unmeasured_turns = 30
 
 // Follows the first `shared` steps of the found way numbered `way`, and then takes `step`.
 // `beginning` is all of those steps.
@@ -220,12 +225,18 @@ fn queue_turns_at(
 
   chain = found[found.size - 1]
   steps = steps_from(register, chain.person_at(shared))
+  bypasses = if steps.size > max_unmeasured_turns {
+    some(from_goal.bypassing(register, passed))
+  } else {
+    none
+  }
+
   prove every other: Chain {
     if is_way(from_goal, start, other) and shares(other, chain, shared) {
-      turns_well(from_goal, chain, shared, other)
+      turns_well(from_goal, bypasses, chain, shared, other)
     }
   } by {
-    way_turns_well(from_goal, chain, shared, other)
+    way_turns_well(from_goal, bypasses, passed, chain, shared, other)
   }
 
   for done, step in steps {
@@ -247,7 +258,7 @@ fn queue_turns_at(
     }
 
     if chain.would_detour(register, shared, step) { continue }
-    rest = from_goal.least_distance_after(step) else continue
+    rest = least_distance_after(from_goal, bypasses, step) else continue
     distance = walked.plus(step.tie.distance()).plus(rest)
     turn = Turn {
       way: found.size - 1,
@@ -264,5 +275,12 @@ fn queue_turns_at(
 
     prove candidate.is_sound(from_goal, start, found)
     queue.push(candidate, is_before)
+  }
+}
+
+fn least_distance_after(from_goal: Routes, bypasses: Bypasses?, step: Step) -> Distance? {
+  match bypasses {
+    some(measured) => measured.least_distance_after(step)
+    none => from_goal.least_distance_after(step)
   }
 }

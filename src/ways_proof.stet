@@ -110,22 +110,48 @@ spec fn can_turn(from_goal: Routes, chain: Chain, shared: Size, step: Step) -> B
 }
 
 // Whether the step that `way` takes after `shared` of the chain's passes all the tests for a turn.
-spec fn turns_well(from_goal: Routes, chain: Chain, shared: Size, way: Chain) -> Bool {
+spec fn turns_well(
+  from_goal: Routes,
+  bypasses: Bypasses?,
+  chain: Chain,
+  shared: Size,
+  way: Chain,
+) -> Bool {
   way.steps.get(shared) is some(step)
     and can_turn(from_goal, chain, shared, step)
-    and from_goal.least_distance_after(step) is some(rest)
+    and least_distance_after(from_goal, bypasses, step) is some(rest)
     and (
       length_of(chain.steps[..shared]).0 + ties.weight_of(step.tie).0 + rest.steps,
       length_of(chain.steps[..shared]).1 + ties.weight_of(step.tie).1 + rest.links,
     ) <= length_of(way.steps)
 }
 
-proof fn way_turns_well(from_goal: Routes, chain: Chain, shared: Size, way: Chain) {
+proof fn way_turns_well(
+  from_goal: Routes,
+  bypasses: Bypasses?,
+  passed: Set<Id>,
+  chain: Chain,
+  shared: Size,
+  way: Chain,
+) {
   require is_way(from_goal, chain.start, chain), is_way(from_goal, chain.start, way)
   require shared < chain.steps.size, shares(way, chain, shared)
-  claim turns_well(from_goal, chain, shared, way)
+  require if bypasses is some(measured) { measured.are_for(from_goal, passed) }
+  require every person: Id {
+    passed.has(person) == any at in 0..shared + 1 { chain.person_at(at) == person }
+  }
+
+  claim turns_well(from_goal, bypasses, chain, shared, way)
 
   prove every at in 0..shared + 1 { way.person_at(at) == chain.person_at(at) }
 
-  routes.least_distance_is_least(from_goal, way, shared)
+  if bypasses is some(measured) {
+    prove every later in shared..way.steps.size, at in 0..shared + 1 {
+      way.person_at(at) != way.person_at(later + 1)
+    }
+
+    routes.least_bypass_is_least(measured, from_goal, passed, way, shared)
+  } else {
+    routes.least_distance_is_least(from_goal, way, shared)
+  }
 }
