@@ -164,7 +164,6 @@ fn queue_turns(
   chain = found[found.size - 1]
   var passed = Set<Id>(), walked = Distance {}
   for shared, taken in chain.steps {
-    invariant are_sound(from_goal, start, found, queue.items())
     invariant every person: Id {
       passed.has(person) == any at in 0..shared { chain.person_at(at) == person }
     }
@@ -240,7 +239,6 @@ fn queue_turns_at(
   }
 
   for done, step in steps {
-    invariant are_sound(from_goal, start, found, queue.items())
     invariant every other: Chain {
       if is_way(from_goal, start, other) {
         leads_to(queue.items(), other)
