@@ -1,7 +1,12 @@
 # Notes
 
 ## Open questions about the spec
-None.
+1. **Should a first cousin always come before a first cousin once removed?** A half or uncertain sibling counts as two steps, so a first cousin through a grandmother alone is level with a full first cousin once removed. Someone who is both may be labeled "first cousin once removed", with "first cousin" as the second way. That could mislead anyone who is checking a couple before a marriage. The other choice is to put fewer generations first between such equals.
+2. **Should impossible dates and marriages be refused?** A death before a birth, a child born before their father, and a woman married to her father are all shown as written. They usually mean that a namesake's id was typed. Refusing them would catch that, but one bad date would then keep the whole register from opening.
+3. **Should a parent called "unknown" be refused?** Such a row is a person like any other, so its children by different mothers are called half siblings. Only README.md warns of it.
+4. **Should "Usce" and "Ušće" be one village?** They're two, both in the menu, and narrowing to one leaves out the other's people. Joining them would also join two real villages that differ only by an accent.
+5. **Should "djordje" find Đorđe?** Only "dorde" and "đorđe" do, since a search knows no language's own spellings.
+6. **Should a family's own labels open while someone is pinned?** Tab then opens what the person is to the pin. To see why someone is a "half-brother" in another person's family, one has to pin that person.
 
 ## Rules that must always hold
 1. Nobody is called a half-brother or half-sister (or a half-uncle, or a half cousin) unless the other parents are both recorded, and differ.
