@@ -40,7 +40,7 @@ A date is a full one, like `1979-04-02`, or a year alone. Equally close relative
 With 24,000 people, pinning someone or opening a label usually takes about a tenth of a second.
 
 ## What's proved and what's tested
-The proofs begin with the register as it was read, and end at the lists and labels that are handed to the screen. They hold for registers of any size. They don't show that a search ends, or that nothing panics.
+The proofs begin with the register as it was read, and end at the lists and labels that are handed to the screen. They hold for registers of any size. They don't show that a search ends, or that nothing panics. "Closest" always means by the count of steps in NOTES.md, which isn't canon law's count of degrees.
 
 Proved:
 - **Ties.** A person's direct ties are just those that the recorded fathers, mothers, spouses and godparents give, each once and of the right kind.
@@ -52,8 +52,8 @@ Proved:
 - **Half.** A label has the word "half" exactly when its chain turns at two people who share one parent, and whose other parents are both recorded and differ.
 - **Degrees.** A blood term is worked out from the chain's generations up and down, and the register has a common ancestor at just those generations. Turning the two numbers into "second cousin once removed" is only tested.
 - **Relatives.** The list has everyone who is related to its pin, within its scope, and lives in its village, each once, and nobody else. It's sorted by the length of each person's closest chain, whatever their ages. Pinning someone opens their list, for all ties and all villages.
-- **Families.** A family has the person, their direct ties and their parents' other children, once for each role, and nobody else. It's sorted by its parts.
-- **Age.** Among those who are level, in the relatives or in a family, nobody comes after someone whose date of birth is certainly later.
+- **Families.** A family has the person, their direct ties and their parents' other children, once for each role, and nobody else.
+- **Age.** Among equally close relatives, or in one part of a family, nobody comes after someone whose date of birth is certainly later.
 - **The register.** Each tie is held once, and at both of its ends.
 
 Checked as the program runs:
@@ -61,9 +61,9 @@ Checked as the program runs:
 - The program may only read the file that it's given, by the limits in package.stet.
 
 Only tested:
-- Reading a register, and refusing one, which includes anyone being their own ancestor. On generated sheets of six rows, a model gives each mistake and its line, or else each sex and each tie. Dates, names, villages and the forms of CSV have fixed cases.
+- Reading a register, and refusing one, which includes anyone being their own ancestor. On generated sheets of six rows, a model gives each mistake and its line, or else each sex and each tie. Other columns, empty rows and the spellings of a village are generated too. Dates, names, odd ids and the forms of CSV have fixed cases.
 - The words of a label, apart from "half". They're compared with a model for every chain in generated registers of eight people, and for two lines of descent out to 13th cousins. The remarks in a chain have fixed cases, and generated ones for half siblings.
-- The keys and the drawing: that a key asks for the right person, scope and village, that going back shows no earlier pin's list, and that the screen shows what was worked out. Under generated keys, the rows, counts, labels and chains are read back from the screen and compared with the model.
-- The rest of the order: which part of a family comes first, namesakes in a search, where a year alone or no date comes, and equal dates. It's compared with a model, in generated registers with full dates, years alone and blanks.
-- Finding names.
-- That the searches end, and soon. The built program is run on 24,000 people, and on a line of 20,000 generations.
+- The keys and the drawing: that a key opens the right person's family or label, and asks for the right scope and village, that going back shows no earlier pin's list, and that the screen shows what was worked out. Under generated keys, the rows, counts, labels and chains are read back from the screen and compared with the model.
+- The rest of the order: which part of a family someone is in and which part comes first, namesakes in a search, where a year alone or no date comes, and equal dates. It's compared with a model, in generated registers with full dates, years alone and blanks.
+- Finding names, with fixed cases, and generated ones for spaces and punctuation.
+- That the searches end, and soon. The built program is run on 24,000 people, and on a line of 20,000 generations. Finding the ways is also tried for someone with thousands of children, spouses or godchildren.
