@@ -575,3 +575,66 @@ test "a village that's written with a no-break space is still the same village" 
   browser.press("marko\rpv{down}\r")
   expect browser.listed() == "Ana Jelena"
 }
+
+// Ivan and Ana are first cousins through Stana alone, and once removed through Jovan and Mara.
+const cousins_twice = """
+  jovan,Jovan,,M,1870,,,,,,
+  mara,Mara,,F,1875,,,,,,
+  stana,Stana,,F,1900,,,,,,
+  luka,Luka,,M,1901,,,jovan,mara,,
+  toma,Toma,,M,1915,,,jovan,mara,,
+  petar,Petar,,M,1925,,,,stana,,
+  desa,Desa,,F,1928,,,,stana,,
+  nada,Nada,,F,1930,,,luka,,,
+  ivan,Ivan,,M,1952,,,toma,desa,,
+  ana,Ana,,F,1955,,,petar,nada,,
+  """
+
+fn Browser.in_either_order(rows: Str) -> Browser {
+  Browser.with_rows(each(rows.lines(), rows.lines().reversed()))
+}
+
+test "a first cousin who is also one once removed is a first cousin first" {
+  var browser = Browser.in_either_order(cousins_twice)
+  (pinned, cousin) = each(("ivan", "Ana 1955"), ("ana", "Ivan 1952"))
+  (key, count) = each(("", "2 ways in all"), ("b", "2 ways by blood in all"))
+  browser.press("{pinned}\rp{key}")
+  row = browser.table_rows().find_where(text => text.starts_with(cousin)) else panic("not listed")
+  browser.press(down.repeat(row))
+  expect browser.selection() == "{cousin} first cousin"
+  browser.press("\t")
+  expect browser.selection() == "1. first cousin by blood" and browser.shows("mother Stana")
+  browser.press(down)
+  expect browser.selection() == "2. first cousin once removed by blood"
+  expect browser.shows(count)
+}
+
+test "an aunt comes before an older great-uncle" {
+  var browser = Browser.in_either_order(cousins_twice)
+  browser.press("ana\rp")
+  expect browser.listed() == "Petar Nada Stana Luka Jovan Mara Desa Toma Ivan"
+}
+
+test "the tie after \"also\" is the one across fewer generations" {
+  var browser = Browser.in_either_order(cousins_twice.replace("toma,desa,,", "toma,desa,ana,"))
+  browser.press("ivan\rp/ana")
+  expect browser.selection() == "Ana 1955 wife; also first cousin"
+}
+
+test "a half first cousin comes before a full one once removed" {
+  rows = cousins_twice.replace("1925,,,,", "1925,,,rade,").replace("1928,,,,", "1928,,,sima,")
+  var browser = Browser.in_either_order("{rows}\nrade,Rade,,M,1895,,,,,,\nsima,Sima,,M,1898,,,,,,")
+  browser.press("ivan\rp/ana\t")
+  expect browser.selection() == "1. half first cousin by blood"
+  browser.press(down)
+  expect browser.selection() == "2. first cousin once removed by blood"
+  expect browser.shows("2 ways in all")
+}
+
+test "a daughter comes before a brother among the relatives, but not in the family" {
+  var browser = Browser.in_either_order(cousins_twice)
+  browser.press("luka\r")
+  expect browser.listed() == "Luka Jovan Mara Toma Nada"
+  browser.press("p")
+  expect browser.listed() == "Jovan Mara Nada Toma Ana Ivan Petar Desa Stana"
+}
