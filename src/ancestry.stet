@@ -2,7 +2,7 @@
 // the labels are held to this. Nothing here runs.
 import ./register { Id, Register }
 import ./routes { connects, stays_within }
-import ./ties { Chain, Step, is_recorded }
+import ./ties { Chain, Step, is_recorded, length_of }
 
 // Whether `ancestor` is this many generations above a person. With none, they're the same person.
 spec fn descends_from(register: Register, id: Id, ancestor: Id, generations: Int) -> Bool {
@@ -30,6 +30,17 @@ pub spec fn generations_up(steps: [Step]) -> Int {
 
 pub spec fn generations_down(steps: [Step]) -> Int {
   steps.count(step => step.tie is :child | :sibling)
+}
+
+pub spec fn generations_spanned(steps: [Step]) -> Int {
+  generations_up(steps) + generations_down(steps)
+}
+
+// Labels, ways and relatives are all proved to go by `length_of`. So in none of them does a tie by
+// blood come before one that spans fewer generations.
+pub proof fn fewer_generations_are_closer(near: [Step], far: [Step]) {
+  require stays_within(:blood_only, near), stays_within(:blood_only, far)
+  claim if generations_spanned(near) < generations_spanned(far) { length_of(near) < length_of(far) }
 }
 
 // Nobody is a blood relative unless the two have an ancestor in common, or one is the other's.

@@ -68,7 +68,7 @@ fn expect_order(app: App, world: World, rows: [Row]) {
     :relatives(screen) => {
       paths = world.paths_from(rows[Int(screen.pin.person())].person)
         .filter(path => not path.steps.is_empty() and (screen.scope == :any_tie or path.is_blood()))
-      var expected = List<((Int, Int), Int, Id)>()
+      var expected = List<((Int, Int, Int), Int, Id)>()
       for id in ids {
         row = rows[Int(id)]
         if screen.village is some(at) and app.register.villages[at] != row.village { continue }

@@ -127,10 +127,24 @@ pub fn Path.end(self) -> Int {
 pub fn Path.is_blood(self) -> Bool { @steps.all(step => step.0 is :parent | :child | :sibling) }
 
 // Lower is closer.
-pub fn Path.closeness(self) -> (Int, Int) {
+pub fn Path.closeness(self) -> (Int, Int, Int) {
   godparents = @steps.count(step => step.0 is :godparent | :godchild)
   couples = @steps.count(step => step.0 is :spouse | :co_parent)
-  (@steps.size + 2 * godparents, godparents + couples)
+  (@steps.size + 2 * godparents, godparents + couples, @generations())
+}
+
+pub fn Path.generations(self) -> Int {
+  @steps.count(step => step.0 is :parent | :child) + 2 * @steps.count(step => step.0 == :sibling)
+}
+
+// The fewest generations up from one person and down to the other. It knows nothing of chains.
+pub fn World.generations_between(self, a: Int, b: Int) -> Int? {
+  if a == b { return 0 }
+  younger = max(a, b)  // This one can't be the other's ancestor.
+  [@fathers.get(younger), @mothers.get(younger)]
+    .filter_map(parent => @generations_between(try parent, min(a, b)))
+    .min()
+    .map(generations => generations + 1)
 }
 
 // Every chain from this person that has nobody twice, and no two steps running in one household.

@@ -1,4 +1,5 @@
 // The list of everyone who is related to the pinned person.
+import ./ancestry { generations_spanned }
 import ./register { Id, Register, Village, has_no_repeats }
 import ./routes { Routes, Scope, connects, is_way }
 import ./ties { Chain, Distance, length_of }
@@ -49,6 +50,13 @@ pub fn Viewpoint.label(self, id: Id, scope: Scope) -> Label? {
       result is some(label)
         and is_way(@register(), :blood_only, label.also else label.closest, @person(), id)
         and length_of((label.also else label.closest).steps) <= length_of(other.steps)
+    }
+  }
+
+  // Nor does a label make two people seem more generations apart than they are.
+  claim every other: Chain {
+    if connects(@register(), :blood_only, other, @person(), id) and result is some(label) {
+      generations_spanned((label.also else label.closest).steps) <= generations_spanned(other.steps)
     }
   }
 
