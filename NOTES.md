@@ -1,12 +1,11 @@
 # Notes
 
 ## Open questions about the spec
-1. **Should a first cousin always come before a first cousin once removed?** A half or uncertain sibling counts as two steps, so a first cousin through a grandmother alone is level with a full first cousin once removed. Someone who is both may be labeled "first cousin once removed", with "first cousin" as the second way. That could mislead anyone who is checking a couple before a marriage. The other choice is to put fewer generations first between such equals.
-2. **Should impossible dates and marriages be refused?** A death before a birth, a child born before their father, and a woman married to her father are all shown as written. They usually mean that a namesake's id was typed. Refusing them would catch that, but one bad date would then keep the whole register from opening.
-3. **Should a parent called "unknown" be refused?** Such a row is a person like any other, so its children by different mothers are called half siblings. Only README.md warns of it.
-4. **Should "Usce" and "Ušće" be one village?** They're two, both in the menu, and narrowing to one leaves out the other's people. Joining them would also join two real villages that differ only by an accent.
-5. **Should "djordje" find Đorđe?** Only "dorde" and "đorđe" do, since a search knows no language's own spellings.
-6. **Should a family's own labels open while someone is pinned?** Tab then opens what the person is to the pin. To see why someone is a "half-brother" in another person's family, one has to pin that person.
+1. **Should impossible dates and marriages be refused?** A death before a birth, a child born before their father, and a woman married to her father are all shown as written. They usually mean that a namesake's id was typed. Refusing them would catch that, but one bad date would then keep the whole register from opening.
+2. **Should a parent called "unknown" be refused?** Such a row is a person like any other, so its children by different mothers are called half siblings. Only README.md warns of it.
+3. **Should "Usce" and "Ušće" be one village?** They're two, both in the menu, and narrowing to one leaves out the other's people. Joining them would also join two real villages that differ only by an accent.
+4. **Should "djordje" find Đorđe?** Only "dorde" and "đorđe" do, since a search knows no language's own spellings.
+5. **Should a family's own labels open while someone is pinned?** Tab then opens what the person is to the pin. To see why someone is a "half-brother" in another person's family, one has to pin that person.
 
 ## Rules that must always hold
 1. Nobody is called a half-brother or half-sister (or a half-uncle, or a half cousin) unless the other parents are both recorded, and differ.
@@ -16,12 +15,14 @@
 5. A label says what its chain shows, and every link of that chain is in the register.
 6. Narrowing to a village shows all the relatives who live there, and nobody else.
 7. A register that contradicts itself is refused, with the line to mend, and is never guessed at. The file is never changed.
-8. Of two people who are otherwise level in a list, the one whom the register shows to be older comes first, whatever the order of its rows. They're level if they're equally close, in the same part of a family, or namesakes who fit a search equally well.
+8. Of two people who are otherwise level in a list, the one whom the register shows to be older comes first, whatever the order of its rows. They're level if they're equally close on all three counts below, in the same part of a family, or namesakes who fit a search equally well.
 9. Age never puts a more distant relative before a closer one.
+10. Of two ties by blood, the one that spans fewer generations comes first, whoever is pinned and whatever the order of the rows.
 
 ## Other rules
 - A register is a CSV file with a row for each person, so that it can be kept in a spreadsheet.
-- The closest tie is the one with the fewest steps. A parent, a child, a full sibling or a spouse is one step, and a godparent or a godchild is three. So a wife is a wife before she's a cousin, and an aunt is an aunt before she's a godmother. Between equals, the one with fewer links outside blood wins. This isn't canon law's count of degrees.
+- The closest tie is the one with the fewest steps. A parent, a child, a full sibling or a spouse is one step, and a godparent or a godchild is three. So a wife is a wife before she's a cousin, and an aunt is an aunt before she's a godmother. Between equals, the one with fewer links outside blood wins, and then the one that spans fewer generations. A link between parent and child spans one, a link between full siblings two, and any other none. This isn't canon law's count of degrees.
+- "Closer" means just that in a label, after "also", among the ways and in the list of relatives. So a daughter comes before a brother, and a granddaughter before a nephew. A family goes by its parts instead, with brothers before daughters.
 - A register has no map, so "the next village" is any one that's picked from a menu. They're offered in the order in which the register first names them.
 - A way is any chain that has nobody twice, and doesn't take two steps in a row within one couple and their children. So "father's wife" isn't a second way to be a mother. Ways are found ten at a time, with no limit.
 - Equally close ways come in no promised order.

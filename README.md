@@ -40,7 +40,7 @@ A date is a full one, like `1979-04-02`, or a year alone. Equally close relative
 With 24,000 people, pinning someone or opening a label usually takes about a tenth of a second.
 
 ## What's proved and what's tested
-The proofs begin with the register as it was read, and end at the lists and labels that are handed to the screen. They hold for registers of any size. They don't show that a search ends, or that nothing panics. "Closest" always means by the count of steps in NOTES.md, which isn't canon law's count of degrees.
+The proofs begin with the register as it was read, and end at the lists and labels that are handed to the screen. They hold for registers of any size. They don't show that a search ends, or that nothing panics. "Closest" always means the fewest steps, then the fewest links outside blood, and then the fewest generations, as NOTES.md counts them. That isn't canon law's count of degrees.
 
 Proved:
 - **Ties.** A person's direct ties are just those that the recorded fathers, mothers, spouses and godparents give, each once and of the right kind.
@@ -49,6 +49,7 @@ Proved:
 - **The other ways.** They come closest first, each once, and none is skipped. Selecting the last finds more, if there are any, and they're only reported as all found when they are.
 - **Blood.** No chain by blood passes through a godparent or a marriage, and the two people have an ancestor in common, or one is the other's. A way is described as "by blood" just when it has only parents, children and siblings.
 - **"; also".** If two people are related by blood at all, their closest blood tie is either the label's own chain or the one that's chosen to follow "also". Nothing else follows it.
+- **Generations.** Of two chains by blood, the one that spans fewer generations is the closer. No chain by blood spans fewer than the blood tie that a label names.
 - **Half.** A label has the word "half" exactly when its chain turns at two people who share one parent, and whose other parents are both recorded and differ.
 - **Degrees.** A blood term is worked out from the chain's generations up and down, and the register has a common ancestor at just those generations. Turning the two numbers into "second cousin once removed" is only tested.
 - **Relatives.** The list has everyone who is related to its pin, within its scope, and lives in its village, each once, and nobody else. It's sorted by the length of each person's closest chain, whatever their ages. Pinning someone opens their list, for all ties and all villages.

@@ -41,6 +41,24 @@ pub spec fn generations_spanned(steps: [Step]) -> Int {
 pub proof fn fewer_generations_are_closer(near: [Step], far: [Step]) {
   require stays_within(:blood_only, near), stays_within(:blood_only, far)
   claim if generations_spanned(near) < generations_spanned(far) { length_of(near) < length_of(far) }
+
+  line_has_length(near)
+  line_has_length(far)
+}
+
+// A line of blood has a step for each generation, or one fewer if it crosses to a full sibling.
+proof fn line_has_length(steps: [Step]) {
+  require stays_within(:blood_only, steps)
+  decreases steps.size
+
+  spec generations = generations_spanned(steps)
+  claim length_of(steps).1 == 0 and length_of(steps).2 == generations
+  claim generations - 1 <= length_of(steps).0 <= generations
+  claim if steps.is_empty() or steps[steps.size - 1].tie == :parent {
+    length_of(steps).0 == generations
+  }
+
+  if steps.size > 0 { line_has_length(steps[..steps.size - 1]) }
 }
 
 // Nobody is a blood relative unless the two have an ancestor in common, or one is the other's.

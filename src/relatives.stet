@@ -63,6 +63,14 @@ pub fn Viewpoint.label(self, id: Id, scope: Scope) -> Label? {
   closest = try @routes(scope).chain_to(id)
   proof routes.way_by_birth_is_blood(@register(), closest)
   also = if closest.is_blood() { none } else { @by_blood.chain_to(id) }
+  prove every other: Chain {
+    if connects(@register(), :blood_only, other, @person(), id) {
+      generations_spanned((also else closest).steps) <= generations_spanned(other.steps)
+    }
+  } by {
+    ancestry.fewer_generations_are_closer(other.steps, (also else closest).steps)
+  }
+
   Label { closest, also }
 }
 

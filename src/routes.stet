@@ -3,7 +3,8 @@ part routes_proof
 
 import ./register { Id, Register }
 import ./ties {
-  Chain, Distance, Step, Tie, is_by_birth, is_detour, is_recorded, length_of, steps_from, weight_of,
+  Chain, Distance, Length, Step, Tie, is_by_birth, is_detour, is_recorded, joined, length_of,
+  steps_from, weight_of,
 }
 
 pub type Scope = any_tie | blood_only
@@ -335,8 +336,7 @@ fn Tree.chain_to(self, person: Id) -> Chain? {
     invariant @has_steps(stop, steps.reversed())
     invariant @visits.get(stop) is some(visit)
       and @distance_to(person) is some(distance)
-      and (visit.distance.steps + length_of(steps).0, visit.distance.links + length_of(steps).1)
-        <= distance.length()
+      and joined(visit.distance.length(), length_of(steps)) <= distance.length()
 
     proof leads_from_earlier(
       @register,

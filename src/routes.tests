@@ -41,8 +41,8 @@ test "the chain to each person is one of the model's closest" (facts: Facts, sta
     for end, id in ids {
       paths = all_paths.filter(path => path.end() == end and (scope == :any_tie or path.is_blood()))
       best = paths.map(path => path.closeness()).min()
-      expect routes.distance_to(id).map(distance => (distance.steps, distance.links))
-        == best.map(((steps, links, _)) => (steps, links))
+      expect routes.distance_to(id).map(apart => (apart.steps, apart.links, apart.generations))
+        == best
       found = routes.chain_to(id).map(chain => path_of(chain))
       expect found.map(path => path.closeness()) == best
       if found is some(path) { expect paths.has(path) }

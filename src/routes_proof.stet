@@ -39,25 +39,24 @@ proof fn leads_from_earlier(
 spec fn is_tree(register: Register, scope: Scope, origin: Stop, visits: Map<Stop, Visit>) -> Bool {
   visits.get(origin) == Visit { distance: Distance {}, arrival: none }
     and every stop, visit in visits {
-      visit.distance.steps >= 0 and visit.distance.links >= 0 and match visit.arrival {
-        some(last) => visits.get(last.from) is some(earlier)
-          and longer(earlier.distance.length(), last.tie) <= visit.distance.length()
-          and can_take(register, scope, last.from, Step { tie: last.tie, to: stop.person })
-          and stop == stop_after(scope, Step { tie: last.tie, to: stop.person })
-        none => stop == origin
-      }
+      visit.distance.steps >= 0
+        and visit.distance.links >= 0
+        and visit.distance.generations >= 0
+        and match visit.arrival {
+          some(last) => visits.get(last.from) is some(earlier)
+            and longer(earlier.distance.length(), last.tie) <= visit.distance.length()
+            and can_take(register, scope, last.from, Step { tie: last.tie, to: stop.person })
+            and stop == stop_after(scope, Step { tie: last.tie, to: stop.person })
+          none => stop == origin
+        }
     }
 }
 
-spec fn longer(length: (Int, Int), tie: Tie) -> (Int, Int) {
-  (length.0 + weight_of(tie).0, length.1 + weight_of(tie).1)
-}
+spec fn longer(length: Length, tie: Tie) -> Length { joined(length, weight_of(tie)) }
 
-spec fn is_within(visits: Map<Stop, Visit>, stop: Stop, length: (Int, Int)) -> Bool {
+spec fn is_within(visits: Map<Stop, Visit>, stop: Stop, length: Length) -> Bool {
   visits.get(stop) is some(visit) and visit.distance.length() <= length
 }
-
-spec fn joined(a: (Int, Int), b: (Int, Int)) -> (Int, Int) { (a.0 + b.0, a.1 + b.1) }
 
 // Whether the search arrived by each of these steps, the first of them from `stop`.
 spec fn Tree.has_steps(self, stop: Stop, steps: [Step]) -> Bool {
@@ -95,11 +94,11 @@ spec fn Quest.allows(self, stop: Stop, step: Step) -> Bool {
 }
 
 // The least that's left to go from a stop, by which the queue is ordered.
-spec fn Quest.left_from(self, stop: Stop) -> (Int, Int) {
+spec fn Quest.left_from(self, stop: Stop) -> Length {
   if stop != @origin() and @guide is some(guide) and guide.least_distance_from(stop) is some(left) {
     left.length()
   } else {
-    (0, 0)
+    (0, 0, 0)
   }
 }
 
@@ -176,7 +175,7 @@ spec fn is_waiting(queue: [Queued], stop: Stop, visit: Visit) -> Bool {
 }
 
 // Someone who is reached going up can go on in every way that they could if reached going down.
-spec fn Tree.reaches(self, stop: Stop, length: (Int, Int)) -> Bool {
+spec fn Tree.reaches(self, stop: Stop, length: Length) -> Bool {
   is_within(@visits, stop, length) or is_within(@visits, Stop { person: stop.person }, length)
 }
 

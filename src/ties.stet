@@ -14,27 +14,32 @@ pub table Kind  | title: Str {
 //
 // A godparent counts as several steps. Villages are so full of godparents that a second cousin
 // would otherwise nearly always be called something like "aunt's goddaughter".
-pub table Tie | kind: Kind     | steps: Int {
-  parent      | :blood         | 1
-  child       | :blood         | 1
-  sibling     | :blood         | 1
-  spouse      | :marriage      | 1
-  co_parent   | :shared_child  | 1
-  godparent   | :godparenthood | 3
-  godchild    | :godparenthood | 3
+pub table Tie | kind: Kind     | steps: Int | generations: Int {
+  parent      | :blood         | 1          | 1
+  child       | :blood         | 1          | 1
+  sibling     | :blood         | 1          | 2
+  spouse      | :marriage      | 1          | 0
+  co_parent   | :shared_child  | 1          | 0
+  godparent   | :godparenthood | 3          | 0
+  godchild    | :godparenthood | 3          | 0
 }
 
-// How far apart two people are. Fewer steps are closer, and then fewer links that aren't blood.
-pub data Distance { steps: Int = 0, links: Int = 0 }
+// How far apart two people are. Fewer steps are closer, then fewer links that aren't blood, and
+// then fewer generations.
+pub data Distance { steps: Int = 0, links: Int = 0, generations: Int = 0 }
 
 pub Distance is Ordered
 
 pub fn Distance.plus(self, other: Distance) -> Distance {
-  Distance { steps: @steps + other.steps, links: @links + other.links }
+  Distance {
+    steps: @steps + other.steps,
+    links: @links + other.links,
+    generations: @generations + other.generations,
+  }
 }
 
 pub fn Tie.distance(self) -> Distance {
-  Distance { steps: @steps, links: if @kind == :blood { 0 } else { 1 } }
+  Distance { steps: @steps, links: if @kind == :blood { 0 } else { 1 }, generations: @generations }
 }
 
 pub data Step { tie: Tie, to: Id }
@@ -58,16 +63,30 @@ pub spec fn Chain.is_in(self, register: Register) -> Bool {
   register.has(@start) and every at, step in @steps { is_recorded(register, @person_at(at), step) }
 }
 
+// A Distance for claims, whose sums can't overflow.
+pub type Length = (Int, Int, Int)
+
 // How long these steps are, as NOTES.md counts. It doesn't read the table of ties.
-pub spec fn length_of(steps: [Step]) -> (Int, Int) {
-  (steps.sum(step => weight_of(step.tie).0), steps.sum(step => weight_of(step.tie).1))
+pub spec fn length_of(steps: [Step]) -> Length {
+  (
+    steps.sum(step => weight_of(step.tie).0),
+    steps.sum(step => weight_of(step.tie).1),
+    steps.sum(step => weight_of(step.tie).2),
+  )
 }
 
-pub spec fn weight_of(tie: Tie) -> (Int, Int) {
-  if is_by_birth(tie) { (1, 0) } else if tie is :godparent | :godchild { (3, 1) } else { (1, 1) }
+pub spec fn weight_of(tie: Tie) -> Length {
+  match tie {
+    :parent | :child => (1, 0, 1)
+    :sibling => (1, 0, 2)
+    :spouse | :co_parent => (1, 1, 0)
+    :godparent | :godchild => (3, 1, 0)
+  }
 }
 
-pub spec fn Distance.length(self) -> (Int, Int) { (@steps, @links) }
+pub spec fn joined(a: Length, b: Length) -> Length { (a.0 + b.0, a.1 + b.1, a.2 + b.2) }
+
+pub spec fn Distance.length(self) -> Length { (@steps, @links, @generations) }
 
 pub fn Chain.distance(self) -> Distance {
   claim result.length() == length_of(@steps)

@@ -7,7 +7,7 @@ part ways_proof
 
 import ./register { Id, Register, has_no_repeats }
 import ./routes { Bypasses, Routes, Scope, connects, stays_within }
-import ./ties { Chain, Distance, Step, is_by_birth, is_recorded, length_of, steps_from }
+import ./ties { Chain, Distance, Step, is_by_birth, is_recorded, joined, length_of, steps_from }
 
 // The routes from the goal may lead back through the people whom a way has passed. The turns there
 // then look closer than they are, and each takes a search to find out. So where there are more than

@@ -120,10 +120,8 @@ spec fn turns_well(
   way.steps.get(shared) is some(step)
     and can_turn(from_goal, chain, shared, step)
     and least_distance_after(from_goal, bypasses, step) is some(rest)
-    and (
-      length_of(chain.steps[..shared]).0 + ties.weight_of(step.tie).0 + rest.steps,
-      length_of(chain.steps[..shared]).1 + ties.weight_of(step.tie).1 + rest.links,
-    ) <= length_of(way.steps)
+    and joined(joined(length_of(chain.steps[..shared]), ties.weight_of(step.tie)), rest.length())
+      <= length_of(way.steps)
 }
 
 proof fn way_turns_well(
