@@ -76,3 +76,23 @@ test "only the words of a name count, in who is found and in what order" (seed: 
     expect finder.find(punctuated(edit rng, typed)) == Finder.new(plain).find(typed.join(" "))
   }
 }
+
+const d_and_dj = """
+  a,Đorđe Marić,Đoka,M,1926,,,,,,
+  b,Djordje Babić,,M,1930,,,,,,
+  c,Nada Ilić,,F,1957,,,,,,
+  d,Nadja Savić,,F,1950,,,,,,
+  """
+
+fn found_among(rows: Str, query: Str) -> List<Text> {
+  register = Register.from_csv(headings + rows)
+  Finder.new(register).find(query).map(id => register.people[id].name)
+}
+
+test "đ is found as d or dj, but d and dj stay different" {
+  expect found_among(d_and_dj, each("djordje", "đorđe", "ĐORĐE"))
+    == ["Djordje Babić", "Đorđe Marić"]
+  expect found_among(d_and_dj, each("dorde", "djoka")) == ["Đorđe Marić"]
+  expect found_among(d_and_dj, "nada") == ["Nada Ilić"]
+  expect found_among(d_and_dj, "nadja") == ["Nadja Savić"]
+}
