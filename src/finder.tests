@@ -96,3 +96,47 @@ test "đ is found as d or dj, but d and dj stay different" {
   expect found_among(d_and_dj, "nada") == ["Nada Ilić"]
   expect found_among(d_and_dj, "nadja") == ["Nadja Savić"]
 }
+
+// There are so few letters that one word is often part of another.
+fn word_of_letters(edit rng: random.Rng, max_size: Int) -> Text {
+  List.filled_by(1 + rng.below(max_size), _ => ["a", "j", "d", "dj", "đ"][rng.below(5)]).join("")
+}
+
+// 0 is for a whole word, 1 for its start and 2 for any other part.
+fn best_fit(typed: Str, words: [Text]) -> Int? {
+  var fits = List<Int>()
+  for word in words {
+    for (in_word, in_typed) in [("d", "d"), ("d", "dj"), ("dj", "d"), ("dj", "dj")] {
+      whole = word.replace("đ", in_word)
+      piece = typed.replace("đ", in_typed)
+      if whole.find_bytes(piece) is some(at) {
+        fits.push(if whole == piece { 0 } else if at == 0 { 1 } else { 2 })
+      }
+    }
+  }
+
+  fits.min()
+}
+
+fn in_any_case(edit rng: random.Rng, words: [Text]) -> Text {
+  words.map(word => if rng.below(2) == 0 { word } else { unicode.upper(word) }).join(" ")
+}
+
+test "each word may take đ as d or as dj, wherever it is, and the best fit counts" (seed: u64) {
+  var rng = random.new(seed)
+  people = List.filled_by(8, _ => List.filled_by(3, _ => word_of_letters(edit rng, 4)))
+  finder = Finder.new(
+    register_of(
+      people.map(words => (in_any_case(edit rng, words[..2]), in_any_case(edit rng, words[2..])))
+    )
+  )
+
+  for count in [1, 1, 2, 2] {
+    typed = List.filled_by(count, _ => word_of_letters(edit rng, 3))
+    fits = people.map(words => typed.filter_map(word => best_fit(word, words)))
+    listed = finder.find(in_any_case(edit rng, typed)).map(id => Int(id))
+    expect listed.sorted()
+      == List.filled_by(people.size, at => at).filter(at => fits[at].size == count)
+    expect listed.map(at => fits[at].sum()).is_sorted()
+  }
+}
