@@ -4,8 +4,7 @@
 1. **Should impossible dates and marriages be refused?** A death before a birth, a child born before their father, and a woman married to her father are all shown as written. They usually mean that a namesake's id was typed. Refusing them would catch that, but one bad date would then keep the whole register from opening.
 2. **Should a parent called "unknown" be refused?** Such a row is a person like any other, so its children by different mothers are called half siblings. Only README.md warns of it.
 3. **Should "Usce" and "Ušće" be one village?** They're two, both in the menu, and narrowing to one leaves out the other's people. Joining them would also join two real villages that differ only by an accent.
-4. **Should "djordje" find Đorđe?** Only "dorde" and "đorđe" do, since a search knows no language's own spellings.
-5. **Should a family's own labels open while someone is pinned?** Tab then opens what the person is to the pin. To see why someone is a "half-brother" in another person's family, one has to pin that person.
+4. **Should a family's own labels open while someone is pinned?** Tab then opens what the person is to the pin. To see why someone is a "half-brother" in another person's family, one has to pin that person.
 
 ## Rules that must always hold
 1. Nobody is called a half-brother or half-sister (or a half-uncle, or a half cousin) unless the other parents are both recorded, and differ.
@@ -18,6 +17,7 @@
 8. Of two people who are otherwise level in a list, the one whom the register shows to be older comes first, whatever the order of its rows. They're level if they're equally close on all three counts below, in the same part of a family, or namesakes who fit a search equally well.
 9. Age never puts a more distant relative before a closer one.
 10. Of two ties by blood, the one that spans fewer generations comes first, whoever is pinned and whatever the order of the rows.
+11. A name with đ is found whether it's typed with đ, d or dj.
 
 ## Other rules
 - A register is a CSV file with a row for each person, so that it can be kept in a spreadsheet.
@@ -34,6 +34,7 @@
 - Parents with no recorded marriage are each other's "child's mother" and "child's father". That's as close as a marriage, and is neither blood nor marriage.
 - A marriage still counts after a death or a remarriage, and the dead are listed with the living.
 - A blank sex is filled in for anyone who's named as a father or a mother.
+- In a search, đ counts as either d or dj, one way throughout a word, whether it's typed or is in a name or a nickname. Either is as good a fit. A plain d and a plain dj stay different, so "nada" doesn't find Nadja.
 - A person has at most one village. Someone with none is listed only under "All villages".
 - Villages whose names differ only in capitals, in the size or kind of their spaces, or by invisible characters are one village. Accents count.
 - Until someone is pinned, a family's labels open from the point of view of the person whose family it is.

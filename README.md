@@ -20,7 +20,7 @@ Browses a village family register in the terminal, from anyone's point of view. 
 | `r` | From a family, list the pinned person's relatives |
 | `v` | Narrow the relatives to a village |
 | `b` | Show only ties by blood, or all ties again |
-| `/` | Find someone by name or nickname. Capitals, accents and punctuation don't matter |
+| `/` | Find someone by name or nickname. Capitals, accents and punctuation don't matter, and đ may be typed as d or dj |
 | Esc | Go back |
 | `q` | Quit. While typing a name, use Ctrl-Q |
 
@@ -66,5 +66,5 @@ Only tested:
 - The words of a label, apart from "half". They're compared with a model for every chain in generated registers of eight people, and for two lines of descent out to 13th cousins. The remarks in a chain have fixed cases, and generated ones for half siblings.
 - The keys and the drawing: that a key opens the right person's family or label, and asks for the right scope and village, that going back shows no earlier pin's list, and that the screen shows what was worked out. Under generated keys, the rows, counts, labels and chains are read back from the screen and compared with the model.
 - The rest of the order: which part of a family someone is in and which part comes first, namesakes in a search, where a year alone or no date comes, and equal dates. It's compared with a model, in generated registers with full dates, years alone and blanks.
-- Finding names, with fixed cases, and generated ones for spaces and punctuation.
+- Finding names, with fixed cases, and generated ones for spaces, punctuation and the spellings of đ.
 - That the searches end, and soon. The built program is run on 24,000 people, and on a line of 20,000 generations. Finding the ways is also tried for someone with thousands of children, spouses or godchildren.

@@ -4,7 +4,10 @@ import unicode
 import ./register { Id, Register }
 import ./spelling
 
-// `words` are the folded words of a person's name and nicknames.
+// The ways to spell one word, folded. If it has đ there are two, with d and with dj.
+type Spellings = List<Text>
+
+// `words` has each spelling of each word in a person's name and nicknames.
 type Entry { id: Id, words: List<Text> }
 
 // The entries are in order of name, and then of birth.
@@ -16,7 +19,8 @@ type Fit = whole_word | start_of_word | inside_word
 pub fn Finder.new(register: Register) -> Finder {
   var entries = List<Entry>()
   for id: Id, person in register.people {
-    entries.push(Entry { id, words: folded_words("{person.name} {person.nicknames.join(" ")}") })
+    words = spellings_of_words("{person.name} {person.nicknames.join(" ")}")
+    entries.push(Entry { id, words: words.flat_map(spellings => spellings) })
   }
 
   entries.sort_by(entry => {
@@ -30,7 +34,7 @@ pub fn Finder.new(register: Register) -> Finder {
 // Returns the people who match every word that was typed, in any order. So "ana" finds Ana first,
 // then Anastasija, and then Stana.
 pub fn Finder.find(self, query: Str) -> List<Id> {
-  typed = folded_words(query)
+  typed = spellings_of_words(query)
   var found = List<(Int, Id)>()
   for entry in @entries {
     if entry.rank(typed) is some(rank) { found.push((rank, entry.id)) }
@@ -41,18 +45,31 @@ pub fn Finder.find(self, query: Str) -> List<Id> {
 }
 
 // Lower is better, and none isn't a match.
-fn Entry.rank(self, typed: [Text]) -> Int? {
+fn Entry.rank(self, typed: [Spellings]) -> Int? {
   var total = 0
   for word in typed { total += Int(try @fit(word)) }
   total
 }
 
-fn Entry.fit(self, typed: Str) -> Fit? {
-  if @words.any(word => word == typed) { return :whole_word }
-  if @words.any(word => word.starts_with(typed)) { return :start_of_word }
-  if @words.any(word => word.contains(typed)) { :inside_word } else { none }
+fn Entry.fit(self, spellings: Spellings) -> Fit? {
+  if spellings.any(typed => @words.has(typed)) { return :whole_word }
+  if spellings.any(typed => @words.any(word => word.starts_with(typed))) { return :start_of_word }
+  if spellings.any(typed => @words.any(word => word.contains(typed))) { :inside_word } else { none }
 }
 
+fn spellings_of_words(text: Str) -> List<Spellings> {
+  var words: List<Spellings> = folded_words(text).map(word => [word])
+  if has_d_with_stroke(text) {
+    with_dj = text.replace("đ", "dj").replace("Đ", "dj")
+    for at, word in folded_words(with_dj) { words[at].push_unique(word) }
+  }
+
+  words
+}
+
+fn has_d_with_stroke(text: Str) -> Bool { text.contains("đ") or text.contains("Đ") }
+
+// Folding turns đ into d.
 fn folded_words(text: Str) -> List<Text> {
   folded = text_search.fold(spelling.as_seen(text))
   unicode

@@ -140,3 +140,14 @@ test "each word may take đ as d or as dj, wherever it is, and the best fit coun
     expect listed.map(at => fits[at].sum()).is_sorted()
   }
 }
+
+test "whatever stands around đ, a name is found by itself and with d or dj" (
+  before: Text,
+  after: Text,
+) {
+  name = "{before}đ{after}".replace("\"", "")
+  finder = Finder.new(register_of([(name, "")]))
+  for letters in ["đ", "d", "dj"] {
+    expect finder.find(name.replace("đ", letters).replace("Đ", letters)).size == 1
+  }
+}
