@@ -35,6 +35,7 @@
 - A marriage still counts after a death or a remarriage, and the dead are listed with the living.
 - A blank sex is filled in for anyone who's named as a father or a mother.
 - In a search, đ counts as either d or dj, one way throughout a word, whether it's typed or is in a name or a nickname. Either is as good a fit. A plain d and a plain dj stay different, so "nada" doesn't find Nadja.
+- Đorđe Marić and Djordje Marić are namesakes, so a search lists them together, eldest first, where "Dorde Maric" would come.
 - A person has at most one village. Someone with none is listed only under "All villages".
 - Villages whose names differ only in capitals, in the size or kind of their spaces, or by invisible characters are one village. Accents count.
 - Until someone is pinned, a family's labels open from the point of view of the person whose family it is.

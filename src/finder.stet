@@ -17,15 +17,21 @@ pub type Finder { entries: List<Entry> }
 type Fit = whole_word | start_of_word | inside_word
 
 pub fn Finder.new(register: Register) -> Finder {
-  var entries = List<Entry>()
+  var entries = List<Entry>(), names_with_stroke = Set<List<Text>>()
   for id: Id, person in register.people {
     words = spellings_of_words("{person.name} {person.nicknames.join(" ")}")
     entries.push(Entry { id, words: words.flat_map(spellings => spellings) })
+    if has_d_with_stroke(person.name) {
+      names_with_stroke.add(without_dj(folded_words(person.name)))
+    }
   }
 
+  // Djordje is sorted with a namesake who is written Đorđe, so that age decides between them.
   entries.sort_by(entry => {
     person = register.people[entry.id]
-    (folded_words(person.name), person.birth_order())
+    name = folded_words(person.name)
+    with_d = without_dj(name)
+    (if names_with_stroke.has(with_d) { with_d } else { name }, person.birth_order())
   })
 
   Finder { entries }
@@ -68,6 +74,8 @@ fn spellings_of_words(text: Str) -> List<Spellings> {
 }
 
 fn has_d_with_stroke(text: Str) -> Bool { text.contains("đ") or text.contains("Đ") }
+
+fn without_dj(words: [Text]) -> List<Text> { words.map(word => word.replace("dj", "d")) }
 
 // Folding turns đ into d.
 fn folded_words(text: Str) -> List<Text> {

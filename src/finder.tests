@@ -151,3 +151,16 @@ test "whatever stands around đ, a name is found by itself and with d or dj" (
     expect finder.find(name.replace("đ", letters).replace("Đ", letters)).size == 1
   }
 }
+
+test "namesakes are in order of birth, however their đ is written" {
+  spellings = ["Đorđe Đurić", "Djordje Djurić", "Dorde Duric", "Djordje Đurić"]
+  elder = each(spellings)
+  younger = each(spellings)
+  rows = "a,{younger},,,1950,,,,,,\nb,Đorđe Đurić,,,1940,,,,,,\nc,{elder},,,1930,,,,,,"
+  expect found_among(rows, each("", "đorđe")) == [elder, "Đorđe Đurić", younger]
+}
+
+test "names with a plain d and a plain dj aren't namesakes" {
+  rows = "a,Nadja Ilić,,,1930,,,,,,\nb,Nada Savić,,,1940,,,,,,\nc,Nada Ilić,,,1950,,,,,,"
+  expect found_among(rows, "nad") == ["Nada Ilić", "Nada Savić", "Nadja Ilić"]
+}
