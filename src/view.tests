@@ -638,3 +638,19 @@ test "a daughter comes before a brother among the relatives, but not in the fami
   browser.press("p")
   expect browser.listed() == "Jovan Mara Nada Toma Ana Ivan Petar Desa Stana"
 }
+
+test "a village that's written without its accents is still the same village" {
+  var browser = Browser.with_rows([
+    "a,Ana,,F,1950,,Ušće,,,,",
+    "b,Bosa,,F,1970,,Usce,,a,,",
+    "c,Cana,,F,1972,,UŠĆE,,a,,",
+    "d,Dana,,F,1974,,Vrelo,,a,,",
+  ])
+  browser.press("ana\rpv")
+  expect browser.shows("All villages 3")
+    and browser.shows("Ušće (home) 2")
+    and browser.shows("Vrelo 1")
+  expect not browser.shows("Usce")
+  browser.press("{down}\r")
+  expect browser.table_rows() == ["Bosa 1970 Ušće daughter", "Cana 1972 Ušće daughter"]
+}
