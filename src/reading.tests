@@ -203,9 +203,28 @@ test "the drawn sheets include good ones, and each kind of mistake by itself" {
   expect accepted >= 1000 and met_alone == Set.of(Mistake.all)
 }
 
-const village_names = ["", "Ušće", "Brod", "Gornji Brod", "Donji Brod"]
+// No two of these are one village, since đ counts only as d.
+const village_names = [
+  "", "Ušće", "Brod", "Gornji Brod", "Donji Brod", "Đurđevo", "Djurdjevo", "Čačić Žabar", "Kővágó",
+  "Łąka",
+]
+
+// The letters in each differ only by their accents.
+const accented = ["aáą", "cčć", "dđ", "DĐ", "CČĆ", "LŁ", "oóő", "sš", "ZŽ"]
 const spaces = [" ", "  ", "\u{a0}", "\u{202f}", "\t", "\n", " \u{200b} "]
 const invisibles = ["\u{ad}", "\u{200b}", "\u{200e}", "\u{feff}"]
+
+// Each letter may lose its accent, or get another.
+fn reaccented(edit rng: random.Rng, name: Str) -> Text {
+  var text = ""
+  for letter in name.chars {
+    choices =
+      (accented.first_where(letters => letters.contains("{letter}")) else "{letter}").char_list()
+    text.push_char(choices[rng.below(choices.size)])
+  }
+
+  text
+}
 
 // The same name to anyone who reads it, as it might be typed or pasted.
 fn respelled(edit rng: random.Rng, name: Str) -> Text {
@@ -218,16 +237,24 @@ fn respelled(edit rng: random.Rng, name: Str) -> Text {
   if rng.below(2) == 0 { text } else { unicode.upper(text) }
 }
 
-test "two people share a village just when its name reads the same" (seed: u64) {
+test "two people share a village just when its name reads the same, apart from accents" (
+  seed: u64,
+) {
   var rng = random.new(seed), text: Text = headings
   homes = List.filled_by(8, _ => pick(edit rng, village_names))
+  var cells = List<Text>()
   for id, home in homes {
-    text.add("{id},Ana,,,,,\"{respelled(edit rng, home)}\",,,,\n")
+    name = if rng.below(2) == 0 { home } else { reaccented(edit rng, home) }
+    cells.push(respelled(edit rng, name))
+    text.add("{id},Ana,,,,,\"{cells[id]}\",,,,\n")
   }
 
-  people = Register.from_csv(text).people
+  register = Register.from_csv(text)
+  people = register.people
   for at, person in people {
     expect (person.village is none) == homes[at].is_empty()
+    first = homes.find(homes[at]) else panic("it's one of them")
+    expect register.village_name(Id.at(register.people, at)) == spelling.as_seen(cells[first])
     for other_at, other in people {
       expect (person.village == other.village) == (homes[at] == homes[other_at])
     }
