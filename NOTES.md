@@ -3,8 +3,7 @@
 ## Open questions about the spec
 1. **Should impossible dates and marriages be refused?** A death before a birth, a child born before their father, and a woman married to her father are all shown as written. They usually mean that a namesake's id was typed. Refusing them would catch that, but one bad date would then keep the whole register from opening.
 2. **Should a parent called "unknown" be refused?** Such a row is a person like any other, so its children by different mothers are called half siblings. Only README.md warns of it.
-3. **Should "Usce" and "Ušće" be one village?** They're two, both in the menu, and narrowing to one leaves out the other's people. Joining them would also join two real villages that differ only by an accent.
-4. **Should a family's own labels open while someone is pinned?** Tab then opens what the person is to the pin. To see why someone is a "half-brother" in another person's family, one has to pin that person.
+3. **Should a family's own labels open while someone is pinned?** Tab then opens what the person is to the pin. To see why someone is a "half-brother" in another person's family, one has to pin that person.
 
 ## Rules that must always hold
 1. Nobody is called a half-brother or half-sister (or a half-uncle, or a half cousin) unless the other parents are both recorded, and differ.
@@ -12,7 +11,7 @@
 3. When two people are related in several ways, the closest comes first.
 4. The other ways are all still there, each once.
 5. A label says what its chain shows, and every link of that chain is in the register.
-6. Narrowing to a village shows all the relatives who live there, and nobody else.
+6. Narrowing to a village shows all the relatives who live there, with or without the accents in its name, and nobody else.
 7. A register that contradicts itself is refused, with the line to mend, and is never guessed at. The file is never changed.
 8. Of two people who are otherwise level in a list, the one whom the register shows to be older comes first, whatever the order of its rows. They're level if they're equally close on all three counts below, in the same part of a family, or namesakes who fit a search equally well.
 9. Age never puts a more distant relative before a closer one.
@@ -37,7 +36,7 @@
 - In a search, đ counts as either d or dj, one way throughout a word, whether it's typed or is in a name or a nickname. Either is as good a fit. A plain d and a plain dj stay different, so "nada" doesn't find Nadja.
 - Đorđe Marić and Djordje Marić are namesakes, so a search lists them together, eldest first, where "Dorde Maric" would come.
 - A person has at most one village. Someone with none is listed only under "All villages".
-- Villages whose names differ only in capitals, in the size or kind of their spaces, or by invisible characters are one village. Accents count.
+- Villages whose names differ only in capitals or accents, in the size or kind of their spaces, or by invisible characters are one village, which is shown by the register's first spelling. Here đ counts as d alone, so Đurđevo is Durdevo and not Djurdjevo. Joined letters, curly apostrophes and long dashes count as plain ones, so æ is ae.
 - Until someone is pinned, a family's labels open from the point of view of the person whose family it is.
 - A new pin drops the earlier pin's lists and chains from the screens that Esc goes back to.
 - A register is refused for a blank or repeated id, an id with a `;`, a blank name, an unreadable sex or date, a tie to an unknown id or to oneself, a female father or a male mother, or someone who is their own ancestor. People who would be each other's ancestors are named together, on the first of their lines. Dates only sort and describe people, so none is refused for disagreeing with another.

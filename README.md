@@ -35,6 +35,8 @@ It's a CSV file in UTF-8, with a row for each person, in any order. It's only re
 
 All eleven headings have to be there, in the first row that isn't empty. Other columns are ignored, and so is a row that has nothing in these eleven. Only `id` and `name` have to be filled in. The last four columns hold ids. Put `;` between several nicknames, spouses or godparents, and never inside an id. A comma doesn't separate them. A marriage needs to be in only one of its two rows. Leave an unknown parent blank, since a row called "unknown" would make all its children siblings. If the file has mistakes, they're listed with their lines, and nothing is shown. A mistake in the form of the CSV, such as a row with a cell too few, is reported by itself.
 
+Villages whose names differ only by capitals or accents are one village, shown as it's first spelled. So "Usce" is Ušće, and đ counts as d, though not as dj. Two real villages that differ only by an accent need more in their names to tell them apart.
+
 A date is a full one, like `1979-04-02`, or a year alone. Equally close relatives, people in the same part of a family, and namesakes in a search are listed eldest first, by the full date, though the screens show just the year. Someone with only a year comes after those with a full date in that year, and before anyone born in a later year. Someone with no date of birth comes last.
 
 With 24,000 people, pinning someone or opening a label usually takes about a tenth of a second.
@@ -52,7 +54,7 @@ Proved:
 - **Generations.** Of two chains by blood, the one that spans fewer generations is the closer. No chain by blood spans fewer than the blood tie that a label names.
 - **Half.** A label has the word "half" exactly when its chain turns at two people who share one parent, and whose other parents are both recorded and differ.
 - **Degrees.** A blood term is worked out from the chain's generations up and down, and the register has a common ancestor at just those generations. Turning the two numbers into "second cousin once removed" is only tested.
-- **Relatives.** The list has everyone who is related to its pin, within its scope, and lives in its village, each once, and nobody else. It's sorted by the length of each person's closest chain, whatever their ages. Pinning someone opens their list, for all ties and all villages.
+- **Relatives.** The list has everyone who is related to its pin, within its scope, and lives in its village, each once, and nobody else. It's sorted by the length of each person's closest chain, whatever their ages. Which spellings are one village is only tested. Pinning someone opens their list, for all ties and all villages.
 - **Families.** A family has the person, their direct ties and their parents' other children, once for each role, and nobody else.
 - **Age.** Among equally close relatives, or in one part of a family, nobody comes after someone whose date of birth is certainly later.
 - **The register.** Each tie is held once, and at both of its ends.
@@ -62,7 +64,7 @@ Checked as the program runs:
 - The program may only read the file that it's given, by the limits in package.stet.
 
 Only tested:
-- Reading a register, and refusing one, which includes anyone being their own ancestor. On generated sheets of six rows, a model gives each mistake and its line, or else each sex and each tie. Other columns, empty rows and the spellings of a village are generated too. Dates, names, odd ids and the forms of CSV have fixed cases.
+- Reading a register, and refusing one, which includes anyone being their own ancestor. On generated sheets of six rows, a model gives each mistake and its line, or else each sex and each tie. Other columns and empty rows are generated too, and so are the capitals, accents and spaces that leave a village the same one. Dates, names, odd ids and the forms of CSV have fixed cases.
 - The words of a label, apart from "half". They're compared with a model for every chain in generated registers of eight people, and for two lines of descent out to 13th cousins. The remarks in a chain have fixed cases, and generated ones for half siblings.
 - The keys and the drawing: that a key opens the right person's family or label, and asks for the right scope and village, that going back shows no earlier pin's list, and that the screen shows what was worked out. Under generated keys, the rows, counts, labels and chains are read back from the screen and compared with the model.
 - The rest of the order: which part of a family someone is in and which part comes first, namesakes in a search, where a year alone or no date comes, and equal dates. It's compared with a model, in generated registers with full dates, years alone and blanks.

@@ -156,11 +156,11 @@ fn Loader.read_date(edit self, row: Row, column: Str) -> RecordedDate? {
   none
 }
 
-// A village is spelled as it was the first time, whatever its capitals are later.
+// A village is spelled as it was the first time, whatever its capitals and accents are later.
 fn Loader.read_village(edit self, row: Row) -> Village? {
   name = spelling.as_seen(row.cell("village"))
   if name.is_empty() { return none }
-  key = unicode.name_key(name)
+  key = text_search.fold(unicode.name_key(name))  // Folding alone misses some rare capitals.
   if not @villages.has(key) {
     @register.villages.push(name)
     @villages[key] = Village.at(@register.villages, @register.villages.size - 1)

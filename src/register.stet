@@ -4,6 +4,7 @@ part reading
 
 import csv
 import graph { Graph }
+import text_search
 import time
 import unicode
 import ./spelling
