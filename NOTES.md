@@ -1,9 +1,7 @@
 # Notes
 
 ## Open questions about the spec
-1. **Should impossible dates and marriages be refused?** A death before a birth, a child born before their father, and a woman married to her father are all shown as written. They usually mean that a namesake's id was typed. Refusing them would catch that, but one bad date would then keep the whole register from opening.
-2. **Should a parent called "unknown" be refused?** Such a row is a person like any other, so its children by different mothers are called half siblings. Only README.md warns of it.
-3. **Should a family's own labels open while someone is pinned?** Tab then opens what the person is to the pin. To see why someone is a "half-brother" in another person's family, one has to pin that person.
+None.
 
 ## Rules that must always hold
 1. Nobody is called a half-brother or half-sister (or a half-uncle, or a half cousin) unless the other parents are both recorded, and differ.
@@ -37,6 +35,8 @@
 - Đorđe Marić and Djordje Marić are namesakes, so a search lists them together, eldest first, where "Dorde Maric" would come.
 - A person has at most one village. Someone with none is listed only under "All villages".
 - Villages whose names differ only in capitals or accents, in the size or kind of their spaces, or by invisible characters are one village, which is shown by the register's first spelling. Here đ counts as d alone, so Đurđevo is Durdevo and not Djurdjevo. Joined letters, curly apostrophes and long dashes count as plain ones, so æ is ae.
-- Until someone is pinned, a family's labels open from the point of view of the person whose family it is.
+- Until someone is pinned, a family's labels open from the point of view of the person whose family it is. While someone is pinned, Tab opens what a person is to the pin.
 - A new pin drops the earlier pin's lists and chains from the screens that Esc goes back to.
-- A register is refused for a blank or repeated id, an id with a `;`, a blank name, an unreadable sex or date, a tie to an unknown id or to oneself, a female father or a male mother, or someone who is their own ancestor. People who would be each other's ancestors are named together, on the first of their lines. Dates only sort and describe people, so none is refused for disagreeing with another.
+- A register is refused for a blank or repeated id, an id with a `;`, a blank name, an unreadable sex or date, a tie to an unknown id or to oneself, a female father or a male mother, or someone who is their own ancestor. People who would be each other's ancestors are named together, on the first of their lines.
+- Dates that disagree, and marriages between close kin, aren't refused. One bad entry in an old book mustn't keep the register from opening.
+- A row called "unknown" is a person like any other, and README.md warns of it.

@@ -152,3 +152,13 @@ test "the headings may come after empty rows, and a mistake in them has their li
   expect problems("\n\n" + headings.replace("nicknames", "nickname"))
     == ["3: the headings lack nicknames"]
 }
+
+test "dates that disagree, and a marriage between close kin, aren't refused" {
+  text = headings + "a,Ana,,F,1900,1890,,b,,b,\nb,Bojan,,M,1950,,,,,,\n"
+  expect problems(text).is_empty()
+}
+
+test "a row called \"unknown\" is a person like any other" {
+  register = family("unknown\nana,,unknown\nbojan,,unknown")
+  expect names(register, register.people[0].children) == "ana bojan"
+}

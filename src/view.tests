@@ -654,3 +654,9 @@ test "a village that's written without its accents is still the same village" {
   browser.press("{down}\r")
   expect browser.table_rows() == ["Bosa 1970 Ušće daughter", "Cana 1972 Ušće daughter"]
 }
+
+test "while someone is pinned, Tab in another's family opens what a person is to the pin" {
+  var browser = Browser.new()
+  browser.press("anka\rp/tica\r{down}\t")
+  expect browser.shows("What Milan Lazić is to Ana Ilić")
+}
