@@ -402,8 +402,6 @@ proof fn detour_can_be_cut(register: Register, scope: Scope, chain: Chain, count
   claim goes_on(register, scope, chain, count, cut, chain.end())
   claim length_of(cut.steps) < length_of(chain.steps)
 
-  prove is_recorded(register, chain.person_at(at - 1), chain.steps[at - 1])
-  prove is_recorded(register, chain.steps[at - 1].to, chain.steps[at])
   ties.detour_has_shortcut(register, chain.person_at(at - 1), chain.steps[at - 1], chain.steps[at])
   prove chain.steps
     == chain.steps[..at - 1] + [chain.steps[at - 1], chain.steps[at]] + chain.steps[at + 1..]
