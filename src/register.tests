@@ -162,3 +162,9 @@ test "a row called \"unknown\" is a person like any other" {
   register = family("unknown\nana,,unknown\nbojan,,unknown")
   expect names(register, register.people[0].children) == "ana bojan"
 }
+
+test "a cell of several lines, with semicolons or tabs in them, doesn't change the separator" {
+  text = headings
+    + each("a,Ana,\"Anka;Nana\nAnica;Ane\nAja;Ana\",,,,,,,,\n", "a,\"\tđ\n\t\n\ta\",,,,,,,,,\n")
+  expect problems(text).is_empty()
+}
