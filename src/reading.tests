@@ -322,3 +322,19 @@ test "other columns and empty rows change nothing but the lines of the mistakes"
   moved = problems.map(problem => Problem { ..problem, line: lines[problem.line - 1] })
   expect outcome(rows, each(',', ';', '\t')) == (register, moved)
 }
+
+const cell_pieces = ["a", ",", ";", "\t", "|", "\n", "\""]
+
+test "a sheet is read as it was saved, with any separator, whatever its cells hold" (seed: u64) {
+  var rng = random.new(seed), rows = csv.rows(headings, ',')
+  for id in 0..=rng.below(3) {
+    pieces = List.filled_by(rng.below(60), _ => pick(edit rng, cell_pieces))
+    var row: List<Text> = ["{id}", "a{pieces.join("")}a"]
+    row.grow_to(columns.size, "")
+    rows.push(row)
+  }
+
+  (register, problems) = outcome(rows, each(',', ';', '\t', '|'))
+  expect problems.is_empty()
+  expect register?.people.map(person => person.name) == rows[1..].map(row => row[1])
+}
