@@ -17,7 +17,7 @@ None.
 11. A name with đ is found whether it's typed with đ, d or dj.
 
 ## Other rules
-- A register is a CSV file with a row for each person, so that it can be kept in a spreadsheet.
+- A register is a CSV file with a row for each person, so that it can be kept in a spreadsheet. Its cells may be separated by commas, semicolons, tabs or bars, whichever the headings are.
 - The closest tie is the one with the fewest steps. A parent, a child, a full sibling or a spouse is one step, and a godparent or a godchild is three. So a wife is a wife before she's a cousin, and an aunt is an aunt before she's a godmother. Between equals, the one with fewer links outside blood wins, and then the one that spans fewer generations. A link between parent and child spans one, a link between full siblings two, and any other none. This isn't canon law's count of degrees.
 - "Closer" means just that in a label, after "also", among the ways and in the list of relatives. So a daughter comes before a brother, and a granddaughter before a nephew. A family goes by its parts instead, with brothers before daughters.
 - A register has no map, so "the next village" is any one that's picked from a menu. They're offered in the order in which the register first names them.

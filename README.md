@@ -64,7 +64,7 @@ Checked as the program runs:
 - The program may only read the file that it's given, by the limits in package.stet.
 
 Only tested:
-- Reading a register, and refusing one, which includes anyone being their own ancestor. On generated sheets of six rows, a model gives each mistake and its line, or else each sex and each tie. Other columns and empty rows are generated too, and so are the capitals, accents and spaces that leave a village the same one. Dates, names, odd ids and the forms of CSV have fixed cases.
+- Reading a register, and refusing one, which includes anyone being their own ancestor. On generated sheets of six rows, a model gives each mistake and its line, or else each sex and each tie. Other columns, empty rows and cells with separators in them are generated too, and so are the capitals, accents and spaces that leave a village the same one. Dates, names, odd ids and the other forms of CSV have fixed cases.
 - The words of a label, apart from "half". They're compared with a model for every chain in generated registers of eight people, and for two lines of descent out to 13th cousins. The remarks in a chain have fixed cases, and generated ones for half siblings.
 - The keys and the drawing: that a key opens the right person's family or label, and asks for the right scope and village, that going back shows no earlier pin's list, and that the screen shows what was worked out. Under generated keys, the rows, counts, labels and chains are read back from the screen and compared with the model.
 - The rest of the order: which part of a family someone is in and which part comes first, namesakes in a search, where a year alone or no date comes, and equal dates. It's compared with a model, in generated registers with full dates, years alone and blanks.

@@ -15,6 +15,8 @@ const columns = [
 // A comma won't do as well, since a spreadsheet may write an id as 1,234.
 const list_separator = ';'
 
+const cell_separators: List<csv.Separator> = [',', ';', '\t', '|']
+
 type Row { line: Int, cells: Map<Text, Text> }
 
 type Loader {
@@ -46,9 +48,8 @@ fn refusal(line: Int, message: Str) -> Refused { Refused { problems: [Problem { 
 
 // Keeps only the cells that are in `columns`.
 fn read_rows(text: Str) -> List<Row> {
-  var reader = csv.reader(text, csv.guess_separator(text))
-  if not next_filled_row(edit reader) { fail refusal(1, "there are no headings") }
-  positions = find_columns(reader.row, reader.line)
+  var reader = csv.reader(text, find_separator(text))
+  positions = read_headings(edit reader)
   width = reader.row.size
 
   var rows = List<Row>()
@@ -63,6 +64,23 @@ fn read_rows(text: Str) -> List<Row> {
   }
 
   rows
+}
+
+// The headings decide, since a cell may hold anything. If no separator gives them all, the file
+// will be refused, and a guess serves to say why.
+fn find_separator(text: Str) -> csv.Separator {
+  for separator in cell_separators {
+    var reader = csv.reader(text, separator)
+    _ = read_headings(edit reader) catch _ { continue }
+    return separator
+  }
+
+  csv.guess_separator(text)
+}
+
+fn read_headings(edit reader: csv.Reader) -> Map<Text, Size> {
+  if not next_filled_row(edit reader) { fail refusal(1, "there are no headings") }
+  find_columns(reader.row, reader.line)
 }
 
 // A spreadsheet saves an empty row as a row of empty cells.
