@@ -15,6 +15,9 @@ None.
 9. Age never puts a more distant relative before a closer one.
 10. Of two ties by blood, the one that spans fewer generations comes first, whoever is pinned and whatever the order of the rows.
 11. A name with đ is found whether it's typed with đ, d or dj.
+12. A check's verdict is never milder than some tie in the register calls for, however many closer ties there are.
+13. Every impediment that's shown is a chain in the register, with its true ground and degree.
+14. The verdict is the same whichever of the two is pinned.
 
 ## Other rules
 - A register is a CSV file with a row for each person, so that it can be kept in a spreadsheet. Its cells may be separated by commas, semicolons, tabs or bars, whichever the headings are.
@@ -36,7 +39,10 @@ None.
 - A person has at most one village. Someone with none is listed only under "All villages".
 - Villages whose names differ only in capitals or accents, in the size or kind of their spaces, or by invisible characters are one village, which is shown by the register's first spelling. Here đ counts as d alone, so Đurđevo is Durdevo and not Djurdjevo. Joined letters, curly apostrophes and long dashes count as plain ones, so æ is ae.
 - Until someone is pinned, a family's labels open from the point of view of the person whose family it is. While someone is pinned, Tab opens what a person is to the pin.
-- A new pin drops the earlier pin's lists and chains from the screens that Esc goes back to.
+- A new pin drops the earlier pin's lists, chains and checks from the screens that Esc goes back to.
+- A check opens with its gravest tie selected, or the first of them if several grounds are as grave.
+- Someone who lacks both parents is one doubt. Missing parents are listed before marriages, and only the couple's own marriages are doubts.
+- A check gives people's years after their names, to tell namesakes apart.
 - A register is refused for a blank or repeated id, an id with a `;`, a blank name, an unreadable sex or date, a tie to an unknown id or to oneself, a female father or a male mother, or someone who is their own ancestor. People who would be each other's ancestors are named together, on the first of their lines.
 - Dates that disagree, and marriages between close kin, aren't refused. One bad entry in an old book mustn't keep the register from opening.
 - A row called "unknown" is a person like any other, and README.md warns of it.
