@@ -54,6 +54,10 @@ pub fn Chain.person_at(self, position: Size) -> Id {
 
 pub fn Chain.end(self) -> Id { @person_at(@steps.size) }
 
+pub fn Chain.then(self, tie: Tie, to: Id) -> Chain {
+  Chain { start: @start, steps: @steps + [Step { tie, to }] }
+}
+
 pub spec fn Chain.passes(self, person: Id) -> Bool {
   any at in 0..@steps.size + 1 { @person_at(at) == person }
 }
