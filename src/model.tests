@@ -2,6 +2,7 @@
 // program, and only uses its types to say what it found.
 import random
 import ./helpers { headings }
+import ./impediments { Gravity, Ground }
 import ./register { Id, Register, Sex }
 import ./ties { Chain, Tie }
 
@@ -135,6 +136,34 @@ pub fn Path.closeness(self) -> (Int, Int, Int) {
 
 pub fn Path.generations(self) -> Int {
   @steps.count(step => step.0 is :parent | :child) + 2 * @steps.count(step => step.0 == :sibling)
+}
+
+// What one of `paths_from` means for a wedding: its ground, its degree and its gravity.
+pub fn Path.impediment(self) -> (Ground, Int?, Gravity)? {
+  ties = @steps.map(step => step.0)
+  match ties {
+    [] | [:spouse] => return none
+    [:godparent] | [:godchild] | [:child, :godparent] | [:godchild, :parent] =>
+      return (:godparenthood, none, :bars)
+    [:parent, :godchild] | [:godparent, :child] =>
+      return (:godparenthood, none, :needs_dispensation)
+    else => {}
+  }
+
+  is_in_law = ties.first() == :spouse or ties.last() == :spouse
+  line = ties.filter(tie => tie is :parent | :child | :sibling)
+  if line.size != ties.size - (if is_in_law { 1 } else { 0 }) { return none }
+  ground: Ground = if is_in_law { :marriage } else { :blood }
+  degree = @generations()
+  if line.all(tie => tie == :parent) or line.all(tie => tie == :child) {
+    return (ground, degree, :bars)
+  }
+
+  match (is_in_law, degree) {
+    (false, 1..=4) | (true, 2) => (ground, degree, :bars)
+    (false, 5..=7) | (true, 3 | 4) => (ground, degree, :needs_dispensation)
+    else => none
+  }
 }
 
 // The fewest generations up from one person and down to the other. It knows nothing of chains.

@@ -280,6 +280,17 @@ pub spec fn Chain.is_direct(self, register: Register) -> Bool {
   }) and every at in 0..@steps.size { not @is_roundabout_at(register, at) }
 }
 
+// Tests a chain that the register has, but that may not be a way.
+pub fn Chain.has_loop_or_detour(self, register: Register) -> Bool {
+  var passed = Set.of([@start])
+  for at, step in @steps {
+    if passed.has(step.to) or @would_detour(register, at, step) { return true }
+    passed.add(step.to)
+  }
+
+  false
+}
+
 // Returns whether going from `from` by `first` and then by `second` stays within one couple and
 // their children. One step would do then, and "father's wife" isn't another way to be a mother.
 pub fn is_detour(register: Register, from: Id, first: Tie, second: Step) -> Bool {
@@ -330,7 +341,7 @@ pub proof fn detour_has_shortcut(register: Register, from: Id, first: Step, seco
   }
 }
 
-pub spec fn reverse_of(tie: Tie) -> Tie {
+pub fn reverse_of(tie: Tie) -> Tie {
   match tie {
     :parent => :child
     :child => :parent
@@ -344,4 +355,14 @@ pub spec fn reverse_of(tie: Tie) -> Tie {
 pub proof fn tie_is_mutual(register: Register, from: Id, step: Step) {
   require is_recorded(register, from, step)
   claim is_recorded(register, step.to, Step { tie: reverse_of(step.tie), to: from })
+}
+
+// The same chain, as its last person sees it.
+pub fn Chain.reversed(self) -> Chain {
+  size = @steps.size
+  steps = List.filled_by(size, at => {
+    Step { tie: reverse_of(@steps[size - 1 - at].tie), to: @person_at(size - 1 - at) }
+  })
+
+  Chain { start: @end(), steps }
 }
