@@ -29,7 +29,14 @@ pub type World {
 }
 
 // What a register says of someone, apart from their ties.
-pub data Row { person: Int, name: Text, born: Text = "", village: Text = "", has_sex: Bool = false }
+pub data Row {
+  person: Int,
+  name: Text,
+  born: Text = "",
+  died: Text = "",
+  village: Text = "",
+  has_sex: Bool = false,
+}
 
 pub data Path { start: Int, steps: List<(Tie, Int)> }
 
@@ -72,7 +79,7 @@ pub fn World.register_of(self, rows: [Row]) -> Register {
     spouses = @marriages.keys().filter(pair => pair.0 == person).map(pair => "{pair.1}")
     sponsors = @sponsorships.keys().filter(pair => pair.1 == person).map(pair => "{pair.0}")
     sex = if not row.has_sex { "" } else if person % 2 == 0 { "M" } else { "F" }
-    text.add("{person},{row.name},,{sex},{row.born},,{row.village},")
+    text.add("{person},{row.name},,{sex},{row.born},{row.died},{row.village},")
     text.add("{father},{mother},{spouses.join(";")},{sponsors.join(";")}\n")
   }
 
@@ -164,6 +171,29 @@ pub fn Path.impediment(self) -> (Ground, Int?, Gravity)? {
     (false, 5..=7) | (true, 3 | 4) => (ground, degree, :needs_dispensation)
     else => none
   }
+}
+
+// Each is a person and their living spouse, or else a person who lacks a parent.
+pub fn World.doubts(self, rows: [Row], a: Int, b: Int) -> List<(Int, Int?)> {
+  var found = List<(Int, Int?)>()
+  for row in rows {
+    is_of_couple = row.person == a or row.person == b
+    is_near = is_of_couple or @is_parent(row.person, a) or @is_parent(row.person, b)
+    if is_near and @born_to(row.person) is none { found.push((row.person, none)) }
+    if is_of_couple or not row.died.is_empty() { continue }
+    for one in [a, b] {
+      if @has_tie(one, :spouse, row.person) { found.push((one, row.person)) }
+    }
+  }
+
+  found
+}
+
+// Takes all the ways between a couple.
+pub fn verdict(ways: [Path], doubt_count: Int) -> Text {
+  if ways.any(way => way.impediment() is some((_, _, :bars))) { return "Barred" }
+  if ways.any(way => way.impediment() is not none) { return "Needs a dispensation" }
+  if doubt_count > 0 { "Can't tell" } else { "No impediment found" }
 }
 
 // The fewest generations up from one person and down to the other. It knows nothing of chains.
