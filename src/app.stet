@@ -6,6 +6,7 @@ import ./relatives { Viewpoint, are_closest_first, are_the_relatives }
 import ./routes { Routes, Scope }
 import ./ties { Chain }
 import ./ways { Ways }
+import ./wedding { Check }
 
 // How many more ways are looked for when the user comes to the last that has been found.
 const ways_per_batch = 10
@@ -25,6 +26,7 @@ pub type Screen =
   | family(FamilyScreen)
   | relatives(RelativesScreen)
   | ways(WaysScreen)
+  | check(CheckScreen)
 
 pub data FindScreen { query: Text = "", found: Frozen<List<Id>>, selected: Size = 0 }
 
@@ -52,12 +54,26 @@ pub type WaysScreen {
   pub readonly goal: Id,
   pub readonly ways: Frozen<Ways>,
   pub readonly selected: Size = 0,
-  pub selected_person: Size = 0,  // a position in the selected way's chain
+  pub selected_person: Size = 0,       // a position in the selected way's chain
+  pub resumes_in_chain: Bool = false,  // whether the chain had the focus when a check covered it
 }
   claim @ways.are_between(@register.value, @start, @goal) and @ways.has_closest_first()
 
+pub data CheckScreen {
+  check: Frozen<Check>,
+  selected: Size,             // a position among the grounds
+  selected_person: Size = 0,  // a position in the selected ground's chain
+}
+
 // What a key can ask for, apart from changes within one screen.
-pub type Action = find | open_family(Id) | pin(Id) | list_relatives | open_ways(Id) | back
+pub type Action =
+  | find
+  | open_family(Id)
+  | pin(Id)
+  | list_relatives
+  | open_ways(Id)
+  | check(Id)
+  | back
 
 pub fn App.new(take register: Register) -> App {
   finder = Frozen.of(Finder.new(register))
@@ -106,14 +122,21 @@ pub fn App.apply(edit self, action: Action) {
       scope: Scope = if @screen is :relatives(list) { list.scope } else { :any_tie }
       @open(:ways(WaysScreen.new(@register, start, goal, scope)))
     }
+    :check(goal) => if @labeled_from() is some(start) and start != goal {
+      @open(:check(CheckScreen.new(@register.value, start, goal)))
+    }
     :back => if @history.pop() is some(earlier) { @screen = earlier }
   }
 }
 
-// Whose point of view the labels take. Until someone is pinned, only a family has labels.
+// Whose point of view the labels take. Until someone is pinned, only a family has labels to open.
 fn App.labeled_from(self) -> Id? {
   if @pin is some(pin) { return pin.person() }
-  if @screen is :family(shown) { shown.person } else { none }
+  match @screen {
+    :family(shown) => shown.person
+    :ways(label) => label.start
+    :find(_) | :relatives(_) | :check(_) => none
+  }
 }
 
 fn App.open(edit self, take screen: Screen) { @history.push(replace(edit @screen, screen)) }
@@ -121,7 +144,7 @@ fn App.open(edit self, take screen: Screen) { @history.push(replace(edit @screen
 fn Screen.belongs_to_pin(self) -> Bool {
   match self {
     :find(_) | :family(_) => false
-    :relatives(_) | :ways(_) => true
+    :relatives(_) | :ways(_) | :check(_) => true
   }
 }
 
@@ -174,4 +197,9 @@ pub fn WaysScreen.select(edit self, way: Size) {
   if way + 1 == @ways.found.size {
     @ways.edit_value(ways => ways.find_up_to(@register.value, ways.found.size + ways_per_batch))
   }
+}
+
+fn CheckScreen.new(register: Register, start: Id, goal: Id) -> CheckScreen {
+  check = Check.new(register, start, goal)
+  CheckScreen { selected: Int(check.gravest_ground() else :blood), check: Frozen.of(check) }
 }

@@ -79,7 +79,7 @@ fn expect_order(app: App, world: World, rows: [Row]) {
 
       expect screen.shown.value == expected.sorted().map(((_, _, id)) => id)
     }
-    :ways(_) => {}  // It lists chains, and not people.
+    :ways(_) | :check(_) => {}  // These list chains and doubts, and not people.
   }
 }
 

@@ -55,7 +55,12 @@ fn people_table(
     )
   })
 
-  ui.separator()
+  // The line of help has no room for this key at 80 columns.
+  ui.row(gap: 1, () => {
+    ui.column(width: :fill, () => ui.separator())
+    if takes_focus { ui.label("m checks for a wedding", style: muted) }
+  })
+
   if people.get(selected) is some(id) { person_details(register, pin, id, scope) }
 }
 
@@ -111,5 +116,6 @@ fn introduction(register: Register, id: Id) -> Text {
 fn person_keys(selected: Id, has_label: Bool = true) -> Action? {
   if has_label and ui.is_pressed(:tab, help: "chain") { return :open_ways(selected) }
   if ui.is_pressed(:enter, help: "family") { return :open_family(selected) }
+  if has_label and ui.is_pressed(:char('m')) { return :check(selected) }
   if ui.is_pressed(:char('p'), help: "pin") { :pin(selected) } else { none }
 }

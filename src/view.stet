@@ -1,16 +1,18 @@
 // What the screen shows, and what each key does. The view runs several times for each key, so the
 // state changes only inside a handler, such as `if ui.is_pressed(…)`.
-part family_view, find_view, people_table, relatives_view, ways_view
+part check_view, family_view, find_view, people_table, relatives_view, ways_view
 
 import extra/term_ui as ui
 import extra/tui { Run, Style }
-import ./app { Action, App, FamilyScreen, FindScreen, RelativesScreen, WaysScreen }
+import ./app { Action, App, CheckScreen, FamilyScreen, FindScreen, RelativesScreen, WaysScreen }
 import ./finder { Finder }
+import ./impediments { Ground, Impediment }
 import ./naming
 import ./register { Id, Register, Village }
 import ./relatives { Viewpoint }
 import ./routes { Scope }
 import ./ties { Chain, Tie }
+import ./wedding { Verdict }
 
 const muted = Style { dim: true }
 const strong = Style { bold: true }
@@ -28,6 +30,7 @@ pub fn show(edit app: App) {
       :family(screen) => show_family(register, pin, edit screen)
       :relatives(screen) => show_relatives(register, edit screen)
       :ways(screen) => show_ways(register, edit screen)
+      :check(screen) => show_check(register, edit screen)
     }
   })
 

@@ -354,6 +354,7 @@ type Move =
   | pin(Pick)
   | visit(Pick)
   | open_label(Pick)
+  | check(Pick)
 
 type Moves = List<Move> where it.size <= 8
 
@@ -457,6 +458,29 @@ fn Guide.expect_chain(self, browser: Browser, at: Int, label: Str) {
   )
 }
 
+// A check goes by all the ways, however the relatives were narrowed.
+fn Guide.expect_check(self, browser: Browser, at: Int) {
+  ways = @ways_to(at, false)
+  doubts = @world.doubts(@rows, @rows[@pin].person, @rows[at].person)
+  findings = browser.findings()
+  expect browser.shows("{@rows[@pin].name} and {@rows[at].name}")
+  expect findings[0] == model.verdict(ways, doubts.size)
+  for position, ground in Ground.all {
+    var rows = List<((Bool, (Int, Int, Int)), Text)>()
+    for way in ways {
+      (its_ground, degree, gravity) = way.impediment() else continue
+      if its_ground != ground { continue }
+      weight = "{degree.map(number => "degree {number}, ") else ""}{gravity.title}"
+      rows.push(((gravity != :bars, way.closeness()), "{@world.words_for(@rows, way)} {weight}"))
+    }
+
+    first = rows.map(row => row.0).min()
+    var allowed = rows.filter(row => row.0 == first).map(row => row.1)
+    if rows.is_empty() { allowed.push("no impediment") }
+    expect allowed.any(text => findings[position + 1] == "{ground.title} {text}")
+  }
+}
+
 fn Guide.make_move(edit self, edit browser: Browser, move: Move) {
   listed = @relatives_in(@village)
   match move {
@@ -502,6 +526,13 @@ fn Guide.make_move(edit self, edit browser: Browser, move: Move) {
         )
       }
 
+      browser.press("m")
+      @expect_check(browser, at)
+      for _ in 0..2 { browser.press(escape) }
+    }
+    :check(pick) => if not listed.is_empty() {
+      browser.press("{home}{down.repeat(pick % listed.size)}m")
+      @expect_check(browser, listed[pick % listed.size])
       browser.press(escape)
     }
   }
@@ -546,6 +577,7 @@ test "the same holds when the scope and the village are changed in turn" {
       :switch_scope,
       :open_label(pick),
       :choose_village(1),
+      :check(pick),
       :visit(pick),
       :cancel_menu(2),
       :switch_scope,
@@ -659,4 +691,91 @@ test "while someone is pinned, Tab in another's family opens what a person is to
   var browser = Browser.new()
   browser.press("anka\rp/tica\r{down}\t")
   expect browser.shows("What Milan Lazić is to Ana Ilić")
+}
+
+// The lines inside the panel whose title has this text.
+fn Browser.panel_rows(self, title: Str) -> List<Text> {
+  lines = @frame.text().lines().map(line => squeezed(line))
+  top = lines.find_where(line => line.starts_with("╭") and line.contains(title)) else return []
+  size = lines[top..].find_where(line => line.starts_with("╰")) else panic("it has no end")
+  lines[top + 1..top + size].filter(line => not line.is_empty())
+}
+
+// A check's verdict, and then its three grounds.
+fn Browser.findings(self) -> List<Text> { copy @panel_rows("Before a wedding").last_items(4) }
+
+test "m checks a couple, and each ground's tie has its chain" {
+  var browser = Browser.new()
+  browser.press("marko\rp/radmila\rm")
+  expect browser.shows("Marko Ilić (1950) and Radmila Marić (1956)") and browser.shows("Barred")
+  expect browser.selection() == "Godparenthood daughter's godmother bars"
+  expect browser.shows("↓ his daughter Ana Ilić") and browser.shows("+ her godmother Radmila")
+  browser.press(home)
+  expect browser.selection() == "Blood no impediment" and not browser.shows("The chain")
+  browser.press(down)
+  expect browser.shows("↑ his") and not browser.shows("Ana Ilić")
+  browser.press("\t{end}\r")
+  expect browser.shows("The family of Radmila Marić")
+}
+
+test "Esc goes back from a check to just where one was" {
+  var browser = Browser.new()
+  browser.press(
+    each(
+      "anka\r{down}",
+      "anka\r{down}\t",
+      "anka\rpbv{down}{down}\r{down}",
+      "anka\rp/tica\t{down}",
+      "anka\rp/tica\t{down}\t{down}",
+      "anka\rp/hermit\t",
+      "marko\rp/radmila\tb",
+    )
+  )
+  (before, selection) = (browser.frame.text(), browser.selection())
+  browser.press("m")
+  expect browser.shows("Before a wedding")
+  browser.press("mbv{escape}")
+  expect browser.frame.text() == before and browser.selection() == selection
+}
+
+test "until someone is pinned, m checks from the person whose family it is" {
+  var browser = Browser.new()
+  browser.press("anka\r{down}{each("", "\t", "\t\t")}m")
+  expect browser.shows("Ana Ilić (1979) and Marko Ilić (1950)")
+    and browser.shows("Nobody is pinned")
+  expect browser.selection() == "Blood father degree 1, bars"
+}
+
+test "m does nothing for a person and themselves, or in the menu of villages" {
+  var browser = Browser.new()
+  browser.press(each("anka\r", "anka\r\t", "anka\rp/anka\r", "anka\rp/anka\t", "anka\rpv"))
+  before = browser.frame.text()
+  browser.press("m")
+  expect browser.frame.text() == before
+}
+
+test "after a new pin, going back shows no check from the old one" {
+  var browser = Browser.new()
+  browser.press("marko\rp/radmila\rm\t{down}p")
+  expect browser.shows("relatives of Ana Ilić")
+  browser.press(escape)
+  expect browser.shows("The family of Radmila Marić")
+}
+
+test "m is offered wherever it works, and the help still takes one line" {
+  var browser = Browser.new()
+  for (keys, works) in [
+    ("anka", false),
+    ("\r", true),
+    ("p", true),
+    ("\r", true),
+    ("\t", true),
+    ("\t", true),
+    ("m", false),
+    ("\t", false),
+  ] {
+    browser.press(keys)
+    expect (browser.shows("m checks for a wedding") or browser.shows("m wedding")) == works
+    expect browser.frame.text().lines()[22].starts_with("╰") and browser.shows("q quit")
+  }
 }

@@ -8,6 +8,7 @@ fn show_ways(register: Register, edit screen: WaysScreen) -> Action? {
   ways_panel(register, edit screen)
   if screen.ways.found.get(screen.selected) is some(chain) {
     chain_panel(register, chain, edit screen.selected_person)
+    if replace(edit screen.resumes_in_chain, false) { ui.focus("chain") }
     if ui.has_focus("chain") {
       if ui.is_pressed(:tab, help: "ways") { ui.focus("ways") }
       action = person_keys(chain.person_at(screen.selected_person), has_label: false)
@@ -16,6 +17,11 @@ fn show_ways(register: Register, edit screen: WaysScreen) -> Action? {
     }
   } else {
     ui.spacer()
+  }
+
+  if ui.is_pressed(:char('m'), help: "wedding") {
+    screen.resumes_in_chain = ui.has_focus("chain")
+    action = :check(screen.goal)
   }
 
   if ui.is_pressed(:char('b'), help: scope_help(screen.ways.scope())) { screen.switch_scope() }
