@@ -1,22 +1,32 @@
 // The screen that checks a couple before a wedding.
 part of view
 
+// While a chain is shown, any more have to be scrolled to.
+const max_rows_of_doubts = 4
+
 fn show_check(register: Register, edit screen: CheckScreen) -> Action? {
-  var action: Action? = none
   verdict_panel(register, edit screen)
-  if screen.check.impediment(Ground.all[screen.selected]) is some(impediment) {
-    chain_panel(register, impediment.chain, edit screen.selected_person)
-    if ui.has_focus("chain") {
-      if ui.is_pressed(:tab, help: "grounds") { ui.focus("grounds") }
-      action = person_keys(impediment.chain.person_at(screen.selected_person), has_label: false)
-    } else if ui.is_pressed(:tab, help: "go into the chain") or ui.is_pressed(:enter) {
-      ui.focus("chain")
-    }
-  } else {
-    ui.spacer()
+  check = screen.check
+  chain = check.impediment(Ground.all[screen.selected])?.chain
+  has_doubts = not check.doubts.is_empty()
+  if chain is some(shown) { chain_panel(register, shown, edit screen.selected_person) }
+  doubts_panel(
+    register,
+    check.doubts,
+    if chain is none { :fill } else { :at_most(max_rows_of_doubts) },
+  )
+
+  // Tab goes from the grounds to the chain, to the doubts and back, and skips what isn't there.
+  if ui.has_focus("grounds") and chain is not none {
+    if ui.is_pressed(:tab, help: "go into the chain") or ui.is_pressed(:enter) { ui.focus("chain") }
+  } else if has_doubts and not ui.has_focus("doubts") {
+    if ui.is_pressed(:tab, help: "doubts") { ui.focus("doubts") }
+  } else if not ui.has_focus("grounds") and ui.is_pressed(:tab, help: "grounds") {
+    ui.focus("grounds")
   }
 
-  action
+  if not ui.has_focus("chain") { return none }
+  person_keys((try chain).person_at(screen.selected_person), has_label: false)
 }
 
 table verdict_color(verdict: Verdict) -> tui.Color {
@@ -53,6 +63,40 @@ fn ground_row(register: Register, ground: Ground, found: Impediment?) {
       ui.label("no impediment", style: muted)
     }
   })
+}
+
+fn doubts_panel(register: Register, doubts: [Doubt], height: ui.Length) {
+  if doubts.is_empty() {
+    ui.panel(
+      "Doubts",
+      height: height,
+      children: () => ui.label("There are no doubts.", style: muted),
+    )
+    return
+  }
+
+  ui.panel("{doubts.size.with_noun("doubt", "doubts")} to ask the family about", () => {
+    ui.scroll_list("doubts", doubts.size, height: height, item: at => {
+      ui.text(doubt_words(register, doubts[at]))
+    })
+  })
+}
+
+fn doubt_words(register: Register, doubt: Doubt) -> Text {
+  match doubt {
+    :lacks_parent(person) => {
+      parents = register.people[person].parents
+      missing = match (parents.father, parents.mother) {
+        (none, none) => "father or mother"
+        (none, some(_)) => "father"
+        (some(_), _) => "mother"
+      }
+
+      "{with_years(register, person)} has no recorded {missing}."
+    }
+    :married(person, spouse) =>
+      "{with_years(register, person)} is married to {with_years(register, spouse)}."
+  }
 }
 
 fn with_years(register: Register, id: Id) -> Text {

@@ -173,6 +173,13 @@ pub fn Path.impediment(self) -> (Ground, Int?, Gravity)? {
   }
 }
 
+pub fn World.missing_parents(self, person: Int) -> List<Text> {
+  var missing = List<Text>()
+  if not @fathers.has(person) { missing.push("father") }
+  if not @mothers.has(person) { missing.push("mother") }
+  missing
+}
+
 // Each is a person and their living spouse, or else a person who lacks a parent.
 pub fn World.doubts(self, rows: [Row], a: Int, b: Int) -> List<(Int, Int?)> {
   var found = List<(Int, Int?)>()

@@ -12,7 +12,7 @@ import ./register { Id, Register, Village }
 import ./relatives { Viewpoint }
 import ./routes { Scope }
 import ./ties { Chain, Tie }
-import ./wedding { Verdict }
+import ./wedding { Doubt, Verdict }
 
 const muted = Style { dim: true }
 const strong = Style { bold: true }

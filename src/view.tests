@@ -458,13 +458,21 @@ fn Guide.expect_chain(self, browser: Browser, at: Int, label: Str) {
   )
 }
 
+fn Guide.doubt_words(self, doubt: (Int, Int?)) -> Text {
+  match doubt {
+    (person, some(spouse)) => "P{person} is married to P{spouse}."
+    (person, none) => "P{person} has no recorded {@world.missing_parents(person).join(" or ")}."
+  }
+}
+
 // A check goes by all the ways, however the relatives were narrowed.
-fn Guide.expect_check(self, browser: Browser, at: Int) {
+fn Guide.expect_check(self, edit browser: Browser, at: Int) {
   ways = @ways_to(at, false)
   doubts = @world.doubts(@rows, @rows[@pin].person, @rows[at].person)
   findings = browser.findings()
   expect browser.shows("{@rows[@pin].name} and {@rows[at].name}")
   expect findings[0] == model.verdict(ways, doubts.size)
+  expect browser.doubts().sorted() == doubts.map(doubt => @doubt_words(doubt)).sorted()
   for position, ground in Ground.all {
     var rows = List<((Bool, (Int, Int, Int)), Text)>()
     for way in ways {
@@ -527,12 +535,12 @@ fn Guide.make_move(edit self, edit browser: Browser, move: Move) {
       }
 
       browser.press("m")
-      @expect_check(browser, at)
+      @expect_check(edit browser, at)
       for _ in 0..2 { browser.press(escape) }
     }
     :check(pick) => if not listed.is_empty() {
       browser.press("{home}{down.repeat(pick % listed.size)}m")
-      @expect_check(browser, listed[pick % listed.size])
+      @expect_check(edit browser, listed[pick % listed.size])
       browser.press(escape)
     }
   }
@@ -704,6 +712,23 @@ fn Browser.panel_rows(self, title: Str) -> List<Text> {
 // A check's verdict, and then its three grounds.
 fn Browser.findings(self) -> List<Text> { copy @panel_rows("Before a wedding").last_items(4) }
 
+// Tabs to a check's doubts, and scrolls through them to the end.
+fn Browser.doubts(edit self) -> List<Text> {
+  if @shows("There are no doubts.") { return [] }
+  for _ in 0..2 {
+    if @session.focused_name() != "doubts" { @press("\t") }
+  }
+
+  var visible = @panel_rows("to ask the family"), rows = copy visible
+  loop {
+    @press(down)
+    next = @panel_rows("to ask the family")
+    if next == visible { return rows }
+    rows.extend(next.last_items(1))
+    visible = next
+  }
+}
+
 test "m checks a couple, and each ground's tie has its chain" {
   var browser = Browser.new()
   browser.press("marko\rp/radmila\rm")
@@ -778,4 +803,32 @@ test "m is offered wherever it works, and the help still takes one line" {
     expect (browser.shows("m checks for a wedding") or browser.shows("m wedding")) == works
     expect browser.frame.text().lines()[22].starts_with("╰") and browser.shows("q quit")
   }
+}
+
+test "long names, a long label and many doubts leave the findings in view at 80 by 24" {
+  (he, she) = ("Aleksandar{"-Milan".repeat(8)}", "Sasa{"-Vanja".repeat(8)}")
+  var rows = "dad,m\nm1,f\nm2,f\n{he},m\nw0,f,dad,m1,{he}\nhalf,m,dad,m2\nson,m,half\n{she},,son\n"
+  for at in 1..30 { rows.add("w{at},f,,,{he}\n") }
+  var browser = Browser.new(family(rows))
+  browser.press("aleksandar\rp/sasa\rm")
+  expected: List<Text> = [
+    "Needs a dispensation",
+    "Blood no impediment",
+    "Marriage wife's half-great-nephew or n… degree 4, needs a dispensation",
+    "Godparenthood no impediment",
+  ]
+  expect browser.findings() == expected
+  expect browser.panel_rows("Before a wedding")[..2].join("").replace(" ", "") == "{he}and{she}"
+  expect browser.shows("33 doubts") and browser.shows("= his wife w0")
+  doubts = browser.doubts().join(" ")
+  expect doubts.starts_with("{he} has no recorded father or mother. {she} has no recorded mother.")
+  for at in 0..30 { expect doubts.count("{he} is married to w{at}.") == 1 }
+  browser.press("\t\t{end}")
+  expect browser.selection().starts_with("↓ his child Sasa") and browser.findings() == expected
+}
+
+test "a check can be drawn at any size" {
+  var browser = Browser.new(size: (each(0, 1, 7, 40, 200), each(0, 1, 5, 60)))
+  for keys in ["marko\rp", "m", "\t{end}", "\t{end}", "\t{end}"] { browser.press(keys) }
+  expect browser.app.screen is :check(_)
 }
