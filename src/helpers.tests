@@ -31,6 +31,22 @@ pub fn names(register: Register, ids: [Id]) -> Text {
 
 const river_csv: Str = embed "../examples/river.csv"
 
+// The river villages, with one cell changed.
+pub fn river_with(id: Str, heading: Str, cell: Str) -> Register {
+  column = headings.split(',').list().find(heading) else panic("there's no {heading}")
+  var rows: List<Text> = river_csv.lines().map(line => "{line}")
+  edit row = rows[river_row(id) + 1]
+  var cells: List<Text> = row.split(',').map(each => "{each}")
+  cells[column] = cell
+  row = cells.join(",")
+  Register.from_csv(rows.join("\n")) catch refused { panic("{refused.problems}") }
+}
+
+// Where the person with this id comes among the people of the river villages.
+pub fn river_row(id: Str) -> Size {
+  river_csv.lines()[1..].find_where(line => line.starts_with("{id},")) else panic("there's no {id}")
+}
+
 pub fn river() -> Register {
   Register.from_csv(river_csv) catch refused { panic("{refused.problems}") }
 }

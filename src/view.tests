@@ -1,6 +1,6 @@
 // A Session runs the view with no terminal.
 import random
-import ./helpers { family, headings, river }
+import ./helpers { family, headings, river, river_row, river_with }
 import ./model { Path, Pick, Row, World, population }
 
 const down = "\x1b[B"
@@ -831,4 +831,147 @@ test "a check can be drawn at any size" {
   var browser = Browser.new(size: (each(0, 1, 7, 40, 200), each(0, 1, 5, 60)))
   for keys in ["marko\rp", "m", "\t{end}", "\t{end}", "\t{end}"] { browser.press(keys) }
   expect browser.app.screen is :check(_)
+}
+
+// Pins one of the river villages' people, and checks another. They're given by their ids.
+fn Browser.checking(pinned: Str, other: Str, register: Register = river()) -> Browser {
+  var browser = Browser.new(register)
+  for (id, key) in [(pinned, "p"), (other, "m")] {
+    browser.app.apply(:open_family(Id.at(register.people, river_row(id))))
+    browser.draw()
+    browser.press(key)
+  }
+
+  browser
+}
+
+fn findings(
+  verdict: Str,
+  blood: Str = "no impediment",
+  marriage: Str = "no impediment",
+  godparenthood: Str = "no impediment",
+) -> List<Text> {
+  [verdict, "Blood {blood}", "Marriage {marriage}", "Godparenthood {godparenthood}"]
+}
+
+const marko_is_married = "Marko Ilić (1950) is married to Nada Ilić (1957)."
+const vuk_lacks_parents = "Vuk Radić (1977) has no recorded father or mother."
+
+test "a daughter's godmother is barred, though her label is harmless" {
+  var browser = Browser.checking("marko", "rada")
+  if each(false, true) {
+    browser.press("{escape}\tb")
+    expect browser.shows("no blood tie")
+    browser.press("m")
+  }
+
+  expect browser.findings() == findings(
+    "Barred",
+    marriage: "first cousin's wife degree 4, needs a dispensation",
+    godparenthood: "daughter's godmother bars",
+  )
+  expect browser.shows("↓ his daughter Ana Ilić")
+  expect browser.doubts()
+    == [marko_is_married, "Radmila Marić (1956) is married to Branko Marić (1951)."]
+  expect Browser.checking("rada", "marko").findings() == findings(
+    "Barred",
+    marriage: "husband's first cousin degree 4, needs a dispensation",
+    godparenthood: "goddaughter's father bars",
+  )
+}
+
+test "a first cousin is barred" {
+  var browser = Browser.checking("nikola2", "milena")
+
+  // She's both of these, and they're equally close.
+  expect ["godfather's daughter", "mother's goddaughter"].any(
+    label => browser.findings() == findings(
+      "Barred",
+      blood: "first cousin degree 4, bars",
+      godparenthood: "{label} needs a dispensation",
+    )
+  )
+  expect browser.doubts().is_empty()
+}
+
+test "a godson's mother is barred, though she's also a godfather's daughter" {
+  expect Browser.checking("bojan", "ana").findings() == findings(
+    "Barred",
+    blood: "second cousin degree 6, needs a dispensation",
+    godparenthood: "godson's mother bars",
+  )
+}
+
+test "a second cousin once removed needs a dispensation, and a third cousin doesn't" {
+  var browser = Browser.checking("filip", "sanja")
+  expect browser.findings() == findings(
+    "Needs a dispensation",
+    blood: "second cousin once removed degree 7, needs a dispensation",
+  )
+  expect browser.doubts()
+    == [vuk_lacks_parents, "Biljana Lazić (1963) has no recorded father or mother."]
+  browser = Browser.checking("filip", "iva")
+  expect browser.findings() == findings("Can't tell")
+  expect browser.doubts() == [vuk_lacks_parents, "Uroš Savić (1984) has no recorded father."]
+}
+
+test "a wife's sister is barred, even after the wife's death" {
+  is_widower = each(false, true)
+  var browser = Browser.checking(
+    "vuk",
+    "jelena",
+    river_with("ana", "died", if is_widower { "2020" } else { "" }),
+  )
+  expect browser.findings() == findings("Barred", marriage: "wife's sister degree 2, bars")
+  expect browser.doubts().any(doubt => doubt.contains("Ana Ilić")) != is_widower
+}
+
+test "a wife's first cousin needs a dispensation" {
+  expect Browser.checking("vuk", "milena").findings() == findings(
+    "Needs a dispensation",
+    marriage: "wife's first cousin degree 4, needs a dispensation",
+  )
+}
+
+test "a child with her sister is no impediment, and a marriage to her sister is" {
+  blood = "second cousin degree 6, needs a dispensation"
+  expect Browser.checking("uros", "tijana").findings() == findings("Needs a dispensation", blood)
+  expect Browser.checking("uros", "tijana", river_with("uros", "spouses", "sanja")).findings()
+    == findings("Barred", blood, "wife's sister degree 2, bars")
+}
+
+test "a wife is a doubt until her death is recorded" {
+  var browser = Browser.checking("marko", "smilja")
+  expect browser.findings() == findings("Can't tell")
+  expect browser.doubts() == [marko_is_married]
+  browser = Browser.checking("marko", "smilja", river_with("nada", "died", "2020"))
+  expect browser.findings() == findings("No impediment found")
+}
+
+test "one's own wife is no doubt, and a mother isn't a father's wife" {
+  var browser = Browser.checking("marko", "nada")
+  expect browser.findings() == findings("No impediment found")
+  expect browser.doubts().is_empty()
+  expect Browser.checking("nikola2", "nada").findings()
+    == findings("Barred", blood: "mother degree 1, bars")
+}
+
+test "a direct line bars, though a closer tie by blood only needs a dispensation" {
+  var browser = Browser.in_either_order("""
+    p,Pavle,,M,,,,,,,
+    a,Aleksa,,M,,,,p,,,
+    s,Sava,,M,,,,p,,,
+    b1,Boža,,M,,,,a,,,
+    b2,Cveja,,M,,,,b1,,,
+    b3,Dane,,M,,,,b2,,,
+    b4,Gaja,,M,,,,b3,,,
+    b5,Ilija,,M,,,,b4,,,
+    c1,Kosta,,M,,,,s,,,
+    c2,Lena,,F,,,,c1,,,
+    z,Zora,,F,,,,b5,c2,,
+    """)
+  browser.press("zora\rp/aleksa\r")
+  expect browser.shows("To Zora: great-great-uncle")
+  browser.press("m")
+  expect browser.findings() == findings("Barred", blood: "4× great-grandfather degree 6, bars")
 }
