@@ -47,8 +47,14 @@ fn main() {
     ("/person 22500\t", "the 10 closest ways"),
     ("\x1b[F", "the 20 closest ways"),
     ("b", "the 10 closest ways by blood"),
+    ("m", "Person 23000 (1975) and Person 22500 (1975)"),
     ("/husband\rp/outsider\t", "1 way in all"),
     ("/midwife\rp/foundling\t", "What Foundling is to Midwife"),
+    ("m", "Godparenthood  goddaughter"),
+    ("/outsider\rp/person 0\rm", "Marriage       husband's father"),
   ])
-  driver.play(one_long_line(), [("son 20000\rp/adam\t", "1. 19998× great-grandfather")])
+  driver.play(one_long_line(), [
+    ("son 20000\rp/adam\t", "1. 19998× great-grandfather"),
+    ("m", "degree 20000, bars"),
+  ])
 }
