@@ -1,7 +1,13 @@
 // Which ties stand in the way of a wedding, and how gravely.
-import ./lines { Direction }
+part impediments_proof
+
+import ./lines {
+  Direction, are_beginnings, beginning_of, degree_of, is_direct_line, line_start,
+  nobody_is_own_ancestor,
+}
 import ./register { Id, Register }
-import ./ties { Chain, Step }
+import ./routes { connects, is_way }
+import ./ties { Chain, Step, is_by_birth, length_of }
 
 pub table Ground | title: Str {
   blood          | "Blood"
@@ -26,17 +32,30 @@ const marriage_limits = Limits { barred: 2, dispensed: 4 }
 // Returns a ground's gravest tie from `start` to `goal`, and of those that are as grave the
 // closest.
 pub fn gravest(register: Register, ground: Ground, start: Id, goal: Id) -> Impediment? {
-  require start != goal
+  require start != goal and Int(start) < register.people.size and Int(goal) < register.people.size
 
+  // It's a chain in the register, with its true ground, degree and gravity.
+  claim if result is some(found) { found.is_true(register, ground, start, goal) }
+
+  // No way is graver, however many closer ones there are, and none that's as grave is closer.
+  claim every way: Chain {
+    if is_way(register, :any_tie, way, start, goal) and rank_of(ground, way) > 0 {
+      result is some(found) and found.outweighs(way, rank_of(ground, way))
+    }
+  }
+
+  from_start = one_sided(register, ground, start, goal)
   from_goal = one_sided(register, ground, goal, start)
-    .map(found => Impediment { ..found, chain: found.chain.reversed() })
-  (one_sided(register, ground, start, goal) + from_goal).min_by(
-    found => (-found.gravity.rank, found.chain.distance())
-  )
+  turned = from_goal.map(tie => Impediment { ..tie, chain: tie.chain.reversed() })
+  proof both_sides_cover(register, ground, start, goal, from_start, from_goal, turned)
+  (from_start + turned).min_by(tie => (-tie.gravity.rank, tie.chain.distance()))
 }
 
 // Each rule goes in both directions, and this applies it in one.
 fn one_sided(register: Register, ground: Ground, start: Id, goal: Id) -> List<Impediment> {
+  require start != goal and Int(start) < register.people.size and Int(goal) < register.people.size
+  claim are_found_rightly(register, ground, start, goal, result)
+
   match ground {
     :blood => by_lines(register, start, [Chain { start }], goal, blood_limits)
     :marriage => {
@@ -56,15 +75,61 @@ fn by_lines(
   goal: Id,
   limits: Limits,
 ) -> List<Impediment> {
+  require start != goal and Int(goal) < register.people.size
+  spec rule = LineRule { register, start, beginnings, goal, limits }
+  proved require are_beginnings(register, start, beginnings) and limits.barred <= limits.dispensed
+  claim every tie in result { rule.gives(tie) }
+  claim every way: Chain {
+    if rule.applies_to(way) { covers(result, way, rule.rank(way)) }
+  }
+
   var found = List<Impediment>()
-  for direction in Direction.all {
+  for done, direction in Direction.all {
+    invariant every tie in found { rule.gives(tie) }
+    invariant every way: Chain {
+      if rule.applies_to(way)
+          and any tried in Direction.all[..done] { lines.runs_on(way, beginnings, tried) } {
+        covers(found, way, rule.rank(way))
+      }
+    }
+
     chain = lines.closest_direct(register, start, beginnings, direction, goal) else continue
     found.push(Impediment { chain, degree: chain.distance().generations, gravity: :bars })
   }
 
-  for beginning in beginnings {
-    for line in lines.within(register, beginning.end(), goal, limits.dispensed) {
+  for done, beginning in beginnings {
+    invariant every tie in found { rule.gives(tie) }
+    invariant every way: Chain {
+      if rule.applies_to(way)
+          and (is_direct_line(line_of(way).steps) or beginnings[..done].has(beginning_of(way))) {
+        covers(found, way, rule.rank(way))
+      }
+    }
+
+    short = lines.within(register, beginning.end(), goal, limits.dispensed)
+    prove every way: Chain {
+      if rule.applies_to(way)
+          and not is_direct_line(line_of(way).steps)
+          and beginning_of(way) == beginning {
+        short.has(line_of(way))
+      }
+    } by {
+      line_is_within(rule, way)
+    }
+
+    for at, line in short {
+      invariant every tie in found { rule.gives(tie) }
+      invariant every way: Chain {
+        if rule.applies_to(way)
+            and (is_direct_line(line_of(way).steps)
+              or beginnings[..done].has(beginning_of(way))
+              or (beginning_of(way) == beginning and short[..at].has(line_of(way)))) {
+          covers(found, way, rule.rank(way))
+        }
+      }
+
       chain = Chain { start, steps: beginning.steps + line.steps }
+      proof parts_make_chain(register, beginning, line, chain)
       if not is_collateral(line.steps) or chain.has_loop_or_detour(register) { continue }
       degree = line.distance().generations
       gravity: Gravity = if degree <= limits.barred { :bars } else { :needs_dispensation }
@@ -81,8 +146,22 @@ fn is_collateral(line: [Step]) -> Bool {
 }
 
 fn by_godparents(register: Register, start: Id, goal: Id) -> List<Impediment> {
+  require start != goal and Int(start) < register.people.size and Int(goal) < register.people.size
+  claim are_found_rightly(register, :godparenthood, start, goal, result)
+
   var found = List<Impediment>()
-  for godparent in register.people[start].godparents {
+  person = register.people[start]
+  for done, godparent in person.godparents {
+    invariant every tie in found { tie.is_sound(register, :godparenthood, start, goal) }
+    invariant every way: Chain {
+      if is_way(register, :any_tie, way, start, goal)
+          and rank_of_godparents(way.steps) > 0
+          and way.steps[0].tie == :godparent
+          and person.godparents[..done].has(way.steps[0].to) {
+        covers(found, way, rank_of_godparents(way.steps))
+      }
+    }
+
     chain = Chain { start }.then(:godparent, godparent)
     if godparent == goal {
       found.push(Impediment { chain, degree: none, gravity: :bars })
@@ -95,7 +174,16 @@ fn by_godparents(register: Register, start: Id, goal: Id) -> List<Impediment> {
     }
   }
 
-  for child in register.people[start].children {
+  for done, child in person.children {
+    invariant every tie in found { tie.is_sound(register, :godparenthood, start, goal) }
+    invariant every way: Chain {
+      if is_way(register, :any_tie, way, start, goal)
+          and rank_of_godparents(way.steps) > 0
+          and (way.steps[0].tie == :godparent or person.children[..done].has(way.steps[0].to)) {
+        covers(found, way, rank_of_godparents(way.steps))
+      }
+    }
+
     if not register.people[child].godparents.has(goal) { continue }
     chain = Chain { start }.then(:child, child).then(:godparent, goal)
     found.push(Impediment { chain, degree: none, gravity: :bars })

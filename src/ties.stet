@@ -282,8 +282,22 @@ pub spec fn Chain.is_direct(self, register: Register) -> Bool {
 
 // Tests a chain that the register has, but that may not be a way.
 pub fn Chain.has_loop_or_detour(self, register: Register) -> Bool {
+  claim if @is_in(register) { result == not @is_direct(register) }
+
   var passed = Set.of([@start])
   for at, step in @steps {
+    invariant every person: Id {
+      passed.has(person) == any earlier in 0..at + 1 { @person_at(earlier) == person }
+    }
+
+    invariant every later in 0..at + 1, earlier in 0..later {
+      @person_at(earlier) != @person_at(later)
+    }
+
+    invariant if @is_in(register) {
+      every earlier in 0..at { not @is_roundabout_at(register, earlier) }
+    }
+
     if passed.has(step.to) or @would_detour(register, at, step) { return true }
     passed.add(step.to)
   }
@@ -359,10 +373,60 @@ pub proof fn tie_is_mutual(register: Register, from: Id, step: Step) {
 
 // The same chain, as its last person sees it.
 pub fn Chain.reversed(self) -> Chain {
+  claim result.mirrors(self)
+
   size = @steps.size
   steps = List.filled_by(size, at => {
     Step { tie: reverse_of(@steps[size - 1 - at].tie), to: @person_at(size - 1 - at) }
   })
 
   Chain { start: @end(), steps }
+}
+
+pub spec fn Chain.mirrors(self, other: Chain) -> Bool {
+  size = @steps.size
+  other.steps.size == size
+    and (every at in 0..size + 1 { @person_at(at) == other.person_at(size - at) })
+    and every at, step in @steps { step.tie == reverse_of(other.steps[size - 1 - at].tie) }
+}
+
+pub spec fn Chain.mirror(self) -> Chain {
+  claim result.mirrors(self)
+
+  size = @steps.size
+  steps = range_list(0, size).map(at => {
+    Step { tie: reverse_of(@steps[size - 1 - at].tie), to: @person_at(size - 1 - at) }
+  })
+
+  Chain { start: @end(), steps }
+}
+
+// A chain is as sound, as direct and as long from one end as from the other.
+pub proof fn mirror_is_alike(register: Register, chain: Chain, mirror: Chain) {
+  require mirror.mirrors(chain), chain.is_in(register)
+  claim chain.mirrors(mirror) and mirror.start == chain.end() and mirror.end() == chain.start
+  claim mirror.is_in(register)
+  claim if chain.is_direct(register) { mirror.is_direct(register) }
+  claim length_of(mirror.steps) == length_of(chain.steps)
+
+  spec size = chain.steps.size
+  prove every at, step in mirror.steps {
+    is_recorded(register, mirror.person_at(at), step)
+      and household(register, mirror.person_at(at), step)
+        == household(register, chain.person_at(size - 1 - at), chain.steps[size - 1 - at])
+  } by {
+    prove step.to == mirror.person_at(at + 1)
+    tie_is_mutual(register, chain.person_at(size - 1 - at), chain.steps[size - 1 - at])
+  }
+
+  mirror_is_as_long(chain.steps, mirror.steps)
+}
+
+proof fn mirror_is_as_long(steps: [Step], mirror: [Step]) {
+  require mirror.size == steps.size
+  require every at, step in mirror { step.tie == reverse_of(steps[steps.size - 1 - at].tie) }
+  decreases steps.size
+  claim length_of(mirror) == length_of(steps)
+
+  if steps.size > 0 { mirror_is_as_long(steps[1..], mirror[..steps.size - 1]) }
 }
