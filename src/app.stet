@@ -101,6 +101,8 @@ pub fn App.apply(edit self, action: Action) {
       and list.village is none
   }
 
+  claim if action is :check(_) { identical(@pin, old @pin) }
+
   match action {
     :find => @open(:find(FindScreen.new(@finder.value)))
     :open_family(person) => {

@@ -33,16 +33,7 @@ const marriage_limits = Limits { barred: 2, dispensed: 4 }
 // closest.
 pub fn gravest(register: Register, ground: Ground, start: Id, goal: Id) -> Impediment? {
   require start != goal and Int(start) < register.people.size and Int(goal) < register.people.size
-
-  // It's a chain in the register, with its true ground, degree and gravity.
-  claim if result is some(found) { found.is_true(register, ground, start, goal) }
-
-  // No way is graver, however many closer ones there are, and none that's as grave is closer.
-  claim every way: Chain {
-    if is_way(register, :any_tie, way, start, goal) and rank_of(ground, way) > 0 {
-      result is some(found) and found.outweighs(way, rank_of(ground, way))
-    }
-  }
+  claim is_gravest(register, ground, start, goal, result)
 
   from_start = one_sided(register, ground, start, goal)
   from_goal = one_sided(register, ground, goal, start)

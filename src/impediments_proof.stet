@@ -34,14 +34,24 @@ spec fn rank_of_godparents(steps: [Step]) -> Int {
   }
 }
 
-// Whether the register has this chain, and it has just this degree and gravity on this ground.
-pub spec fn Impediment.is_true(
-  self,
+// What's found is true, and no way is graver, however many closer ones there are. Nor is one that's
+// as grave any closer.
+pub spec fn is_gravest(
   register: Register,
   ground: Ground,
   start: Id,
   goal: Id,
+  found: Impediment?,
 ) -> Bool {
+  (if found is some(tie) { tie.is_true(register, ground, start, goal) }) and every way: Chain {
+    if is_way(register, :any_tie, way, start, goal) and rank_of(ground, way) > 0 {
+      found is some(tie) and tie.outweighs(way, rank_of(ground, way))
+    }
+  }
+}
+
+// Whether the register has this chain, and it has just this degree and gravity on this ground.
+spec fn Impediment.is_true(self, register: Register, ground: Ground, start: Id, goal: Id) -> Bool {
   @is_between(register, start, goal)
     and @has_true_degree(ground)
     and @rank() == rank_of(ground, @chain)
@@ -72,7 +82,7 @@ spec fn Impediment.rank(self) -> Int {
 }
 
 // Whether this is graver than a way of this rank, or is as grave and no more distant.
-pub spec fn Impediment.outweighs(self, way: Chain, rank: Int) -> Bool {
+spec fn Impediment.outweighs(self, way: Chain, rank: Int) -> Bool {
   @rank() > rank or (@rank() == rank and length_of(@chain.steps) <= length_of(way.steps))
 }
 
@@ -180,13 +190,7 @@ proof fn mirror_is_unique(chain: Chain, mirror: Chain) {
 }
 
 // Each way has a mirror that's just as grave.
-pub proof fn mirror_is_as_grave(
-  register: Register,
-  ground: Ground,
-  way: Chain,
-  start: Id,
-  goal: Id,
-) {
+proof fn mirror_is_as_grave(register: Register, ground: Ground, way: Chain, start: Id, goal: Id) {
   require is_way(register, :any_tie, way, start, goal)
   claim is_way(register, :any_tie, way.mirror(), goal, start)
   claim rank_of(ground, way.mirror()) == rank_of(ground, way)
@@ -194,6 +198,22 @@ pub proof fn mirror_is_as_grave(
 
   ties.mirror_is_alike(register, way, way.mirror())
   sides_agree(register, ground, way, way.mirror())
+}
+
+pub proof fn gravity_is_mutual(
+  register: Register,
+  ground: Ground,
+  a: Id,
+  b: Id,
+  from_a: Impediment?,
+  from_b: Impediment?,
+) {
+  require nobody_is_own_ancestor(register)
+  require is_gravest(register, ground, a, b, from_a), is_gravest(register, ground, b, a, from_b)
+  claim from_a?.gravity == from_b?.gravity
+
+  if from_a is some(tie) { mirror_is_as_grave(register, ground, tie.chain, a, b) }
+  if from_b is some(tie) { mirror_is_as_grave(register, ground, tie.chain, b, a) }
 }
 
 // `turned` are the ties in `from_goal`, each seen from the start.

@@ -1,6 +1,11 @@
 // The check of a couple before a wedding: their impediments, the doubts, and the verdict.
-import ./impediments { Gravity, Ground, Impediment }
-import ./register { Id, Register }
+part wedding_proof
+
+import ./impediments { Gravity, Ground, Impediment, rank_of }
+import ./lines { nobody_is_own_ancestor }
+import ./register { Id, Register, has_no_repeats }
+import ./routes { is_way }
+import ./ties { Chain, is_child_of }
 
 // Something to ask the family about.
 pub type Doubt = lacks_parent(Id) | married(person: Id, spouse: Id)
@@ -13,22 +18,49 @@ pub table Verdict    | title: Str {
 }
 
 pub type Check {
+  pub readonly register: ProofOnly<Register>,
   pub readonly start: Id,
   pub readonly goal: Id,
   gravest: List<Impediment?>,  // one for each ground
   pub readonly doubts: List<Doubt>,
 }
+  claim @gravest.size == Ground.all.size and every ground: Ground {
+    impediments.is_gravest(@register, ground, @start, @goal, @gravest[Int(ground)])
+  }
+  claim are_the_doubts(@register, @start, @goal, @doubts)
 
 pub fn Check.new(register: Register, start: Id, goal: Id) -> Check {
   require start != goal
+  claim result.register == register and result.start == start and result.goal == goal
 
   gravest = Ground.all.map(ground => impediments.gravest(register, ground, start, goal))
-  Check { start, goal, gravest, doubts: doubts_about(register, start, goal) }
+  Check {
+    register: proof_only(register),
+    start,
+    goal,
+    gravest,
+    doubts: doubts_about(register, start, goal),
+  }
 }
 
 pub fn Check.impediment(self, ground: Ground) -> read Impediment? { @gravest[Int(ground)] }
 
 pub fn Check.verdict(self) -> Verdict {
+  // It's never milder than any way calls for.
+  claim every ground: Ground, way: Chain {
+    if is_way(@register, :any_tie, way, @start, @goal) {
+      (if rank_of(ground, way) == 2 { result == :barred })
+        and if rank_of(ground, way) == 1 { result is :barred | :needs_dispensation }
+    }
+  }
+
+  // Nor is it graver than what's shown.
+  claim (result == :barred) == @shows(:bars)
+  claim (result == :needs_dispensation) == (@shows(:needs_dispensation) and not @shows(:bars))
+  claim if result is :cannot_tell | :no_impediment {
+    (result == :no_impediment) == @doubts.is_empty()
+  }
+
   if @first_that(:bars) is not none { return :barred }
   if @first_that(:needs_dispensation) is not none { return :needs_dispensation }
   if @doubts.is_empty() { :no_impediment } else { :cannot_tell }
@@ -44,17 +76,48 @@ fn Check.first_that(self, gravity: Gravity) -> Ground? {
 }
 
 fn doubts_about(register: Register, a: Id, b: Id) -> List<Doubt> {
-  var doubts = List<Doubt>()
+  require a != b
+  claim are_the_doubts(register, a, b, result)
 
-  // The two may share a parent, or one may be the other's.
-  for id in [a, b] + register.people[a].parents.known() + register.people[b].parents.known() {
+  missing_parents(register, a, b)
+    + other_marriages(register, a, b)
+    + other_marriages(register, b, a)
+}
+
+fn missing_parents(register: Register, a: Id, b: Id) -> List<Doubt> {
+  claim has_no_repeats(result)
+  claim every doubt: Doubt {
+    result.has(doubt) == (doubt is :lacks_parent(_) and is_doubt(register, a, b, doubt))
+  }
+
+  var doubts = List<Doubt>()
+  people = [a, b] + register.people[a].parents.known() + register.people[b].parents.known()
+  for done, id in people {
+    invariant has_no_repeats(doubts)
+    invariant every doubt: Doubt {
+      doubts.has(doubt)
+        == (doubt is :lacks_parent(person)
+          and people[..done].has(person)
+          and is_doubt(register, a, b, doubt))
+    }
+
+    // The two may share a parent, or one may be the other's.
     if not register.people[id].parents.are_both_known() { doubts.push_unique(:lacks_parent(id)) }
   }
 
-  doubts + other_marriages(register, a, b) + other_marriages(register, b, a)
+  doubts
 }
 
 fn other_marriages(register: Register, person: Id, betrothed: Id) -> List<Doubt> {
+  require Int(betrothed) < register.people.size
+  claim has_no_repeats(result)
+  claim every doubt: Doubt {
+    result.has(doubt)
+      == (doubt is :married(id, _)
+        and id == person
+        and is_doubt(register, person, betrothed, doubt))
+  }
+
   register.people[person].spouses
     .filter(spouse => spouse != betrothed and register.people[spouse].died is none)
     .map(spouse => Doubt.married(person, spouse))
