@@ -145,12 +145,7 @@ proof fn line_is_within(rule: LineRule, way: Chain) {
     rule.limits.dispensed,
   )
 
-  spec line = line_of(way)
-  prove every at in 0..line.steps.size + 1 {
-    line.person_at(at) == way.person_at(at + line_start(way))
-  }
-
-  routes.way_by_birth_is_blood(rule.register, line)
+  routes.way_by_birth_is_blood(rule.register, line_of(way))
 }
 
 proof fn parts_make_chain(register: Register, beginning: Chain, line: Chain, chain: Chain) {
@@ -183,10 +178,6 @@ proof fn sides_agree(register: Register, ground: Ground, chain: Chain, mirror: C
 proof fn mirror_is_unique(chain: Chain, mirror: Chain) {
   require mirror.mirrors(chain)
   claim chain.mirror() == mirror
-
-  prove every at, step in mirror.steps { step == chain.mirror().steps[at] } by {
-    prove mirror.person_at(at + 1) == chain.mirror().person_at(at + 1)
-  }
 }
 
 // Each way has a mirror that's just as grave.
@@ -197,7 +188,6 @@ proof fn mirror_is_as_grave(register: Register, ground: Ground, way: Chain, star
   claim length_of(way.mirror().steps) == length_of(way.steps)
 
   ties.mirror_is_alike(register, way, way.mirror())
-  sides_agree(register, ground, way, way.mirror())
 }
 
 pub proof fn gravity_is_mutual(

@@ -52,8 +52,6 @@ proof fn lines_go_up(
     }
   } by {
     spec rest = Chain { start: up.to, steps: line.steps[1..] }
-    prove line.steps == [up] + rest.steps
-    prove is_within(register, rest, up.to, goal, generations - 1)
     prove rests.has(rest)
   }
 }
@@ -96,8 +94,6 @@ proof fn lines_go_down(
     if comes_down_from(register, line, start, parent, goal, generations) { lines.has(line) }
   } by {
     spec first = Chain { start, steps: line.steps[..line.steps.size - 1] }
-    prove line.steps == first.steps + [down]
-    prove is_within(register, first, start, parent, generations - 1)
     prove firsts.has(first)
   }
 }
@@ -166,8 +162,6 @@ proof fn direct_line_has_length(chain: Chain, direction: Direction) {
 
   spec from = line_start(chain)
   claim length_of(chain.steps) == (chain.steps.size, from, chain.steps.size - from)
-
-  prove length_of(chain.steps[from..]) == (chain.steps.size - from, 0, chain.steps.size - from)
 }
 
 // Whether a chain is one of `beginnings` and one more generation, and makes no detour to get there.
@@ -235,11 +229,7 @@ proof fn way_is_signposted(search: Search, signposts: Map<Id, Signpost>, way: Ch
   decreases way.steps.size - from
   claim is_near(signposts, way.person_at(from), way.steps.size - from)
 
-  if from < way.steps.size {
-    way_is_signposted(search, signposts, way, from + 1)
-    prove way.person_at(0) != way.person_at(from)
-    prove is_recorded(search.register, way.person_at(from), way.steps[from])
-  }
+  if from < way.steps.size { way_is_signposted(search, signposts, way, from + 1) }
 }
 
 proof fn way_has_first_step(
@@ -265,10 +255,6 @@ proof fn way_has_first_step(
   spec own = Chain { start: way.start, steps: way.steps[..size] }
   way_is_signposted(search, signposts, way, size)
   prove beginning_of(own) == beginning_of(way)
-  prove way.person_at(0) != way.person_at(size) and own.end() == way.person_at(size)
-  prove not way.is_roundabout_at(search.register, 1)
-  prove is_first_step(search.register, own, beginnings, search.direction)
-  prove firsts.has(own)
 }
 
 // Whether a chain is `beginning`, and then goes where the signposts point.

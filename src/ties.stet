@@ -415,7 +415,6 @@ pub proof fn mirror_is_alike(register: Register, chain: Chain, mirror: Chain) {
       and household(register, mirror.person_at(at), step)
         == household(register, chain.person_at(size - 1 - at), chain.steps[size - 1 - at])
   } by {
-    prove step.to == mirror.person_at(at + 1)
     tie_is_mutual(register, chain.person_at(size - 1 - at), chain.steps[size - 1 - at])
   }
 

@@ -93,7 +93,6 @@ fn missing_parents(register: Register, a: Id, b: Id) -> List<Doubt> {
   var doubts = List<Doubt>()
   people = [a, b] + register.people[a].parents.known() + register.people[b].parents.known()
   for done, id in people {
-    invariant has_no_repeats(doubts)
     invariant every doubt: Doubt {
       doubts.has(doubt)
         == (doubt is :lacks_parent(person)

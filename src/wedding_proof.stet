@@ -48,10 +48,10 @@ pub proof fn verdict_is_mutual(one: Check, other: Check) {
   }
 
   prove every doubt: Doubt { one.doubts.has(doubt) == other.doubts.has(doubt) }
-  prove one.doubts.is_empty() == other.doubts.is_empty()
 }
 
-// Whatever the table says, nobody is ever let marry their parent, or a child of their parent's.
+// A parent, or any child of a parent, is always barred. This claim knows nothing of ways or
+// degrees.
 pub proof fn nearest_kin_are_barred(check: Check, parent: Id) {
   require check.register.has(check.start), check.register.has(check.goal), check.start != check.goal
   require is_child_of(check.register.people[check.start], parent)
