@@ -975,3 +975,10 @@ test "a direct line bars, though a closer tie by blood only needs a dispensation
   browser.press("m")
   expect browser.findings() == findings("Barred", blood: "4× great-grandfather degree 6, bars")
 }
+
+test "a lone doubt that takes two lines is shown whole below a chain" {
+  name = "Nada{" Ilić".repeat(12)}"
+  browser = Browser.checking("marko", "milena", river_with("nada", "name", name))
+  expect browser.shows("The chain")
+  expect browser.panel_rows("1 doubt").join(" ") == "Marko Ilić (1950) is married to {name} (1957)."
+}
