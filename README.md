@@ -10,12 +10,14 @@ Browses a village family register in the terminal, from anyone's point of view. 
 2. Press `p` to pin her. Everyone is now labeled by what they are to her, on every screen.
 3. Press `v`, go down to Gornji Brod and press Enter, to see just her relatives there.
 4. Press `/`, type `tica` and press Tab. Tijana is Ana's first cousin's wife, and also her second cousin. Go down the ways to see the chain for each.
+5. Press `/`, type `bojan`, and press Enter and then `m`. Ana can't marry him, since he's her son's godfather.
 
 | Key | What it does |
 |-|-|
 | ↑ ↓ PgUp PgDn | Move through a list |
 | Enter | Open the selected person's family |
 | Tab | Open their label, to see the ways and the chains. There, it moves between the two |
+| `m` | Check the two people whom Tab would open, or those of an opened label, before a wedding |
 | `p` | Pin the selected person |
 | `r` | From a family, list the pinned person's relatives |
 | `v` | Narrow the relatives to a village |
@@ -23,6 +25,25 @@ Browses a village family register in the terminal, from anyone's point of view. 
 | `/` | Find someone by name or nickname. Capitals, accents and punctuation don't matter, and đ may be typed as d or dj |
 | Esc | Go back |
 | `q` | Quit. While typing a name, use Ctrl-Q |
+
+## Checking a couple
+Press `m` in a family, in a list of relatives or on an opened label. A check weighs all the ways between the two, however the relatives are narrowed, and each rule goes in both directions.
+
+| Ground | Bars the marriage | Needs a dispensation |
+|-|-|-|
+| Blood | A direct line of any length, or degree 4 or less | Degree 5 to 7 |
+| Marriage: one has married a blood relative of the other, and the degree is that blood tie's | A direct line of any length, or degree 2 | Degree 3 or 4 |
+| Godparenthood, which has no degrees | One is the godparent of the other, or of the other's child | One's parent is the other's godparent |
+
+The degree is the number of generations that a tie spans: 1 for a mother, 2 for a sister, 3 for a niece and 4 for a first cousin. Half ties count like full ones, and a direct line is that of an ancestor and a descendant. A marriage still counts after a death, and having a child together isn't a marriage. Nothing else is an impediment.
+
+**A church's own limits may differ. The couple's sex, ages and deaths aren't checked.**
+
+A check also lists the doubts to ask the family about:
+- One of the couple, or a parent of one, has no recorded father or no recorded mother.
+- One of the couple is married to a third person with no recorded death. The register doesn't record divorces.
+
+The verdict is "Barred" if any tie bars, or else "Needs a dispensation" if any needs one, or else "Can't tell" if there's a doubt, or else "No impediment found". Each ground shows its gravest tie, and of equally grave ones the closest. Go through the grounds to see each tie's chain. Tab moves on to the chain and then to the doubts, which both scroll.
 
 ## The register
 It's a CSV file in UTF-8, with a row for each person, in any order. It's only read, never changed.
@@ -39,10 +60,10 @@ Villages whose names differ only by capitals or accents are one village, shown a
 
 A date is a full one, like `1979-04-02`, or a year alone. Equally close relatives, people in the same part of a family, and namesakes in a search are listed eldest first, by the full date, though the screens show just the year. Someone with only a year comes after those with a full date in that year, and before anyone born in a later year. Someone with no date of birth comes last.
 
-With 24,000 people, pinning someone or opening a label usually takes about a tenth of a second.
+With 24,000 people, pinning someone or opening a label usually takes about a tenth of a second, and a check takes less.
 
 ## What's proved and what's tested
-The proofs begin with the register as it was read, and end at the lists and labels that are handed to the screen. They hold for registers of any size. They don't show that a search ends, or that nothing panics. "Closest" always means the fewest steps, then the fewest links outside blood, and then the fewest generations, as NOTES.md counts them. That isn't canon law's count of degrees.
+The proofs begin with the register as it was read, and end at the lists, labels and checks that are handed to the screen. They hold for registers of any size. They don't show that a search ends, or that nothing panics. "Closest" always means the fewest steps, then the fewest links outside blood, and then the fewest generations, as NOTES.md counts them. That isn't canon law's count of degrees.
 
 Proved:
 - **Ties.** A person's direct ties are just those that the recorded fathers, mothers, spouses and godparents give, each once and of the right kind.
@@ -57,6 +78,10 @@ Proved:
 - **Relatives.** The list has everyone who is related to its pin, within its scope, and lives in its village, each once, and nobody else. It's sorted by the length of each person's closest chain, whatever their ages. Which spellings are one village is only tested. Pinning someone opens their list, for all ties and all villages.
 - **Families.** A family has the person, their direct ties and their parents' other children, once for each role, and nobody else.
 - **Age.** Among equally close relatives, or in one part of a family, nobody comes after someone whose date of birth is certainly later.
+- **Impediments.** Each ground's tie is a chain in the register between the two, with the degree and gravity that the table gives it on that ground. No way is graver, none that's as grave is closer, and a ground has no impediment only if no way is one.
+- **The verdict.** It's never milder than any way calls for, nor graver than the ties that are shown. A parent, or any child of a parent, is always barred. With no impediment, it's "Can't tell" just when there's a doubt.
+- **Doubts.** A check has each doubt once, and no others.
+- **Either pin.** The verdict is the same whichever of the two is pinned, and each tie that's shown is one of their ways. These two proofs suppose that nobody is their own ancestor. Refusing such a register is only tested.
 - **The register.** Each tie is held once, and at both of its ends.
 
 Checked as the program runs:
@@ -66,7 +91,7 @@ Checked as the program runs:
 Only tested:
 - Reading a register, and refusing one, which includes anyone being their own ancestor. On generated sheets of six rows, a model gives each mistake and its line, or else each sex and each tie. Other columns, empty rows and cells with separators in them are generated too, and so are the capitals, accents and spaces that leave a village the same one. Dates, names, odd ids and the other forms of CSV have fixed cases.
 - The words of a label, apart from "half". They're compared with a model for every chain in generated registers of eight people, and for two lines of descent out to 13th cousins. The remarks in a chain have fixed cases, and generated ones for half siblings.
-- The keys and the drawing: that a key opens the right person's family or label, and asks for the right scope and village, that going back shows no earlier pin's list, and that the screen shows what was worked out. Under generated keys, the rows, counts, labels and chains are read back from the screen and compared with the model.
+- The keys and the drawing: that a key opens the right person's family, label or check, and asks for the right scope and village, that going back shows no earlier pin's list or check, and that the screen shows what was worked out. Under generated keys, the rows, counts, labels, chains and checks are read back from the screen and compared with the model. That includes which parent a doubt says is missing.
 - The rest of the order: which part of a family someone is in and which part comes first, namesakes in a search, where a year alone or no date comes, and equal dates. It's compared with a model, in generated registers with full dates, years alone and blanks.
 - Finding names, with fixed cases, and generated ones for spaces, punctuation and the spellings of đ.
-- That the searches end, and soon. The built program is run on 24,000 people, and on a line of 20,000 generations. Finding the ways is also tried for someone with thousands of children, spouses or godchildren.
+- That the searches end, and soon. The built program is run on 24,000 people, and on a line of 20,000 generations. Finding the ways is also tried for someone with thousands of children, spouses or godchildren, and a check for someone with thousands of spouses.

@@ -10,5 +10,6 @@ fn main() {
     ("v\x1b[B\x1b[B\r", "12 relatives of Ana Ilić in Gornji Brod"),
     ("/tica\t", "2. second cousin"),
     ("\x1b[B", "Desanka Lazić"),
+    ("/bojan\rm", "Godparenthood  son's godfather"),
   ])
 }
