@@ -4,7 +4,7 @@
 None.
 
 ## Rules that must always hold
-1. Nobody is called a half-brother or half-sister (or a half-uncle, or a half cousin) unless the other parents are both recorded, and differ.
+1. Nobody is called a half-brother or half-sister (or a half-uncle, or a half cousin) unless the other parents are both named, and differ. A `?` names nobody.
 2. A tie that passes through a godparent is never called a blood tie, and never shows among blood relatives.
 3. When two people are related in several ways, the closest comes first.
 4. The other ways are all still there, each once.
@@ -18,6 +18,8 @@ None.
 12. A check's verdict is never milder than some tie in the register calls for, however many closer ties there are.
 13. Every impediment that's shown is a chain in the register, with its true ground and degree.
 14. The verdict is the same whichever of the two is pinned.
+15. For the couple and their parents, every blank father or mother is a doubt, and no `?` is.
+16. A register with no `?` for an id or a parent gives every answer that it gave before `?` had a meaning.
 
 ## Other rules
 - A register is a CSV file with a row for each person, so that it can be kept in a spreadsheet. Its cells may be separated by commas, semicolons, tabs or bars, whichever the headings are.
@@ -29,7 +31,7 @@ None.
 - People who are level and have the same date, the same year alone or no date are in the order of their rows. But in a family, a father comes before a mother, full siblings before a father's other children, and those before a mother's. Godparents come as their cell names them, and spouses and children's other parents as the register first ties them.
 - Anyone whom a chain reaches, however long, is a relative. Anyone else is labeled "no known tie".
 - When the closest tie isn't by blood, the closest one that is follows it: "husband; also second cousin".
-- Two people with one parent in common, where either's other parent isn't recorded, are plain brothers or sisters, and their chain says that it may be full or half. Like half siblings, they're two steps apart.
+- Two people with one parent in common, where either's other parent is blank or `?`, are plain brothers or sisters, and their chain says that it may be full or half, in the same words for both. Like half siblings, they're two steps apart.
 - Labels follow the chain and use the recorded sex: "sister's husband", "father's wife" and "daughter's godmother". A label says "child" or "sibling" if the sex isn't recorded.
 - Parents with no recorded marriage are each other's "child's mother" and "child's father". That's as close as a marriage, and is neither blood nor marriage.
 - A marriage still counts after a death or a remarriage, and the dead are listed with the living.
@@ -41,8 +43,10 @@ None.
 - Until someone is pinned, a family's labels open from the point of view of the person whose family it is. While someone is pinned, Tab opens what a person is to the pin.
 - A new pin drops the earlier pin's lists, chains and checks from the screens that Esc goes back to.
 - A check opens with its gravest tie selected, or the first of them if several grounds are as grave.
-- Someone who lacks both parents is one doubt. Missing parents are listed before marriages, and only the couple's own marriages are doubts.
+- Someone with both parents blank is one doubt, and otherwise a doubt names just the blank one. Missing parents are listed before marriages, and only the couple's own marriages are doubts.
 - A check gives people's years after their names, to tell namesakes apart.
-- A register is refused for a blank or repeated id, an id with a `;`, a blank name, an unreadable sex or date, a tie to an unknown id or to oneself, a female father or a male mother, or someone who is their own ancestor. People who would be each other's ancestors are named together, on the first of their lines.
+- A `?` alone in the `father` or `mother` cell, with any spaces around it, records that parent as unknown. It ties nobody to anybody, and has no row in a family. Anything else there, such as `??`, is an id.
+- The line that introduces the selected person gives the father first, and leaves out a blank: "son of an unknown father and Vera Babić", or "son of an unknown mother". With `?` in both cells, it's "whose parents are unknown".
+- A register is refused for a blank or repeated id, an id that has a `;` or is `?`, a `?` among spouses or godparents, a blank name, an unreadable sex or date, a tie to an unknown id or to oneself, a female father or a male mother, or someone who is their own ancestor. People who would be each other's ancestors are named together, on the first of their lines.
 - Dates that disagree, and marriages between close kin, aren't refused. One bad entry in an old book mustn't keep the register from opening.
 - A row called "unknown" is a person like any other, and README.md warns of it.
