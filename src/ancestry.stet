@@ -11,8 +11,8 @@ spec fn descends_from(register: Register, id: Id, ancestor: Id, generations: Int
   if generations <= 0 { return id == ancestor }
   person = register.people.get(Int(id)) else return false
   parents = person.parents
-  (parents.father is some(father) and descends_from(register, father, ancestor, generations - 1))
-    or (parents.mother is some(mother)
+  (parents.father is :named(father) and descends_from(register, father, ancestor, generations - 1))
+    or (parents.mother is :named(mother)
       and descends_from(register, mother, ancestor, generations - 1))
 }
 

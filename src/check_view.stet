@@ -87,9 +87,9 @@ fn doubt_words(register: Register, doubt: Doubt) -> Text {
     :lacks_parent(person) => {
       parents = register.people[person].parents
       missing = match (parents.father, parents.mother) {
-        (none, none) => "father or mother"
-        (none, some(_)) => "father"
-        (some(_), _) => "mother"
+        (:blank, :blank) => "father or mother"
+        (:blank, _) => "father"
+        else => "mother"
       }
 
       "{with_years(register, person)} has no recorded {missing}."

@@ -150,8 +150,8 @@ fn expect_as_written(register: Register, sheet: [Entry]) {
   for at, person in register.people {
     entry = sheet[at]
     expect person.sex == sex_of(sheet, at)
-    expect person.parents.father.map(id => Int(id)) == row_of(sheet, entry.father)
-    expect person.parents.mother.map(id => Int(id)) == row_of(sheet, entry.mother)
+    expect person.parents.father.id().map(id => Int(id)) == row_of(sheet, entry.father)
+    expect person.parents.mother.id().map(id => Int(id)) == row_of(sheet, entry.mother)
     for other: Id, _ in register.people {
       theirs = sheet[Int(other)]
       expect person.godparents.has(other) == entry.godparents.has(theirs.id)

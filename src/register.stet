@@ -16,8 +16,10 @@ pub type Sex = male | female | unknown
 // A date, as exactly as the register gives it.
 pub type RecordedDate = on(time.Date) | in_year(time.Year)
 
-// A parent is none if the register doesn't say who it was.
-pub data Parents { father: Id? = none, mother: Id? = none }
+// What a row says of a father or a mother.
+pub type Parent = named(Id) | blank
+
+pub data Parents { father: Parent = :blank, mother: Parent = :blank }
 
 pub type Person {
   pub readonly name: Text,
@@ -37,19 +39,19 @@ pub type Person {
 pub type Register { pub readonly people: List<Person> = [], pub readonly villages: List<Text> = [] }
   // A father is a man, a mother is a woman, and each is someone else in the register.
   claim every id: Id, person in @people {
-    if person.parents.father is some(father) {
+    if person.parents.father is :named(father) {
       are_other(@people, id, father) and @people[father].sex == :male
     }
   }
   claim every id: Id, person in @people {
-    if person.parents.mother is some(mother) {
+    if person.parents.mother is :named(mother) {
       are_other(@people, id, mother) and @people[mother].sex == :female
     }
   }
   // Each tie is recorded at both of its ends.
   claim every id: Id, person in @people {
-    (if person.parents.father is some(father) { @people[father].children.has(id) })
-      and (if person.parents.mother is some(mother) { @people[mother].children.has(id) })
+    (if person.parents.father is :named(father) { @people[father].children.has(id) })
+      and (if person.parents.mother is :named(mother) { @people[mother].children.has(id) })
   }
   claim every id: Id, person in @people {
     every child in person.children {
@@ -98,8 +100,8 @@ fn Register.add_parent(edit self, child: Id, parent: Id, sex: Sex) {
     @people[child].parents.mother
   }
 
-  if place is not none { panic("a row is read once") }
-  place = parent
+  if place != :blank { panic("a row is read once") }
+  place = :named(parent)
   @people[parent].sex = sex
   @people[parent].children.push(child)
 }
@@ -127,15 +129,19 @@ pub fn RecordedDate.year(self) -> time.Year {
   }
 }
 
-pub fn Parents.known(self) -> List<Id> { [@father, @mother].filter_map(parent => parent) }
+pub fn Parent.id(self) -> Id? {
+  if self is :named(id) { id } else { none }
+}
 
-pub fn Parents.has(self, id: Id) -> Bool { @father == id or @mother == id }
+pub fn Parents.known(self) -> List<Id> { [@father, @mother].filter_map(parent => parent.id()) }
 
-pub fn Parents.are_both_known(self) -> Bool { @father is not none and @mother is not none }
+pub fn Parents.has(self, id: Id) -> Bool { @father == :named(id) or @mother == :named(id) }
+
+pub fn Parents.are_both_known(self) -> Bool { @father is :named(_) and @mother is :named(_) }
 
 // `parent` is one of the two.
 pub fn Parents.other_than(self, parent: Id) -> Id? {
-  if @father == parent { @mother } else { @father }
+  if @father == :named(parent) { @mother.id() } else { @father.id() }
 }
 
 pub fn Register.village_name(self, id: Id) -> Str {

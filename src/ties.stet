@@ -1,5 +1,5 @@
 // The direct ties between two people, and the chains that are made of them.
-import ./register { Id, Parents, Person, Register, has_no_repeats }
+import ./register { Id, Parent, Parents, Person, Register, has_no_repeats }
 
 pub table Kind  | title: Str {
   blood         | "blood"
@@ -116,8 +116,11 @@ pub fn Chain.is_blood(self) -> Bool {
 // `uncertain` is for two people with one parent in common, who may or may not share the other.
 pub type Siblinghood = full | half | uncertain | unrelated
 
-pub spec fn are_same(a: Id?, b: Id?) -> Bool { a is some(x) and b is some(y) and x == y }
-pub spec fn are_known_to_differ(a: Id?, b: Id?) -> Bool { a is some(x) and b is some(y) and x != y }
+pub spec fn are_same(a: Parent, b: Parent) -> Bool { a is :named(x) and b is :named(y) and x == y }
+
+pub spec fn are_known_to_differ(a: Parent, b: Parent) -> Bool {
+  a is :named(x) and b is :named(y) and x != y
+}
 
 pub spec fn are_full_siblings(a: Parents, b: Parents) -> Bool {
   are_same(a.father, b.father) and are_same(a.mother, b.mother)
@@ -132,8 +135,8 @@ pub fn siblinghood(a: Parents, b: Parents) -> Siblinghood {
   claim (result == :half) == are_half_siblings(a, b)
   claim (result == :full) == are_full_siblings(a, b)
 
-  shares_father = a.father is not none and a.father == b.father
-  shares_mother = a.mother is not none and a.mother == b.mother
+  shares_father = a.father is :named(_) and a.father == b.father
+  shares_mother = a.mother is :named(_) and a.mother == b.mother
   if shares_father and shares_mother { return :full }
   if not shares_father and not shares_mother { return :unrelated }
   if a.are_both_known() and b.are_both_known() { :half } else { :uncertain }
@@ -144,7 +147,7 @@ pub fn siblinghood_of(register: Register, a: Id, b: Id) -> Siblinghood {
 }
 
 pub spec fn is_child_of(person: Person, parent: Id) -> Bool {
-  person.parents.father == parent or person.parents.mother == parent
+  person.parents.father == :named(parent) or person.parents.mother == :named(parent)
 }
 
 // Whether the register has this tie. It reads only what a row says of its own person: their father,
@@ -205,7 +208,7 @@ fn add_siblings(register: Register, id: Id, edit steps: List<Step>) {
       == ((old steps).has(step) or (step.tie == :sibling and is_recorded(register, id, step)))
   }
 
-  father = register.people[id].parents.father else return
+  :named(father) = register.people[id].parents.father else return
   children = register.people[father].children
   for at, to in children {
     invariant every step: Step {
@@ -258,7 +261,7 @@ pub spec fn household(register: Register, from: Id, step: Step) -> (Int, Int)? {
 
 spec fn born_to(register: Register, child: Id) -> (Int, Int)? {
   parents = (try register.people.get(Int(child))).parents
-  couple(try parents.father, try parents.mother)
+  couple(try parents.father.id(), try parents.mother.id())
 }
 
 spec fn couple(a: Id, b: Id) -> (Int, Int) { (min(Int(a), Int(b)), max(Int(a), Int(b))) }

@@ -14,7 +14,8 @@ spec fn is_doubt(register: Register, a: Id, b: Id, doubt: Doubt) -> Bool {
         or id == b
         or is_child_of(register.people[a], id)
         or is_child_of(register.people[b], id))
-      and (register.people[id].parents.father is none or register.people[id].parents.mother is none)
+      and (register.people[id].parents.father == :blank
+        or register.people[id].parents.mother == :blank)
     :married(id, spouse) => (id == a or id == b)
       and spouse != a
       and spouse != b
