@@ -16,9 +16,11 @@ pub fn family_csv(lines: Str) -> Text {
   text
 }
 
-pub fn family(lines: Str) -> Register {
-  Register.from_csv(family_csv(lines)) catch refused { panic("{refused.problems}") }
+pub fn accepted(text: Str) -> Register {
+  Register.from_csv(text) catch refused { panic("{refused.problems}") }
 }
+
+pub fn family(lines: Str) -> Register { accepted(family_csv(lines)) }
 
 pub fn id_of(register: Register, name: Str) -> Id {
   at = register.people.find_where(person => person.name == name) else panic("there's no {name}")
@@ -29,17 +31,24 @@ pub fn names(register: Register, ids: [Id]) -> Text {
   ids.map(id => register.people[id].name).join(" ")
 }
 
-const river_csv: Str = embed "../examples/river.csv"
+pub const river_csv: Str = embed "../examples/river.csv"
 
-// The river villages, with one cell changed.
-pub fn river_with(id: Str, heading: Str, cell: Str) -> Register {
-  column = headings.split(',').list().find(heading) else panic("there's no {heading}")
+// The river villages' file, with some cells of one row changed. Each has its heading.
+pub fn river_csv_with(id: Str, changes: [(Str, Str)]) -> Text {
   var rows: List<Text> = river_csv.lines().map(line => "{line}")
   edit row = rows[river_row(id) + 1]
   var cells: List<Text> = row.split(',').map(each => "{each}")
-  cells[column] = cell
+  for (heading, cell) in changes {
+    column = headings.trim().split(',').list().find(heading) else panic("there's no {heading}")
+    cells[column] = cell
+  }
+
   row = cells.join(",")
-  Register.from_csv(rows.join("\n")) catch refused { panic("{refused.problems}") }
+  rows.join("\n")
+}
+
+pub fn river_with(id: Str, heading: Str, cell: Str) -> Register {
+  accepted(river_csv_with(id, [(heading, cell)]))
 }
 
 // Where the person with this id comes among the people of the river villages.
@@ -47,6 +56,4 @@ pub fn river_row(id: Str) -> Size {
   river_csv.lines()[1..].find_where(line => line.starts_with("{id},")) else panic("there's no {id}")
 }
 
-pub fn river() -> Register {
-  Register.from_csv(river_csv) catch refused { panic("{refused.problems}") }
-}
+pub fn river() -> Register { accepted(river_csv) }

@@ -15,6 +15,9 @@ const columns = [
 // A comma won't do as well, since a spreadsheet may write an id as 1,234.
 const list_separator = ';'
 
+// This is kept for a parent who is unknown, so it can't be an id.
+const unknown_mark = "?"
+
 const cell_separators: List<csv.Separator> = [',', ';', '\t', '|']
 
 type Row { line: Int, cells: Map<Text, Text> }
@@ -146,6 +149,8 @@ fn Loader.add_person(edit self, row: Row) {
 
   if key.is_empty() {
     @complain(row, "the id is blank")
+  } else if key == unknown_mark {
+    @complain(row, "the id can't be \"{key}\", which stands for an unknown parent")
   } else if @ids.has(key) {
     @complain(row, "the id \"{key}\" is already someone else's")
   } else {

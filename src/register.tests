@@ -1,4 +1,4 @@
-import ./helpers { family, family_csv, headings, names }
+import ./helpers { family, family_csv, headings, names, river_csv, river_csv_with }
 
 fn problems(text: Str) -> List<Text> {
   _ = Register.from_csv(text) catch refused {
@@ -167,4 +167,21 @@ test "a cell of several lines, with semicolons or tabs in them, doesn't change t
   text = headings
     + each("a,Ana,\"Anka;Nana\nAnica;Ane\nAja;Ana\",,,,,,,,\n", "a,\"\tđ\n\t\n\ta\",,,,,,,,,\n")
   expect problems(text).is_empty()
+}
+
+test "a row whose id is ? is refused" {
+  expect problems("{river_csv}{each("?", " ? ")},Nepoznat,,M,,,,,,,\n")
+    == ["66: the id can't be \"?\", which stands for an unknown parent"]
+}
+
+test "? is no spouse or godparent, and ?? is an id" {
+  expect problems(river_csv_with("vuk", [("spouses", each("?", "ana; ?"))]))
+    == ["44: the spouse \"?\" isn't anyone's id"]
+  expect problems(river_csv_with("vuk", [("godparents", "?")]))
+    == ["44: the godparent \"?\" isn't anyone's id"]
+  expect problems(river_csv_with("vuk", [("father", "??")]))
+    == ["44: the father \"??\" isn't anyone's id"]
+
+  register = family("??\nana?\nkid,,??,ana?")
+  expect names(register, register.people[2].parents.known()) == "?? ana?"
 }
