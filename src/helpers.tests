@@ -51,6 +51,10 @@ pub fn river_with(id: Str, heading: Str, cell: Str) -> Register {
   accepted(river_csv_with(id, [(heading, cell)]))
 }
 
+pub fn river_with_parents(id: Str, father: Str, mother: Str) -> Register {
+  accepted(river_csv_with(id, [("father", father), ("mother", mother)]))
+}
+
 // Where the person with this id comes among the people of the river villages.
 pub fn river_row(id: Str) -> Size {
   river_csv.lines()[1..].find_where(line => line.starts_with("{id},")) else panic("there's no {id}")

@@ -23,7 +23,7 @@ const ordinals = [
 ]
 
 // Whether the chain goes up to the person at `top` and down again, between two of their children
-// whose other parents are both recorded, and differ.
+// whose other parents are both named, and differ.
 spec fn turns_at_half_siblings(register: Register, chain: Chain, top: Int) -> Bool {
   0 < top < chain.steps.size
     and chain.steps[top - 1].tie == :parent
@@ -112,8 +112,8 @@ pub fn remark(register: Register, chain: Chain, position: Size) -> Text? {
     return "half siblings: their {role}s are {names(register, others)}"
   }
 
-  unrecorded = pair.filter(id => not register.people[id].parents.are_both_known())
-  whom = if unrecorded.size == pair.size { "either" } else { names(register, unrecorded) }
+  unnamed = pair.filter(id => not register.people[id].parents.are_both_known())
+  whom = if unnamed.size == pair.size { "either" } else { names(register, unnamed) }
   "full or half siblings: no {role} is recorded for {whom}"
 }
 

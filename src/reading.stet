@@ -209,6 +209,11 @@ fn Loader.add_ties(edit self, row: Row, id: Id) {
 fn Loader.add_parent(edit self, row: Row, child: Id, column: Str, sex: Sex) {
   key = row.cell(column)
   if key.is_empty() { return }
+  if key == unknown_mark {
+    @register.add_unknown_parent(child, sex)
+    return
+  }
+
   parent = @look_up(row, child, column, key) else return
   recorded = @register.people[parent].sex
   if recorded != :unknown and recorded != sex {

@@ -16,8 +16,9 @@ pub type Sex = male | female | unknown
 // A date, as exactly as the register gives it.
 pub type RecordedDate = on(time.Date) | in_year(time.Year)
 
-// What a row says of a father or a mother.
-pub type Parent = named(Id) | blank
+// What a row says of a father or a mother. A blank has yet to be found out, and of one who is
+// unknown there's nothing more to learn. Two unknown parents may or may not be one person.
+pub type Parent = named(Id) | unknown | blank
 
 pub data Parents { father: Parent = :blank, mother: Parent = :blank }
 
@@ -94,16 +95,21 @@ fn Register.add_parent(edit self, child: Id, parent: Id, sex: Sex) {
   require child != parent and sex != :unknown
   require @people[parent].sex == :unknown or @people[parent].sex == sex
 
-  edit place = if sex == :male {
-    @people[child].parents.father
-  } else {
-    @people[child].parents.mother
-  }
-
-  if place != :blank { panic("a row is read once") }
-  place = :named(parent)
+  @people[child].parents.fill_in(sex, :named(parent))
   @people[parent].sex = sex
   @people[parent].children.push(child)
+}
+
+fn Register.add_unknown_parent(edit self, child: Id, sex: Sex) {
+  require sex != :unknown
+
+  @people[child].parents.fill_in(sex, :unknown)
+}
+
+fn Parents.fill_in(edit self, sex: Sex, parent: Parent) {
+  edit place = if sex == :male { @father } else { @mother }
+  if place != :blank { panic("a row is read once") }
+  place = parent
 }
 
 // It's enough for one of the two rows to record a marriage.
@@ -138,6 +144,8 @@ pub fn Parents.known(self) -> List<Id> { [@father, @mother].filter_map(parent =>
 pub fn Parents.has(self, id: Id) -> Bool { @father == :named(id) or @mother == :named(id) }
 
 pub fn Parents.are_both_known(self) -> Bool { @father is :named(_) and @mother is :named(_) }
+
+pub fn Parents.has_blank(self) -> Bool { @father == :blank or @mother == :blank }
 
 // `parent` is one of the two.
 pub fn Parents.other_than(self, parent: Id) -> Id? {

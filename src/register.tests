@@ -185,3 +185,19 @@ test "? is no spouse or godparent, and ?? is an id" {
   register = family("??\nana?\nkid,,??,ana?")
   expect names(register, register.people[2].parents.known()) == "?? ana?"
 }
+
+test "? alone records a parent as unknown, whatever spaces are around it" {
+  mark = each("?", " ? ", "\u{a0}?\t")
+  expect family("a,,{mark}\nb,,,{mark}\nc,,{mark},{mark}").people.map(person => person.parents) == [
+    Parents { father: :unknown },
+    Parents { mother: :unknown },
+    Parents { father: :unknown, mother: :unknown },
+  ]
+}
+
+test "a refused row whose id is ? doesn't become anyone's spouse" {
+  expect problems(family_csv("?\na,,?,?,?")) == [
+    "2: the id can't be \"?\", which stands for an unknown parent",
+    "3: the spouse \"?\" isn't anyone's id",
+  ]
+}

@@ -12,6 +12,13 @@ const household = """
   perhaps2,m,dad
   foundling
   foundling2
+  natural,m,?,mum2
+  natural2,m,?,mum2
+  lawful,m,dad2,mum2
+  dad2
+  mum2
+  stranger,m,?,?
+  stranger2,m,?,?
   """
 
 fn ties_of(name: Str) -> Text {
@@ -30,6 +37,12 @@ expect between("me", "half") == :half
 expect between("me", "perhaps") == :uncertain and between("perhaps", "me") == :uncertain
 expect between("perhaps", "perhaps2") == :uncertain
 expect between("foundling", "foundling2") == :unrelated
+
+// Unknown parents are neither the same nor known to differ.
+expect between("natural", "natural2") == :uncertain and between("natural", "lawful") == :uncertain
+
+expect between("stranger", "stranger2") == :unrelated
+  and between("stranger", "natural") == :unrelated
 
 test "only a full sibling is a direct tie" {
   expect ties_of("me") == "parent dad, parent mum, sibling sister, godparent lover"

@@ -1,6 +1,8 @@
 // A Session runs the view with no terminal.
 import random
-import ./helpers { family, headings, river, river_row, river_with }
+import ./helpers {
+  accepted, family, headings, river, river_csv, river_row, river_with, river_with_parents,
+}
 import ./model { Path, Pick, Row, World, population }
 
 const down = "\x1b[B"
@@ -981,4 +983,55 @@ test "a lone doubt that takes two lines is shown whole below a chain" {
   browser = Browser.checking("marko", "milena", river_with("nada", "name", name))
   expect browser.shows("The chain")
   expect browser.panel_rows("1 doubt").join(" ") == "Marko Ilić (1950) is married to {name} (1957)."
+}
+
+test "parents who are marked unknown are no doubt" {
+  expect Browser.checking("mihailo", "smilja").findings() == findings("Can't tell")
+  var browser = Browser.checking("mihailo", "smilja", river_with_parents("mihailo", "?", "?"))
+  expect browser.findings() == findings("No impediment found")
+  expect browser.doubts().is_empty()
+}
+
+test "beside an unknown parent, a doubt names just the blank one" {
+  (father, mother, blank) = each(("?", "", "mother"), ("", "?", "father"))
+  var browser = Browser.checking("mihailo", "smilja", river_with_parents("mihailo", father, mother))
+  expect browser.findings() == findings("Can't tell")
+  expect browser.doubts() == ["Mihailo Tomić (1948) has no recorded {blank}."]
+}
+
+test "a father's unknown parents are no doubt, and the impediment stays" {
+  var browser = Browser.checking("filip", "sanja", river_with_parents("vuk", " ? ", " ? "))
+  expect browser.findings() == findings(
+    "Needs a dispensation",
+    blood: "second cousin once removed degree 7, needs a dispensation",
+  )
+  expect browser.doubts() == ["Biljana Lazić (1963) has no recorded father or mother."]
+}
+
+test "with unknown parents, a wife's sister is still barred, and marriages are still doubts" {
+  var browser = Browser.checking("vuk", "jelena", river_with_parents("vuk", "?", "?"))
+  expect browser.findings() == findings("Barred", marriage: "wife's sister degree 2, bars")
+  expect browser.doubts() == [
+    "Vuk Radić (1977) is married to Ana Ilić (1979).",
+    "Jelena Perić (1982) is married to Goran Perić (1980).",
+  ]
+}
+
+fn river_with_zlata() -> Register {
+  accepted("{river_csv}zlata,Zlata Tomić,,F,1985,,Vrbak,mihailo,?,,\n")
+}
+
+test "an unknown mother doesn't hide the father's blanks" {
+  var browser = Browser.new(river_with_zlata())
+  browser.press("zlata\rp/lazar savic\rm")
+  expect browser.shows("Zlata Tomić (1985) and Lazar Savić (1983)")
+  expect browser.findings() == findings("Can't tell")
+  expect browser.doubts() == ["Mihailo Tomić (1948) has no recorded father or mother."]
+}
+
+test "a mother's other child is barred, as a full or half sibling, when a father is unknown" {
+  var browser = Browser.checking("uros", "dunja", river_with("uros", "father", "?"))
+  expect browser.findings()[..2] == ["Barred", "Blood sister degree 2, bars"]
+  expect browser.shows("full or half siblings: no father is recorded for either")
+  expect browser.doubts() == ["Dunja Savić (1990) has no recorded father."]
 }

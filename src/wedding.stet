@@ -101,7 +101,7 @@ fn missing_parents(register: Register, a: Id, b: Id) -> List<Doubt> {
     }
 
     // The two may share a parent, or one may be the other's.
-    if not register.people[id].parents.are_both_known() { doubts.push_unique(:lacks_parent(id)) }
+    if register.people[id].parents.has_blank() { doubts.push_unique(:lacks_parent(id)) }
   }
 
   doubts
