@@ -102,15 +102,30 @@ fn person_details(register: Register, pin: Viewpoint?, id: Id, scope: Scope) {
 // Villages are full of namesakes, who are told apart by their parents.
 fn introduction(register: Register, id: Id) -> Text {
   person = register.people[id]
-  parents = person.parents.known()
   who = if person.village is none {
     person.name
   } else {
     "{person.name} of {register.village_name(id)}"
   }
 
-  if parents.is_empty() { return "{who}, whose parents aren't recorded" }
-  "{who}, {naming.tie_word(:child, person.sex)} of {naming.names(register, parents)}"
+  match (person.parents.father, person.parents.mother) {
+    (:blank, :blank) => "{who}, whose parents aren't recorded"
+    (:unknown, :unknown) => "{who}, whose parents are unknown"
+    (father, mother) => {
+      parents = [(father, "father"), (mother, "mother")].filter_map(
+        ((parent, role)) => parent_words(register, parent, role)
+      )
+      "{who}, {naming.tie_word(:child, person.sex)} of {parents.join(" and ")}"
+    }
+  }
+}
+
+fn parent_words(register: Register, parent: Parent, role: Str) -> Text? {
+  match parent {
+    :named(id) => register.people[id].name
+    :unknown => "an unknown {role}"
+    :blank => none
+  }
 }
 
 fn person_keys(selected: Id, has_label: Bool = true) -> Action? {

@@ -407,13 +407,18 @@ fn Guide.menu(self) -> List<Text?> {
   choices
 }
 
-// The rows of the screen's table, which ends at a rule.
-fn Browser.table_rows(self) -> List<Text> {
+// The lines between the headings of the screen's table and its rule, and the line below that.
+fn Browser.table_and_introduction(self) -> (List<Text>, Text) {
   lines = @frame.text().lines().map(line => squeezed(line))
   heading = lines.find_where(line => line.contains("Name Born")) else panic("there's no table")
   rule = lines[heading..].find_where(line => line.contains("──")) else panic("there's no rule")
-  lines[heading + 1..heading + rule].filter(line => not line.is_empty())
+  rows = lines[heading + 1..heading + rule].filter(line => not line.is_empty())
+  (rows, lines[heading + rule + 1])
 }
+
+fn Browser.table_rows(self) -> List<Text> { @table_and_introduction().0 }
+
+fn Browser.introduction(self) -> Text { @table_and_introduction().1 }
 
 // `row` begins with a person's name.
 fn Guide.expect_row(self, row: Str, at: Int, by_blood: Bool) {
@@ -1034,4 +1039,34 @@ test "a mother's other child is barred, as a full or half sibling, when a father
   expect browser.findings()[..2] == ["Barred", "Blood sister degree 2, bars"]
   expect browser.shows("full or half siblings: no father is recorded for either")
   expect browser.doubts() == ["Dunja Savić (1990) has no recorded father."]
+}
+
+test "an introduction gives the father first, says who is unknown and leaves out a blank" {
+  (father, mother, words) = each(
+    ("?", "?", "whose parents are unknown"),
+    ("?", "", "son of an unknown father"),
+    ("", "?", "son of an unknown mother"),
+    ("?", "vera", "son of an unknown father and Vera Babić"),
+    ("marko", "?", "son of Marko Ilić and an unknown mother"),
+    ("marko", "vera", "son of Marko Ilić and Vera Babić"),
+    ("marko", "", "son of Marko Ilić"),
+    ("", "vera", "son of Vera Babić"),
+    ("", "", "whose parents aren't recorded"),
+  )
+  var browser = Browser.new(river_with_parents("mihailo", father, mother))
+  for keys in ["hermit", "\r"] {
+    browser.press(keys)
+    expect browser.introduction() == "Mihailo Tomić of Vrbak, {words}"
+  }
+}
+
+test "an unknown parent has no row in a family" {
+  var browser = Browser.new(river_with_parents("mihailo", "?", "?"))
+  browser.press("hermit\r")
+  expect browser.table_rows() == ["self Mihailo Tomić “the Hermit” 1948 Vrbak"]
+  browser = Browser.new(river_with_zlata())
+  browser.press("zlata\r")
+  expect browser.listed() == "Zlata Mihailo"
+  expect browser.introduction()
+    == "Zlata Tomić of Vrbak, daughter of Mihailo Tomić and an unknown mother"
 }
