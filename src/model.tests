@@ -21,11 +21,14 @@ pub type Fact =
 // More would tie everyone to everyone, with too many chains to try.
 pub type Facts = List<Fact> where it.size <= 12
 
+pub type Role = father | mother
+
 pub type World {
   fathers: Map<Int, Int> = Map(),
   mothers: Map<Int, Int> = Map(),
   marriages: Set<(Int, Int)> = Set(),
   sponsorships: Set<(Int, Int)> = Set(),  // (godparent, godchild)
+  marks: Set<(Int, Role)> = Set(),        // where a cell that names nobody has a ?, and isn't blank
 }
 
 // What a register says of someone, apart from their ties.
@@ -66,6 +69,13 @@ fn World.set_mother(edit self, child: Int, pick: Int) {
   if child >= 2 { @mothers[child] = pick % (child / 2) * 2 + 1 }
 }
 
+pub fn World.mark_unknown(edit self, child: Int, role: Role) { @marks.add((child, role)) }
+
+fn World.cell(self, child: Int, role: Role) -> Text {
+  named = if role == :father { @fathers.get(child) } else { @mothers.get(child) }
+  if named is some(parent) { "{parent}" } else if @marks.has((child, role)) { "?" } else { "" }
+}
+
 pub fn World.register(self) -> Register {
   @register_of(List.filled_by(population, person => Row { person, name: "{person}" }))
 }
@@ -74,8 +84,7 @@ pub fn World.register_of(self, rows: [Row]) -> Register {
   var text: Text = headings
   for row in rows {
     person = row.person
-    father = @fathers.get(person).map(id => "{id}") else ""
-    mother = @mothers.get(person).map(id => "{id}") else ""
+    (father, mother) = (@cell(person, :father), @cell(person, :mother))
     spouses = @marriages.keys().filter(pair => pair.0 == person).map(pair => "{pair.1}")
     sponsors = @sponsorships.keys().filter(pair => pair.1 == person).map(pair => "{pair.0}")
     sex = if not row.has_sex { "" } else if person % 2 == 0 { "M" } else { "F" }
@@ -174,19 +183,16 @@ pub fn Path.impediment(self) -> (Ground, Int?, Gravity)? {
 }
 
 pub fn World.missing_parents(self, person: Int) -> List<Text> {
-  var missing = List<Text>()
-  if not @fathers.has(person) { missing.push("father") }
-  if not @mothers.has(person) { missing.push("mother") }
-  missing
+  Role.all.filter(role => @cell(person, role).is_empty()).map(role => "{role.name}")
 }
 
-// Each is a person and their living spouse, or else a person who lacks a parent.
+// Each is a person and their living spouse, or else a person with a blank parent.
 pub fn World.doubts(self, rows: [Row], a: Int, b: Int) -> List<(Int, Int?)> {
   var found = List<(Int, Int?)>()
   for row in rows {
     is_of_couple = row.person == a or row.person == b
     is_near = is_of_couple or @is_parent(row.person, a) or @is_parent(row.person, b)
-    if is_near and @born_to(row.person) is none { found.push((row.person, none)) }
+    if is_near and not @missing_parents(row.person).is_empty() { found.push((row.person, none)) }
     if is_of_couple or not row.died.is_empty() { continue }
     for one in [a, b] {
       if @has_tie(one, :spouse, row.person) { found.push((one, row.person)) }
@@ -319,6 +325,7 @@ pub fn World.words_for(self, rows: [Row], path: Path) -> Text {
 }
 
 // Generated facts are mostly sparse. Here most people have a parent or two, and lines often cross.
+// Half of the other parents are marked unknown.
 pub fn World.close_knit(edit rng: random.Rng) -> World {
   var facts = List<Fact>()
   for child in 2..population {
@@ -335,5 +342,12 @@ pub fn World.close_knit(edit rng: random.Rng) -> World {
   }
 
   facts.push(:sponsored(rng.below(population), rng.below(population)))
-  World.new(facts)
+  var world = World.new(facts)
+  for child in 0..population {
+    for role in Role.all {
+      if rng.below(2) == 0 { world.mark_unknown(child, role) }
+    }
+  }
+
+  world
 }

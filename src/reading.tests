@@ -22,6 +22,7 @@ data Entry {
 // Each kind of mistake, with some words of its message.
 table Mistake    | words: Str {
   blank_id       | "the id is blank"
+  reserved_id    | "stands for an unknown parent"
   repeated_id    | "already someone else's"
   blank_name     | "the name is blank"
   unreadable_sex | "sex has to be"
@@ -35,11 +36,12 @@ table Mistake    | words: Str {
 fn pick(edit rng: random.Rng, choices: [Str]) -> Text { choices[rng.below(choices.size)] }
 
 // Mistakes are rare enough that many sheets have none, or only one.
-fn drawn_cell(edit rng: random.Rng, usual: [Str], odd: [Str]) -> Text {
-  if rng.below(80) == 0 { pick(edit rng, odd) } else { pick(edit rng, usual) }
+fn drawn_cell(edit rng: random.Rng, usual: [Str], odd: [Str], one_in: Size = 80) -> Text {
+  if rng.below(one_in) == 0 { pick(edit rng, odd) } else { pick(edit rng, usual) }
 }
 
-// The last key is seldom named by anyone, so that its id can be the only mistake.
+// The last key is seldom named by anyone, so that its id can be the only mistake. That id is odd
+// more often than other cells, so that each kind of bad id is met by itself.
 fn drawn_sheet(edit rng: random.Rng) -> List<Entry> {
   var sheet = List<Entry>()
   for at, key in keys {
@@ -51,12 +53,12 @@ fn drawn_sheet(edit rng: random.Rng) -> List<Entry> {
       if other_at % 2 == 0 { men.push(other) } else { women.push(other) }
     }
 
-    men.push("")
-    women.push("")
-    odd: List<Str> = [key, "z", "a", "b"]
+    men.push(if rng.below(2) == 0 { "" } else { "?" })
+    women.push(if rng.below(2) == 0 { "" } else { "?" })
+    odd: List<Str> = [key, "z", "a", "b", "?", "??"]
     sexes = if at % 2 == 0 { ["", "M", "male"] } else { ["", "f", "Female"] }
     sheet.push(Entry {
-      id: drawn_cell(edit rng, [key], ["", "a", "f"]),
+      id: drawn_cell(edit rng, [key], ["", "a", "f", "?"], if at == 5 { 10 } else { 80 }),
       name: drawn_cell(edit rng, ["Ana"], [""]),
       sex: drawn_cell(edit rng, sexes, ["x", "M", "f"]),
       born: drawn_cell(edit rng, good_dates, bad_dates),
@@ -84,7 +86,7 @@ fn as_csv(sheet: [Entry]) -> Text {
 }
 
 fn row_of(sheet: [Entry], key: Str) -> Int? {
-  if key.is_empty() { none } else { sheet.find_where(entry => entry.id == key) }
+  if key is "" | "?" { none } else { sheet.find_where(entry => entry.id == key) }
 }
 
 // The sex in the person's own row, or else the one that the first row to name them implies.
@@ -118,6 +120,7 @@ fn mistakes_in(sheet: [Entry], at: Int) -> List<Mistake> {
   entry = sheet[at]
   var found = List<Mistake>()
   if entry.id.is_empty() { found.push(:blank_id) }
+  if entry.id == "?" { found.push(:reserved_id) }
   if row_of(sheet, entry.id) is some(first) and first < at { found.push(:repeated_id) }
   if entry.name.is_empty() { found.push(:blank_name) }
   if entry.sex == "x" { found.push(:unreadable_sex) }
@@ -127,7 +130,7 @@ fn mistakes_in(sheet: [Entry], at: Int) -> List<Mistake> {
 
   var named = Set.of(entry.spouses).keys() + Set.of(entry.godparents).keys()
   for (key, sex) in [(entry.father, Sex.male), (entry.mother, Sex.female)] {
-    if not key.is_empty() { named.push(key) }
+    if key is not "" | "?" { named.push(key) }
     if row_of(sheet, key) is some(parent) and parent != at and sex_of(sheet, parent) != sex {
       found.push(:wrong_sex)
     }
@@ -152,6 +155,8 @@ fn expect_as_written(register: Register, sheet: [Entry]) {
     expect person.sex == sex_of(sheet, at)
     expect person.parents.father.id().map(id => Int(id)) == row_of(sheet, entry.father)
     expect person.parents.mother.id().map(id => Int(id)) == row_of(sheet, entry.mother)
+    expect (person.parents.father == :unknown) == (entry.father == "?")
+    expect (person.parents.mother == :unknown) == (entry.mother == "?")
     for other: Id, _ in register.people {
       theirs = sheet[Int(other)]
       expect person.godparents.has(other) == entry.godparents.has(theirs.id)

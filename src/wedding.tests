@@ -1,6 +1,6 @@
 import random
 import ./helpers { family, id_of }
-import ./model { Facts, Pick, Row, World, everyone, population }
+import ./model { Facts, Pick, Role, Row, World, everyone, population }
 
 fn compare_with_model(world: World, start: Pick, dead: [Pick]) {
   rows = List.filled_by(population, person => {
@@ -33,8 +33,12 @@ test "the doubts and the verdict are the model's, from either side" (
   facts: Facts,
   start: Pick,
   dead: [Pick; 3],
+  unknown: List<(Pick, Role)>,
 ) {
-  compare_with_model(World.new(facts), start, dead)
+  var world = World.new(facts)
+  compare_with_model(world, start, dead)
+  for (child, role) in unknown { world.mark_unknown(child, role) }
+  compare_with_model(world, start, dead)
 }
 
 test "the same holds where most people are close kin" {
@@ -51,6 +55,10 @@ test "no impediment is found only if all eight grandparents are recorded" {
     ("s,,g,h", Verdict.no_impediment),
     ("s,,g", Verdict.cannot_tell),
     ("s,,,h", Verdict.cannot_tell),
+    ("s,,g,?", Verdict.no_impediment),
+    ("s,,?,?", Verdict.no_impediment),
+    ("s,,?", Verdict.cannot_tell),
+    ("s,,,?", Verdict.cannot_tell),
   )
   register = family("{rows}\n{last}")
   expect Check.new(register, id_of(register, "he"), id_of(register, "she")).verdict() == expected
