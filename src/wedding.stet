@@ -3,7 +3,7 @@ part wedding_proof
 
 import ./impediments { Gravity, Ground, Impediment, rank_of }
 import ./lines { nobody_is_own_ancestor }
-import ./register { Id, Register, has_no_repeats }
+import ./register { Id, Parents, Register, has_no_repeats }
 import ./routes { is_way }
 import ./ties { Chain, is_child_of }
 

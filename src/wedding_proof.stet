@@ -74,3 +74,24 @@ pub proof fn nearest_kin_are_barred(check: Check, parent: Id) {
   prove is_way(check.register, :any_tie, way, check.start, check.goal)
   prove rank_of(:blood, way) == 2
 }
+
+// No couple is cleared while there's something left to ask. Each has a name or a ? in both cells,
+// and so does each parent who is named.
+pub proof fn no_blank_is_overlooked(check: Check, id: Id) {
+  require check.register.has(check.start), check.register.has(check.goal)
+  require id == check.start or id == check.goal, check.verdict() == :no_impediment
+  claim is_settled(check.register.people[id].parents)
+  claim every parent in check.register.people[id].parents.known() {
+    is_settled(check.register.people[parent].parents)
+  }
+
+  prove every person: Id { not check.doubts.has(:lacks_parent(person)) }
+  prove not is_doubt(check.register, check.start, check.goal, :lacks_parent(id))
+  prove every parent in check.register.people[id].parents.known() {
+    not is_doubt(check.register, check.start, check.goal, :lacks_parent(parent))
+  }
+}
+
+spec fn is_settled(parents: Parents) -> Bool {
+  parents.father is :named(_) | :unknown and parents.mother is :named(_) | :unknown
+}
