@@ -256,6 +256,7 @@ fn follow(signposts: Map<Id, Signpost>, beginning: Chain, direction: Direction) 
 
   var chain = beginning
   while signposts.get(chain.end())?.next is some(to) {
+    // Each step so far went where its signpost points.
     invariant follows(signposts, beginning, direction, chain)
 
     chain.steps.push(Step { tie: direction.tie, to })

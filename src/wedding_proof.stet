@@ -86,7 +86,6 @@ pub proof fn no_blank_is_overlooked(check: Check, id: Id) {
   }
 
   prove every person: Id { not check.doubts.has(:lacks_parent(person)) }
-  prove not is_doubt(check.register, check.start, check.goal, :lacks_parent(id))
   prove every parent in check.register.people[id].parents.known() {
     not is_doubt(check.register, check.start, check.goal, :lacks_parent(parent))
   }
