@@ -6,8 +6,9 @@ const generations = 12
 const couples_per_generation = 1000
 
 // Six villages that have only ever married each other, so that any two people are related in more
-// ways than could be listed. Even numbers are men, each married to the next person.
-fn intermarried() -> Text {
+// ways than could be listed. Even numbers are men, each married to the next person. The
+// first generation and the outsider have `no_parent` in both parents' cells.
+fn intermarried(no_parent: Str = "") -> Text {
   size = 2 * couples_per_generation
   var text: Text = driver.headings, rng = random.new(1)
   for id in 0..(generations * size) {
@@ -15,7 +16,7 @@ fn intermarried() -> Text {
     spouse = if id % 2 == 0 { "{id + 1}" } else { "" }
     text.add("{id},Person {id},,,{1700 + 25 * generation},,Village {id % 6},")
     if generation == 0 {
-      text.add(",,{spouse},\n")
+      text.add("{no_parent},{no_parent},{spouse},\n")
       continue
     }
 
@@ -29,7 +30,7 @@ fn intermarried() -> Text {
   text.add("midwife,Midwife,,F,,,,,,,\nfoundling,Foundling,,F,,,,,,,midwife\n")
 
   // Her only tie is to him, so each search for a second way between them has to try everyone.
-  text + "him,Husband,,M,,,,0,1,her,\nher,Outsider,,F,,,,,,,\n"
+  text + "him,Husband,,M,,,,0,1,her,\nher,Outsider,,F,,,,{no_parent},{no_parent},,\n"
 }
 
 fn one_long_line() -> Text {
@@ -52,6 +53,10 @@ fn main() {
     ("/midwife\rp/foundling\t", "What Foundling is to Midwife"),
     ("m", "Godparenthood  goddaughter"),
     ("/outsider\rp/person 0\rm", "Marriage       husband's father"),
+  ])
+  driver.play(intermarried(no_parent: "?"), [
+    ("outsider\r", "Outsider, whose parents are unknown"),
+    ("p/husband\rm", "No impediment found"),
   ])
   driver.play(one_long_line(), [
     ("son 20000\rp/adam\t", "1. 19998× great-grandfather"),
