@@ -40,7 +40,7 @@ The degree is the number of generations that a tie spans: 1 for a mother, 2 for 
 **A church's own limits may differ. The couple's sex, ages and deaths aren't checked.**
 
 A check also lists the doubts to ask the family about:
-- One of the couple, or a parent of one, has no recorded father or no recorded mother.
+- One of the couple, or a parent of one, has a blank for a father or a mother. A parent who is marked `?` counts as recorded, and isn't a doubt.
 - One of the couple is married to a third person with no recorded death. The register doesn't record divorces.
 
 The verdict is "Barred" if any tie bars, or else "Needs a dispensation" if any needs one, or else "Can't tell" if there's a doubt, or else "No impediment found". Each ground shows its gravest tie, and of equally grave ones the closest. Go through the grounds to see each tie's chain. Tab moves on to the chain and then to the doubts, which both scroll.
@@ -54,7 +54,13 @@ It's a CSV file in UTF-8, with a row for each person, in any order. It's only re
     rada,Radmila Marić,Rada,F,1956,,Gornji Brod,,,,
     ana,Ana Ilić,Anka; Nana,F,1979-04-02,,Vrelo,marko,nada,,rada
 
-All eleven headings have to be there, in the first row that isn't empty. Other columns are ignored, and so is a row that has nothing in these eleven. Only `id` and `name` have to be filled in. The last four columns hold ids. Put `;` between several nicknames, spouses or godparents, and never inside an id. A comma doesn't separate them. A marriage needs to be in only one of its two rows. Leave an unknown parent blank, since a row called "unknown" would make all its children siblings. If the file has mistakes, they're listed with their lines, and nothing is shown. A mistake in the form of the CSV, such as a row with a cell too few, is reported by itself.
+All eleven headings have to be there, in the first row that isn't empty. Other columns are ignored, and so is a row that has nothing in these eleven. Only `id` and `name` have to be filled in. The last four columns hold ids. Put `;` between several nicknames, spouses or godparents, and never inside an id. A comma doesn't separate them. A marriage needs to be in only one of its two rows. If the file has mistakes, they're listed with their lines, and nothing is shown. A mistake in the form of the CSV, such as a row with a cell too few, is reported by itself.
+
+If you can't name a father or a mother, there are two things to put in the cell:
+- **Leave it blank** if you haven't found out yet. Checks will remind you to ask the family.
+- **Write `?`** if you've asked and there's nothing more to learn, as when a baptism says "father unknown". Checks stop asking, and the person is introduced as, say, "son of an unknown father and Vera Babić".
+
+A `?` ties nobody to anybody, so "No impediment found" says nothing of ties through an unknown parent. Two children of one mother, where either's father is `?`, may still be full or half siblings. The `?` has to be alone in its cell, apart from spaces, and it can't be an id, a spouse or a godparent. Don't add a row called "unknown", since that would make all its children siblings.
 
 Villages whose names differ only by capitals or accents are one village, shown as it's first spelled. So "Usce" is Ušće, and đ counts as d, though not as dj. Two real villages that differ only by an accent need more in their names to tell them apart.
 
@@ -66,21 +72,21 @@ With 24,000 people, pinning someone or opening a label usually takes about a ten
 The proofs begin with the register as it was read, and end at the lists, labels and checks that are handed to the screen. They hold for registers of any size. They don't show that a search ends, or that nothing panics. "Closest" always means the fewest steps, then the fewest links outside blood, and then the fewest generations, as NOTES.md counts them. That isn't canon law's count of degrees.
 
 Proved:
-- **Ties.** A person's direct ties are just those that the recorded fathers, mothers, spouses and godparents give, each once and of the right kind.
+- **Ties.** A person's direct ties are just those that the recorded fathers, mothers, spouses and godparents give, each once and of the right kind. A parent who is marked unknown gives none.
 - **Chains.** Every link of a label's chain, and of every way, is in the register. None has anyone twice, or takes two steps in a row within one couple and their children.
 - **The closest first.** No chain in the register is closer than the one that's chosen for a label, and that one is the first of the ways. Anyone whom a chain reaches has one.
 - **The other ways.** They come closest first, each once, and none is skipped. Selecting the last finds more, if there are any, and they're only reported as all found when they are.
 - **Blood.** No chain by blood passes through a godparent or a marriage, and the two people have an ancestor in common, or one is the other's. A way is described as "by blood" just when it has only parents, children and siblings.
 - **"; also".** If two people are related by blood at all, their closest blood tie is either the label's own chain or the one that's chosen to follow "also". Nothing else follows it.
 - **Generations.** Of two chains by blood, the one that spans fewer generations is the closer. No chain by blood spans fewer than the blood tie that a label names.
-- **Half.** A label has the word "half" exactly when its chain turns at two people who share one parent, and whose other parents are both recorded and differ.
+- **Half.** A label has the word "half" exactly when its chain turns at two people who share one parent, and whose other parents are both named and differ.
 - **Degrees.** A blood term is worked out from the chain's generations up and down, and the register has a common ancestor at just those generations. Turning the two numbers into "second cousin once removed" is only tested.
 - **Relatives.** The list has everyone who is related to its pin, within its scope, and lives in its village, each once, and nobody else. It's sorted by the length of each person's closest chain, whatever their ages. Which spellings are one village is only tested. Pinning someone opens their list, for all ties and all villages.
 - **Families.** A family has the person, their direct ties and their parents' other children, once for each role, and nobody else.
 - **Age.** Among equally close relatives, or in one part of a family, nobody comes after someone whose date of birth is certainly later.
 - **Impediments.** Each ground's tie is a chain in the register between the two, with the degree and gravity that the table gives it on that ground. No way is graver, none that's as grave is closer, and a ground has no impediment only if no way is one.
 - **The verdict.** It's never milder than any way calls for, nor graver than the ties that are shown. A parent, or any child of a parent, is always barred. With no impediment, it's "Can't tell" just when there's a doubt.
-- **Doubts.** A check has each doubt once, and no others.
+- **Doubts.** A check has each doubt once, and no others. One of the couple, or a parent of one, is a doubt for their parents just when their father or mother is blank, and never for a `?`. So with such a blank, the verdict is never "No impediment found".
 - **Either pin.** The verdict is the same whichever of the two is pinned, and each tie that's shown is one of their ways. These two proofs suppose that nobody is their own ancestor. Refusing such a register is only tested.
 - **The register.** Each tie is held once, and at both of its ends.
 
@@ -89,9 +95,9 @@ Checked as the program runs:
 - The program may only read the file that it's given, by the limits in package.stet.
 
 Only tested:
-- Reading a register, and refusing one, which includes anyone being their own ancestor. On generated sheets of six rows, a model gives each mistake and its line, or else each sex and each tie. Other columns, empty rows and cells with separators in them are generated too, and so are the capitals, accents and spaces that leave a village the same one. Dates, names, odd ids and the other forms of CSV have fixed cases.
+- Reading a register, and refusing one, which includes anyone being their own ancestor. On generated sheets of six rows, a model gives each mistake and its line, or else each sex, each tie and each parent who is marked `?`. Other columns, empty rows and cells with separators in them are generated too, and so are the capitals, accents and spaces that leave a village the same one. Dates, names, odd ids and the other forms of CSV have fixed cases.
 - The words of a label, apart from "half". They're compared with a model for every chain in generated registers of eight people, and for two lines of descent out to 13th cousins. The remarks in a chain have fixed cases, and generated ones for half siblings.
-- The keys and the drawing: that a key opens the right person's family, label or check, and asks for the right scope and village, that going back shows no earlier pin's list or check, and that the screen shows what was worked out. Under generated keys, the rows, counts, labels, chains and checks are read back from the screen and compared with the model. That includes which parent a doubt says is missing.
+- The keys and the drawing: that a key opens the right person's family, label or check, and asks for the right scope and village, that going back shows no earlier pin's list or check, and that the screen shows what was worked out. Under generated keys, the rows, counts, labels, chains and checks are read back from the screen and compared with the model. That includes which parent a doubt says is missing. The line that introduces a person has a fixed case for each mix of a name, a `?` and a blank.
 - The rest of the order: which part of a family someone is in and which part comes first, namesakes in a search, where a year alone or no date comes, and equal dates. It's compared with a model, in generated registers with full dates, years alone and blanks.
 - Finding names, with fixed cases, and generated ones for spaces, punctuation and the spellings of đ.
 - That the searches end, and soon. The built program is run on 24,000 people, and on a line of 20,000 generations. Finding the ways is also tried for someone with thousands of children, spouses or godchildren, and a check for someone with thousands of spouses.
