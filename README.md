@@ -69,26 +69,30 @@ A date is a full one, like `1979-04-02`, or a year alone. Equally close relative
 With 24,000 people, pinning someone or opening a label usually takes about a tenth of a second, and a check takes less.
 
 ## What's proved and what's tested
-The proofs begin with the register as it was read, and end at the lists, labels and checks that are handed to the screen. They hold for registers of any size. They don't show that a search ends, or that nothing panics. "Closest" always means the fewest steps, then the fewest links outside blood, and then the fewest generations, as NOTES.md counts them. That isn't canon law's count of degrees.
+The proofs begin with the register as it was read, and end at the lists, labels and checks that are handed to the screen. They hold for registers of any size, but know only of the ties that are recorded. They don't show that a search ends, or that nothing panics.
+
+A *way* is a chain that has nobody twice, and doesn't take two steps in a row within one couple and their children. So "father's wife" isn't a way to one's own mother. *Closest* means the fewest steps, then the fewest links outside blood, and then the fewest generations, as NOTES.md counts them. That isn't canon law's count of degrees.
 
 Proved:
-- **Ties.** A person's direct ties are just those that the recorded fathers, mothers, spouses and godparents give, each once and of the right kind. A parent who is marked unknown gives none.
-- **Chains.** Every link of a label's chain, and of every way, is in the register. None has anyone twice, or takes two steps in a row within one couple and their children.
-- **The closest first.** No chain in the register is closer than the one that's chosen for a label, and that one is the first of the ways. Anyone whom a chain reaches has one.
-- **The other ways.** They come closest first, each once, and none is skipped. Selecting the last finds more, if there are any, and they're only reported as all found when they are.
-- **Blood.** No chain by blood passes through a godparent or a marriage, and the two people have an ancestor in common, or one is the other's. A way is described as "by blood" just when it has only parents, children and siblings.
-- **"; also".** If two people are related by blood at all, their closest blood tie is either the label's own chain or the one that's chosen to follow "also". Nothing else follows it.
-- **Generations.** Of two chains by blood, the one that spans fewer generations is the closer. No chain by blood spans fewer than the blood tie that a label names.
-- **Half.** A label has the word "half" exactly when its chain turns at two people who share one parent, and whose other parents are both named and differ.
-- **Degrees.** A blood term is worked out from the chain's generations up and down, and the register has a common ancestor at just those generations. Turning the two numbers into "second cousin once removed" is only tested.
-- **Relatives.** The list has everyone who is related to its pin, within its scope, and lives in its village, each once, and nobody else. It's sorted by the length of each person's closest chain, whatever their ages. Which spellings are one village is only tested. Pinning someone opens their list, for all ties and all villages.
+- **The register.** Each tie is held once, and for both of its people.
+- **Ties.** A person's direct ties are just those that the recorded fathers, mothers, spouses and godparents give, each once and of the right kind. A `?` gives none.
+- **Chains.** The chain behind a label is a way, and every link of every way is in the register.
+- **The closest first.** Anyone whom a chain reaches from the pinned person has a label. It's for their closest chain, which is also the first of their ways. The "Family" column and a check needn't show the closest: one gives a person's role, and the other the gravest tie.
+- **The other ways.** They come closest first, each once, and none is skipped. Selecting the last finds more, if there are any. They're only said to be all found when they are.
+- **Blood.** Blood relatives have an ancestor in common, or one is the other's. A way is described as "by blood" just when it has only parents, children and siblings, so never through a godparent or a marriage.
+- **"; also".** A blood relative of the pinned person is always labeled with their closest blood tie, either first or after "also". Nothing else follows "also".
+- **Generations.** Of two ties by blood, the one that spans fewer generations is the closer.
+- **Half.** A label has the word "half" just when its chain goes up to a parent and down again between two children whose other parents are both named and differ.
+- **Cousins and other kin.** The generations up to a common ancestor and down again are counted rightly, and the register has that ancestor. Turning the two counts into "second cousin once removed" is only tested.
+- **Relatives.** The list has each of the pinned person's relatives once, closest first, and nobody else. Narrowed to blood or to a village, it has just those who fit. A new pin opens it with no narrowing. Which spellings are one village is only tested.
 - **Families.** A family has the person, their direct ties and their parents' other children, once for each role, and nobody else.
-- **Age.** Among equally close relatives, or in one part of a family, nobody comes after someone whose date of birth is certainly later.
-- **Impediments.** Each ground's tie is a chain in the register between the two, with the degree and gravity that the table gives it on that ground. No way is graver, none that's as grave is closer, and a ground has no impediment only if no way is one.
-- **The verdict.** It's never milder than any way calls for, nor graver than the ties that are shown. A parent, or any child of a parent, is always barred. With no impediment, it's "Can't tell" just when there's a doubt.
-- **Doubts.** A check has each doubt once, and no others. One of the couple, or a parent of one, is a doubt for their parents just when their father or mother is blank, and never for a `?`. So with such a blank, the verdict is never "No impediment found".
-- **Either pin.** The verdict is the same whichever of the two is pinned, and each tie that's shown is one of their ways. These two proofs suppose that nobody is their own ancestor. Refusing such a register is only tested.
-- **The register.** Each tie is held once, and at both of its ends.
+- **Age.** Among equally close relatives, or in one part of a family, nobody comes after someone who was certainly born later.
+- **Impediments.** Each ground shows the gravest way between the two, and of equally grave ones the closest, with the degree and gravity that the table gives it. A ground has no impediment only if none of their ways is one.
+- **The verdict.** It's never milder than any way calls for, nor graver than the ties that are shown. One's own parent, brother or sister, full or half, is always barred. With no impediment, it's "Can't tell" just when there's a doubt.
+- **Doubts.** A check has each of the doubts described above once, and no others. So if one of the couple, or a parent of one, has a blank for a father or a mother, the verdict is never "No impediment found". A `?` is never a doubt. Nor is a blank for the parents of a grandparent or of an earlier spouse, though it may hide a tie that bars.
+- **Either pin.** The verdict is the same whichever of the two is pinned.
+
+The proofs that either pin gives the same verdict, and that a check's chains are ways, suppose that nobody is their own ancestor. Refusing such a register is only tested.
 
 Checked as the program runs:
 - As each tie is added to the register, that it isn't to oneself, and that a father isn't a woman or a mother a man. The proofs rely on that check. The reader refuses such a file first, which is only tested.
