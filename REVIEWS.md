@@ -51,3 +51,36 @@ These follow the rules as they're written, but could hurt a user. The worst come
 5. **At 80 columns, the introduction can lose the one parent who tells namesakes apart:** "Aleksandra Stanojević of Gornji Brod, daughter of an unknown father and Radmi…".
 6. **A chain doesn't tell `?` from a blank.** It says "no father is recorded for either" of two whose fathers are `?`, which reads as something still to ask.
 7. **Neither `q` nor Ctrl-Q quits while the menu of villages is open.** Esc closes the menu, and Ctrl-C works.
+
+## 2027-01-09, at b858a2f
+A second look, where the review above didn't go. No new bug was found. Its bug is still there: `anamarija` misses Ana-Marija Ilić.
+
+All of this was tried on the built program, in a terminal:
+- Every way between 120 pairs, in 30 drawn registers of 11 people with `?`, blanks, unrecorded sexes and shuffled rows. The words, order and count of all 2,246 ways agreed with a separate model.
+- The mouse and pasting, and 15,000 random clicks, scrolls, pastes and keys. Nothing panicked. SIGTERM and SIGHUP put the terminal back, and closing the terminal ends the program.
+- Going back to a scrolled list or chain, narrowing or pinning from far down a list, and opening the pinned person's own label.
+- Labels too long for their space, which end in "…", long names, line breaks in cells, and narrow or short screens.
+- Names and villages with separate accents, joined letters such as ǉ, and lookalike letters. The line of a mistake after empty rows and a cell of two lines. Files with bare CRs or a `sep=;` line, which are refused.
+- Three simulated parishes of about 25,000 people, with large families and many who married in. Pinning someone or opening a label took about a tenth of a second or less.
+
+### For the owner to decide
+These are besides the seven above. They follow the rules as they're written, and the worst come first. The rows go under the usual headings.
+
+1. **A death in the future clears a married person.** Vuk and Jelena get "No impediment found" and "There are no doubts", and the check doesn't mention Ana. With her `died` blank, it's "Can't tell". Should a date that hasn't come yet be refused?
+
+       h,Vuk,,M,,,,?,?,w,
+       w,Ana,,F,,2090,,?,?,,
+       s,Jelena,,F,,,,?,?,,
+
+2. **There's no way to record a death whose year nobody knows.** A `?` under `died` is refused. With a blank, each check of the widower says "Vuk is married to Ana", and he can't be cleared unless a year is made up. Should `?` be allowed there, as it is for a parent?
+3. **A person who is entered twice, under two ids, passes without a warning.** Here Nada has the same name, year and husband in both rows, and her daughters Ana and Bosa are called half-sisters. That could easily happen when six villages' books are copied into one file.
+
+       f,Marko,,M,,,,?,?,,
+       m1,Nada,,F,1957,,,?,?,f,
+       m2,Nada,,F,1957,,,?,?,f,
+       a,Ana,,F,,,,f,m1,,
+       b,Bosa,,F,,,,f,m2,,
+
+4. **A search can miss a name that looks or reads the same.** `djordje` finds Đorđe Ilić, but not Ðorðe Marić, who is written with the Icelandic Ð and ð (U+00D0 and U+00F0), though `đorđe` finds both. Neither finds Ђорђе Бабић, in Cyrillic. Likewise Ušće and Ушће are two villages, and so are Gornji Brod and Gornji-Brod, so narrowing to one leaves out the other's people.
+5. **On a narrow screen, a chain loses its names first.** At 56 columns they have five letters each, and at 50 they're just "…", while the years and villages stay whole.
+6. **Rows that stand for unknown parents make labels slow.** README.md warns against such rows, but only since they make false siblings. With one such couple as the parents of 3,335 of 25,000 people, opening a label took 3 to 8 seconds.
