@@ -1070,3 +1070,65 @@ test "an unknown parent has no row in a family" {
   expect browser.introduction()
     == "Zlata Tomić of Vrbak, daughter of Mihailo Tomić and an unknown mother"
 }
+
+// Takes the `father,mother` and `born,died` cells of Vuk's wife.
+fn widower_rows(parents: Str, years: Str = "1957,1990") -> List<Text> {
+  [
+    "h,Vuk,,M,,,,?,?,w,",
+    "w,Ana,,F,{years},,{parents},,",
+    "f,Marko,,M,,,,?,?,,",
+    "s,Jelena,,F,,,,f,?,,",
+  ]
+}
+
+fn Browser.checking_vuk_and_jelena(rows: [Text]) -> Browser {
+  var browser = Browser.new(accepted(headings + rows.join("\n")))
+  browser.press(each("vuk\rp/jelena\rm", "jelena\rp/vuk\rm"))
+  browser
+}
+
+test "a late wife's blank parent is a doubt, since it may hide her sister" {
+  var browser = Browser.checking_vuk_and_jelena(widower_rows(","))
+  expect browser.findings() == findings("Can't tell")
+  expect browser.doubts() == ["Ana (1957–1990) has no recorded father or mother."]
+  browser = Browser.checking_vuk_and_jelena(widower_rows("?,?"))
+  expect browser.findings() == findings("No impediment found")
+  browser = Browser.checking_vuk_and_jelena(widower_rows("f,"))
+  expect browser.findings()[0] == "Barred"
+  expect browser.doubts() == ["Ana (1957–1990) has no recorded mother."]
+}
+
+test "a grandmother's blank parent is a doubt, and a great-grandmother's isn't" {
+  rows: List<Text> = ["h,Vuk,,M,,,,?,m,,", "m,Nada,,F,,,,?,g,,", "s,Jelena,,F,,,,?,?,,"]
+  var browser = Browser.checking_vuk_and_jelena(rows + ["g,Vera,,F,,,,,,,"])
+  expect browser.findings() == findings("Can't tell")
+  expect browser.doubts() == ["Vera has no recorded father or mother."]
+  browser = Browser.checking_vuk_and_jelena(rows + ["g,Vera,,F,,,,?,k,,", "k,Kata,,F,,,,,,,"])
+  expect browser.findings() == findings("No impediment found")
+}
+
+// The doubts about people of the river villages who have both parents blank.
+fn lack_parents(ids: Str) -> List<Text> {
+  register = river()
+  ids.words().map(id => {
+    person = register.people[river_row(id)]
+    "{person.name} ({person.years()}) has no recorded father or mother."
+  })
+}
+
+test "each of eight grandparents is a doubt" {
+  var browser = Browser.checking("marko", "nada")
+  expect browser.findings() == findings("Can't tell")
+  expect browser.doubts() == lack_parents("jovan milica stevan danica pavle savka luka jelka")
+}
+
+test "a living husband's blank parents are a doubt, which comes before the marriages" {
+  var browser = Browser.checking("vuk", "jelena")
+  expect browser.findings()[0] == "Barred"
+  expect browser.doubts() == [
+    vuk_lacks_parents,
+    "Goran Perić (1980) has no recorded father or mother.",
+    "Vuk Radić (1977) is married to Ana Ilić (1979).",
+    "Jelena Perić (1982) is married to Goran Perić (1980).",
+  ]
+}
