@@ -71,6 +71,11 @@ fn World.set_mother(edit self, child: Int, pick: Int) {
 
 pub fn World.mark_unknown(edit self, child: Int, role: Role) { @marks.add((child, role)) }
 
+pub fn World.leave_blank(edit self, child: Int, role: Role) {
+  _ = if role == :father { @fathers.swap_remove(child) } else { @mothers.swap_remove(child) }
+  _ = @marks.swap_remove((child, role))
+}
+
 fn World.cell(self, child: Int, role: Role) -> Text {
   named = if role == :father { @fathers.get(child) } else { @mothers.get(child) }
   if named is some(parent) { "{parent}" } else if @marks.has((child, role)) { "?" } else { "" }
@@ -105,6 +110,12 @@ pub fn path_of(chain: Chain) -> Path {
 
 fn World.is_parent(self, parent: Int, child: Int) -> Bool {
   @fathers.get(child) == parent or @mothers.get(child) == parent
+}
+
+fn World.is_grandparent(self, elder: Int, child: Int) -> Bool {
+  [@fathers.get(child), @mothers.get(child)].any(
+    parent => parent is some(between) and @is_parent(elder, between)
+  )
 }
 
 fn couple(a: Int, b: Int) -> (Int, Int) { (min(a, b), max(a, b)) }
@@ -191,7 +202,10 @@ pub fn World.doubts(self, rows: [Row], a: Int, b: Int) -> List<(Int, Int?)> {
   var found = List<(Int, Int?)>()
   for row in rows {
     is_of_couple = row.person == a or row.person == b
-    is_near = is_of_couple or @is_parent(row.person, a) or @is_parent(row.person, b)
+    is_near = is_of_couple
+      or [a, b].any(one => @is_parent(row.person, one)
+        or @is_grandparent(row.person, one)
+        or @has_tie(one, :spouse, row.person))
     if is_near and not @missing_parents(row.person).is_empty() { found.push((row.person, none)) }
     if is_of_couple or not row.died.is_empty() { continue }
     for one in [a, b] {

@@ -1,6 +1,6 @@
 import random
 import ./helpers { family, id_of }
-import ./model { Facts, Pick, Role, Row, World, everyone, population }
+import ./model { Facts, Path, Pick, Role, Row, World, everyone, population }
 
 fn compare_with_model(world: World, start: Pick, dead: [Pick]) {
   rows = List.filled_by(population, person => {
@@ -47,6 +47,45 @@ test "the same holds where most people are close kin" {
   for round in 0..200 {
     compare_with_model(World.close_knit(edit rng), round % population, [0, 3])
   }
+}
+
+// Whether a way bars through a brother or a sister, as one to a great-aunt or a wife's sister does.
+// A direct line may be of any length, so no limit on the doubts could cover those.
+fn bars_outside_direct_line(way: Path) -> Bool {
+  ties = way.steps.map(step => step.0)
+  way.impediment() is some((:blood | :marriage, _, :bars))
+    and (ties.has(:sibling) or (ties.has(:parent) and ties.has(:child)))
+}
+
+// This knows nothing of whose blanks are doubts. Everyone has died and has no other blank, so that
+// no other doubt can stand in for the missing one.
+test "no blank clears a couple whom a brother's or a sister's line bars" {
+  set_time_limit(120s)
+  var rng = random.new(1), hidden = 0
+  rows = List.filled_by(population, person => Row { person, name: "{person}", died: "2020" })
+  for _ in 0..100 {
+    var truth = World.close_knit(edit rng)
+    cells = rows.flat_map(row => Role.all.map(role => (row.person, role)))
+    for (child, role) in cells { truth.mark_unknown(child, role) }
+    barred = rows
+      .flat_map(row => truth.paths_from(row.person))
+      .filter(way => bars_outside_direct_line(way))
+      .map(way => (way.start, way.end()))
+
+    for (child, role) in cells {
+      var known = copy truth
+      known.leave_blank(child, role)
+      register = known.register_of(rows)
+      ids = everyone(register)
+      for (start, end) in Set.of(barred) {
+        verdict = Check.new(register, ids[start], ids[end]).verdict()
+        expect verdict != :no_impediment
+        if verdict == :cannot_tell { hidden += 1 }
+      }
+    }
+  }
+
+  expect hidden >= 1000
 }
 
 test "no impediment is found only if all eight grandparents are recorded" {

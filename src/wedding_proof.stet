@@ -10,10 +10,7 @@ spec fn are_the_doubts(register: Register, a: Id, b: Id, doubts: [Doubt]) -> Boo
 spec fn is_doubt(register: Register, a: Id, b: Id, doubt: Doubt) -> Bool {
   register.has(a) and register.has(b) and match doubt {
     :lacks_parent(id) => register.has(id)
-      and (id == a
-        or id == b
-        or is_child_of(register.people[a], id)
-        or is_child_of(register.people[b], id))
+      and (is_asked_about(register, a, id) or is_asked_about(register, b, id))
       and (register.people[id].parents.father == :blank
         or register.people[id].parents.mother == :blank)
     :married(id, spouse) => (id == a or id == b)
@@ -23,6 +20,19 @@ spec fn is_doubt(register: Register, a: Id, b: Id, doubt: Doubt) -> Bool {
       and register.people[id].spouses.has(spouse)
       and register.people[spouse].died is none
   }
+}
+
+// Whether `id` is this person, or their parent, grandparent or spouse.
+spec fn is_asked_about(register: Register, person: Id, id: Id) -> Bool {
+  register.has(person)
+    and (id == person
+      or is_child_of(register.people[person], id)
+      or register.people[person].spouses.has(id)
+      or any parent: Id {
+        register.has(parent)
+          and is_child_of(register.people[person], parent)
+          and is_child_of(register.people[parent], id)
+      })
 }
 
 spec fn Check.shows(self, gravity: Gravity) -> Bool {
@@ -76,18 +86,25 @@ pub proof fn nearest_kin_are_barred(check: Check, parent: Id) {
 }
 
 // No couple is cleared while there's something left to ask. Each has a name or a ? in both cells,
-// and so does each parent who is named.
+// and so does each parent, grandparent and spouse who is named.
 pub proof fn no_blank_is_overlooked(check: Check, id: Id) {
   require check.register.has(check.start), check.register.has(check.goal)
   require id == check.start or id == check.goal, check.verdict() == :no_impediment
   claim is_settled(check.register.people[id].parents)
   claim every parent in check.register.people[id].parents.known() {
     is_settled(check.register.people[parent].parents)
+      and every grandparent in check.register.people[parent].parents.known() {
+        is_settled(check.register.people[grandparent].parents)
+      }
+  }
+
+  claim every spouse in check.register.people[id].spouses {
+    is_settled(check.register.people[spouse].parents)
   }
 
   prove every person: Id { not check.doubts.has(:lacks_parent(person)) }
-  prove every parent in check.register.people[id].parents.known() {
-    not is_doubt(check.register, check.start, check.goal, :lacks_parent(parent))
+  prove every person: Id {
+    not is_doubt(check.register, check.start, check.goal, :lacks_parent(person))
   }
 }
 
