@@ -18,8 +18,7 @@ None.
 12. A check's verdict is never milder than some tie in the register calls for, however many closer ties there are.
 13. Every impediment that's shown is a chain in the register, with its true ground and degree.
 14. The verdict is the same whichever of the two is pinned.
-15. For the couple and their parents, every blank father or mother is a doubt, and no `?` is.
-16. A register with no `?` for an id or a parent gives every answer that it gave before `?` had a meaning.
+15. For the couple, their parents, their grandparents and anyone whom either of the couple has married, every blank father or mother is a doubt, and no `?` is.
 
 ## Other rules
 - A register is a CSV file with a row for each person, so that it can be kept in a spreadsheet. Its cells may be separated by commas, semicolons, tabs or bars, whichever the headings are.
@@ -43,7 +42,7 @@ None.
 - Until someone is pinned, a family's labels open from the point of view of the person whose family it is. While someone is pinned, Tab opens what a person is to the pin.
 - A new pin drops the earlier pin's lists, chains and checks from the screens that Esc goes back to.
 - A check opens with its gravest tie selected, or the first of them if several grounds are as grave.
-- Someone with both parents blank is one doubt, and otherwise a doubt names just the blank one. Missing parents are listed before marriages, and only the couple's own marriages are doubts.
+- Someone with both parents blank is one doubt, and otherwise a doubt names just the blank one. Blanks are listed for the couple, their parents, their grandparents and their spouses, in that order. The marriages come last, and only the couple's own marriages are doubts.
 - A check gives people's years after their names, to tell namesakes apart.
 - A `?` alone in the `father` or `mother` cell, with any spaces around it, records that parent as unknown. It ties nobody to anybody, and has no row in a family. Anything else there, such as `??`, is an id.
 - The line that introduces the selected person gives the father first, and leaves out a blank: "son of an unknown father and Vera Babić", or "son of an unknown mother". With `?` in both cells, it's "whose parents are unknown".

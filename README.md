@@ -40,8 +40,10 @@ The degree is the number of generations that a tie spans: 1 for a mother, 2 for 
 **A church's own limits may differ. The couple's sex, ages and deaths aren't checked.**
 
 A check also lists the doubts to ask the family about:
-- One of the couple, or a parent of one, has a blank for a father or a mother. A parent who is marked `?` counts as recorded, and isn't a doubt.
+- There's a blank for the father or the mother of one of the couple, of one of their parents or grandparents, or of anyone whom either has married, living or dead. A parent who is marked `?` counts as recorded, and isn't a doubt.
 - One of the couple is married to a third person with no recorded death. The register doesn't record divorces.
+
+**Nobody else's blank is a doubt,** though it may still hide a tie. A great-grandparent's blank can hide a second cousin once removed, who needs a dispensation, and a late wife's mother's can hide the wife's grandmother, who is barred.
 
 The verdict is "Barred" if any tie bars, or else "Needs a dispensation" if any needs one, or else "Can't tell" if there's a doubt, or else "No impediment found". Each ground shows its gravest tie, and of equally grave ones the closest. Go through the grounds to see each tie's chain. Tab moves on to the chain and then to the doubts, which both scroll.
 
@@ -57,7 +59,7 @@ It's a CSV file in UTF-8, with a row for each person, in any order. It's only re
 All eleven headings have to be there, in the first row that isn't empty. Other columns are ignored, and so is a row that has nothing in these eleven. Only `id` and `name` have to be filled in. The last four columns hold ids. Put `;` between several nicknames, spouses or godparents, and never inside an id. A comma doesn't separate them. A marriage needs to be in only one of its two rows. If the file has mistakes, they're listed with their lines, and nothing is shown. A mistake in the form of the CSV, such as a row with a cell too few, is reported by itself.
 
 If you can't name a father or a mother, there are two things to put in the cell:
-- **Leave it blank** if you haven't found out yet. Checks will remind you to ask the family.
+- **Leave it blank** if you haven't found out yet. Checks of that person, their children, their grandchildren and their spouses will remind you to ask the family.
 - **Write `?`** if you've asked and there's nothing more to learn, as when a baptism says "father unknown". Checks stop asking, and the person is introduced as, say, "son of an unknown father and Vera Babić".
 
 A `?` ties nobody to anybody, so "No impediment found" says nothing of ties through an unknown parent. Two children of one mother, where either's father is `?`, may still be full or half siblings. The `?` has to be alone in its cell, apart from spaces, and it can't be an id, a spouse or a godparent. Don't add a row called "unknown", since that would make all its children siblings.
@@ -89,7 +91,7 @@ Proved:
 - **Age.** Among equally close relatives, or in one part of a family, nobody comes after someone who was certainly born later.
 - **Impediments.** Each ground shows the gravest way between the two, and of equally grave ones the closest, with the degree and gravity that the table gives it. A ground has no impediment only if none of their ways is one.
 - **The verdict.** It's never milder than any way calls for, nor graver than the ties that are shown. One's own parent, brother or sister, full or half, is always barred. With no impediment, it's "Can't tell" just when there's a doubt.
-- **Doubts.** A check has each of the doubts described above once, and no others. So if one of the couple, or a parent of one, has a blank for a father or a mother, the verdict is never "No impediment found". A `?` is never a doubt. Nor is a blank for the parents of a grandparent or of an earlier spouse, though it may hide a tie that bars.
+- **Doubts.** A check has each of the doubts described above once, and no others. So if one of the couple, or a parent, grandparent or spouse of one, has a blank for a father or a mother, the verdict is never "No impediment found". A `?` is never a doubt, and nor is anyone else's blank.
 - **Either pin.** The verdict is the same whichever of the two is pinned.
 
 The proofs that either pin gives the same verdict, and that a check's chains are ways, suppose that nobody is their own ancestor. Refusing such a register is only tested.
@@ -101,6 +103,7 @@ Checked as the program runs:
 Only tested:
 - Reading a register, and refusing one, which includes anyone being their own ancestor. On generated sheets of six rows, a model gives each mistake and its line, or else each sex, each tie and each parent who is marked `?`. Other columns, empty rows and cells with separators in them are generated too, and so are the capitals, accents and spaces that leave a village the same one. Dates, names, odd ids and the other forms of CSV have fixed cases.
 - The words of a label, apart from "half". They're compared with a model for every chain in generated registers of eight people, and for two lines of descent out to 13th cousins. The remarks in a chain have fixed cases, and generated ones for half siblings.
+- That those doubts reach far enough. In generated registers, no one blank clears a couple who are barred by blood or marriage outside a direct line.
 - The keys and the drawing: that a key opens the right person's family, label or check, and asks for the right scope and village, that going back shows no earlier pin's list or check, and that the screen shows what was worked out. Under generated keys, the rows, counts, labels, chains and checks are read back from the screen and compared with the model. That includes which parent a doubt says is missing. The line that introduces a person has a fixed case for each mix of a name, a `?` and a blank.
 - The rest of the order: which part of a family someone is in and which part comes first, namesakes in a search, where a year alone or no date comes, and equal dates. It's compared with a model, in generated registers with full dates, years alone and blanks.
 - Finding names, with fixed cases, and generated ones for spaces, punctuation and the spellings of đ.

@@ -34,8 +34,8 @@ pub fn names(register: Register, ids: [Id]) -> Text {
 pub const river_csv: Str = embed "../examples/river.csv"
 
 // The river villages' file, with some cells of one row changed. Each has its heading.
-pub fn river_csv_with(id: Str, changes: [(Str, Str)]) -> Text {
-  var rows: List<Text> = river_csv.lines().map(line => "{line}")
+pub fn river_csv_with(id: Str, changes: [(Str, Str)], text: Str = river_csv) -> Text {
+  var rows: List<Text> = text.lines().map(line => "{line}")
   edit row = rows[river_row(id) + 1]
   var cells: List<Text> = row.split(',').map(each => "{each}")
   for (heading, cell) in changes {
@@ -53,6 +53,17 @@ pub fn river_with(id: Str, heading: Str, cell: Str) -> Register {
 
 pub fn river_with_parents(id: Str, father: Str, mother: Str) -> Register {
   accepted(river_csv_with(id, [("father", father), ("mother", mother)]))
+}
+
+// Marks the parents of the river villages' first generation as unknown, so that they're no doubt
+// for their grandchildren.
+pub fn with_founders_settled(take text: Text) -> Register {
+  founders = "jovan stevan luka pavle toma ilija milica danica ruza jelka savka stana bosa"
+  for id in founders.words() {
+    text = river_csv_with(id, [("father", "?"), ("mother", "?")], text)
+  }
+
+  accepted(text)
 }
 
 // Where the person with this id comes among the people of the river villages.

@@ -203,9 +203,11 @@ pub fn World.doubts(self, rows: [Row], a: Int, b: Int) -> List<(Int, Int?)> {
   for row in rows {
     is_of_couple = row.person == a or row.person == b
     is_near = is_of_couple
-      or [a, b].any(one => @is_parent(row.person, one)
-        or @is_grandparent(row.person, one)
-        or @has_tie(one, :spouse, row.person))
+      or [a, b].any(
+        one => @is_parent(row.person, one)
+          or @is_grandparent(row.person, one)
+          or @has_tie(one, :spouse, row.person)
+      )
     if is_near and not @missing_parents(row.person).is_empty() { found.push((row.person, none)) }
     if is_of_couple or not row.died.is_empty() { continue }
     for one in [a, b] {

@@ -1,7 +1,8 @@
 // A Session runs the view with no terminal.
 import random
 import ./helpers {
-  accepted, family, headings, river, river_csv, river_row, river_with, river_with_parents,
+  accepted, family, headings, river, river_csv, river_csv_with, river_row, river_with,
+  river_with_parents, with_founders_settled,
 }
 import ./model { Path, Pick, Row, World, population }
 
@@ -826,9 +827,13 @@ test "long names, a long label and many doubts leave the findings in view at 80 
   ]
   expect browser.findings() == expected
   expect browser.panel_rows("Before a wedding")[..2].join("").replace(" ", "") == "{he}and{she}"
-  expect browser.shows("33 doubts") and browser.shows("= his wife w0")
+  expect browser.shows("62 doubts") and browser.shows("= his wife w0")
   doubts = browser.doubts().join(" ")
   expect doubts.starts_with("{he} has no recorded father or mother. {she} has no recorded mother.")
+  for at in 1..30 {
+    expect doubts.count("w{at} has no recorded father or mother.") == 1
+  }
+
   for at in 0..30 { expect doubts.count("{he} is married to w{at}.") == 1 }
   browser.press("\t\t{end}")
   expect browser.selection().starts_with("↓ his child Sasa") and browser.findings() == expected
@@ -864,6 +869,15 @@ fn findings(
 const marko_is_married = "Marko Ilić (1950) is married to Nada Ilić (1957)."
 const vuk_lacks_parents = "Vuk Radić (1977) has no recorded father or mother."
 
+// The doubts about people of the river villages who have both parents blank.
+fn lack_parents(ids: Str) -> List<Text> {
+  register = river()
+  ids.words().map(id => {
+    person = register.people[river_row(id)]
+    "{person.name} ({person.years()}) has no recorded father or mother."
+  })
+}
+
 test "a daughter's godmother is barred, though her label is harmless" {
   var browser = Browser.checking("marko", "rada")
   if each(false, true) {
@@ -879,7 +893,8 @@ test "a daughter's godmother is barred, though her label is harmless" {
   )
   expect browser.shows("↓ his daughter Ana Ilić")
   expect browser.doubts()
-    == [marko_is_married, "Radmila Marić (1956) is married to Branko Marić (1951)."]
+    == lack_parents("jovan milica stevan danica luka ruza ilija bosa")
+      + [marko_is_married, "Radmila Marić (1956) is married to Branko Marić (1951)."]
   expect Browser.checking("rada", "marko").findings() == findings(
     "Barred",
     marriage: "husband's first cousin degree 4, needs a dispensation",
@@ -919,7 +934,11 @@ test "a second cousin once removed needs a dispensation, and a third cousin does
     == [vuk_lacks_parents, "Biljana Lazić (1963) has no recorded father or mother."]
   browser = Browser.checking("filip", "iva")
   expect browser.findings() == findings("Can't tell")
-  expect browser.doubts() == [vuk_lacks_parents, "Uroš Savić (1984) has no recorded father."]
+  expect browser.doubts() == [
+    vuk_lacks_parents,
+    "Uroš Savić (1984) has no recorded father.",
+    "Biljana Lazić (1963) has no recorded father or mother.",
+  ]
 }
 
 test "a wife's sister is barred, even after the wife's death" {
@@ -948,15 +967,16 @@ test "a child with her sister is no impediment, and a marriage to her sister is"
 }
 
 test "a wife is a doubt until her death is recorded" {
-  var browser = Browser.checking("marko", "smilja")
+  var browser = Browser.checking("marko", "smilja", with_founders_settled(river_csv))
   expect browser.findings() == findings("Can't tell")
   expect browser.doubts() == [marko_is_married]
-  browser = Browser.checking("marko", "smilja", river_with("nada", "died", "2020"))
+  register = with_founders_settled(river_csv_with("nada", [("died", "2020")]))
+  browser = Browser.checking("marko", "smilja", register)
   expect browser.findings() == findings("No impediment found")
 }
 
 test "one's own wife is no doubt, and a mother isn't a father's wife" {
-  var browser = Browser.checking("marko", "nada")
+  var browser = Browser.checking("marko", "nada", with_founders_settled(river_csv))
   expect browser.findings() == findings("No impediment found")
   expect browser.doubts().is_empty()
   expect Browser.checking("nikola2", "nada").findings()
@@ -985,21 +1005,27 @@ test "a direct line bars, though a closer tie by blood only needs a dispensation
 
 test "a lone doubt that takes two lines is shown whole below a chain" {
   name = "Nada{" Ilić".repeat(12)}"
-  browser = Browser.checking("marko", "milena", river_with("nada", "name", name))
+  register = with_founders_settled(river_csv_with("nada", [("name", name)]))
+  browser = Browser.checking("marko", "milena", register)
   expect browser.shows("The chain")
   expect browser.panel_rows("1 doubt").join(" ") == "Marko Ilić (1950) is married to {name} (1957)."
 }
 
+fn Browser.checking_hermit(father: Str, mother: Str) -> Browser {
+  text = river_csv_with("mihailo", [("father", father), ("mother", mother)])
+  Browser.checking("mihailo", "smilja", with_founders_settled(text))
+}
+
 test "parents who are marked unknown are no doubt" {
-  expect Browser.checking("mihailo", "smilja").findings() == findings("Can't tell")
-  var browser = Browser.checking("mihailo", "smilja", river_with_parents("mihailo", "?", "?"))
+  expect Browser.checking_hermit("", "").findings() == findings("Can't tell")
+  var browser = Browser.checking_hermit("?", "?")
   expect browser.findings() == findings("No impediment found")
   expect browser.doubts().is_empty()
 }
 
 test "beside an unknown parent, a doubt names just the blank one" {
   (father, mother, blank) = each(("?", "", "mother"), ("", "?", "father"))
-  var browser = Browser.checking("mihailo", "smilja", river_with_parents("mihailo", father, mother))
+  var browser = Browser.checking_hermit(father, mother)
   expect browser.findings() == findings("Can't tell")
   expect browser.doubts() == ["Mihailo Tomić (1948) has no recorded {blank}."]
 }
@@ -1017,6 +1043,7 @@ test "with unknown parents, a wife's sister is still barred, and marriages are s
   var browser = Browser.checking("vuk", "jelena", river_with_parents("vuk", "?", "?"))
   expect browser.findings() == findings("Barred", marriage: "wife's sister degree 2, bars")
   expect browser.doubts() == [
+    "Goran Perić (1980) has no recorded father or mother.",
     "Vuk Radić (1977) is married to Ana Ilić (1979).",
     "Jelena Perić (1982) is married to Goran Perić (1980).",
   ]
@@ -1105,15 +1132,6 @@ test "a grandmother's blank parent is a doubt, and a great-grandmother's isn't" 
   expect browser.doubts() == ["Vera has no recorded father or mother."]
   browser = Browser.checking_vuk_and_jelena(rows + ["g,Vera,,F,,,,?,k,,", "k,Kata,,F,,,,,,,"])
   expect browser.findings() == findings("No impediment found")
-}
-
-// The doubts about people of the river villages who have both parents blank.
-fn lack_parents(ids: Str) -> List<Text> {
-  register = river()
-  ids.words().map(id => {
-    person = register.people[river_row(id)]
-    "{person.name} ({person.years()}) has no recorded father or mother."
-  })
 }
 
 test "each of eight grandparents is a doubt" {

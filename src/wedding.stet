@@ -90,21 +90,33 @@ fn missing_parents(register: Register, a: Id, b: Id) -> List<Doubt> {
     result.has(doubt) == (doubt is :lacks_parent(_) and is_doubt(register, a, b, doubt))
   }
 
-  var doubts = List<Doubt>()
-  people = [a, b] + register.people[a].parents.known() + register.people[b].parents.known()
-  for done, id in people {
-    invariant every doubt: Doubt {
-      doubts.has(doubt)
-        == (doubt is :lacks_parent(person)
-          and people[..done].has(person)
-          and is_doubt(register, a, b, doubt))
-    }
+  people_to_ask_about(register, a, b)
+    .filter(id => register.people[id].parents.has_blank())
+    .map(id => Doubt.lacks_parent(id))
+}
 
-    // The two may share a parent, or one may be the other's.
-    if register.people[id].parents.has_blank() { doubts.push_unique(:lacks_parent(id)) }
+fn people_to_ask_about(register: Register, a: Id, b: Id) -> List<Id> {
+  claim register.has(a) and register.has(b) and has_no_repeats(result)
+  claim every id: Id {
+    result.has(id) == (is_asked_about(register, a, id) or is_asked_about(register, b, id))
   }
 
-  doubts
+  parents = parents_of(register, [a, b])
+  grandparents = parents_of(register, parents)
+  spouses = register.people[a].spouses + register.people[b].spouses
+
+  // One person may come up twice, as the grandfather of two cousins does.
+  Set.of([a, b] + parents + grandparents + spouses).keys()
+}
+
+fn parents_of(register: Register, people: [Id]) -> List<Id> {
+  claim every id: Id {
+    result.has(id) == any child in people {
+      register.has(child) and is_child_of(register.people[child], id)
+    }
+  }
+
+  people.flat_map(id => register.people[id].parents.known())
 }
 
 fn other_marriages(register: Register, person: Id, betrothed: Id) -> List<Doubt> {

@@ -1,5 +1,5 @@
 import random
-import ./helpers { family, id_of }
+import ./helpers { accepted, family, headings, id_of }
 import ./model { Facts, Path, Pick, Role, Row, World, everyone, population }
 
 fn compare_with_model(world: World, start: Pick, dead: [Pick]) {
@@ -89,7 +89,8 @@ test "no blank clears a couple whom a brother's or a sister's line bars" {
 }
 
 test "no impediment is found only if all eight grandparents are recorded" {
-  rows = "a\nb\nc\nd\ne\nf\ng\nh\np,,a,b\nq,,c,d\nr,,e,f\nhe,,p,q\nshe,,r,s"
+  grandparents = "a b c d e f g h".words().map(name => "{name},,?,?").join("\n")
+  rows = "{grandparents}\np,,a,b\nq,,c,d\nr,,e,f\nhe,,p,q\nshe,,r,s"
   (last, expected) = each(
     ("s,,g,h", Verdict.no_impediment),
     ("s,,g", Verdict.cannot_tell),
@@ -101,4 +102,11 @@ test "no impediment is found only if all eight grandparents are recorded" {
   )
   register = family("{rows}\n{last}")
   expect Check.new(register, id_of(register, "he"), id_of(register, "she")).verdict() == expected
+}
+
+test "each of thousands of late wives is one doubt" {
+  var text = headings + "he,he,,M,,,,?,?,,\nshe,she,,F,,,,?,?,,\n"
+  for at in 0..5000 { text.add("w{at},w{at},,F,,1990,,,,he,\n") }
+  register = accepted(text)
+  expect Check.new(register, id_of(register, "he"), id_of(register, "she")).doubts.size == 5000
 }
