@@ -201,3 +201,33 @@ test "a refused row whose id is ? doesn't become anyone's spouse" {
     "3: the spouse \"?\" isn't anyone's id",
   ]
 }
+
+const ditto_problem =
+  "a cell that begins here runs over several rows, so its quote may be a ditto mark"
+
+test "two ditto marks are refused, on the line of the first" {
+  (header, rows) = each(
+    ("{headings}", ["a,Ana,,F,,,Vrelo,,,,", "b,Bosa,,F,,,\",,a,,", "c,Cana,,F,,,\",,,,"]),
+    ("{headings}", ["a,Ana,Anka,F,,,,,,,", "b,Bosa,\",F,,,,,a,,", "c,Cana,\",F,,,,,,,"]),
+    (
+      headings.replace("\n", ",notes\n"),
+      ["a,Ana,,F,,,,,,,,book 3", "b,Bosa,,F,,,,,a,,,\"", "c,Cana,,F,,,,,,,,\""],
+    ),
+  )
+  between = each("", "{rows[0].replace("a,Ana", "d,Dana")}\n")
+  text = "{header}{rows[0]}\n{rows[1]}\n{between}{rows[2]}\n"
+  expect problems(text.replace(",", each(",", ";"))) == ["3: {ditto_problem}"]
+}
+
+test "other cells of several lines still open" {
+  register = Register.from_csv("""
+    id,name,nicknames,sex,born,died,village,father,mother,spouses,godparents,notes
+    a,Ana,,F,,,"Gornji
+    Brod",,,,,"
+    book 3, page 12
+    "
+    b,Bosa,,F,,,Gornji Brod,,a,,,
+    """)
+  expect register.villages == ["Gornji Brod"]
+  expect register.people.map(person => person.village is not none) == [true, true]
+}
