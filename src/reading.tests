@@ -343,3 +343,43 @@ test "a sheet is read as it was saved, with any separator, whatever its cells ho
   expect problems.is_empty()
   expect register?.people.map(person => person.name) == rows[1..].map(row => row[1])
 }
+
+// The headings and five sound rows, some of them empty, among up to two other columns.
+fn sound_rows(edit rng: random.Rng) -> List<List<Text>> {
+  var rows = csv.rows(headings, ',')
+  for id in 0..5 {
+    var row: List<Text> = if rng.below(4) == 0 { [] } else { ["{id}", "Ana"] }
+    row.grow_to(columns.size, "")
+    rows.push(row)
+  }
+
+  for _ in 0..rng.below(3) {
+    at = rng.below(rows[0].size + 1)
+    for edit row in rows { row.insert(at, pick(edit rng, ["", "notes"])) }
+  }
+
+  rows
+}
+
+test "wherever two ditto marks are typed, the file is refused" (seed: u64) {
+  var rng = random.new(seed)
+  for _ in 0..10 {
+    var rows = sound_rows(edit rng)
+    (separator, ending) = (pick(edit rng, [",", ";", "\t", "|"]), pick(edit rng, ["\n", "\r\n"]))
+    first = rng.below(rows.size - 1)
+    second = first + 1 + rng.below(rows.size - first - 1)
+    column = rng.below(rows[0].size)
+    other_column = if rng.below(4) == 0 { rng.below(rows[0].size) } else { column }
+    rows[first][column] = "\"{pick(edit rng, ["", " ", "\u{a0}"])}"
+    rows[second][other_column] = "{pick(edit rng, ["", " ", "\u{a0}"])}\""
+
+    text = rows.map(row => row.join(separator) + ending).join("")
+    _ = Register.from_csv(text) catch refused {
+      expect refused.problems.map(problem => problem.line) == [first + 1]
+      if other_column == column { expect refused.problems[0].message.contains("ditto mark") }
+      continue
+    }
+
+    panic("this opened: {text}")
+  }
+}
