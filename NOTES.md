@@ -19,6 +19,7 @@ None.
 13. Every impediment that's shown is a chain in the register, with its true ground and degree.
 14. The verdict is the same whichever of the two is pinned.
 15. For the couple, their parents, their grandparents and anyone whom either of the couple has married, every blank father or mother is a doubt, and no `?` is.
+16. Two ditto marks never join rows without a word.
 
 ## Other rules
 - A register is a CSV file with a row for each person, so that it can be kept in a spreadsheet. Its cells may be separated by commas, semicolons, tabs or bars, whichever the headings are.

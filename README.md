@@ -56,7 +56,9 @@ It's a CSV file in UTF-8, with a row for each person, in any order. It's only re
     rada,Radmila Marić,Rada,F,1956,,Gornji Brod,,,,
     ana,Ana Ilić,Anka; Nana,F,1979-04-02,,Vrelo,marko,nada,,rada
 
-All eleven headings have to be there, in the first row that isn't empty. Other columns are ignored, and so is a row that has nothing in these eleven. Only `id` and `name` have to be filled in. The last four columns hold ids. Put `;` between several nicknames, spouses or godparents, and never inside an id. A comma doesn't separate them. A marriage needs to be in only one of its two rows. If the file has mistakes, they're listed with their lines, and nothing is shown. A mistake in the form of the CSV, such as a row with a cell too few, is reported by itself.
+All eleven headings have to be there, in the first row that isn't empty. Other columns are ignored, and so is a row that has nothing in these eleven. Only `id` and `name` have to be filled in. The last four columns hold ids. Put `;` between several nicknames, spouses or godparents, and never inside an id. A comma doesn't separate them. A marriage needs to be in only one of its two rows. If the file has mistakes, they're listed with their lines, and nothing is shown. A mistake in the form of the CSV, such as a row with a cell too few or a ditto mark, is reported by itself.
+
+**Don't use ditto marks.** Write the village or the name out again, since CSV takes all that's between two `"` for one cell, and would join their rows. So a cell of several lines is refused, on the line where it begins, if it has ten or more of the file's separators and both begins and ends with a separator or a line break, spaces aside. That goes for any column. A mark that shares its cell with other text, as in `" Ilić`, may not be noticed.
 
 If you can't name a father or a mother, there are two things to put in the cell:
 - **Leave it blank** if you haven't found out yet. Checks of that person, their children, their grandchildren and their spouses will remind you to ask the family.
@@ -101,7 +103,7 @@ Checked as the program runs:
 - The program may only read the file that it's given, by the limits in package.stet.
 
 Only tested:
-- Reading a register, and refusing one, which includes anyone being their own ancestor. On generated sheets of six rows, a model gives each mistake and its line, or else each sex, each tie and each parent who is marked `?`. Other columns, empty rows and cells with separators in them are generated too, and so are the capitals, accents and spaces that leave a village the same one. Dates, names, odd ids and the other forms of CSV have fixed cases.
+- Reading a register, and refusing one, which includes anyone being their own ancestor. On generated sheets of six rows, a model gives each mistake and its line, or else each sex, each tie and each parent who is marked `?`. Other columns, empty rows, ditto marks and cells with separators in them are generated too, and so are the capitals, accents and spaces that leave a village the same one. Dates, names, odd ids and the other forms of CSV have fixed cases.
 - The words of a label, apart from "half". They're compared with a model for every chain in generated registers of eight people, and for two lines of descent out to 13th cousins. The remarks in a chain have fixed cases, and generated ones for half siblings.
 - That those doubts reach far enough. In generated registers, no one blank clears a couple who are barred by blood or marriage outside a direct line.
 - The keys and the drawing: that a key opens the right person's family, label or check, and asks for the right scope and village, that going back shows no earlier pin's list or check, and that the screen shows what was worked out. Under generated keys, the rows, counts, labels, chains and checks are read back from the screen and compared with the model. That includes which parent a doubt says is missing. The line that introduces a person has a fixed case for each mix of a name, a `?` and a blank.

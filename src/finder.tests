@@ -146,7 +146,8 @@ test "whatever stands around đ, a name is found by itself and with d or dj" (
   after: Text,
 ) {
   name = "{before}đ{after}".replace("\"", "")
-  finder = Finder.new(register_of([(name, "")]))
+  cell = if name.count(",") >= 10 { "({name})" } else { name }  // It mustn't pass for ditto marks.
+  finder = Finder.new(register_of([(cell, "")]))
   for letters in ["đ", "d", "dj"] {
     expect finder.find(name.replace("đ", letters).replace("Đ", letters)).size == 1
   }

@@ -51,12 +51,13 @@ fn refusal(line: Int, message: Str) -> Refused { Refused { problems: [Problem { 
 
 // Keeps only the cells that are in `columns`.
 fn read_rows(text: Str) -> List<Row> {
-  var reader = csv.reader(text, find_separator(text))
-  positions = read_headings(edit reader)
+  separator = find_separator(text)
+  var reader = csv.reader(text, separator)
+  positions = read_headings(edit reader, separator)
   width = reader.row.size
 
   var rows = List<Row>()
-  while next_filled_row(edit reader) {
+  while next_filled_row(edit reader, separator) {
     if reader.row.size != width {
       fail refusal(reader.line, "a row has a different number of cells than the header")
     }
@@ -74,25 +75,45 @@ fn read_rows(text: Str) -> List<Row> {
 fn find_separator(text: Str) -> csv.Separator {
   for separator in cell_separators {
     var reader = csv.reader(text, separator)
-    _ = read_headings(edit reader) catch _ { continue }
+    _ = read_headings(edit reader, separator) catch _ { continue }
     return separator
   }
 
   csv.guess_separator(text)
 }
 
-fn read_headings(edit reader: csv.Reader) -> Map<Text, Size> {
-  if not next_filled_row(edit reader) { fail refusal(1, "there are no headings") }
+fn read_headings(edit reader: csv.Reader, separator: csv.Separator) -> Map<Text, Size> {
+  if not next_filled_row(edit reader, separator) { fail refusal(1, "there are no headings") }
   find_columns(reader.row, reader.line)
 }
 
 // A spreadsheet saves an empty row as a row of empty cells.
-fn next_filled_row(edit reader: csv.Reader) -> Bool {
+fn next_filled_row(edit reader: csv.Reader, separator: csv.Separator) -> Bool {
   while reader.next() {
+    refuse_ditto_marks(reader, separator)
     if reader.row.any(cell => not unicode.trim(cell).is_empty()) { return true }
   }
 
   false
+}
+
+fn refuse_ditto_marks(reader: csv.Reader, separator: csv.Separator) {
+  at = reader.row.find_where(cell => may_join_rows(cell, separator)) else return
+  fail refusal(
+    reader.line + reader.row[..at].sum(cell => cell.count("\n")),
+    "a cell that begins here runs over several rows, so its quote may be a ditto mark",
+  )
+}
+
+// CSV takes all that's between two ditto marks for one cell. If they're in one column, it has a
+// whole row's separators, and each of its ends is the edge of a cell.
+fn may_join_rows(cell: Str, separator: csv.Separator) -> Bool {
+  if not cell.has('\n') and not cell.has('\r') { return false }
+  edges = [Char(separator), '\n', '\r']
+  inside = unicode.trim_where(cell, c => c.is_space() and not edges.has(c)).char_list()
+  inside.count(c => c == Char(separator)) >= columns.size - 1
+    and edges.has(inside[0])
+    and edges.has(inside[inside.size - 1])
 }
 
 // Returns where each of `columns` is among the headings.

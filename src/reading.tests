@@ -361,7 +361,7 @@ fn sound_rows(edit rng: random.Rng) -> List<List<Text>> {
   rows
 }
 
-test "wherever two ditto marks are typed, the file is refused" (seed: u64) {
+test "two ditto marks never join anyone's rows, wherever they're typed" (seed: u64) {
   var rng = random.new(seed)
   for _ in 0..10 {
     var rows = sound_rows(edit rng)
@@ -370,16 +370,21 @@ test "wherever two ditto marks are typed, the file is refused" (seed: u64) {
     second = first + 1 + rng.below(rows.size - first - 1)
     column = rng.below(rows[0].size)
     other_column = if rng.below(4) == 0 { rng.below(rows[0].size) } else { column }
+    are_empty = rows[first..=second].all(row => row.all(cell => cell.is_empty()))
     rows[first][column] = "\"{pick(edit rng, ["", " ", "\u{a0}"])}"
     rows[second][other_column] = "{pick(edit rng, ["", " ", "\u{a0}"])}\""
 
     text = rows.map(row => row.join(separator) + ending).join("")
     _ = Register.from_csv(text) catch refused {
-      expect refused.problems.map(problem => problem.line) == [first + 1]
-      if other_column == column { expect refused.problems[0].message.contains("ditto mark") }
+      [problem] = refused.problems else panic("it's reported by itself")
+      if other_column == column { expect problem.message.contains("ditto mark") }
+
+      // Marks in two columns can change the headings' width, and then a later row gets the blame.
+      if first > 0 or other_column == column { expect problem.line == first + 1 }
       continue
     }
 
-    panic("this opened: {text}")
+    // Marks in two columns of empty rows can make one cell of white space, which loses nobody.
+    expect other_column != column and are_empty
   }
 }

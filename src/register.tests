@@ -231,3 +231,25 @@ test "other cells of several lines still open" {
   expect register.villages == ["Gornji Brod"]
   expect register.people.map(person => person.village is not none) == [true, true]
 }
+
+test "a cell is taken for ditto marks only with several lines, ten separators and both ends" {
+  (nine, ten) = (",".repeat(9), ",".repeat(10))
+  (cell, is_refused) = each(
+    ("{ten}\n", true),
+    ("\r\n{ten}", true),
+    ("{ten}\r", true),
+    (" \t\na{ten}a\n\u{a0}", true),
+    ("{nine}\n", false),
+    ("{ten},", false),
+    ("a{ten}\n", false),
+    ("\n{ten}a", false),
+    ("\n{";".repeat(10)}\n", false),
+  )
+  expect problems("{headings}a,Ana,\"{cell}\",,,,,,,,\n")
+    == if is_refused { ["2: {ditto_problem}"] } else { [] }
+}
+
+test "a ditto mark's line counts the line breaks earlier in its row" {
+  text = "{headings}a,Ana,\"Anka\nNana\",,,,\",,,,\nb,Bosa,,,,,\",,,,\n"
+  expect problems(text.replace("\n", each("\n", "\r\n"))) == ["3: {ditto_problem}"]
+}
