@@ -253,3 +253,11 @@ test "a ditto mark's line counts the line breaks earlier in its row" {
   text = "{headings}a,Ana,\"Anka\nNana\",,,,\",,,,\nb,Bosa,,,,,\",,,,\n"
   expect problems(text.replace("\n", each("\n", "\r\n"))) == ["3: {ditto_problem}"]
 }
+
+test "?? is no death, and ? is no birth" {
+  (years, problem) = each(
+    ("1957,??", "died has to be like 1950 or 1950-03-27, or blank, or ? alone, and not \"??\""),
+    ("?,1990", "born has to be like 1950 or 1950-03-27, or blank, and not \"?\""),
+  )
+  expect problems("{headings}h,Vuk,,M,,,,?,?,w,\nw,Ana,,F,{years},,?,?,,\n") == ["3: {problem}"]
+}

@@ -1150,3 +1150,14 @@ test "a living husband's blank parents are a doubt, which comes before the marri
     "Jelena Perić (1982) is married to Goran Perić (1980).",
   ]
 }
+
+test "a death in an unknown year frees the widower, and is shown as ?" {
+  (cells, years) = each(("1957,?", "1957–?"), (", ? ", "?–?"))
+  var browser = Browser.checking_vuk_and_jelena(widower_rows("?,?", years: cells))
+  expect browser.findings() == findings("No impediment found")
+  browser.press("/vuk\r")
+  expect browser.shows("wife Ana {years}")
+  browser = Browser.checking_vuk_and_jelena(widower_rows("?,?", years: "1957,"))
+  expect browser.findings() == findings("Can't tell")
+  expect browser.doubts() == ["Vuk is married to Ana (1957)."]
+}
