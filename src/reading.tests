@@ -5,7 +5,10 @@ import ./helpers { headings, names }
 
 const keys = ["a", "b", "c", "d", "e", "f"]
 const good_dates = ["", "1950", "1950-03-27", "2000-02-29"]
-const bad_dates = ["195", "19500", "1950-13-01", "1900-02-29", "27.3.1950", "-195"]
+const bad_dates = ["195", "19500", "1950-13-01", "1900-02-29", "27.3.1950", "-195", "??", "195?"]
+
+// A ? records a death, but says nothing of a birth.
+const marks = ["?", " ? "]
 
 data Entry {
   id: Text,
@@ -43,6 +46,8 @@ fn drawn_cell(edit rng: random.Rng, usual: [Str], odd: [Str], one_in: Size = 80)
 // The last key is seldom named by anyone, so that its id can be the only mistake. That id is odd
 // more often than other cells, so that each kind of bad id is met by itself.
 fn drawn_sheet(edit rng: random.Rng) -> List<Entry> {
+  bad_births: List<Str> = bad_dates[..] + marks[..]
+  good_deaths: List<Str> = good_dates[..] + marks[..]
   var sheet = List<Entry>()
   for at, key in keys {
     var others: List<Str> = keys[..5].filter(other => other != key)
@@ -61,8 +66,8 @@ fn drawn_sheet(edit rng: random.Rng) -> List<Entry> {
       id: drawn_cell(edit rng, [key], ["", "a", "f", "?"], if at == 5 { 10 } else { 80 }),
       name: drawn_cell(edit rng, ["Ana"], [""]),
       sex: drawn_cell(edit rng, sexes, ["x", "M", "f"]),
-      born: drawn_cell(edit rng, good_dates, bad_dates),
-      died: drawn_cell(edit rng, good_dates, bad_dates),
+      born: drawn_cell(edit rng, good_dates, bad_births),
+      died: drawn_cell(edit rng, good_deaths, bad_dates),
       father: drawn_cell(edit rng, men, odd),
       mother: drawn_cell(edit rng, women, odd),
       spouses: List.filled_by(rng.below(3), _ => drawn_cell(edit rng, others, odd)),
@@ -128,6 +133,8 @@ fn mistakes_in(sheet: [Entry], at: Int) -> List<Mistake> {
     if bad_dates.has(date) { found.push(:bad_date) }
   }
 
+  if marks.has(entry.born) { found.push(:bad_date) }
+
   var named = Set.of(entry.spouses).keys() + Set.of(entry.godparents).keys()
   for (key, sex) in [(entry.father, Sex.male), (entry.mother, Sex.female)] {
     if key is not "" | "?" { named.push(key) }
@@ -147,12 +154,19 @@ fn mistakes_in(sheet: [Entry], at: Int) -> List<Mistake> {
   found
 }
 
+fn years_of(entry: Entry) -> Text {
+  (born, died) = (entry.born.first_bytes(4), entry.died.trim().first_bytes(4))
+  if died.is_empty() { born } else { "{if born.is_empty() { "?" } else { born }}–{died}" }
+}
+
 // Nothing is added to what the cells say, and nothing is lost.
 fn expect_as_written(register: Register, sheet: [Entry]) {
   expect register.people.size == sheet.size
   for at, person in register.people {
     entry = sheet[at]
     expect person.sex == sex_of(sheet, at)
+    expect (person.died is none) == entry.died.is_empty()
+    expect person.years() == years_of(entry)
     expect person.parents.father.id().map(id => Int(id)) == row_of(sheet, entry.father)
     expect person.parents.mother.id().map(id => Int(id)) == row_of(sheet, entry.mother)
     expect (person.parents.father == :unknown) == (entry.father == "?")

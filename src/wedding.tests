@@ -4,7 +4,8 @@ import ./model { Facts, Path, Pick, Role, Row, World, everyone, population }
 
 fn compare_with_model(world: World, start: Pick, dead: [Pick]) {
   rows = List.filled_by(population, person => {
-    Row { person, name: "{person}", died: if dead.has(person) { "2020" } else { "" } }
+    died = dead.find(person).map(at => ["2020", "?", "2020-05-06"][at]) else ""
+    Row { person, name: "{person}", died }
   })
 
   register = world.register_of(rows)
