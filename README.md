@@ -68,6 +68,8 @@ A `?` ties nobody to anybody, so "No impediment found" says nothing of ties thro
 
 Villages whose names differ only by capitals or accents are one village, shown as it's first spelled. So "Usce" is Ušće, and đ counts as d, though not as dj. Two real villages that differ only by an accent need more in their names to tell them apart.
 
+If someone has died and you don't know the year, write `?` alone under `died`. It counts as a recorded death in a check, and the years are shown as "1957–?", or as "?–?" with no date of birth. A `?` under `born` is refused, so leave that blank.
+
 A date is a full one, like `1979-04-02`, or a year alone. Equally close relatives, people in the same part of a family, and namesakes in a search are listed eldest first, by the full date, though the screens show just the year. Someone with only a year comes after those with a full date in that year, and before anyone born in a later year. Someone with no date of birth comes last.
 
 With 24,000 people, pinning someone or opening a label usually takes about a tenth of a second, and a check takes less.
@@ -103,7 +105,7 @@ Checked as the program runs:
 - The program may only read the file that it's given, by the limits in package.stet.
 
 Only tested:
-- Reading a register, and refusing one, which includes anyone being their own ancestor. On generated sheets of six rows, a model gives each mistake and its line, or else each sex, each tie and each parent who is marked `?`. Other columns, empty rows, ditto marks and cells with separators in them are generated too, and so are the capitals, accents and spaces that leave a village the same one. Dates, names, odd ids and the other forms of CSV have fixed cases.
+- Reading a register, and refusing one, which includes anyone being their own ancestor. On generated sheets of six rows, a model gives each mistake and its line, or else each sex, each tie, each person's years and each parent or death that's marked `?`. Other columns, empty rows, ditto marks and cells with separators in them are generated too, and so are the capitals, accents and spaces that leave a village the same one. Dates, names, odd ids and the other forms of CSV have fixed cases.
 - The words of a label, apart from "half". They're compared with a model for every chain in generated registers of eight people, and for two lines of descent out to 13th cousins. The remarks in a chain have fixed cases, and generated ones for half siblings.
 - That those doubts reach far enough. In generated registers, no one blank clears a couple who are barred by blood or marriage outside a direct line.
 - The keys and the drawing: that a key opens the right person's family, label or check, and asks for the right scope and village, that going back shows no earlier pin's list or check, and that the screen shows what was worked out. Under generated keys, the rows, counts, labels, chains and checks are read back from the screen and compared with the model. That includes which parent a doubt says is missing. The line that introduces a person has a fixed case for each mix of a name, a `?` and a blank.

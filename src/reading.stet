@@ -15,7 +15,7 @@ const columns = [
 // A comma won't do as well, since a spreadsheet may write an id as 1,234.
 const list_separator = ';'
 
-// This is kept for a parent who is unknown, so it can't be an id.
+// This is kept for a parent or a year of death that's unknown, so it can't be an id.
 const unknown_mark = "?"
 
 const cell_separators: List<csv.Separator> = [',', ';', '\t', '|']
@@ -156,8 +156,8 @@ fn Loader.add_person(edit self, row: Row) {
     name: row.cell("name"),
     nicknames: row.list("nicknames"),
     sex: @read_sex(row),
-    born: @read_date(row, "born"),
-    died: @read_date(row, "died"),
+    born: @read_date(row, "born", alternatives: "blank"),
+    died: @read_death(row),
     village: @read_village(row),
   }
 
@@ -191,12 +191,21 @@ fn Loader.read_sex(edit self, row: Row) -> Sex {
   }
 }
 
-fn Loader.read_date(edit self, row: Row, column: Str) -> RecordedDate? {
+fn Loader.read_death(edit self, row: Row) -> Death? {
+  if row.cell("died") == unknown_mark { return :undated }
+  :dated(try @read_date(row, "died", alternatives: "blank, or {unknown_mark} alone"))
+}
+
+// A complaint offers `alternatives`, which are what else the column may hold.
+fn Loader.read_date(edit self, row: Row, column: Str, alternatives: Str) -> RecordedDate? {
   cell = row.cell(column)
   if cell.is_empty() { return none }
   if time.Date.parse(cell) is some(date) { return :on(date) }
   if cell.size == 4 and cell.parse_digits(10) is some(year) { return :in_year(Int(year)) }
-  @complain(row, "{column} has to be like 1950 or 1950-03-27, or blank, and not \"{cell}\"")
+  @complain(
+    row,
+    "{column} has to be like 1950 or 1950-03-27, or {alternatives}, and not \"{cell}\"",
+  )
   none
 }
 

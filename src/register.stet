@@ -16,6 +16,9 @@ pub type Sex = male | female | unknown
 // A date, as exactly as the register gives it.
 pub type RecordedDate = on(time.Date) | in_year(time.Year)
 
+// A death may be recorded though nobody knows its year.
+pub type Death = dated(RecordedDate) | undated
+
 // What a row says of a father or a mother. A blank has yet to be found out, and of one who is
 // unknown there's nothing more to learn. Two unknown parents may or may not be one person.
 pub type Parent = named(Id) | unknown | blank
@@ -27,7 +30,7 @@ pub type Person {
   pub readonly nicknames: List<Text>,
   pub readonly sex: Sex,
   pub readonly born: RecordedDate?,
-  pub readonly died: RecordedDate?,
+  pub readonly died: Death?,
   pub readonly village: Village?,
   pub readonly parents: Parents = Parents {},
   pub readonly children: List<Id> = [],
@@ -180,10 +183,10 @@ pub fn Person.birth_order(self) -> Int {
 }
 
 pub fn Person.years(self) -> Text {
-  match (@born?.year(), @died?.year()) {
-    (some(born), some(died)) => "{born}–{died}"
-    (some(born), none) => "{born}"
-    (none, some(died)) => "?–{died}"
-    (none, none) => ""
+  born = @born.map(date => "{date.year()}")
+  match @died {
+    some(:dated(date)) => "{born else "?"}–{date.year()}"
+    some(:undated) => "{born else "?"}–?"
+    none => born else ""
   }
 }

@@ -52,7 +52,7 @@ test "every problem is reported, with its line" {
     "2: the name is blank",
     "2: sex has to be M, F or blank, and not \"x\"",
     "4: born has to be like 1950 or 1950-03-27, or blank, and not \"19500\"",
-    "4: died has to be like 1950 or 1950-03-27, or blank, and not \"1950-02-30\"",
+    "4: died has to be like 1950 or 1950-03-27, or blank, or ? alone, and not \"1950-02-30\"",
     "4: the id \"a\" is already someone else's",
     "5: the id is blank",
   ]
