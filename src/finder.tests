@@ -165,3 +165,19 @@ test "names with a plain d and a plain dj aren't namesakes" {
   rows = "a,Nadja Ilić,,,1930,,,,,,\nb,Nada Savić,,,1940,,,,,,\nc,Nada Ilić,,,1950,,,,,,"
   expect found_among(rows, "nad") == ["Nada Ilić", "Nada Savić", "Nadja Ilić"]
 }
+
+const with_punctuation = """
+  a,Ana-Marija Ilić,,F,1979,,,,,,
+  b,Marija D'Amico,,F,1980,,,,,,
+  c,Anamarija Babić,,F,1981,,,,,,
+  d,Ana Marija Savić,,F,1982,,,,,,
+  e,Đurđa Lazić,Đuka-Mala,F,1983,,,,,,
+  """
+
+test "a name is found without the punctuation inside it, but not without its spaces" {
+  expect found_among(with_punctuation, "anamarija") == ["Ana-Marija Ilić", "Anamarija Babić"]
+  expect found_among(with_punctuation, "ana-marija")
+    == ["Ana-Marija Ilić", "Ana Marija Savić", "Anamarija Babić"]
+  expect found_among(with_punctuation, each("damico", "amico")) == ["Marija D'Amico"]
+  expect found_among(with_punctuation, each("djukamala", "dukamala")) == ["Đurđa Lazić"]
+}
