@@ -181,3 +181,56 @@ test "a name is found without the punctuation inside it, but not without its spa
   expect found_among(with_punctuation, each("damico", "amico")) == ["Marija D'Amico"]
   expect found_among(with_punctuation, each("djukamala", "dukamala")) == ["Đurđa Lazić"]
 }
+
+const inner_marks = ["-", "'", "’", "ʼ", "´", ".", "–", "/", ".-"]
+
+// Puts a mark between two parts never, half the time or always, for a `chance` of 0, 1 or 2.
+fn joined(edit rng: random.Rng, parts: [Text], chance: Int) -> Text {
+  var word = copy parts[0]
+  for part in parts[1..] {
+    if rng.below(2) < chance { word.add(inner_marks[rng.below(inner_marks.size)]) }
+    word.add(part)
+  }
+
+  word
+}
+
+// Each person has a name of two words and two nicknames, and each of those has up to three parts.
+fn people_with_marks(edit rng: random.Rng) -> (List<List<List<Text>>>, Finder) {
+  people = List.filled_by(6, _ => {
+    List.filled_by(4, _ => List.filled_by(1 + rng.below(3), _ => word_of_letters(edit rng, 2)))
+  })
+
+  rows = people.map(words => {
+    written = words.map(parts => joined(edit rng, parts, chance: 2))
+    (in_any_case(edit rng, written[..2]), written[2..].join(";"))
+  })
+
+  (people, Finder.new(register_of(rows)))
+}
+
+test "everyone is found with all, some or none of their punctuation" (seed: u64) {
+  var rng = random.new(seed)
+  (people, finder) = people_with_marks(edit rng)
+  for at, words in people {
+    for chance in 0..=2 {
+      typed = words.map(parts => joined(edit rng, parts, chance)).join(" ")
+      expect finder.find(typed).any(id => Int(id) == at)
+    }
+  }
+}
+
+test "a word fits as well without its punctuation as its parts do, and no two are joined" (
+  seed: u64,
+) {
+  var rng = random.new(seed)
+  (people, finder) = people_with_marks(edit rng)
+  for _ in 0..10 {
+    typed = word_of_letters(edit rng, 4)
+    fits = people.map(words => best_fit(typed, words.flat_map(parts => parts + [parts.join("")])))
+    listed = finder.find(typed).map(id => Int(id))
+    expect listed.sorted()
+      == List.filled_by(people.size, at => at).filter(at => fits[at] is not none)
+    expect listed.filter_map(at => fits[at]).is_sorted()
+  }
+}
