@@ -20,6 +20,7 @@ None.
 14. The verdict is the same whichever of the two is pinned.
 15. For the couple, their parents, their grandparents and anyone whom either of the couple has married, every blank father or mother is a doubt, and no `?` is.
 16. Two ditto marks never join rows without a word.
+17. A name is found whether or not its punctuation is typed.
 
 ## Other rules
 - A register is a CSV file with a row for each person, so that it can be kept in a spreadsheet. Its cells may be separated by commas, semicolons, tabs or bars, whichever the headings are.
@@ -37,6 +38,7 @@ None.
 - A marriage still counts after a death or a remarriage, and the dead are listed with the living.
 - A blank sex is filled in for anyone who's named as a father or a mother.
 - In a search, đ counts as either d or dj, one way throughout a word, whether it's typed or is in a name or a nickname. Either is as good a fit. A plain d and a plain dj stay different, so "nada" doesn't find Nadja.
+- In a search, a word with punctuation inside it counts both as its parts and as one word, and either is as good a fit. It's still sorted by its parts, so Ana-Marija Ilić is a namesake of Ana Marija Ilić, and comes before Anamarija Ilić whoever is older.
 - Đorđe Marić and Djordje Marić are namesakes, so a search lists them together, eldest first, where "Dorde Maric" would come.
 - A person has at most one village. Someone with none is listed only under "All villages".
 - Villages whose names differ only in capitals or accents, in the size or kind of their spaces, or by invisible characters are one village, which is shown by the register's first spelling. Here đ counts as d alone, so Đurđevo is Durdevo and not Djurdjevo. Joined letters, curly apostrophes and long dashes count as plain ones, so æ is ae.

@@ -26,6 +26,8 @@ Browses a village family register in the terminal, from anyone's point of view. 
 | Esc | Go back |
 | `q` | Quit. While typing a name, use Ctrl-Q |
 
+In a search, `anamarija` finds Ana-Marija. Words with a space between them aren't joined, so it doesn't find Ana Marija, while `ana marija` finds both.
+
 ## Checking a couple
 Press `m` in a family, in a list of relatives or on an opened label. A check weighs all the ways between the two, however the relatives are narrowed, and each rule goes in both directions.
 
@@ -110,5 +112,5 @@ Only tested:
 - That those doubts reach far enough. In generated registers, no one blank clears a couple who are barred by blood or marriage outside a direct line.
 - The keys and the drawing: that a key opens the right person's family, label or check, and asks for the right scope and village, that going back shows no earlier pin's list or check, and that the screen shows what was worked out. Under generated keys, the rows, counts, labels, chains and checks are read back from the screen and compared with the model. That includes which parent a doubt says is missing. The line that introduces a person has a fixed case for each mix of a name, a `?` and a blank.
 - The rest of the order: which part of a family someone is in and which part comes first, namesakes in a search, where a year alone or no date comes, and equal dates. It's compared with a model, in generated registers with full dates, years alone and blanks.
-- Finding names, with fixed cases, and generated ones for spaces, punctuation and the spellings of đ.
+- Finding names, with fixed cases, and generated ones for spaces, punctuation that's changed or left out, and the spellings of đ.
 - That the searches end, and soon. The built program is run on 24,000 people, and on a line of 20,000 generations. Finding the ways is also tried for someone with thousands of children, spouses or godchildren, and a check for someone with thousands of spouses.

@@ -4,10 +4,10 @@ import unicode
 import ./register { Id, Register }
 import ./spelling
 
-// The ways to spell one word, folded. If it has đ there are two, with d and with dj.
+// The ways to spell one word, folded. If it has đ there are two, first with d and then with dj.
 type Spellings = List<Text>
 
-// `words` has each spelling of each word in a person's name and nicknames.
+// `words` has each form of each word in a person's name and nicknames.
 type Entry { id: Id, words: List<Text> }
 
 // The entries are in order of name, and then of birth.
@@ -19,8 +19,8 @@ type Fit = whole_word | start_of_word | inside_word
 pub fn Finder.new(register: Register) -> Finder {
   var entries = List<Entry>(), names_with_stroke = Set<List<Text>>()
   for id: Id, person in register.people {
-    words = spellings_of_words("{person.name} {person.nicknames.join(" ")}")
-    entries.push(Entry { id, words: words.flat_map(spellings => spellings) })
+    names = "{person.name} {person.nicknames.join(" ")}"
+    entries.push(Entry { id, words: unicode.words(names).flat_map(word => forms_of(word)) })
     if has_d_with_stroke(person.name) {
       names_with_stroke.add(without_dj(folded_words(person.name)))
     }
@@ -61,6 +61,18 @@ fn Entry.fit(self, spellings: Spellings) -> Fit? {
   if spellings.any(typed => @words.has(typed)) { return :whole_word }
   if spellings.any(typed => @words.any(word => word.starts_with(typed))) { return :start_of_word }
   if spellings.any(typed => @words.any(word => word.contains(typed))) { :inside_word } else { none }
+}
+
+// A word with punctuation inside it counts as its parts, and also as one word without it.
+fn forms_of(word: Str) -> List<Text> {
+  parts = spellings_of_words(word)
+  var forms = parts.flat_map(spellings => spellings)
+  if parts.size > 1 {
+    forms.push(parts.map(spellings => spellings[0]).join(""))
+    forms.push_unique(parts.map(spellings => spellings[spellings.size - 1]).join(""))
+  }
+
+  forms
 }
 
 fn spellings_of_words(text: Str) -> List<Spellings> {
