@@ -1161,3 +1161,17 @@ test "a death in an unknown year frees the widower, and is shown as ?" {
   expect browser.findings() == findings("Can't tell")
   expect browser.doubts() == ["Vuk is married to Ana (1957)."]
 }
+
+test "a chain tells a father who is unknown from one who isn't recorded" {
+  (his, hers, words) = each(
+    ("", "", "no father is recorded for either"),
+    ("?", "?", "the father is unknown for both"),
+    ("?", "mihailo", "the father is unknown for Uroš Savić"),
+    ("", "?", "the father is unknown for Dunja Savić, and no father is recorded for Uroš Savić"),
+  )
+  text = river_csv_with("dunja", [("father", hers)], river_csv_with("uros", [("father", his)]))
+  var browser = Browser.new(accepted(text))
+  browser.press("uros\rp/dunja\t")
+  expect browser.selection() == "1. sister by blood"
+  expect browser.panel_rows("The chain").join(" ").ends_with("full or half siblings: {words}")
+}
