@@ -192,3 +192,32 @@ test "the remark on two children of one parent says half only when the label doe
     }
   }
 }
+
+// Two children share one parent, and this tries every mix of cells for the other.
+test "a remark calls each ? unknown and each blank unrecorded, and says nothing of a named parent" {
+  role = each("father", "mother")
+  (own, theirs) = (each("", "?", "one"), each("", "?", "other"))
+  cells =
+    [own, theirs].map(cell => if role == "father" { "{cell},shared" } else { "shared,{cell}" })
+  register = family("shared\none\nother\nAna,,{cells[0]}\nIva,,{cells[1]}")
+  steps: List<Step> = [
+    Step { tie: :parent, to: id_of(register, "shared") },
+    Step { tie: :child, to: id_of(register, "Iva") },
+  ]
+  words =
+    remark(register, Chain { start: id_of(register, "Ana"), steps }, 2) else panic("it has one")
+
+  unknown = "the {role} is unknown for"
+  blank = "no {role} is recorded for"
+  expect words == match (own, theirs) {
+    ("", "") => "full or half siblings: {blank} either"
+    ("?", "?") => "full or half siblings: {unknown} both"
+    ("?", "") => "full or half siblings: {unknown} Ana, and {blank} Iva"
+    ("", "?") => "full or half siblings: {unknown} Iva, and {blank} Ana"
+    ("?", _) => "full or half siblings: {unknown} Ana"
+    (_, "?") => "full or half siblings: {unknown} Iva"
+    ("", _) => "full or half siblings: {blank} Ana"
+    (_, "") => "full or half siblings: {blank} Iva"
+    else => "half siblings: their {role}s are one and other"
+  }
+}
