@@ -32,7 +32,7 @@ None.
 - People who are level and have the same date, the same year alone or no date are in the order of their rows. But in a family, a father comes before a mother, full siblings before a father's other children, and those before a mother's. Godparents come as their cell names them, and spouses and children's other parents as the register first ties them.
 - Anyone whom a chain reaches, however long, is a relative. Anyone else is labeled "no known tie".
 - When the closest tie isn't by blood, the closest one that is follows it: "husband; also second cousin".
-- Two people with one parent in common, where either's other parent is blank or `?`, are plain brothers or sisters, and their chain says that it may be full or half, in the same words for both. Like half siblings, they're two steps apart.
+- Two people with one parent in common, where either's other parent is blank or `?`, are plain brothers or sisters, and their chain says that it may be full or half. For a `?` it says "the father is unknown for Uroš Savić", or "for both", and for a blank "no father is recorded for Uroš Savić", or "for either". With one of each, the `?` comes first. Like half siblings, they're two steps apart.
 - Labels follow the chain and use the recorded sex: "sister's husband", "father's wife" and "daughter's godmother". A label says "child" or "sibling" if the sex isn't recorded.
 - Parents with no recorded marriage are each other's "child's mother" and "child's father". That's as close as a marriage, and is neither blood nor marriage.
 - A marriage still counts after a death or a remarriage, and the dead are listed with the living.

@@ -108,13 +108,24 @@ pub fn remark(register: Register, chain: Chain, position: Size) -> Text? {
   shared = chain.person_at(position - 1)
   role = if person.parents.father == :named(shared) { "mother" } else { "father" }
   if siblinghood_of(register, pair[0], pair[1]) == :half {
-    others = pair.filter_map(id => register.people[id].parents.other_than(shared))
+    others = pair.filter_map(id => register.people[id].parents.other_than(shared).id())
     return "half siblings: their {role}s are {names(register, others)}"
   }
 
-  unnamed = pair.filter(id => not register.people[id].parents.are_both_known())
-  whom = if unnamed.size == pair.size { "either" } else { names(register, unnamed) }
-  "full or half siblings: no {role} is recorded for {whom}"
+  unknown = pair.filter(id => register.people[id].parents.other_than(shared) == :unknown)
+  blank = pair.filter(id => register.people[id].parents.other_than(shared) == :blank)
+  var reasons = List<Text>()
+  if not unknown.is_empty() {
+    whom = if unknown.size == pair.size { "both" } else { names(register, unknown) }
+    reasons.push("the {role} is unknown for {whom}")
+  }
+
+  if not blank.is_empty() {
+    whom = if blank.size == pair.size { "either" } else { names(register, blank) }
+    reasons.push("no {role} is recorded for {whom}")
+  }
+
+  "full or half siblings: {reasons.join(", and ")}"
 }
 
 pub fn names(register: Register, people: [Id]) -> Text {

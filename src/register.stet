@@ -151,8 +151,8 @@ pub fn Parents.are_both_known(self) -> Bool { @father is :named(_) and @mother i
 pub fn Parents.has_blank(self) -> Bool { @father == :blank or @mother == :blank }
 
 // `parent` is one of the two.
-pub fn Parents.other_than(self, parent: Id) -> Id? {
-  if @father == :named(parent) { @mother.id() } else { @father.id() }
+pub fn Parents.other_than(self, parent: Id) -> Parent {
+  if @father == :named(parent) { @mother } else { @father }
 }
 
 pub fn Register.village_name(self, id: Id) -> Str {

@@ -244,7 +244,7 @@ fn add_co_parents(register: Register, id: Id, edit steps: List<Step>) {
             and any each in person.children[..at] { is_child_of(register.people[each], step.to) }))
     }
 
-    to = register.people[child].parents.other_than(id) else continue
+    to = register.people[child].parents.other_than(id).id() else continue
     if not person.spouses.has(to) { steps.push_unique(Step { tie: :co_parent, to }) }
   }
 }

@@ -1064,7 +1064,8 @@ test "an unknown mother doesn't hide the father's blanks" {
 test "a mother's other child is barred, as a full or half sibling, when a father is unknown" {
   var browser = Browser.checking("uros", "dunja", river_with("uros", "father", "?"))
   expect browser.findings()[..2] == ["Barred", "Blood sister degree 2, bars"]
-  expect browser.shows("full or half siblings: no father is recorded for either")
+  reasons = "the father is unknown for Uroš Savić, and no father is recorded for Dunja Savić"
+  expect browser.panel_rows("The chain").join(" ").ends_with("full or half siblings: {reasons}")
   expect browser.doubts() == ["Dunja Savić (1990) has no recorded father."]
 }
 
