@@ -39,6 +39,13 @@ fn one_long_line() -> Text {
   text
 }
 
+// Each wife died in an unknown year, and her parents have yet to be found out.
+fn many_late_wives() -> Text {
+  var text = driver.headings + "he,Widower,,M,,,,?,?,,\nshe,Bride,,F,,,,?,?,,\n"
+  for id in 1..=24_000 { text.add("{id},Ana-Marija {id},,F,1957,?,,,,he,\n") }
+  text
+}
+
 fn main() {
   driver.play(intermarried(), [
     ("person 23000\rp", "relatives of Person 23000"),
@@ -61,5 +68,10 @@ fn main() {
   driver.play(one_long_line(), [
     ("son 20000\rp/adam\t", "1. 19998× great-grandfather"),
     ("m", "degree 20000, bars"),
+  ])
+  driver.play(many_late_wives(), [
+    ("widower\rp/bride\rm", "24,000 doubts"),
+    ("\t\x1b[F", "Ana-Marija 24000 (1957–?) has no recorded father or mother."),
+    ("/anamarija 23456\r", "The family of Ana-Marija 23456"),
   ])
 }
