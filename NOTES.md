@@ -1,7 +1,7 @@
 # Notes
 
 ## Open questions about the spec
-None.
+- Should a ditto mark that shares its cell with other text be refused too? With `" Ilić` as one name and `Cana "` as the next, the two rows are still joined without a word, against rule 16. The joined cell doesn't begin and end with a separator or a line break, and the owner asked that all such cells keep opening.
 
 ## Rules that must always hold
 1. Nobody is called a half-brother or half-sister (or a half-uncle, or a half cousin) unless the other parents are both named, and differ. A `?` names nobody.
@@ -50,5 +50,5 @@ None.
 - A `?` alone in the `father` or `mother` cell, with any spaces around it, records that parent as unknown. It ties nobody to anybody, and has no row in a family. Anything else there, such as `??`, is an id.
 - The line that introduces the selected person gives the father first, and leaves out a blank: "son of an unknown father and Vera Babić", or "son of an unknown mother". With `?` in both cells, it's "whose parents are unknown".
 - A register is refused for a blank or repeated id, an id that has a `;` or is `?`, a `?` among spouses or godparents, a blank name, an unreadable sex or date, a tie to an unknown id or to oneself, a female father or a male mother, or someone who is their own ancestor. People who would be each other's ancestors are named together, on the first of their lines.
-- Dates that disagree, and marriages between close kin, aren't refused. One bad entry in an old book mustn't keep the register from opening.
+- Marriages between close kin aren't refused, any more than dates that disagree. One bad entry in an old book mustn't keep the register from opening.
 - A row called "unknown" is a person like any other, and README.md warns of it.

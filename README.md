@@ -74,6 +74,11 @@ If someone has died and you don't know the year, write `?` alone under `died`. I
 
 A date is a full one, like `1979-04-02`, or a year alone. Equally close relatives, people in the same part of a family, and namesakes in a search are listed eldest first, by the full date, though the screens show just the year. Someone with only a year comes after those with a full date in that year, and before anyone born in a later year. Someone with no date of birth comes last.
 
+Some slips aren't noticed, so look out for them yourself:
+- **Dates that disagree or lie in the future** aren't refused. A spouse's death that's mistyped as 2090 counts as a recorded death.
+- **A person who's entered twice,** under two ids, is taken for two people. That can make full sisters half-sisters, or hide a tie.
+- **Cyrillic and Latin spellings** are different. `djordje` doesn't find Ђорђе, and Ušće and Ушће are two villages.
+
 With 24,000 people, pinning someone or opening a label usually takes about a tenth of a second, and a check takes less.
 
 ## What's proved and what's tested
