@@ -102,7 +102,6 @@ pub proof fn no_blank_is_overlooked(check: Check, id: Id) {
     is_settled(check.register.people[spouse].parents)
   }
 
-  prove every person: Id { not check.doubts.has(:lacks_parent(person)) }
   prove every person: Id {
     not is_doubt(check.register, check.start, check.goal, :lacks_parent(person))
   }
