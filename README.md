@@ -114,7 +114,7 @@ Checked as the program runs:
 Only tested:
 - Reading a register, and refusing one, which includes anyone being their own ancestor. On generated sheets of six rows, a model gives each mistake and its line, or else each sex, each tie, each person's years and each parent or death that's marked `?`. Other columns, empty rows, ditto marks and cells with separators in them are generated too, and so are the capitals, accents and spaces that leave a village the same one. Dates, names, odd ids and the other forms of CSV have fixed cases.
 - The words of a label, apart from "half". They're compared with a model for every chain in generated registers of eight people, and for two lines of descent out to 13th cousins. The remarks in a chain have fixed cases, with one for each mix of a name, a `?` and a blank as two siblings' other parent, and generated ones for half siblings.
-- That those doubts reach far enough. In generated registers, no one blank clears a couple who are barred by blood or marriage outside a direct line.
+- That a check asks about enough people's blanks. In generated registers, no one blank clears a couple who are barred by blood or marriage outside a direct line.
 - The keys and the drawing: that a key opens the right person's family, label or check, and asks for the right scope and village, that going back shows no earlier pin's list or check, and that the screen shows what was worked out. Under generated keys, the rows, counts, labels, chains and checks are read back from the screen and compared with the model. That includes which parent a doubt says is missing. The line that introduces a person has a fixed case for each mix of a name, a `?` and a blank.
 - The rest of the order: which part of a family someone is in and which part comes first, namesakes in a search, where a year alone or no date comes, and equal dates. It's compared with a model, in generated registers with full dates, years alone and blanks.
 - Finding names, with fixed cases, and generated ones for spaces, punctuation that's changed or left out, and the spellings of đ.
