@@ -1,51 +1,10 @@
-// A Session runs the view with no terminal.
 import random
+import ./browser { Browser, down, end, escape, home, squeezed }
 import ./helpers {
   accepted, family, headings, river, river_csv, river_csv_with, river_row, river_with,
   river_with_parents, with_founders_settled,
 }
 import ./model { Path, Pick, Row, World, population }
-
-const down = "\x1b[B"
-const home = "\x1b[H"
-const end = "\x1b[F"
-const escape = "\x1b"
-
-type Browser { app: App, session: ui.Session, frame: tui.Frame }
-
-fn Browser.new(take register: Register = river(), size: (Int, Int) = (80, 24)) -> Browser {
-  var browser = Browser {
-    app: App.new(register),
-    session: ui.Session.new(size),
-    frame: tui.Frame.new(size),
-  }
-
-  browser.draw()
-  browser
-}
-
-fn Browser.draw(edit self) {
-  @frame = @session.render((edit provider) => with ui.View = edit provider { show(edit @app) })
-}
-
-fn Browser.press(edit self, keys: Str) {
-  @session.send_keys(keys, uses_alt: false)
-  @draw()
-}
-
-// Leaves out the borders, and all but one of the spaces between words.
-fn squeezed(line: Str) -> Text {
-  line.replace("│", " ").replace("┃", " ").words().list().join(" ")
-}
-
-fn Browser.shows(self, text: Str) -> Bool {
-  @frame.text().lines().any(line => squeezed(line).contains(text))
-}
-
-// The first highlighted row is the title bar.
-fn Browser.selection(self) -> Text {
-  ui.highlighted_text(@frame).lines()[1..].map(line => squeezed(line)).join(" / ")
-}
 
 test "typing narrows the list, and namesakes are told apart by their parents" {
   var browser = Browser.new()
@@ -158,23 +117,6 @@ test "b leaves out godparents and in-laws, keeps the village, and labels by bloo
 const parents_rows = "marko,Marko Ilić,,M,1950,,Vrelo,,,nada,\nnada,Nada Ilić,,F,1957,,Vrelo,,,,"
 const jelena_row = "jelena,Jelena Ilić,,F,1979-12-20,,Vrelo,marko,nada,,"
 const ana_row = "ana,Ana Ilić,,F,1979-01-15,,Vrelo,marko,nada,,"
-
-fn Browser.with_rows(rows: [Str]) -> Browser {
-  Browser.new(Register.from_csv(headings + rows.join("\n")))
-}
-
-// The first names in the screen's table, from the top down.
-fn Browser.listed(self) -> Text {
-  lines = @frame.text().lines().map(line => squeezed(line))
-  heading = lines.find_where(line => line.contains("Name Born")) else panic("there's no table")
-  var names = List<Text>()
-  for row in lines[heading + 1..] {
-    name = row.words().first_where(word => word[0] is 'A'..='Z') else break
-    names.push(name)
-  }
-
-  names.join(" ")
-}
 
 test "sisters born in one year are listed eldest first, whichever row comes first" {
   var browser = Browser.with_rows(
@@ -408,19 +350,6 @@ fn Guide.menu(self) -> List<Text?> {
   choices
 }
 
-// The lines between the headings of the screen's table and its rule, and the line below that.
-fn Browser.table_and_introduction(self) -> (List<Text>, Text) {
-  lines = @frame.text().lines().map(line => squeezed(line))
-  heading = lines.find_where(line => line.contains("Name Born")) else panic("there's no table")
-  rule = lines[heading..].find_where(line => line.contains("──")) else panic("there's no rule")
-  rows = lines[heading + 1..heading + rule].filter(line => not line.is_empty())
-  (rows, lines[heading + rule + 1])
-}
-
-fn Browser.table_rows(self) -> List<Text> { @table_and_introduction().0 }
-
-fn Browser.introduction(self) -> Text { @table_and_introduction().1 }
-
 // `row` begins with a person's name.
 fn Guide.expect_row(self, row: Str, at: Int, by_blood: Bool) {
   allowed =
@@ -638,10 +567,6 @@ const cousins_twice = """
   ana,Ana,,F,1955,,,petar,nada,,
   """
 
-fn Browser.in_either_order(rows: Str) -> Browser {
-  Browser.with_rows(each(rows.lines(), rows.lines().reversed()))
-}
-
 test "a first cousin who is also one once removed is a first cousin first" {
   var browser = Browser.in_either_order(cousins_twice)
   (pinned, cousin) = each(("ivan", "Ana 1955"), ("ana", "Ivan 1952"))
@@ -707,34 +632,6 @@ test "while someone is pinned, Tab in another's family opens what a person is to
   var browser = Browser.new()
   browser.press("anka\rp/tica\r{down}\t")
   expect browser.shows("What Milan Lazić is to Ana Ilić")
-}
-
-// The lines inside the panel whose title has this text.
-fn Browser.panel_rows(self, title: Str) -> List<Text> {
-  lines = @frame.text().lines().map(line => squeezed(line))
-  top = lines.find_where(line => line.starts_with("╭") and line.contains(title)) else return []
-  size = lines[top..].find_where(line => line.starts_with("╰")) else panic("it has no end")
-  lines[top + 1..top + size].filter(line => not line.is_empty())
-}
-
-// A check's verdict, and then its three grounds.
-fn Browser.findings(self) -> List<Text> { copy @panel_rows("Before a wedding").last_items(4) }
-
-// Tabs to a check's doubts, and scrolls through them to the end.
-fn Browser.doubts(edit self) -> List<Text> {
-  if @shows("There are no doubts.") { return [] }
-  for _ in 0..2 {
-    if @session.focused_name() != "doubts" { @press("\t") }
-  }
-
-  var visible = @panel_rows("to ask the family"), rows = copy visible
-  loop {
-    @press(down)
-    next = @panel_rows("to ask the family")
-    if next == visible { return rows }
-    rows.extend(next.last_items(1))
-    visible = next
-  }
 }
 
 test "m checks a couple, and each ground's tie has its chain" {
