@@ -46,7 +46,7 @@ pub fn squeezed(line: Str) -> Text {
   line.replace("│", " ").replace("┃", " ").words().list().join(" ")
 }
 
-pub fn Browser.lines(self) -> List<Text> { @frame.text().lines().map(line => squeezed(line)) }
+fn Browser.lines(self) -> List<Text> { @frame.text().lines().map(line => squeezed(line)) }
 
 pub fn Browser.shows(self, text: Str) -> Bool { @lines().any(line => line.contains(text)) }
 
