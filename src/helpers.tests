@@ -72,3 +72,7 @@ pub fn river_row(id: Str) -> Size {
 }
 
 pub fn river() -> Register { accepted(river_csv) }
+
+pub fn river_with_zlata() -> Register {
+  accepted("{river_csv}zlata,Zlata Tomić,,F,1985,,Vrbak,mihailo,?,,\n")
+}
