@@ -76,3 +76,24 @@ pub fn river() -> Register { accepted(river_csv) }
 pub fn river_with_zlata() -> Register {
   accepted("{river_csv}zlata,Zlata Tomić,,F,1985,,Vrbak,mihailo,?,,\n")
 }
+
+// The daughters were born in one year, and the younger has the earlier row.
+pub const parents_rows =
+  "marko,Marko Ilić,,M,1950,,Vrelo,,,nada,\nnada,Nada Ilić,,F,1957,,Vrelo,,,,"
+
+pub const jelena_row = "jelena,Jelena Ilić,,F,1979-12-20,,Vrelo,marko,nada,,"
+pub const ana_row = "ana,Ana Ilić,,F,1979-01-15,,Vrelo,marko,nada,,"
+
+// Ivan and Ana are first cousins through Stana alone, and once removed through Jovan and Mara.
+pub const cousins_twice = """
+  jovan,Jovan,,M,1870,,,,,,
+  mara,Mara,,F,1875,,,,,,
+  stana,Stana,,F,1900,,,,,,
+  luka,Luka,,M,1901,,,jovan,mara,,
+  toma,Toma,,M,1915,,,jovan,mara,,
+  petar,Petar,,M,1925,,,,stana,,
+  desa,Desa,,F,1928,,,,stana,,
+  nada,Nada,,F,1930,,,luka,,,
+  ivan,Ivan,,M,1952,,,toma,desa,,
+  ana,Ana,,F,1955,,,petar,nada,,
+  """

@@ -1,18 +1,6 @@
 import ./browser { Browser, down, end, escape, home }
-import ./helpers { accepted, family, river_csv_with, river_with_parents, river_with_zlata }
-
-test "typing narrows the list, and namesakes are told apart by their parents" {
-  var browser = Browser.new()
-  browser.press("pera")
-  expect browser.selection() == "Petar Babić “Pera, Beekeeper” 1959 Vrbak"
-  browser.press(down)
-  expect browser.shows("Petar Ilić of Vrelo, son of Jovan Ilić and Milica Ilić")
-  browser.press("q")
-  expect browser.shows("Nobody has that name or nickname.") and not browser.session.has_quit()
-}
-
-test "a register with nobody in it can be shown" {
-  expect Browser.new(family("")).shows("Nobody has that name")
+import ./helpers {
+  ana_row, cousins_twice, family, jelena_row, parents_rows, river_with_parents, river_with_zlata,
 }
 
 test "Enter opens a family, and Esc goes back to where one was" {
@@ -34,12 +22,6 @@ test "/ starts a new search, and q quits" {
   expect browser.shows("Mihailo Tomić of Vrbak, whose parents aren't recorded")
   browser.press("q")
   expect browser.session.has_quit()
-}
-
-test "Enter does nothing when nobody is found" {
-  var browser = Browser.new()
-  browser.press("zebedee\r")
-  expect browser.app.depth() == 0
 }
 
 test "pinning someone lists their relatives, closest first" {
@@ -108,11 +90,6 @@ test "b leaves out godparents and in-laws, keeps the village, and labels by bloo
   expect browser.shows("Dunja")
 }
 
-// The daughters were born in one year, and the younger has the earlier row.
-const parents_rows = "marko,Marko Ilić,,M,1950,,Vrelo,,,nada,\nnada,Nada Ilić,,F,1957,,Vrelo,,,,"
-const jelena_row = "jelena,Jelena Ilić,,F,1979-12-20,,Vrelo,marko,nada,,"
-const ana_row = "ana,Ana Ilić,,F,1979-01-15,,Vrelo,marko,nada,,"
-
 test "sisters born in one year are listed eldest first, whichever row comes first" {
   var browser = Browser.with_rows(
     each([parents_rows, jelena_row, ana_row], [parents_rows, ana_row, jelena_row])
@@ -125,15 +102,6 @@ test "sisters born in one year are listed eldest first, whichever row comes firs
   expect browser.shows("in Vrelo") and browser.listed() == "Ana Jelena Nada"
   browser.press("b")
   expect browser.listed() == "Ana Jelena"
-}
-
-test "namesakes born in one year are found eldest first, and show just the year" {
-  namesake = "ana2,Ana Ilić,,F,1979-01-03,,Vrbak,,,,"
-  var browser = Browser.with_rows([parents_rows, jelena_row, ana_row, namesake])
-  browser.press("ana")
-  expect browser.selection() == "Ana Ilić 1979 Vrbak"
-  browser.press(down)
-  expect browser.selection() == "Ana Ilić 1979 Vrelo"
 }
 
 test "a year alone comes after that year's full dates, and no date comes last" {
@@ -183,70 +151,12 @@ test "godparents are listed eldest first, but after a younger sister" {
   expect browser.listed() == "Marko Nada Jelena Sava Rada"
 }
 
-test "Tab opens a label, to show the closest way first and the people behind it" {
-  var browser = Browser.new()
-  browser.press("anka\rp/tica\t")
-  expect browser.shows("What Tijana Kovač is to Ana Ilić")
-  expect browser.selection() == "1. first cousin's wife by marriage"
-  expect browser.shows("↑ her father Marko Ilić") and browser.shows("→ his sister Olga Kovač")
-  expect browser.shows("both are children of Petar Ilić and Zorka Ilić")
-  expect browser.shows("↓ her son Ivan Kovač") and browser.shows("= his wife Tijana Kovač")
-  browser.press(down)
-  expect browser.selection() == "2. second cousin by blood"
-  expect browser.shows("→ his sister Desanka Lazić") and not browser.shows("Ivan Kovač")
-}
-
-test "going down the ways finds more, and b shows just those by blood" {
-  var browser = Browser.new()
-  browser.press("anka\rp/tica\t")
-  expect browser.shows("the 10 closest ways")
-  browser.press("{end}{end}")
-  expect browser.shows("the 30 closest ways") and browser.selection().starts_with("20. ")
-  browser.press("b")
-  expect browser.shows("1 way by blood in all")
-    and browser.selection() == "1. second cousin by blood"
-}
-
-test "a chain says why siblings are half siblings, or why that isn't known" {
-  var browser = Browser.new()
-  browser.press("tica\r{down.repeat(3)}\t")
-  expect browser.shows("half siblings: their mothers are Biljana Lazić and Slavica Lazić")
-  browser.press("/uros\r{down.repeat(2)}\t")
-  expect browser.selection() == "1. sister by blood"
-  expect browser.shows("full or half siblings: no father is recorded for either")
-  browser.press("{escape}{down}\t")
-  expect browser.shows("parents of Iva Savić; no marriage is recorded")
-}
-
-test "anyone in a chain can be opened" {
-  var browser = Browser.new()
-  browser.press("anka\rp/tica\t\t{down}{down}\r")
-  expect browser.shows("The family of Olga Kovač")
-}
-
-test "keys don't act on a person in the chain until one has gone into it" {
-  var browser = Browser.new()
-  browser.press("anka\rp/tica\tp\r")
-  expect browser.shows("What Tijana Kovač is to Ana Ilić")
-  expect browser.selection() == "Ana Ilić “Anka” 1979 Vrelo"
-  browser.press("\t")
-  expect browser.selection() == "1. first cousin's wife by marriage"
-}
-
 test "the help fits 80 columns on every screen" {
   var browser = Browser.new()
   for keys in ["anka", "\r", "p", "b", "\t", "\t", "\r", "/"] {
     browser.press(keys)
     expect browser.shows("q quit")
   }
-}
-
-test "a godparent has no chain by blood, and a stranger has none at all" {
-  var browser = Browser.new()
-  browser.press("anka\rp/dunja\tb")
-  expect browser.shows("The register records no blood tie between them.")
-  browser.press("/hermit\t")
-  expect browser.shows("The register records no tie between them.")
 }
 
 test "no keys or clicks cause a panic, or leave an earlier pin's relatives" (choices: List<u8>) {
@@ -276,16 +186,6 @@ test "a register can't send commands to the terminal" {
   }
 }
 
-test "until someone is pinned, only a family's labels open, from that person's point of view" {
-  var browser = Browser.new()
-  browser.press("anka\t")
-  expect browser.app.depth() == 0
-  browser.app.apply(:open_ways(Id.at(browser.app.register.people, 0)))
-  expect browser.app.depth() == 0
-  browser.press("\r{down}\t")
-  expect browser.shows("What Marko Ilić is to Ana Ilić")
-}
-
 test "a village that's written with a no-break space is still the same village" {
   var browser = Browser.with_rows([
     "marko,Marko Ilić,,M,1950,,Gornji Brod,,,,",
@@ -294,35 +194,6 @@ test "a village that's written with a no-break space is still the same village" 
   ])
   browser.press("marko\rpv{down}\r")
   expect browser.listed() == "Ana Jelena"
-}
-
-// Ivan and Ana are first cousins through Stana alone, and once removed through Jovan and Mara.
-const cousins_twice = """
-  jovan,Jovan,,M,1870,,,,,,
-  mara,Mara,,F,1875,,,,,,
-  stana,Stana,,F,1900,,,,,,
-  luka,Luka,,M,1901,,,jovan,mara,,
-  toma,Toma,,M,1915,,,jovan,mara,,
-  petar,Petar,,M,1925,,,,stana,,
-  desa,Desa,,F,1928,,,,stana,,
-  nada,Nada,,F,1930,,,luka,,,
-  ivan,Ivan,,M,1952,,,toma,desa,,
-  ana,Ana,,F,1955,,,petar,nada,,
-  """
-
-test "a first cousin who is also one once removed is a first cousin first" {
-  var browser = Browser.in_either_order(cousins_twice)
-  (pinned, cousin) = each(("ivan", "Ana 1955"), ("ana", "Ivan 1952"))
-  (key, count) = each(("", "2 ways in all"), ("b", "2 ways by blood in all"))
-  browser.press("{pinned}\rp{key}")
-  row = browser.table_rows().find_where(text => text.starts_with(cousin)) else panic("not listed")
-  browser.press(down.repeat(row))
-  expect browser.selection() == "{cousin} first cousin"
-  browser.press("\t")
-  expect browser.selection() == "1. first cousin by blood" and browser.shows("mother Stana")
-  browser.press(down)
-  expect browser.selection() == "2. first cousin once removed by blood"
-  expect browser.shows(count)
 }
 
 test "an aunt comes before an older great-uncle" {
@@ -335,16 +206,6 @@ test "the tie after \"also\" is the one across fewer generations" {
   var browser = Browser.in_either_order(cousins_twice.replace("toma,desa,,", "toma,desa,ana,"))
   browser.press("ivan\rp/ana")
   expect browser.selection() == "Ana 1955 wife; also first cousin"
-}
-
-test "a half first cousin comes before a full one once removed" {
-  rows = cousins_twice.replace("1925,,,,", "1925,,,rade,").replace("1928,,,,", "1928,,,sima,")
-  var browser = Browser.in_either_order("{rows}\nrade,Rade,,M,1895,,,,,,\nsima,Sima,,M,1898,,,,,,")
-  browser.press("ivan\rp/ana\t")
-  expect browser.selection() == "1. half first cousin by blood"
-  browser.press(down)
-  expect browser.selection() == "2. first cousin once removed by blood"
-  expect browser.shows("2 ways in all")
 }
 
 test "a daughter comes before a brother among the relatives, but not in the family" {
@@ -369,12 +230,6 @@ test "a village that's written without its accents is still the same village" {
   expect not browser.shows("Usce")
   browser.press("{down}\r")
   expect browser.table_rows() == ["Bosa 1970 Ušće daughter", "Cana 1972 Ušće daughter"]
-}
-
-test "while someone is pinned, Tab in another's family opens what a person is to the pin" {
-  var browser = Browser.new()
-  browser.press("anka\rp/tica\r{down}\t")
-  expect browser.shows("What Milan Lazić is to Ana Ilić")
 }
 
 test "an introduction gives the father first, says who is unknown and leaves out a blank" {
@@ -405,18 +260,4 @@ test "an unknown parent has no row in a family" {
   expect browser.listed() == "Zlata Mihailo"
   expect browser.introduction()
     == "Zlata Tomić of Vrbak, daughter of Mihailo Tomić and an unknown mother"
-}
-
-test "a chain tells a father who is unknown from one who isn't recorded" {
-  (his, hers, words) = each(
-    ("", "", "no father is recorded for either"),
-    ("?", "?", "the father is unknown for both"),
-    ("?", "mihailo", "the father is unknown for Uroš Savić"),
-    ("", "?", "the father is unknown for Dunja Savić, and no father is recorded for Uroš Savić"),
-  )
-  text = river_csv_with("dunja", [("father", hers)], river_csv_with("uros", [("father", his)]))
-  var browser = Browser.new(accepted(text))
-  browser.press("uros\rp/dunja\t")
-  expect browser.selection() == "1. sister by blood"
-  expect browser.panel_rows("The chain").join(" ").ends_with("full or half siblings: {words}")
 }
