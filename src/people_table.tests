@@ -1,0 +1,43 @@
+import ./browser { Browser, down }
+import ./helpers { cousins_twice, river_with_parents }
+
+test "pinning someone relabels people on every screen" {
+  var browser = Browser.new()
+  browser.press("anka\rp/sanja")
+  expect browser.selection() == "Sanja Lazić 1991 Donji Brod second cousin"
+  browser.press("\r{down}")
+  expect browser.shows("To Ana Ilić: first cousin once removed")
+  browser.press("/hermit")
+  expect browser.shows("To Ana Ilić: no known tie")
+}
+
+test "a blood tie is mentioned beside a closer one" {
+  var browser = Browser.new()
+  browser.press("tica\rp/ivan")
+  expect browser.shows("To Tijana Kovač: husband; also second cousin")
+}
+
+test "the tie after \"also\" is the one across fewer generations" {
+  var browser = Browser.in_either_order(cousins_twice.replace("toma,desa,,", "toma,desa,ana,"))
+  browser.press("ivan\rp/ana")
+  expect browser.selection() == "Ana 1955 wife; also first cousin"
+}
+
+test "an introduction gives the father first, says who is unknown and leaves out a blank" {
+  (father, mother, words) = each(
+    ("?", "?", "whose parents are unknown"),
+    ("?", "", "son of an unknown father"),
+    ("", "?", "son of an unknown mother"),
+    ("?", "vera", "son of an unknown father and Vera Babić"),
+    ("marko", "?", "son of Marko Ilić and an unknown mother"),
+    ("marko", "vera", "son of Marko Ilić and Vera Babić"),
+    ("marko", "", "son of Marko Ilić"),
+    ("", "vera", "son of Vera Babić"),
+    ("", "", "whose parents aren't recorded"),
+  )
+  var browser = Browser.new(river_with_parents("mihailo", father, mother))
+  for keys in ["hermit", "\r"] {
+    browser.press(keys)
+    expect browser.introduction() == "Mihailo Tomić of Vrbak, {words}"
+  }
+}
