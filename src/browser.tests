@@ -2,8 +2,7 @@
 import extra/term_ui as ui
 import extra/tui
 import ./app { App }
-import ./helpers { headings, river }
-import ./register { Register }
+import ./helpers { accepted, headings, river_csv }
 import ./view
 
 pub const down = "\x1b[B"
@@ -13,9 +12,9 @@ pub const escape = "\x1b"
 
 pub type Browser { pub app: App, pub session: ui.Session, pub readonly frame: tui.Frame }
 
-pub fn Browser.new(take register: Register = river(), size: (Int, Int) = (80, 24)) -> Browser {
+pub fn Browser.new(text: Str = river_csv, size: (Int, Int) = (80, 24)) -> Browser {
   var browser = Browser {
-    app: App.new(register),
+    app: App.new(accepted(text)),
     session: ui.Session.new(size),
     frame: tui.Frame.new(size),
   }
@@ -24,9 +23,7 @@ pub fn Browser.new(take register: Register = river(), size: (Int, Int) = (80, 24
   browser
 }
 
-pub fn Browser.with_rows(rows: [Str]) -> Browser {
-  Browser.new(Register.from_csv(headings + rows.join("\n")))
-}
+pub fn Browser.with_rows(rows: [Str]) -> Browser { Browser.new(headings + rows.join("\n")) }
 
 pub fn Browser.in_either_order(rows: Str) -> Browser {
   Browser.with_rows(each(rows.lines(), rows.lines().reversed()))

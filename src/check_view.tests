@@ -1,14 +1,13 @@
 import ./browser { Browser, down, end, escape, home }
 import ./helpers {
-  accepted, family, headings, river, river_csv, river_csv_with, river_row, river_with,
-  river_with_parents, river_with_zlata, with_founders_settled,
+  family_csv, founders_settled, headings, river, river_csv, river_csv_with, river_row, zlata_row,
 }
 
 // Pins one of the river villages' people, and checks another. They're given by their ids.
-fn Browser.checking(pinned: Str, other: Str, register: Register = river()) -> Browser {
-  var browser = Browser.new(register)
+fn Browser.checking(pinned: Str, other: Str, text: Str = river_csv) -> Browser {
+  var browser = Browser.new(text)
   for (id, key) in [(pinned, "p"), (other, "m")] {
-    browser.app.apply(:open_family(Id.at(register.people, river_row(id))))
+    browser.app.apply(:open_family(Id.at(browser.app.register.people, river_row(id))))
     browser.draw()
     browser.press(key)
   }
@@ -17,12 +16,12 @@ fn Browser.checking(pinned: Str, other: Str, register: Register = river()) -> Br
 }
 
 fn Browser.checking_hermit(father: Str, mother: Str) -> Browser {
-  text = river_csv_with("mihailo", [("father", father), ("mother", mother)])
-  Browser.checking("mihailo", "smilja", with_founders_settled(text))
+  changes = founders_settled() + [("mihailo", "father", father), ("mihailo", "mother", mother)]
+  Browser.checking("mihailo", "smilja", river_csv_with(changes))
 }
 
 fn Browser.checking_vuk_and_jelena(rows: [Text]) -> Browser {
-  var browser = Browser.new(accepted(headings + rows.join("\n")))
+  var browser = Browser.new(headings + rows.join("\n"))
   browser.press(each("vuk\rp/jelena\rm", "jelena\rp/vuk\rm"))
   browser
 }
@@ -140,7 +139,7 @@ test "long names, a long label and many doubts leave the findings in view at 80 
   (he, she) = ("Aleksandar{"-Milan".repeat(8)}", "Sasa{"-Vanja".repeat(8)}")
   var rows = "dad,m\nm1,f\nm2,f\n{he},m\nw0,f,dad,m1,{he}\nhalf,m,dad,m2\nson,m,half\n{she},,son\n"
   for at in 1..30 { rows.add("w{at},f,,,{he}\n") }
-  var browser = Browser.new(family(rows))
+  var browser = Browser.new(family_csv(rows))
   browser.press("aleksandar\rp/sasa\rm")
   expected: List<Text> = [
     "Needs a dispensation",
@@ -164,8 +163,8 @@ test "long names, a long label and many doubts leave the findings in view at 80 
 
 test "a lone doubt that takes two lines is shown whole below a chain" {
   name = "Nada{" Ilić".repeat(12)}"
-  register = with_founders_settled(river_csv_with("nada", [("name", name)]))
-  browser = Browser.checking("marko", "milena", register)
+  text = river_csv_with(founders_settled() + [("nada", "name", name)])
+  browser = Browser.checking("marko", "milena", text)
   expect browser.shows("The chain")
   expect browser.panel_rows("1 doubt").join(" ") == "Marko Ilić (1950) is married to {name} (1957)."
 }
@@ -243,11 +242,9 @@ test "a second cousin once removed needs a dispensation, and a third cousin does
 
 test "a wife's sister is barred, even after the wife's death" {
   is_widower = each(false, true)
-  var browser = Browser.checking(
-    "vuk",
-    "jelena",
-    river_with("ana", "died", if is_widower { "2020" } else { "" }),
-  )
+  var browser = Browser.checking("vuk", "jelena", river_csv_with([
+    ("ana", "died", if is_widower { "2020" } else { "" }),
+  ]))
   expect browser.findings() == findings("Barred", marriage: "wife's sister degree 2, bars")
   expect browser.doubts().any(doubt => doubt.contains("Ana Ilić")) != is_widower
 }
@@ -262,7 +259,8 @@ test "a wife's first cousin needs a dispensation" {
 test "a child with her sister is no impediment, and a marriage to her sister is" {
   blood = "second cousin degree 6, needs a dispensation"
   expect Browser.checking("uros", "tijana").findings() == findings("Needs a dispensation", blood)
-  expect Browser.checking("uros", "tijana", river_with("uros", "spouses", "sanja")).findings()
+  expect Browser.checking("uros", "tijana", river_csv_with([("uros", "spouses", "sanja")]))
+      .findings()
     == findings("Barred", blood, "wife's sister degree 2, bars")
 }
 
@@ -287,7 +285,7 @@ test "a direct line bars, though a closer tie by blood only needs a dispensation
 }
 
 test "a mother's other child is barred, as a full or half sibling, when a father is unknown" {
-  var browser = Browser.checking("uros", "dunja", river_with("uros", "father", "?"))
+  var browser = Browser.checking("uros", "dunja", river_csv_with([("uros", "father", "?")]))
   expect browser.findings()[..2] == ["Barred", "Blood sister degree 2, bars"]
   reasons = "the father is unknown for Uroš Savić, and no father is recorded for Dunja Savić"
   expect browser.panel_rows("The chain").join(" ").ends_with("full or half siblings: {reasons}")
@@ -297,16 +295,16 @@ test "a mother's other child is barred, as a full or half sibling, when a father
 // The doubts
 
 test "a wife is a doubt until her death is recorded" {
-  var browser = Browser.checking("marko", "smilja", with_founders_settled(river_csv))
+  var browser = Browser.checking("marko", "smilja", river_csv_with(founders_settled()))
   expect browser.findings() == findings("Can't tell")
   expect browser.doubts() == [marko_is_married]
-  register = with_founders_settled(river_csv_with("nada", [("died", "2020")]))
-  browser = Browser.checking("marko", "smilja", register)
+  text = river_csv_with(founders_settled() + [("nada", "died", "2020")])
+  browser = Browser.checking("marko", "smilja", text)
   expect browser.findings() == findings("No impediment found")
 }
 
 test "one's own wife is no doubt, and a mother isn't a father's wife" {
-  var browser = Browser.checking("marko", "nada", with_founders_settled(river_csv))
+  var browser = Browser.checking("marko", "nada", river_csv_with(founders_settled()))
   expect browser.findings() == findings("No impediment found")
   expect browser.doubts().is_empty()
   expect Browser.checking("nikola2", "nada").findings()
@@ -339,7 +337,10 @@ test "beside an unknown parent, a doubt names just the blank one" {
 }
 
 test "a father's unknown parents are no doubt, and the impediment stays" {
-  var browser = Browser.checking("filip", "sanja", river_with_parents("vuk", " ? ", " ? "))
+  var browser = Browser.checking("filip", "sanja", river_csv_with([
+    ("vuk", "father", " ? "),
+    ("vuk", "mother", " ? "),
+  ]))
   expect browser.findings() == findings(
     "Needs a dispensation",
     blood: "second cousin once removed degree 7, needs a dispensation",
@@ -348,7 +349,10 @@ test "a father's unknown parents are no doubt, and the impediment stays" {
 }
 
 test "with unknown parents, a wife's sister is still barred, and marriages are still doubts" {
-  var browser = Browser.checking("vuk", "jelena", river_with_parents("vuk", "?", "?"))
+  var browser = Browser.checking("vuk", "jelena", river_csv_with([
+    ("vuk", "father", "?"),
+    ("vuk", "mother", "?"),
+  ]))
   expect browser.findings() == findings("Barred", marriage: "wife's sister degree 2, bars")
   expect browser.doubts() == [
     "Goran Perić (1980) has no recorded father or mother.",
@@ -358,7 +362,7 @@ test "with unknown parents, a wife's sister is still barred, and marriages are s
 }
 
 test "an unknown mother doesn't hide the father's blanks" {
-  var browser = Browser.new(river_with_zlata())
+  var browser = Browser.new(river_csv + zlata_row)
   browser.press("zlata\rp/lazar savic\rm")
   expect browser.shows("Zlata Tomić (1985) and Lazar Savić (1983)")
   expect browser.findings() == findings("Can't tell")

@@ -1,5 +1,5 @@
 import ./browser { Browser, down, escape }
-import ./helpers { ana_row, jelena_row, parents_rows, river_with_parents, river_with_zlata }
+import ./helpers { ana_row, jelena_row, parents_rows, river_csv, river_csv_with, zlata_row }
 
 test "Enter opens a family, and Esc goes back to where one was" {
   var browser = Browser.new()
@@ -15,10 +15,11 @@ test "Enter opens a family, and Esc goes back to where one was" {
 }
 
 test "an unknown parent has no row in a family" {
-  var browser = Browser.new(river_with_parents("mihailo", "?", "?"))
+  var browser =
+    Browser.new(river_csv_with([("mihailo", "father", "?"), ("mihailo", "mother", "?")]))
   browser.press("hermit\r")
   expect browser.table_rows() == ["self Mihailo Tomić “the Hermit” 1948 Vrbak"]
-  browser = Browser.new(river_with_zlata())
+  browser = Browser.new(river_csv + zlata_row)
   browser.press("zlata\r")
   expect browser.listed() == "Zlata Mihailo"
   expect browser.introduction()

@@ -1,5 +1,5 @@
 import random
-import ./helpers { headings, river }
+import ./helpers { accepted, headings, river }
 
 fn found(query: Str) -> List<Text> {
   register = river()
@@ -58,7 +58,7 @@ fn punctuated(edit rng: random.Rng, words: [Text]) -> Text {
 fn register_of(people: [(Text, Text)]) -> Register {
   var text: Text = headings
   for id, (name, nickname) in people { text.add("{id},\"{name}\",\"{nickname}\",,,,,,,,\n") }
-  Register.from_csv(text) catch refused { panic("{refused.problems}") }
+  accepted(text)
 }
 
 test "only the words of a name count, in who is found and in what order" (seed: u64) {

@@ -217,7 +217,7 @@ fn compare_with_guide(seed: u64, start: Pick, moves: [Move]) {
 
   rng.shuffle(edit rows)
   var guide = Guide { world: World.close_knit(edit rng), rows }
-  var browser = Browser.new(guide.world.register_of(rows), (220, 30))
+  var browser = Browser.new(guide.world.csv_of(rows), (220, 30))
   browser.press("{rows[start].name}\rp")
   guide.pin_row(start)
   guide.expect_relatives(browser)

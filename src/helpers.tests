@@ -1,4 +1,5 @@
 // Registers for tests.
+import csv
 import ./register { Id, Register }
 
 pub const headings = "id,name,nicknames,sex,born,died,village,father,mother,spouses,godparents\n"
@@ -33,37 +34,28 @@ pub fn names(register: Register, ids: [Id]) -> Text {
 
 pub const river_csv: Str = embed "../examples/river.csv"
 
-// The river villages' file, with some cells of one row changed. Each has its heading.
-pub fn river_csv_with(id: Str, changes: [(Str, Str)], text: Str = river_csv) -> Text {
-  var rows: List<Text> = text.lines().map(line => "{line}")
-  edit row = rows[river_row(id) + 1]
-  var cells: List<Text> = row.split(',').map(each => "{each}")
-  for (heading, cell) in changes {
-    column = headings.trim().split(',').list().find(heading) else panic("there's no {heading}")
-    cells[column] = cell
+// A person's id, a heading, and what to write in that cell.
+pub type Change = (Str, Str, Str)
+
+// The river villages' file, with some of its cells changed.
+pub fn river_csv_with(changes: [Change]) -> Text {
+  var rows = csv.rows(river_csv, ',') catch e { panic("{e}") }
+  for (id, heading, cell) in changes {
+    column = rows[0].find(heading) else panic("there's no {heading}")
+    rows[river_row(id) + 1][column] = cell
   }
 
-  row = cells.join(",")
-  rows.join("\n")
+  rows.map(row => "{row.join(",")}\n").join("")
 }
 
-pub fn river_with(id: Str, heading: Str, cell: Str) -> Register {
-  accepted(river_csv_with(id, [(heading, cell)]))
-}
-
-pub fn river_with_parents(id: Str, father: Str, mother: Str) -> Register {
-  accepted(river_csv_with(id, [("father", father), ("mother", mother)]))
-}
+const founders = "jovan stevan luka pavle toma ilija milica danica ruza jelka savka stana bosa"
 
 // Marks the parents of the river villages' first generation as unknown, so that they're no doubt
 // for their grandchildren.
-pub fn with_founders_settled(take text: Text) -> Register {
-  founders = "jovan stevan luka pavle toma ilija milica danica ruza jelka savka stana bosa"
-  for id in founders.words() {
-    text = river_csv_with(id, [("father", "?"), ("mother", "?")], text)
-  }
-
-  accepted(text)
+pub fn founders_settled() -> List<Change> {
+  var changes = List<Change>()
+  for id in founders.words() { changes.extend([(id, "father", "?"), (id, "mother", "?")]) }
+  changes
 }
 
 // Where the person with this id comes among the people of the river villages.
@@ -73,9 +65,8 @@ pub fn river_row(id: Str) -> Size {
 
 pub fn river() -> Register { accepted(river_csv) }
 
-pub fn river_with_zlata() -> Register {
-  accepted("{river_csv}zlata,Zlata Tomić,,F,1985,,Vrbak,mihailo,?,,\n")
-}
+// A daughter for the river's hermit, by an unknown mother.
+pub const zlata_row = "zlata,Zlata Tomić,,F,1985,,Vrbak,mihailo,?,,"
 
 // The daughters were born in one year, and the younger has the earlier row.
 pub const parents_rows =

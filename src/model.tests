@@ -1,7 +1,7 @@
 // A slow and plain model, which tries every chain in a small world. It shares no code with the
 // program, and only uses its types to say what it found.
 import random
-import ./helpers { headings }
+import ./helpers { accepted, headings }
 import ./impediments { Gravity, Ground }
 import ./register { Id, Register, Sex }
 import ./ties { Chain, Tie }
@@ -85,7 +85,9 @@ pub fn World.register(self) -> Register {
   @register_of(List.filled_by(population, person => Row { person, name: "{person}" }))
 }
 
-pub fn World.register_of(self, rows: [Row]) -> Register {
+pub fn World.register_of(self, rows: [Row]) -> Register { accepted(@csv_of(rows)) }
+
+pub fn World.csv_of(self, rows: [Row]) -> Text {
   var text: Text = headings
   for row in rows {
     person = row.person
@@ -97,7 +99,7 @@ pub fn World.register_of(self, rows: [Row]) -> Register {
     text.add("{father},{mother},{spouses.join(";")},{sponsors.join(";")}\n")
   }
 
-  Register.from_csv(text) catch refused { panic("{refused.problems}") }
+  text
 }
 
 pub fn everyone(register: Register) -> List<Id> {

@@ -1,5 +1,5 @@
 import ./browser { Browser, down }
-import ./helpers { cousins_twice, river_with_parents }
+import ./helpers { cousins_twice, river_csv_with }
 
 test "pinning someone relabels people on every screen" {
   var browser = Browser.new()
@@ -35,7 +35,8 @@ test "an introduction gives the father first, says who is unknown and leaves out
     ("", "vera", "son of Vera Babić"),
     ("", "", "whose parents aren't recorded"),
   )
-  var browser = Browser.new(river_with_parents("mihailo", father, mother))
+  var browser =
+    Browser.new(river_csv_with([("mihailo", "father", father), ("mihailo", "mother", mother)]))
   for keys in ["hermit", "\r"] {
     browser.press(keys)
     expect browser.introduction() == "Mihailo Tomić of Vrbak, {words}"

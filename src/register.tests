@@ -175,11 +175,11 @@ test "a row whose id is ? is refused" {
 }
 
 test "? is no spouse or godparent, and ?? is an id" {
-  expect problems(river_csv_with("vuk", [("spouses", each("?", "ana; ?"))]))
+  expect problems(river_csv_with([("vuk", "spouses", each("?", "ana; ?"))]))
     == ["44: the spouse \"?\" isn't anyone's id"]
-  expect problems(river_csv_with("vuk", [("godparents", "?")]))
+  expect problems(river_csv_with([("vuk", "godparents", "?")]))
     == ["44: the godparent \"?\" isn't anyone's id"]
-  expect problems(river_csv_with("vuk", [("father", "??")]))
+  expect problems(river_csv_with([("vuk", "father", "??")]))
     == ["44: the father \"??\" isn't anyone's id"]
 
   register = family("??\nana?\nkid,,??,ana?")

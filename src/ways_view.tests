@@ -92,8 +92,8 @@ test "a chain tells a father who is unknown from one who isn't recorded" {
     ("?", "mihailo", "the father is unknown for Uroš Savić"),
     ("", "?", "the father is unknown for Dunja Savić, and no father is recorded for Uroš Savić"),
   )
-  text = river_csv_with("dunja", [("father", hers)], river_csv_with("uros", [("father", his)]))
-  var browser = Browser.new(accepted(text))
+  text = river_csv_with([("uros", "father", his), ("dunja", "father", hers)])
+  var browser = Browser.new(text)
   browser.press("uros\rp/dunja\t")
   expect browser.selection() == "1. sister by blood"
   expect browser.panel_rows("The chain").join(" ").ends_with("full or half siblings: {words}")
