@@ -1,29 +1,25 @@
 import ./browser { Browser, down, end, escape, home }
 import ./helpers {
-  family_csv, founders_settled, headings, river, river_csv, river_csv_with, river_row, zlata_row,
+  family_csv, founders_settled, headings, position_of, river, river_csv, river_csv_with, zlata_row,
 }
 
-// Pins one of the river villages' people, and checks another. They're given by their ids.
+// Pins one person and checks another, by the keys that a user would press. They're given by their
+// ids in `text`.
 fn Browser.checking(pinned: Str, other: Str, text: Str = river_csv) -> Browser {
   var browser = Browser.new(text)
-  for (id, key) in [(pinned, "p"), (other, "m")] {
-    browser.app.apply(:open_family(Id.at(browser.app.register.people, river_row(id))))
-    browser.draw()
-    browser.press(key)
-  }
-
+  browser.open_family(position_of(pinned, text))
+  browser.press("p/")
+  browser.open_family(position_of(other, text))
+  browser.press("m")
   browser
 }
 
-fn Browser.checking_hermit(father: Str, mother: Str) -> Browser {
-  changes = founders_settled() + [("mihailo", "father", father), ("mihailo", "mother", mother)]
-  Browser.checking("mihailo", "smilja", river_csv_with(changes))
-}
-
-fn Browser.checking_vuk_and_jelena(rows: [Text]) -> Browser {
-  var browser = Browser.new(headings + rows.join("\n"))
-  browser.press(each("vuk\rp/jelena\rm", "jelena\rp/vuk\rm"))
-  browser
+// From a new search, types a person's name and picks them out from any namesakes.
+fn Browser.open_family(edit self, position: Size) {
+  @press(@app.register.people[position].name)
+  :find(search) = @app.screen else panic("it isn't searching")
+  row = search.found.value.find_where(id => Int(id) == position) else panic("they aren't found")
+  @press("{down.repeat(row)}\r")
 }
 
 fn findings(
@@ -42,19 +38,25 @@ const vuk_lacks_parents = "Vuk Radić (1977) has no recorded father or mother."
 fn lack_parents(ids: Str) -> List<Text> {
   register = river()
   ids.words().map(id => {
-    person = register.people[river_row(id)]
+    person = register.people[position_of(id)]
     "{person.name} ({person.years()}) has no recorded father or mother."
   })
 }
 
+// The river villages, where the hermit's parents are all that could be in doubt for him and Smilja.
+fn hermit_csv(father: Str, mother: Str) -> Text {
+  changes = [("mihailo", "father", father), ("mihailo", "mother", mother)]
+  river_csv_with(founders_settled() + changes)
+}
+
 // Takes the `father,mother` and `born,died` cells of Vuk's wife.
-fn widower_rows(parents: Str, years: Str = "1957,1990") -> List<Text> {
-  [
-    "h,Vuk,,M,,,,?,?,w,",
-    "w,Ana,,F,{years},,{parents},,",
-    "f,Marko,,M,,,,?,?,,",
-    "s,Jelena,,F,,,,f,?,,",
-  ]
+fn widower_csv(parents: Str, years: Str = "1957,1990") -> Text {
+  headings + """
+    vuk,Vuk,,M,,,,?,?,w,
+    w,Ana,,F,{years},,{parents},,
+    f,Marko,,M,,,,?,?,,
+    jelena,Jelena,,F,,,,f,?,,
+    """
 }
 
 // The keys and the layout
@@ -259,8 +261,8 @@ test "a wife's first cousin needs a dispensation" {
 test "a child with her sister is no impediment, and a marriage to her sister is" {
   blood = "second cousin degree 6, needs a dispensation"
   expect Browser.checking("uros", "tijana").findings() == findings("Needs a dispensation", blood)
-  expect Browser.checking("uros", "tijana", river_csv_with([("uros", "spouses", "sanja")]))
-      .findings()
+  married = river_csv_with([("uros", "spouses", "sanja")])
+  expect Browser.checking("uros", "tijana", married).findings()
     == findings("Barred", blood, "wife's sister degree 2, bars")
 }
 
@@ -312,35 +314,35 @@ test "one's own wife is no doubt, and a mother isn't a father's wife" {
 }
 
 test "a death in an unknown year frees the widower, and is shown as ?" {
+  (pinned, other) = each(("vuk", "jelena"), ("jelena", "vuk"))
   (cells, years) = each(("1957,?", "1957–?"), (", ? ", "?–?"))
-  var browser = Browser.checking_vuk_and_jelena(widower_rows("?,?", years: cells))
+  var browser = Browser.checking(pinned, other, widower_csv("?,?", years: cells))
   expect browser.findings() == findings("No impediment found")
   browser.press("/vuk\r")
   expect browser.shows("wife Ana {years}")
-  browser = Browser.checking_vuk_and_jelena(widower_rows("?,?", years: "1957,"))
+  browser = Browser.checking(pinned, other, widower_csv("?,?", years: "1957,"))
   expect browser.findings() == findings("Can't tell")
   expect browser.doubts() == ["Vuk is married to Ana (1957)."]
 }
 
 test "parents who are marked unknown are no doubt" {
-  expect Browser.checking_hermit("", "").findings() == findings("Can't tell")
-  var browser = Browser.checking_hermit("?", "?")
+  expect Browser.checking("mihailo", "smilja", hermit_csv("", "")).findings()
+    == findings("Can't tell")
+  var browser = Browser.checking("mihailo", "smilja", hermit_csv("?", "?"))
   expect browser.findings() == findings("No impediment found")
   expect browser.doubts().is_empty()
 }
 
 test "beside an unknown parent, a doubt names just the blank one" {
   (father, mother, blank) = each(("?", "", "mother"), ("", "?", "father"))
-  var browser = Browser.checking_hermit(father, mother)
+  var browser = Browser.checking("mihailo", "smilja", hermit_csv(father, mother))
   expect browser.findings() == findings("Can't tell")
   expect browser.doubts() == ["Mihailo Tomić (1948) has no recorded {blank}."]
 }
 
 test "a father's unknown parents are no doubt, and the impediment stays" {
-  var browser = Browser.checking("filip", "sanja", river_csv_with([
-    ("vuk", "father", " ? "),
-    ("vuk", "mother", " ? "),
-  ]))
+  text = river_csv_with([("vuk", "father", " ? "), ("vuk", "mother", " ? ")])
+  var browser = Browser.checking("filip", "sanja", text)
   expect browser.findings() == findings(
     "Needs a dispensation",
     blood: "second cousin once removed degree 7, needs a dispensation",
@@ -370,22 +372,24 @@ test "an unknown mother doesn't hide the father's blanks" {
 }
 
 test "a late wife's blank parent is a doubt, since it may hide her sister" {
-  var browser = Browser.checking_vuk_and_jelena(widower_rows(","))
+  (pinned, other) = each(("vuk", "jelena"), ("jelena", "vuk"))
+  var browser = Browser.checking(pinned, other, widower_csv(","))
   expect browser.findings() == findings("Can't tell")
   expect browser.doubts() == ["Ana (1957–1990) has no recorded father or mother."]
-  browser = Browser.checking_vuk_and_jelena(widower_rows("?,?"))
+  browser = Browser.checking(pinned, other, widower_csv("?,?"))
   expect browser.findings() == findings("No impediment found")
-  browser = Browser.checking_vuk_and_jelena(widower_rows("f,"))
+  browser = Browser.checking(pinned, other, widower_csv("f,"))
   expect browser.findings()[0] == "Barred"
   expect browser.doubts() == ["Ana (1957–1990) has no recorded mother."]
 }
 
 test "a grandmother's blank parent is a doubt, and a great-grandmother's isn't" {
-  rows: List<Text> = ["h,Vuk,,M,,,,?,m,,", "m,Nada,,F,,,,?,g,,", "s,Jelena,,F,,,,?,?,,"]
-  var browser = Browser.checking_vuk_and_jelena(rows + ["g,Vera,,F,,,,,,,"])
+  (pinned, other) = each(("vuk", "jelena"), ("jelena", "vuk"))
+  text = headings + "vuk,Vuk,,M,,,,?,m,,\nm,Nada,,F,,,,?,g,,\njelena,Jelena,,F,,,,?,?,,\n"
+  var browser = Browser.checking(pinned, other, text + "g,Vera,,F,,,,,,,")
   expect browser.findings() == findings("Can't tell")
   expect browser.doubts() == ["Vera has no recorded father or mother."]
-  browser = Browser.checking_vuk_and_jelena(rows + ["g,Vera,,F,,,,?,k,,", "k,Kata,,F,,,,,,,"])
+  browser = Browser.checking(pinned, other, text + "g,Vera,,F,,,,?,k,,\nk,Kata,,F,,,,,,,")
   expect browser.findings() == findings("No impediment found")
 }
 

@@ -42,7 +42,7 @@ pub fn river_csv_with(changes: [Change]) -> Text {
   var rows = csv.rows(river_csv, ',') catch e { panic("{e}") }
   for (id, heading, cell) in changes {
     column = rows[0].find(heading) else panic("there's no {heading}")
-    rows[river_row(id) + 1][column] = cell
+    rows[position_of(id) + 1][column] = cell
   }
 
   rows.map(row => "{row.join(",")}\n").join("")
@@ -58,9 +58,9 @@ pub fn founders_settled() -> List<Change> {
   changes
 }
 
-// Where the person with this id comes among the people of the river villages.
-pub fn river_row(id: Str) -> Size {
-  river_csv.lines()[1..].find_where(line => line.starts_with("{id},")) else panic("there's no {id}")
+// Where the person with this id comes among the people of a file.
+pub fn position_of(id: Str, text: Str = river_csv) -> Size {
+  text.lines()[1..].find_where(line => line.starts_with("{id},")) else panic("there's no {id}")
 }
 
 pub fn river() -> Register { accepted(river_csv) }
