@@ -242,13 +242,25 @@ test "a second cousin once removed needs a dispensation, and a third cousin does
   ]
 }
 
-test "a wife's sister is barred, even after the wife's death" {
-  is_widower = each(false, true)
-  var browser = Browser.checking("vuk", "jelena", river_csv_with([
-    ("ana", "died", if is_widower { "2020" } else { "" }),
-  ]))
+test "a wife's sister is barred, whatever the doubts, in which blanks come before marriages" {
+  goran_lacks_parents = "Goran Perić (1980) has no recorded father or mother."
+  vuk_is_married = "Vuk Radić (1977) is married to Ana Ilić (1979)."
+  jelena_is_married = "Jelena Perić (1982) is married to Goran Perić (1980)."
+  cases: List<(Text, List<Text>)> = [
+    (river_csv, [vuk_lacks_parents, goran_lacks_parents, vuk_is_married, jelena_is_married]),
+    (
+      river_csv_with([("ana", "died", "2020")]),
+      [vuk_lacks_parents, goran_lacks_parents, jelena_is_married],
+    ),
+    (
+      river_csv_with([("vuk", "father", "?"), ("vuk", "mother", "?")]),
+      [goran_lacks_parents, vuk_is_married, jelena_is_married],
+    ),
+  ]
+  (text, doubts) = each(cases)
+  var browser = Browser.checking("vuk", "jelena", text)
   expect browser.findings() == findings("Barred", marriage: "wife's sister degree 2, bars")
-  expect browser.doubts().any(doubt => doubt.contains("Ana Ilić")) != is_widower
+  expect browser.doubts() == doubts
 }
 
 test "a wife's first cousin needs a dispensation" {
@@ -350,19 +362,6 @@ test "a father's unknown parents are no doubt, and the impediment stays" {
   expect browser.doubts() == ["Biljana Lazić (1963) has no recorded father or mother."]
 }
 
-test "with unknown parents, a wife's sister is still barred, and marriages are still doubts" {
-  var browser = Browser.checking("vuk", "jelena", river_csv_with([
-    ("vuk", "father", "?"),
-    ("vuk", "mother", "?"),
-  ]))
-  expect browser.findings() == findings("Barred", marriage: "wife's sister degree 2, bars")
-  expect browser.doubts() == [
-    "Goran Perić (1980) has no recorded father or mother.",
-    "Vuk Radić (1977) is married to Ana Ilić (1979).",
-    "Jelena Perić (1982) is married to Goran Perić (1980).",
-  ]
-}
-
 test "an unknown mother doesn't hide the father's blanks" {
   var browser = Browser.new(river_csv + zlata_row)
   browser.press("zlata\rp/lazar savic\rm")
@@ -397,15 +396,4 @@ test "each of eight grandparents is a doubt" {
   var browser = Browser.checking("marko", "nada")
   expect browser.findings() == findings("Can't tell")
   expect browser.doubts() == lack_parents("jovan milica stevan danica pavle savka luka jelka")
-}
-
-test "a living husband's blank parents are a doubt, which comes before the marriages" {
-  var browser = Browser.checking("vuk", "jelena")
-  expect browser.findings()[0] == "Barred"
-  expect browser.doubts() == [
-    vuk_lacks_parents,
-    "Goran Perić (1980) has no recorded father or mother.",
-    "Vuk Radić (1977) is married to Ana Ilić (1979).",
-    "Jelena Perić (1982) is married to Goran Perić (1980).",
-  ]
 }
