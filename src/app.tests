@@ -1,5 +1,6 @@
 // Checks the order of every list of people against the model, from the register's text onward.
 import random
+import ./helpers { pick }
 import ./model { Facts, Pick, Row, World, everyone, is_listed_before, population }
 import ./ties { Tie }
 
@@ -29,9 +30,9 @@ fn shuffled_rows(seed: u64) -> List<Row> {
   for person in 0..population {
     rows.push(Row {
       person,
-      name: names[rng.below(names.size)],
-      born: births[rng.below(births.size)],
-      village: villages[rng.below(villages.size)],
+      name: pick(edit rng, names),
+      born: pick(edit rng, births),
+      village: pick(edit rng, villages),
     })
   }
 

@@ -1,5 +1,5 @@
 import random
-import ./helpers { accepted, headings, river }
+import ./helpers { accepted, headings, pick, river }
 
 fn found(query: Str) -> List<Text> {
   register = river()
@@ -41,7 +41,7 @@ const name_words = ["Ana", "Anastasija", "Stana", "Ilić", "Mila", "Milan"]
 const gaps = [" ", "  ", "\u{a0}", "\n", "-", ", ", ". ", " (", ") ", " “", "” ", "’", " / "]
 
 fn drawn_words(edit rng: random.Rng, count: Int) -> List<Text> {
-  List.filled_by(count, _ => "{name_words[rng.below(name_words.size)]}")
+  List.filled_by(count, _ => pick(edit rng, name_words))
 }
 
 // Text that's pasted from elsewhere may also have a soft hyphen inside a word.
@@ -49,7 +49,7 @@ fn punctuated(edit rng: random.Rng, words: [Text]) -> Text {
   var text = ""
   for word in words {
     text.add(if rng.below(4) == 0 { "{word[..1]}\u{ad}{word[1..]}" } else { word })
-    text.add(gaps[rng.below(gaps.size)])
+    text.add(pick(edit rng, gaps))
   }
 
   text
@@ -99,7 +99,7 @@ test "đ is found as d or dj, but d and dj stay different" {
 
 // There are so few letters that one word is often part of another.
 fn word_of_letters(edit rng: random.Rng, max_size: Int) -> Text {
-  List.filled_by(1 + rng.below(max_size), _ => ["a", "j", "d", "dj", "đ"][rng.below(5)]).join("")
+  List.filled_by(1 + rng.below(max_size), _ => pick(edit rng, ["a", "j", "d", "dj", "đ"])).join("")
 }
 
 // 0 is for a whole word, 1 for its start and 2 for any other part.
@@ -188,7 +188,7 @@ const inner_marks = ["-", "'", "’", "ʼ", "´", ".", "–", "/", ".-"]
 fn joined(edit rng: random.Rng, parts: [Text], chance: Int) -> Text {
   var word = copy parts[0]
   for part in parts[1..] {
-    if rng.below(2) < chance { word.add(inner_marks[rng.below(inner_marks.size)]) }
+    if rng.below(2) < chance { word.add(pick(edit rng, inner_marks)) }
     word.add(part)
   }
 

@@ -1,6 +1,7 @@
 // Presses drawn keys in drawn registers, and compares each screen with what the slow model says.
 import random
 import ./browser { Browser, down, escape, home, squeezed }
+import ./helpers { pick }
 import ./impediments { Ground }
 import ./model { Path, Pick, Row, World, population }
 
@@ -156,34 +157,34 @@ fn Guide.make_move(edit self, edit browser: Browser, move: Move) {
       browser.press("b")
       @by_blood = not @by_blood
     }
-    :choose_village(pick) | :cancel_menu(pick) => {
+    :choose_village(choice) | :cancel_menu(choice) => {
       menu = @menu()
-      browser.press("v{home}{down.repeat(pick % menu.size)}")
+      browser.press("v{home}{down.repeat(choice % menu.size)}")
       for village in menu {
         suffix = if village == @rows[@pin].village { " (home)" } else { "" }
         expect browser.shows("{village else "All villages"}{suffix} {@relatives_in(village).size}")
       }
 
-      if move is :choose_village(_) { @village = menu[pick % menu.size] }
+      if move is :choose_village(_) { @village = menu[choice % menu.size] }
       browser.press(if move is :choose_village(_) { "\r" } else { escape })
     }
-    :pin(pick) => if not listed.is_empty() {
-      browser.press("{home}{down.repeat(pick % listed.size)}p")
-      @pin_row(listed[pick % listed.size])
+    :pin(choice) => if not listed.is_empty() {
+      browser.press("{home}{down.repeat(choice % listed.size)}p")
+      @pin_row(listed[choice % listed.size])
     }
-    :visit(pick) => if not listed.is_empty() {
-      browser.press("{home}{down.repeat(pick % listed.size)}\r")
-      expect browser.shows("The family of {@rows[listed[pick % listed.size]].name}")
+    :visit(choice) => if not listed.is_empty() {
+      browser.press("{home}{down.repeat(choice % listed.size)}\r")
+      expect browser.shows("The family of {@rows[listed[choice % listed.size]].name}")
       @expect_labels(browser)
       browser.press("/")
       @expect_labels(browser)
       for _ in 0..2 { browser.press(escape) }
     }
-    :open_label(pick) => if not listed.is_empty() {
-      at = listed[pick % listed.size]
-      (label, _) = browser.table_rows()[pick % listed.size].cut(';')
+    :open_label(choice) => if not listed.is_empty() {
+      at = listed[choice % listed.size]
+      (label, _) = browser.table_rows()[choice % listed.size].cut(';')
       lead = squeezed("{@rows[at].name} {@rows[at].village}")
-      browser.press("{home}{down.repeat(pick % listed.size)}\t")
+      browser.press("{home}{down.repeat(choice % listed.size)}\t")
       expect browser.shows("What {@rows[at].name} is to {@rows[@pin].name}")
       expect browser.selection().starts_with("1.{label[lead.size..]} by ")
       @expect_chain(browser, at, label[lead.size + 1..])
@@ -198,9 +199,9 @@ fn Guide.make_move(edit self, edit browser: Browser, move: Move) {
       @expect_check(edit browser, at)
       for _ in 0..2 { browser.press(escape) }
     }
-    :check(pick) => if not listed.is_empty() {
-      browser.press("{home}{down.repeat(pick % listed.size)}m")
-      @expect_check(edit browser, listed[pick % listed.size])
+    :check(choice) => if not listed.is_empty() {
+      browser.press("{home}{down.repeat(choice % listed.size)}m")
+      @expect_check(edit browser, listed[choice % listed.size])
       browser.press(escape)
     }
   }
@@ -211,7 +212,7 @@ fn compare_with_guide(seed: u64, start: Pick, moves: [Move]) {
   var rows = List.filled_by(population, person => Row {
     person,
     name: "P{person}",
-    village: ["", "Vrelo", "Vrbak", "Brod"][rng.below(4)],
+    village: pick(edit rng, ["", "Vrelo", "Vrbak", "Brod"]),
     has_sex: rng.below(2) == 0,
   })
 
@@ -240,18 +241,18 @@ test "whatever is pinned and narrowed, the screen has the model's people and lab
 test "the same holds when the scope and the village are changed in turn" {
   set_time_limit(120s)
   for round in 0..40 {
-    pick = round % population
-    compare_with_guide(u64(round), pick, [
+    choice = round % population
+    compare_with_guide(u64(round), choice, [
       :switch_scope,
-      :open_label(pick),
+      :open_label(choice),
       :choose_village(1),
-      :check(pick),
-      :visit(pick),
+      :check(choice),
+      :visit(choice),
       :cancel_menu(2),
       :switch_scope,
-      :open_label(pick),
+      :open_label(choice),
       :switch_scope,
-      :pin(pick),
+      :pin(choice),
     ])
   }
 }

@@ -1,5 +1,6 @@
-// Registers for tests.
+// What the tests share: registers to try, and ways to draw and to read them.
 import csv
+import random
 import ./register { Id, Register }
 
 pub const headings = "id,name,nicknames,sex,born,died,village,father,mother,spouses,godparents\n"
@@ -31,6 +32,8 @@ pub fn id_of(register: Register, name: Str) -> Id {
 pub fn names(register: Register, ids: [Id]) -> Text {
   ids.map(id => register.people[id].name).join(" ")
 }
+
+pub fn pick(edit rng: random.Rng, choices: [Str]) -> Text { choices[rng.below(choices.size)] }
 
 pub const river_csv: Str = embed "../examples/river.csv"
 

@@ -1,7 +1,7 @@
 // Draws small sheets, some with mistakes, and checks what's refused and what's read against a
 // model.
 import random
-import ./helpers { headings, names }
+import ./helpers { headings, names, pick }
 
 const keys = ["a", "b", "c", "d", "e", "f"]
 const good_dates = ["", "1950", "1950-03-27", "2000-02-29"]
@@ -35,8 +35,6 @@ table Mistake    | words: Str {
   wrong_sex      | "elsewhere in the register"
   own_ancestor   | "their own ancestors"
 }
-
-fn pick(edit rng: random.Rng, choices: [Str]) -> Text { choices[rng.below(choices.size)] }
 
 // Mistakes are rare enough that many sheets have none, or only one.
 fn drawn_cell(edit rng: random.Rng, usual: [Str], odd: [Str], one_in: Size = 80) -> Text {
