@@ -1,6 +1,6 @@
 import ./browser { Browser, down, end, escape, home }
 import ./helpers {
-  family_csv, founders_settled, headings, position_of, river, river_csv, river_csv_with, zlata_row,
+  sketch_csv, founders_settled, headings, position_of, river, river_csv, river_csv_with, zlata_row,
 }
 
 // Pins one person and checks another, by the keys that a user would press. They're given by their
@@ -141,7 +141,7 @@ test "long names, a long label and many doubts leave the findings in view at 80 
   (he, she) = ("Aleksandar{"-Milan".repeat(8)}", "Sasa{"-Vanja".repeat(8)}")
   var rows = "dad,m\nm1,f\nm2,f\n{he},m\nw0,f,dad,m1,{he}\nhalf,m,dad,m2\nson,m,half\n{she},,son\n"
   for at in 1..30 { rows.add("w{at},f,,,{he}\n") }
-  var browser = Browser.new(family_csv(rows))
+  var browser = Browser.new(sketch_csv(rows))
   browser.press("aleksandar\rp/sasa\rm")
   expected: List<Text> = [
     "Needs a dispensation",

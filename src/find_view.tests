@@ -1,5 +1,5 @@
 import ./browser { Browser, down }
-import ./helpers { ana_row, family_csv, jelena_row, parents_rows }
+import ./helpers { ana_row, sketch_csv, jelena_row, parents_rows }
 
 test "typing narrows the list, and namesakes are told apart by their parents" {
   var browser = Browser.new()
@@ -12,7 +12,7 @@ test "typing narrows the list, and namesakes are told apart by their parents" {
 }
 
 test "a register with nobody in it can be shown" {
-  expect Browser.new(family_csv("")).shows("Nobody has that name")
+  expect Browser.new(sketch_csv("")).shows("Nobody has that name")
 }
 
 test "Enter does nothing when nobody is found" {

@@ -5,9 +5,9 @@ import ./register { Id, Register }
 
 pub const headings = "id,name,nicknames,sex,born,died,village,father,mother,spouses,godparents\n"
 
-// Each line is `name,sex,father,mother,spouses,godparents`, and may stop early. A name is also an
-// id.
-pub fn family_csv(lines: Str) -> Text {
+// A sketch is a short way to write a register. Each line is `name,sex,father,mother,spouses,
+// godparents`, and may stop early. A name is also an id.
+pub fn sketch_csv(lines: Str) -> Text {
   var text: Text = headings
   for line in lines.lines() {
     var cells: List<Text> = line.split(',').map(cell => "{cell}")
@@ -22,7 +22,7 @@ pub fn accepted(text: Str) -> Register {
   Register.from_csv(text) catch refused { panic("{refused.problems}") }
 }
 
-pub fn family(lines: Str) -> Register { accepted(family_csv(lines)) }
+pub fn sketch(lines: Str) -> Register { accepted(sketch_csv(lines)) }
 
 pub fn id_of(register: Register, name: Str) -> Id {
   at = register.people.find_where(person => person.name == name) else panic("there's no {name}")

@@ -1,5 +1,5 @@
 import random
-import ./helpers { family, id_of }
+import ./helpers { sketch, id_of }
 import ./model { Facts, Path, Pick, World, everyone, path_of, population }
 import ./naming
 import ./routes { Routes }
@@ -57,7 +57,7 @@ fn deep_register(edit rng: random.Rng, size: Int) -> Register {
     rows.add("{person},,{parents.join(",")},{spouse}\n")
   }
 
-  family(rows)
+  sketch(rows)
 }
 
 // Eight people are too few to reach the limits on degrees.
@@ -89,7 +89,7 @@ fn two_lines(husband: Str) -> Register {
     rows.add("a{at},m,a{at - 1}\nb{at},m,{if at == 1 { "a" } else { "b" }}{at - 1}\n")
   }
 
-  family(rows)
+  sketch(rows)
 }
 
 test "blood bars up to degree 4, and needs a dispensation up to 7" {
@@ -122,7 +122,7 @@ test "a direct line bars at any length, from either end" {
 }
 
 test "a shared godparent, a shared child and two marriages are no impediment" {
-  register = family(
+  register = sketch(
     each(
       "sponsor\nhe,m,,,,sponsor\nshe,f,,,,sponsor",
       "dad,m\nhe,m\nshe,f,dad\nsister,f,dad\nkid,,he,sister",
@@ -139,6 +139,6 @@ test "thousands of marriages into one long line cost only a few searches" {
     rows.add("w{at},f,,w{at - 1},{if at >= 5000 { "he" } else { "" }}\n")
   }
 
-  expect finding(family(rows), :marriage, "he", "w0")
+  expect finding(sketch(rows), :marriage, "he", "w0")
     == "wife's 4998× great-grandmother, 5000, bars"
 }

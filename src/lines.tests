@@ -1,4 +1,4 @@
-import ./helpers { family, id_of, names }
+import ./helpers { sketch, id_of, names }
 
 // Ana's father is Pavle's son, and her mother is his granddaughter.
 const descended_twice = """
@@ -15,7 +15,7 @@ fn people_in(register: Register, chain: Chain) -> Text {
 }
 
 fn lines_within(from: Str, to: Str, generations: Size) -> List<Text> {
-  register = family(descended_twice)
+  register = sketch(descended_twice)
   within(register, id_of(register, from), id_of(register, to), generations)
     .map(chain => people_in(register, chain))
 }
@@ -30,7 +30,7 @@ test "every line is found that's within so many generations, and not just the cl
 
 // The line begins with `from`, or else with any of their spouses.
 fn direct_line(rows: Str, from: Str, direction: Direction, to: Str, by_spouse: Bool) -> Text? {
-  register = family(rows)
+  register = sketch(rows)
   start = id_of(register, from)
   beginnings: List<Chain> = if by_spouse {
     register.people[start].spouses.map(spouse => Chain { start }.then(:spouse, spouse))

@@ -2,11 +2,11 @@
 import sockets { FakeSignals }
 import system { FakeDisk, FakeEnv, FakeLog, FakeStdin, FakeStdout }
 import unix { FakeTerminal }
-import ./helpers { family_csv }
+import ./helpers { sketch_csv }
 
 fn disk_with_register() -> FakeDisk {
   var disk = FakeDisk.new()
-  disk.files["register.csv"] = family_csv("Ana").into_bytes()
+  disk.files["register.csv"] = sketch_csv("Ana").into_bytes()
   disk
 }
 
@@ -52,7 +52,7 @@ test "it says so if there's no such file" {
 
 test "a faulty register is refused before anything is drawn" {
   run_as_written()
-  Fs.files["register.csv"] = family_csv("a\na").into_bytes()
+  Fs.files["register.csv"] = sketch_csv("a\na").into_bytes()
   expect main() == 1 and Stdout.out.is_empty()
   expect Log.lines == ["kin: line 3: the id \"a\" is already someone else's"]
 }

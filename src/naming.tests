@@ -1,6 +1,6 @@
 import random
-import ./family as kin
-import ./helpers { family, id_of }
+import ./family
+import ./helpers { sketch, id_of }
 import ./model { Facts, Pick, Row, World, everyone, kin_term, population }
 import ./routes { Routes, Scope }
 import ./ties { Step, steps_from }
@@ -26,7 +26,7 @@ const village = """
 
 // Names the chain through these people, each of whom has one tie to the one before.
 fn named(path: Str) -> Text {
-  register = family(village)
+  register = sketch(village)
   ids = path.words().map(name => id_of(register, name))
   var chain = Chain { start: ids[0] }
   for to in ids[1..] {
@@ -70,7 +70,7 @@ test "a godparent's family aren't blood relatives" {
 }
 
 test "a chain names the sibling whose other parent isn't recorded" {
-  register = family(village)
+  register = sketch(village)
   steps: List<Step> = [
     Step { tie: :parent, to: id_of(register, "grandpa") },
     Step { tie: :child, to: id_of(register, "perhaps") },
@@ -161,7 +161,7 @@ test "two lines of descent give the right degree, removal and half, from the reg
     for own in 1..=14 {
       for theirs in 1..=14 {
         sex = Sex.all[(own + theirs + Int(origin)) % 3]
-        register = family(
+        register = sketch(
           "adam\neve\nseth\nlily\n"
             + line_of_descent("me", "", origin.left, own)
             + line_of_descent("kin", ["m", "f", ""][Int(sex)], origin.right, theirs)
@@ -181,7 +181,7 @@ test "the remark on two children of one parent says half only when the label doe
   var rng = random.new(seed)
   register = World.close_knit(edit rng).register()
   for id in everyone(register) {
-    for chain in kin.members(register, id).filter(each => each.steps.size == 2) {
+    for chain in family.members(register, id).filter(each => each.steps.size == 2) {
       opening = if label(register, chain).starts_with("half-") {
         "half siblings: "
       } else {
@@ -199,7 +199,7 @@ test "a remark calls each ? unknown and each blank unrecorded, and says nothing 
   (own, theirs) = (each("", "?", "one"), each("", "?", "other"))
   cells =
     [own, theirs].map(cell => if role == "father" { "{cell},shared" } else { "shared,{cell}" })
-  register = family("shared\none\nother\nAna,,{cells[0]}\nIva,,{cells[1]}")
+  register = sketch("shared\none\nother\nAna,,{cells[0]}\nIva,,{cells[1]}")
   steps: List<Step> = [
     Step { tie: :parent, to: id_of(register, "shared") },
     Step { tie: :child, to: id_of(register, "Iva") },

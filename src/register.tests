@@ -1,4 +1,4 @@
-import ./helpers { family, family_csv, headings, names, river_csv, river_csv_with }
+import ./helpers { sketch, sketch_csv, headings, names, river_csv, river_csv_with }
 
 fn problems(text: Str) -> List<Text> {
   _ = Register.from_csv(text) catch refused {
@@ -70,7 +70,7 @@ test "no text makes the reader panic" (text: Text) {
 }
 
 test "ties are recorded at both ends, and may name a later row" {
-  register = family("""
+  register = sketch("""
     kid,,dad,mum,,aunt; aunt
     dad,,,,mum
     mum,,,,dad
@@ -85,7 +85,7 @@ test "ties are recorded at both ends, and may name a later row" {
 }
 
 test "a tie to nobody, or to oneself, is refused" {
-  expect problems(family_csv("a,,x,a,a,y")) == [
+  expect problems(sketch_csv("a,,x,a,a,y")) == [
     "2: the father \"x\" isn't anyone's id",
     "2: \"a\" can't be their own mother",
     "2: \"a\" can't be their own spouse",
@@ -94,19 +94,19 @@ test "a tie to nobody, or to oneself, is refused" {
 }
 
 test "nobody is both a father and a mother" {
-  expect problems(family_csv("a,f\nb,,a"))
+  expect problems(sketch_csv("a,f\nb,,a"))
     == ["3: the father \"a\" is female elsewhere in the register"]
-  expect problems(family_csv("a\nb,,a,a"))
+  expect problems(sketch_csv("a\nb,,a,a"))
     == ["3: the mother \"a\" is male elsewhere in the register"]
 }
 
 test "nobody is their own ancestor" {
-  expect problems(family_csv("d,,a\na,,b\nb,,,c\nc,,a"))
+  expect problems(sketch_csv("d,,a\na,,b\nb,,,c\nc,,a"))
     == ["3: these would be their own ancestors: \"a\", \"b\", \"c\""]
 }
 
 test "each circle of ancestors is reported, on its first line" {
-  expect problems(family_csv("kid,,b\na,,b\nb,,a\nc,,d\nd,,c")) == [
+  expect problems(sketch_csv("kid,,b\na,,b\nb,,a\nc,,d\nd,,c")) == [
     "3: these would be their own ancestors: \"a\", \"b\"",
     "5: these would be their own ancestors: \"c\", \"d\"",
   ]
@@ -159,7 +159,7 @@ test "dates that disagree, and a marriage between close kin, aren't refused" {
 }
 
 test "a row called \"unknown\" is a person like any other" {
-  register = family("unknown\nana,,unknown\nbojan,,unknown")
+  register = sketch("unknown\nana,,unknown\nbojan,,unknown")
   expect names(register, register.people[0].children) == "ana bojan"
 }
 
@@ -182,13 +182,13 @@ test "? is no spouse or godparent, and ?? is an id" {
   expect problems(river_csv_with([("vuk", "father", "??")]))
     == ["44: the father \"??\" isn't anyone's id"]
 
-  register = family("??\nana?\nkid,,??,ana?")
+  register = sketch("??\nana?\nkid,,??,ana?")
   expect names(register, register.people[2].parents.known()) == "?? ana?"
 }
 
 test "? alone records a parent as unknown, whatever spaces are around it" {
   mark = each("?", " ? ", "\u{a0}?\t")
-  expect family("a,,{mark}\nb,,,{mark}\nc,,{mark},{mark}").people.map(person => person.parents) == [
+  expect sketch("a,,{mark}\nb,,,{mark}\nc,,{mark},{mark}").people.map(person => person.parents) == [
     Parents { father: :unknown },
     Parents { mother: :unknown },
     Parents { father: :unknown, mother: :unknown },
@@ -196,7 +196,7 @@ test "? alone records a parent as unknown, whatever spaces are around it" {
 }
 
 test "a refused row whose id is ? doesn't become anyone's spouse" {
-  expect problems(family_csv("?\na,,?,?,?")) == [
+  expect problems(sketch_csv("?\na,,?,?,?")) == [
     "2: the id can't be \"?\", which stands for an unknown parent",
     "3: the spouse \"?\" isn't anyone's id",
   ]

@@ -1,4 +1,4 @@
-import ./helpers { family, id_of }
+import ./helpers { sketch, id_of }
 
 const household = """
   dad,m,,,mum
@@ -22,13 +22,13 @@ const household = """
   """
 
 fn ties_of(name: Str) -> Text {
-  register = family(household)
+  register = sketch(household)
   steps = steps_from(register, id_of(register, name))
   steps.map(step => "{step.tie.name} {register.people[step.to].name}").join(", ")
 }
 
 fn between(a: Str, b: Str) -> Siblinghood {
-  register = family(household)
+  register = sketch(household)
   siblinghood_of(register, id_of(register, a), id_of(register, b))
 }
 

@@ -1,6 +1,6 @@
 // What holds on every screen. Each screen's own tests are beside its part of the view.
 import ./browser { Browser, down, end, escape }
-import ./helpers { family_csv }
+import ./helpers { sketch_csv }
 
 test "/ starts a new search, and q quits" {
   var browser = Browser.new()
@@ -48,7 +48,7 @@ test "every screen can be drawn at any size" {
 }
 
 test "a register can't send commands to the terminal" {
-  var browser = Browser.new(family_csv("mum\x1b[2J,f\nkid\x07,,,mum\x1b[2J"))
+  var browser = Browser.new(sketch_csv("mum\x1b[2J,f\nkid\x07,,,mum\x1b[2J"))
   for keys in ["kid", "\r", "p", "\t"] {
     browser.press(keys)
     expect browser.shows("kid?") and not browser.frame.text().contains("\x1b")

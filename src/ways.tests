@@ -1,5 +1,5 @@
 import random
-import ./helpers { family, id_of, river }
+import ./helpers { sketch, id_of, river }
 import ./model { Fact, Facts, Pick, World, everyone, path_of }
 import ./naming
 import ./routes { Scope }
@@ -18,14 +18,14 @@ fn labels(
 }
 
 test "one household gives one way, however many are in it" {
-  register = family("dad,m,,,mum\nmum,f\nme,m,dad,mum\nsister,f,dad,mum\nbrother,m,dad,mum")
+  register = sketch("dad,m,,,mum\nmum,f\nme,m,dad,mum\nsister,f,dad,mum\nbrother,m,dad,mum")
   expect labels(register, "me", "sister", 9) == ["sister"]
   expect labels(register, "me", "mum", 9) == ["mother"]
   expect labels(register, "dad", "mum", 9) == ["wife"]
 }
 
 test "when two brothers marry two sisters" {
-  register = family("""
+  register = sketch("""
     a\nb\nc\nd
     tom,m,a,b,sue
     ned,m,a,b,joy
@@ -44,7 +44,7 @@ test "when two brothers marry two sisters" {
 }
 
 test "the children of cousins are also each other's cousins" {
-  register = family("a\nb\nc,,a,b\nd,,a,b\ndad,,c\nmum,,d\nme,m,dad,mum\nsister,f,dad,mum")
+  register = sketch("a\nb\nc,,a,b\nd,,a,b\ndad,,c\nmum,,d\nme,m,dad,mum\nsister,f,dad,mum")
   expect labels(register, "me", "sister", 9, :blood_only)
     == ["sister", "second cousin", "second cousin"]
 }
@@ -105,7 +105,7 @@ fn hub_and_loner(crowd: Crowd, line_length: Int) -> Register {
     sponsor = "line{at}"
   }
 
-  family("{rows}loner,,{crowd.cells};{sponsor}")
+  sketch("{rows}loner,,{crowd.cells};{sponsor}")
 }
 
 // A search of the register for each of the hub's ties would run past the limit on a test's steps.

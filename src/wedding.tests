@@ -1,5 +1,5 @@
 import random
-import ./helpers { accepted, family, headings, id_of }
+import ./helpers { accepted, sketch, headings, id_of }
 import ./model { Facts, Path, Pick, Role, Row, World, everyone, population }
 
 fn compare_with_model(world: World, start: Pick, dead: [Pick]) {
@@ -101,7 +101,7 @@ test "no impediment is found only if all eight grandparents are recorded" {
     ("s,,?", Verdict.cannot_tell),
     ("s,,,?", Verdict.cannot_tell),
   )
-  register = family("{rows}\n{last}")
+  register = sketch("{rows}\n{last}")
   expect Check.new(register, id_of(register, "he"), id_of(register, "she")).verdict() == expected
 }
 
