@@ -52,6 +52,12 @@ pub fn Browser.selection(self) -> Text {
   ui.highlighted_text(@frame).lines()[1..].map(line => squeezed(line)).join(" / ")
 }
 
+// The color in which `words` are written, on the first line that shows `line`.
+pub fn Browser.color_of(self, words: Str, line: Str) -> tui.Color? {
+  at = try @lines().find_where(text => text.contains(line))
+  @frame.runs()[at].first_where(run => run.text.trim() == words)?.style.color
+}
+
 // The lines inside the panel whose title has this text.
 pub fn Browser.panel_rows(self, title: Str) -> List<Text> {
   lines = @lines()

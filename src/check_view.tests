@@ -1,6 +1,6 @@
 import ./browser { Browser, down, end, escape, home }
 import ./helpers {
-  sketch_csv, founders_settled, headings, position_of, river, river_csv, river_csv_with, zlata_row,
+  founders_settled, headings, position_of, river, river_csv, river_csv_with, sketch_csv, zlata_row,
 }
 
 // Pins one person and checks another, by the keys that a user would press. They're given by their
@@ -73,6 +73,30 @@ test "m checks a couple, and each ground's tie has its chain" {
   expect browser.shows("↑ his") and not browser.shows("Ana Ilić")
   browser.press("\t{end}\r")
   expect browser.shows("The family of Radmila Marić")
+}
+
+test "of two grounds that are as grave, the first is selected, and Enter goes into its chain" {
+  text = headings + "a,Ana,,F,,,,?,?,,\nb,Bosa,,F,,,,?,a,,a"
+  var browser = Browser.checking("b", "a", text)
+  expect browser.findings()
+    == findings("Barred", blood: "mother degree 1, bars", godparenthood: "godmother bars")
+  expect browser.selection() == "Blood mother degree 1, bars" and browser.shows("↑ her mother Ana")
+  browser.press("\r")
+  expect browser.session.focused_name() == "chain"
+  browser.press("{down}\r")
+  expect browser.shows("The family of Ana")
+}
+
+test "a verdict is red if it bars, green if it clears, and otherwise yellow" {
+  strangers = headings + "h,Vuk,,M,,,,?,?,,\ns,Jelena,,F,,,,?,?,,"
+  for (browser, verdict, color) in [
+    (Browser.checking("vuk", "jelena"), "Barred", tui.Color.red),
+    (Browser.checking("filip", "sanja"), "Needs a dispensation", tui.Color.yellow),
+    (Browser.checking("marko", "nada"), "Can't tell", tui.Color.yellow),
+    (Browser.checking("h", "s", strangers), "No impediment found", tui.Color.green),
+  ] {
+    expect browser.color_of(verdict, line: verdict) == color
+  }
 }
 
 test "Esc goes back from a check to just where one was" {

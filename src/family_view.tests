@@ -14,6 +14,14 @@ test "Enter opens a family, and Esc goes back to where one was" {
   expect browser.shows("Find someone") and browser.shows("tica")
 }
 
+test "Enter doesn't open again the family that's open" {
+  var browser = Browser.new()
+  browser.press("anka\r\r\r")
+  expect browser.shows("The family of Ana Ilić")
+  browser.press(escape)
+  expect browser.app.screen is :find(search) and search.query == "anka"
+}
+
 test "an unknown parent has no row in a family" {
   var browser =
     Browser.new(river_csv_with([("mihailo", "father", "?"), ("mihailo", "mother", "?")]))
@@ -51,4 +59,15 @@ test "godparents are listed eldest first, but after a younger sister" {
   expect browser.listed() == "Ana Marko Nada Jelena Sava Rada"
   browser.press("p")
   expect browser.listed() == "Marko Nada Jelena Sava Rada"
+}
+
+test "while someone is pinned, a family has its villages only on a wide screen" {
+  (columns, keys, titles) = each(
+    (101, "anka\rp/marko\r", "Family Name Born To the pinned person"),
+    (102, "anka\rp/marko\r", "Family Name Born Village To the pinned person"),
+    (80, "marko\r", "Family Name Born Village"),
+  )
+  var browser = Browser.new(size: (columns, 24))
+  browser.press(keys)
+  expect browser.panel_rows("The family of Marko Ilić")[0] == titles
 }

@@ -182,6 +182,16 @@ test "a name is found without the punctuation inside it, but not without its spa
   expect found_among(with_punctuation, each("djukamala", "dukamala")) == ["Đurđa Lazić"]
 }
 
+test "a name is sorted by its parts, so one that's written as one word isn't its namesake" {
+  rows = """
+    a,Anamarija Ilić,,F,1950,,,,,,
+    b,Ana-Marija Ilić,,F,1980,,,,,,
+    c,Ana Marija Ilić,,F,1970,,,,,,
+    """
+  expect found_among(rows, "ilic") == ["Ana Marija Ilić", "Ana-Marija Ilić", "Anamarija Ilić"]
+  expect found_among(rows, "anamarija") == ["Ana-Marija Ilić", "Anamarija Ilić"]
+}
+
 const inner_marks = ["-", "'", "’", "ʼ", "´", ".", "–", "/", ".-"]
 
 // Puts a mark between two parts never, half the time or always, for a `chance` of 0, 1 or 2.

@@ -2,7 +2,7 @@
 import sockets { FakeSignals }
 import system { FakeDisk, FakeEnv, FakeLog, FakeStdin, FakeStdout }
 import unix { FakeTerminal }
-import ./helpers { sketch_csv }
+import ./helpers { headings, sketch_csv }
 
 fn disk_with_register() -> FakeDisk {
   var disk = FakeDisk.new()
@@ -55,4 +55,11 @@ test "a faulty register is refused before anything is drawn" {
   Fs.files["register.csv"] = sketch_csv("a\na").into_bytes()
   expect main() == 1 and Stdout.out.is_empty()
   expect Log.lines == ["kin: line 3: the id \"a\" is already someone else's"]
+}
+
+test "a register that's saved as Windows-1250 is refused" {
+  run_as_written()
+  s_with_caron: [u8; 1] = [0x9a]
+  Fs.files["register.csv"] = concat([headings, "m,Milo", s_with_caron, ",,M,,,,,,,\n"])
+  expect main() == 1 and Log.lines == ["kin: \"register.csv\": it isn't UTF-8 text"]
 }

@@ -1,4 +1,4 @@
-import ./browser { Browser, down }
+import ./browser { Browser, down, end }
 import ./helpers { cousins_twice, river_csv_with }
 
 test "pinning someone relabels people on every screen" {
@@ -15,6 +15,18 @@ test "a blood tie is mentioned beside a closer one" {
   var browser = Browser.new()
   browser.press("tica\rp/ivan")
   expect browser.shows("To Tijana Kovač: husband; also second cousin")
+}
+
+test "a label is green by blood, magenta through a godparent, and otherwise yellow" {
+  var browser = Browser.new(size: (80, 80))
+  browser.press("anka\rp{end}")
+  expect browser.color_of("father", line: "Marko Ilić 1950") == :green
+  expect browser.color_of("sister's husband", line: "Goran Perić") == :yellow
+  expect browser.color_of("daughter's godmother", line: "Dunja Savić") == :magenta
+  browser.press("/tica\rp/ivan")
+  line = "To Tijana Kovač: husband; also second cousin"
+  expect browser.color_of("husband", line) == :yellow
+  expect browser.color_of("second cousin", line) == :green
 }
 
 test "the tie after \"also\" is the one across fewer generations" {
@@ -41,4 +53,10 @@ test "an introduction gives the father first, says who is unknown and leaves out
     browser.press(keys)
     expect browser.introduction() == "Mihailo Tomić of Vrbak, {words}"
   }
+}
+
+test "someone whose sex isn't recorded is introduced as a child" {
+  var browser = Browser.with_rows(["a,Ana,,F,,,,,,,", "s,Saša,,,,,,,a,,", "k,Kata,,F,,,,,,,s"])
+  browser.press("sasa")
+  expect browser.introduction() == "Saša, child of Ana"
 }

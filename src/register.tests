@@ -1,4 +1,4 @@
-import ./helpers { sketch, sketch_csv, headings, names, river_csv, river_csv_with }
+import ./helpers { headings, names, river_csv, river_csv_with, sketch, sketch_csv }
 
 fn problems(text: Str) -> List<Text> {
   _ = Register.from_csv(text) catch refused {
@@ -217,6 +217,11 @@ test "two ditto marks are refused, on the line of the first" {
   between = each("", "{rows[0].replace("a,Ana", "d,Dana")}\n")
   text = "{header}{rows[0]}\n{rows[1]}\n{between}{rows[2]}\n"
   expect problems(text.replace(",", each(",", ";"))) == ["3: {ditto_problem}"]
+}
+
+test "a quote that ends a name is refused, and isn't taken for ditto marks" {
+  rows = "a,Ana Ilić,,F,,,,,,,\nb,Bosa \",,F,,,,,a,,\nc,Cana \",,F,,,,,,,\n"
+  expect problems(headings + rows) == ["3: an unquoted cell contains a quote"]
 }
 
 test "other cells of several lines still open" {

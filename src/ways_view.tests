@@ -1,5 +1,5 @@
 import ./browser { Browser, down, end, escape }
-import ./helpers { accepted, cousins_twice, river_csv_with }
+import ./helpers { cousins_twice, river_csv_with }
 
 test "Tab opens a label, to show the closest way first and the people behind it" {
   var browser = Browser.new()
@@ -97,6 +97,14 @@ test "a chain tells a father who is unknown from one who isn't recorded" {
   browser.press("uros\rp/dunja\t")
   expect browser.selection() == "1. sister by blood"
   expect browser.panel_rows("The chain").join(" ").ends_with("full or half siblings: {words}")
+}
+
+test "a chain says child and their of someone whose sex isn't recorded" {
+  var browser = Browser.with_rows(["a,Ana,,F,,,,,,,", "s,Saša,,,,,,,a,,", "k,Kata,,F,,,,,,,s"])
+  browser.press("ana\rp/kata\t")
+  expect browser.selection() == "1. child's goddaughter by godparenthood"
+  expect browser.panel_rows("The chain").last_items(2)
+    == ["↓ her child Saša", "+ their goddaughter Kata"]
 }
 
 test "anyone in a chain can be opened" {
