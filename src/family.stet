@@ -50,7 +50,7 @@ fn siblings_through_one_parent(register: Register, id: Id) -> List<Chain> {
   claim has_no_repeats(result)
 
   var chains = List<Chain>()
-  parents = register.people[id].parents.known()
+  parents = register.people[id].parents.named()
   for done, parent in parents {
     invariant every chain: Chain {
       chains.has(chain)

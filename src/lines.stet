@@ -17,7 +17,7 @@ pub fn within(register: Register, start: Id, goal: Id, generations: Size) -> Lis
 
   var found = descending_within(register, start, goal, generations)
   if generations == 0 { return found }
-  parents = register.people[start].parents.known()
+  parents = register.people[start].parents.named()
   for done, parent in parents {
     invariant every line: Chain {
       found.has(line)
@@ -51,7 +51,7 @@ fn descending_within(register: Register, start: Id, goal: Id, generations: Size)
   }
 
   if generations == 0 { return found }
-  parents = register.people[goal].parents.known()
+  parents = register.people[goal].parents.named()
   for done, parent in parents {
     invariant every line: Chain {
       found.has(line)
@@ -85,7 +85,7 @@ fn next_generation(register: Register, id: Id, direction: Direction) -> List<Id>
   }
 
   person = register.people[id]
-  if direction == :up { person.parents.known() } else { person.children }
+  if direction == :up { person.parents.named() } else { person.children }
 }
 
 // Returns the closest way that goes on from one of `beginnings` to the goal in a direct line, of

@@ -305,9 +305,9 @@ pub fn kin_term(own: Int, theirs: Int, is_half: Bool, sex: Sex) -> Text {
 }
 
 fn World.sex_of(self, rows: [Row], person: Int) -> Sex {
-  is_known = rows.any(row => row.person == person and row.has_sex)
+  is_recorded = rows.any(row => row.person == person and row.has_sex)
     or (@fathers.values() + @mothers.values()).has(person)
-  if not is_known { :unknown } else if person % 2 == 0 { :male } else { :female }
+  if not is_recorded { :blank } else if person % 2 == 0 { :male } else { :female }
 }
 
 // The label for one of `paths_from`, in which blood never goes up again once it has gone down.

@@ -94,7 +94,7 @@ pub fn remark(register: Register, chain: Chain, position: Size) -> Text? {
   step = chain.steps[position - 1]
   person = register.people[step.to]
   if step.tie == :sibling {
-    return "both are children of {names(register, person.parents.known())}"
+    return "both are children of {names(register, person.parents.named())}"
   }
 
   if step.tie == :co_parent {
@@ -226,11 +226,11 @@ pub fn tie_word(tie: Tie, sex: Sex) -> Str {
   }
 }
 
-fn by_sex(sex: Sex, male: Str, female: Str, unknown: Str) -> Str {
+fn by_sex(sex: Sex, male: Str, female: Str, neutral: Str) -> Str {
   match sex {
     :male => male
     :female => female
-    :unknown => unknown
+    :blank => neutral
   }
 }
 

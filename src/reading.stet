@@ -183,10 +183,10 @@ fn Loader.read_sex(edit self, row: Row) -> Sex {
   match row.cell("sex").lower_ascii() {
     "m" | "male" => :male
     "f" | "female" => :female
-    "" => :unknown
+    "" => :blank
     else => {
       @complain(row, "sex has to be M, F or blank, and not \"{row.cell("sex")}\"")
-      :unknown
+      :blank
     }
   }
 }
@@ -246,7 +246,7 @@ fn Loader.add_parent(edit self, row: Row, child: Id, column: Str, sex: Sex) {
 
   parent = @look_up(row, child, column, key) else return
   recorded = @register.people[parent].sex
-  if recorded != :unknown and recorded != sex {
+  if recorded != :blank and recorded != sex {
     @complain(row, "the {column} \"{key}\" is {recorded.name} elsewhere in the register")
     return
   }
@@ -271,7 +271,7 @@ fn Loader.look_up(edit self, row: Row, own_id: Id, role: Str, key: Str) -> Id? {
 // Reports each circle of people who would be each other's ancestors, on the first of their lines.
 fn Loader.check_ancestry(edit self, rows: [Row]) {
   ancestry =
-    Graph.of_lists(@register.people.map(person => person.parents.known().map(id => Int(id))))
+    Graph.of_lists(@register.people.map(person => person.parents.named().map(id => Int(id))))
   var circles = Map<Int, List<Int>>()
   for at, circle in ancestry.cycles() {
     if circle is some(number) { circles.get_or_insert(number, []).push(at) }

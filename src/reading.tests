@@ -30,7 +30,7 @@ table Mistake    | words: Str {
   blank_name     | "the name is blank"
   unreadable_sex | "sex has to be"
   bad_date       | "has to be like 1950"
-  unknown_id     | "isn't anyone's id"
+  nobodys_id     | "isn't anyone's id"
   own_relative   | "can't be their own"
   wrong_sex      | "elsewhere in the register"
   own_ancestor   | "their own ancestors"
@@ -101,7 +101,7 @@ fn sex_of(sheet: [Entry], at: Int) -> Sex {
     if child != at and row_of(sheet, entry.mother) == at { return :female }
   }
 
-  :unknown
+  :blank
 }
 
 // Follows only the parents that aren't mistakes themselves.
@@ -142,7 +142,7 @@ fn mistakes_in(sheet: [Entry], at: Int) -> List<Mistake> {
   }
 
   for key in named {
-    if row_of(sheet, key) is none { found.push(:unknown_id) }
+    if row_of(sheet, key) is none { found.push(:nobodys_id) }
     if row_of(sheet, key) == at { found.push(:own_relative) }
   }
 
@@ -303,7 +303,7 @@ test "a cell never ties anyone but the person whose id it holds" {
   me = register.people[2]
   is_list = joint.contains(";") and column is "spouses" | "godparents"
   expect is_an_id != is_list
-  expect names(register, me.parents.known() + me.spouses + me.godparents)
+  expect names(register, me.parents.named() + me.spouses + me.godparents)
     == if is_an_id { "Meant" } else { "A B" }
 }
 

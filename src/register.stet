@@ -11,7 +11,9 @@ import ./spelling
 
 pub type Id = index of Register.people
 pub type Village = index of Register.villages
-pub type Sex = male | female | unknown
+
+// A blank is a cell with nothing in it, here and for a parent.
+pub type Sex = male | female | blank
 
 // A date, as exactly as the register gives it.
 pub type RecordedDate = on(time.Date) | in_year(time.Year)
@@ -95,8 +97,8 @@ pub spec fn Register.has(self, id: Id) -> Bool { Int(id) < @people.size }
 
 // Being named as a father or a mother settles a sex that was left blank.
 fn Register.add_parent(edit self, child: Id, parent: Id, sex: Sex) {
-  require child != parent and sex != :unknown
-  require @people[parent].sex == :unknown or @people[parent].sex == sex
+  require child != parent and sex != :blank
+  require @people[parent].sex == :blank or @people[parent].sex == sex
 
   @people[child].parents.fill_in(sex, :named(parent))
   @people[parent].sex = sex
@@ -104,7 +106,7 @@ fn Register.add_parent(edit self, child: Id, parent: Id, sex: Sex) {
 }
 
 fn Register.add_unknown_parent(edit self, child: Id, sex: Sex) {
-  require sex != :unknown
+  require sex != :blank
 
   @people[child].parents.fill_in(sex, :unknown)
 }
@@ -142,11 +144,11 @@ pub fn Parent.id(self) -> Id? {
   if self is :named(id) { id } else { none }
 }
 
-pub fn Parents.known(self) -> List<Id> { [@father, @mother].filter_map(parent => parent.id()) }
+pub fn Parents.named(self) -> List<Id> { [@father, @mother].filter_map(parent => parent.id()) }
 
 pub fn Parents.has(self, id: Id) -> Bool { @father == :named(id) or @mother == :named(id) }
 
-pub fn Parents.are_both_known(self) -> Bool { @father is :named(_) and @mother is :named(_) }
+pub fn Parents.are_both_named(self) -> Bool { @father is :named(_) and @mother is :named(_) }
 
 pub fn Parents.has_blank(self) -> Bool { @father == :blank or @mother == :blank }
 

@@ -77,11 +77,11 @@ test "ties are recorded at both ends, and may name a later row" {
     aunt,f,,,dad
     """)
   [kid, dad, mum, aunt] = register.people else panic("there are four rows")
-  expect names(register, kid.parents.known()) == "dad mum"
+  expect names(register, kid.parents.named()) == "dad mum"
   expect names(register, dad.children) == "kid" and names(register, mum.children) == "kid"
   expect names(register, dad.spouses) == "mum aunt" and names(register, mum.spouses) == "dad"
   expect names(register, kid.godparents) == "aunt" and names(register, aunt.godchildren) == "kid"
-  expect (kid.sex, dad.sex, mum.sex) == (:unknown, :male, :female)
+  expect (kid.sex, dad.sex, mum.sex) == (:blank, :male, :female)
 }
 
 test "a tie to nobody, or to oneself, is refused" {
@@ -183,7 +183,7 @@ test "? is no spouse or godparent, and ?? is an id" {
     == ["44: the father \"??\" isn't anyone's id"]
 
   register = sketch("??\nana?\nkid,,??,ana?")
-  expect names(register, register.people[2].parents.known()) == "?? ana?"
+  expect names(register, register.people[2].parents.named()) == "?? ana?"
 }
 
 test "? alone records a parent as unknown, whatever spaces are around it" {

@@ -139,7 +139,7 @@ pub fn siblinghood(a: Parents, b: Parents) -> Siblinghood {
   shares_mother = a.mother is :named(_) and a.mother == b.mother
   if shares_father and shares_mother { return :full }
   if not shares_father and not shares_mother { return :unrelated }
-  if a.are_both_known() and b.are_both_known() { :half } else { :uncertain }
+  if a.are_both_named() and b.are_both_named() { :half } else { :uncertain }
 }
 
 pub fn siblinghood_of(register: Register, a: Id, b: Id) -> Siblinghood {
@@ -179,7 +179,7 @@ pub fn steps_from(register: Register, id: Id) -> List<Step> {
   claim has_no_repeats(result)
 
   person = register.people[id]
-  var steps: List<Step> = person.parents.known().map(to => Step { tie: :parent, to })
+  var steps: List<Step> = person.parents.named().map(to => Step { tie: :parent, to })
   add_siblings(register, id, edit steps)
   add_each(:spouse, person.spouses, edit steps)
   add_co_parents(register, id, edit steps)

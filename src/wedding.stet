@@ -116,7 +116,7 @@ fn parents_of(register: Register, people: [Id]) -> List<Id> {
     }
   }
 
-  people.flat_map(id => register.people[id].parents.known())
+  people.flat_map(id => register.people[id].parents.named())
 }
 
 fn other_marriages(register: Register, person: Id, betrothed: Id) -> List<Doubt> {

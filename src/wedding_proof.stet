@@ -91,9 +91,9 @@ pub proof fn no_blank_is_overlooked(check: Check, id: Id) {
   require check.register.has(check.start), check.register.has(check.goal)
   require id == check.start or id == check.goal, check.verdict() == :no_impediment
   claim is_settled(check.register.people[id].parents)
-  claim every parent in check.register.people[id].parents.known() {
+  claim every parent in check.register.people[id].parents.named() {
     is_settled(check.register.people[parent].parents)
-      and every grandparent in check.register.people[parent].parents.known() {
+      and every grandparent in check.register.people[parent].parents.named() {
         is_settled(check.register.people[grandparent].parents)
       }
   }
