@@ -86,12 +86,8 @@ fn doubt_words(register: Register, doubt: Doubt) -> Text {
   match doubt {
     :lacks_parent(person) => {
       parents = register.people[person].parents
-      missing = match (parents.father, parents.mother) {
-        (:blank, :blank) => "father or mother"
-        (:blank, _) => "father"
-        else => "mother"
-      }
-
+      blanks = ParentRole.all.filter(role => parents.in_role(role) == :blank)
+      missing = blanks.map(role => role.name).join(" or ")
       "{with_years(register, person)} has no recorded {missing}."
     }
     :married(person, spouse) =>

@@ -106,7 +106,7 @@ pub fn remark(register: Register, chain: Chain, position: Size) -> Text? {
   if step.tie != :child or position < 2 or chain.steps[position - 2].tie != :parent { return none }
   pair = [chain.person_at(position - 2), step.to]
   shared = chain.person_at(position - 1)
-  role = if person.parents.father == :named(shared) { "mother" } else { "father" }
+  role = person.parents.role_other_than(shared).name
   if siblinghood_of(register, pair[0], pair[1]) == :half {
     others = pair.filter_map(id => register.people[id].parents.other_than(shared).id())
     return "half siblings: their {role}s are {names(register, others)}"

@@ -111,19 +111,17 @@ fn introduction(register: Register, id: Id) -> Text {
   match (person.parents.father, person.parents.mother) {
     (:blank, :blank) => "{who}, whose parents aren't recorded"
     (:unknown, :unknown) => "{who}, whose parents are unknown"
-    (father, mother) => {
-      parents = [(father, "father"), (mother, "mother")].filter_map(
-        ((parent, role)) => parent_words(register, parent, role)
-      )
+    else => {
+      parents = ParentRole.all.filter_map(role => parent_words(register, person.parents, role))
       "{who}, {naming.tie_word(:child, person.sex)} of {parents.join(" and ")}"
     }
   }
 }
 
-fn parent_words(register: Register, parent: Parent, role: Str) -> Text? {
-  match parent {
+fn parent_words(register: Register, parents: Parents, role: ParentRole) -> Text? {
+  match parents.in_role(role) {
     :named(id) => register.people[id].name
-    :unknown => "an unknown {role}"
+    :unknown => "an unknown {role.name}"
     :blank => none
   }
 }

@@ -223,8 +223,7 @@ fn Loader.read_village(edit self, row: Row) -> Village? {
 }
 
 fn Loader.add_ties(edit self, row: Row, id: Id) {
-  @add_parent(row, id, "father", :male)
-  @add_parent(row, id, "mother", :female)
+  for role in ParentRole.all { @add_parent(row, id, role) }
   for key in row.list("spouses") {
     if @look_up(row, id, "spouse", key) is some(spouse) { @register.add_marriage(id, spouse) }
   }
@@ -236,32 +235,32 @@ fn Loader.add_ties(edit self, row: Row, id: Id) {
 }
 
 // Nobody can be both a father and a mother.
-fn Loader.add_parent(edit self, row: Row, child: Id, column: Str, sex: Sex) {
-  key = row.cell(column)
+fn Loader.add_parent(edit self, row: Row, child: Id, role: ParentRole) {
+  key = row.cell(role.name)
   if key.is_empty() { return }
   if key == unknown_mark {
-    @register.add_unknown_parent(child, sex)
+    @register.add_unknown_parent(child, role)
     return
   }
 
-  parent = @look_up(row, child, column, key) else return
+  parent = @look_up(row, child, role.name, key) else return
   recorded = @register.people[parent].sex
-  if recorded != :blank and recorded != sex {
-    @complain(row, "the {column} \"{key}\" is {recorded.name} elsewhere in the register")
+  if recorded != :blank and recorded != role.sex {
+    @complain(row, "the {role.name} \"{key}\" is {recorded.name} elsewhere in the register")
     return
   }
 
-  @register.add_parent(child, parent, sex)
+  @register.add_parent(child, role, parent)
 }
 
-fn Loader.look_up(edit self, row: Row, own_id: Id, role: Str, key: Str) -> Id? {
+fn Loader.look_up(edit self, row: Row, own_id: Id, tie: Str, key: Str) -> Id? {
   id = @ids.get(key) else {
-    @complain(row, "the {role} \"{key}\" isn't anyone's id")
+    @complain(row, "the {tie} \"{key}\" isn't anyone's id")
     return none
   }
 
   if id == own_id {
-    @complain(row, "\"{key}\" can't be their own {role}")
+    @complain(row, "\"{key}\" can't be their own {tie}")
     return none
   }
 

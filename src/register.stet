@@ -25,6 +25,12 @@ pub type Death = dated(RecordedDate) | undated
 // unknown there's nothing more to learn. Two unknown parents may or may not be one person.
 pub type Parent = named(Id) | unknown | blank
 
+// Which of the two a parent is. Its name is both the heading of its column and the screen's word.
+pub table ParentRole | sex: Sex {
+  father             | :male
+  mother             | :female
+}
+
 pub data Parents { father: Parent = :blank, mother: Parent = :blank }
 
 pub type Person {
@@ -96,23 +102,21 @@ pub spec fn has_no_repeats<T: Exact>(items: [T]) -> Bool { items.all_distinct(it
 pub spec fn Register.has(self, id: Id) -> Bool { Int(id) < @people.size }
 
 // Being named as a father or a mother settles a sex that was left blank.
-fn Register.add_parent(edit self, child: Id, parent: Id, sex: Sex) {
-  require child != parent and sex != :blank
-  require @people[parent].sex == :blank or @people[parent].sex == sex
+fn Register.add_parent(edit self, child: Id, role: ParentRole, parent: Id) {
+  require child != parent
+  require @people[parent].sex == :blank or @people[parent].sex == role.sex
 
-  @people[child].parents.fill_in(sex, :named(parent))
-  @people[parent].sex = sex
+  @people[child].parents.fill_in(role, :named(parent))
+  @people[parent].sex = role.sex
   @people[parent].children.push(child)
 }
 
-fn Register.add_unknown_parent(edit self, child: Id, sex: Sex) {
-  require sex != :blank
-
-  @people[child].parents.fill_in(sex, :unknown)
+fn Register.add_unknown_parent(edit self, child: Id, role: ParentRole) {
+  @people[child].parents.fill_in(role, :unknown)
 }
 
-fn Parents.fill_in(edit self, sex: Sex, parent: Parent) {
-  edit place = if sex == :male { @father } else { @mother }
+fn Parents.fill_in(edit self, role: ParentRole, parent: Parent) {
+  edit place = if role == :father { @father } else { @mother }
   if place != :blank { panic("a row is read once") }
   place = parent
 }
@@ -144,6 +148,10 @@ pub fn Parent.id(self) -> Id? {
   if self is :named(id) { id } else { none }
 }
 
+pub fn Parents.in_role(self, role: ParentRole) -> Parent {
+  if role == :father { @father } else { @mother }
+}
+
 pub fn Parents.named(self) -> List<Id> { [@father, @mother].filter_map(parent => parent.id()) }
 
 pub fn Parents.has(self, id: Id) -> Bool { @father == :named(id) or @mother == :named(id) }
@@ -153,9 +161,11 @@ pub fn Parents.are_both_named(self) -> Bool { @father is :named(_) and @mother i
 pub fn Parents.has_blank(self) -> Bool { @father == :blank or @mother == :blank }
 
 // `parent` is one of the two.
-pub fn Parents.other_than(self, parent: Id) -> Parent {
-  if @father == :named(parent) { @mother } else { @father }
+pub fn Parents.role_other_than(self, parent: Id) -> ParentRole {
+  if @father == :named(parent) { :mother } else { :father }
 }
+
+pub fn Parents.other_than(self, parent: Id) -> Parent { @in_role(@role_other_than(parent)) }
 
 pub fn Register.village_name(self, id: Id) -> Str {
   if @people[id].village is some(village) { @villages[village] } else { "" }

@@ -8,7 +8,7 @@ import ./app { Action, App, CheckScreen, FamilyScreen, FindScreen, RelativesScre
 import ./finder { Finder }
 import ./impediments { Ground, Impediment }
 import ./naming
-import ./register { Id, Parent, Register, Village }
+import ./register { Id, ParentRole, Parents, Register, Village }
 import ./relatives { Viewpoint }
 import ./routes { Scope }
 import ./ties { Chain, Tie }
