@@ -3,7 +3,7 @@
 part naming_proof
 
 import ./ancestry { generations_down, generations_up, share_an_ancestor }
-import ./register { Id, Register, Sex }
+import ./register { Id, Parent, Register, Sex }
 import ./routes { stays_within }
 import ./ties { Chain, Kind, Tie, are_half_siblings, is_by_birth, siblinghood_of }
 
@@ -91,38 +91,42 @@ pub fn link_words(register: Register, chain: Chain, position: Size) -> Text {
 // Gives the evidence for the link to this position, where the chain's own people don't show it.
 pub fn remark(register: Register, chain: Chain, position: Size) -> Text? {
   if position == 0 { return none }
-  step = chain.steps[position - 1]
-  person = register.people[step.to]
-  if step.tie == :sibling {
-    return "both are children of {names(register, person.parents.named())}"
+  (from, step) = (chain.person_at(position - 1), chain.steps[position - 1])
+  match step.tie {
+    :sibling => full_siblings_remark(register, step.to)
+    :co_parent => co_parents_remark(register, from, step.to)
+    :child if position >= 2 and chain.steps[position - 2].tie == :parent =>
+      shared_parent_remark(register, from, [chain.person_at(position - 2), step.to])
+    else => none
   }
+}
 
-  if step.tie == :co_parent {
-    partner = chain.person_at(position - 1)
-    children = person.children.filter(child => register.people[child].parents.has(partner))
-    return "parents of {names(register, children)}; no marriage is recorded"
-  }
+fn full_siblings_remark(register: Register, sibling: Id) -> Text {
+  "both are children of {names(register, register.people[sibling].parents.named())}"
+}
 
-  if step.tie != :child or position < 2 or chain.steps[position - 2].tie != :parent { return none }
-  pair = [chain.person_at(position - 2), step.to]
-  shared = chain.person_at(position - 1)
-  role = person.parents.role_other_than(shared).name
+fn co_parents_remark(register: Register, one: Id, other: Id) -> Text {
+  children = register.people[other].children.filter(id => register.people[id].parents.has(one))
+  "parents of {names(register, children)}; no marriage is recorded"
+}
+
+// Says what the register has of the other parent, for a pair of `shared`'s children.
+fn shared_parent_remark(register: Register, shared: Id, pair: [Id; 2]) -> Text {
+  role = register.people[pair[0]].parents.role_other_than(shared)
   if siblinghood_of(register, pair[0], pair[1]) == :half {
-    others = pair.filter_map(id => register.people[id].parents.other_than(shared).id())
-    return "half siblings: their {role}s are {names(register, others)}"
+    others = pair.filter_map(id => register.people[id].parents.in_role(role).id())
+    return "half siblings: their {role.name}s are {names(register, others)}"
   }
 
-  unknown = pair.filter(id => register.people[id].parents.other_than(shared) == :unknown)
-  blank = pair.filter(id => register.people[id].parents.other_than(shared) == :blank)
   var reasons = List<Text>()
-  if not unknown.is_empty() {
-    whom = if unknown.size == pair.size { "both" } else { names(register, unknown) }
-    reasons.push("the {role} is unknown for {whom}")
-  }
-
-  if not blank.is_empty() {
-    whom = if blank.size == pair.size { "either" } else { names(register, blank) }
-    reasons.push("no {role} is recorded for {whom}")
+  for (cell, reason, whole_pair) in [
+    (Parent.unknown, "the {role.name} is unknown", "both"),
+    (Parent.blank, "no {role.name} is recorded", "either"),
+  ] {
+    children = pair.filter(id => register.people[id].parents.in_role(role) == cell)
+    if children.is_empty() { continue }
+    whom = if children.size == pair.size { whole_pair } else { names(register, children) }
+    reasons.push("{reason} for {whom}")
   }
 
   "full or half siblings: {reasons.join(", and ")}"
