@@ -1,26 +1,14 @@
-// Reads a register from CSV, with a row for each person.
+// Makes a register of a sheet's rows, with a person for each, or says what has to be mended.
 part of register
-
-pub data Problem { line: Int, message: Text }
 
 // All that has to be mended in a file, in the order of its lines.
 pub data Refused { problems: List<Problem> }
-
-// All of these have to be there, so that a misspelled heading can't silently lose its column.
-const columns = [
-  "id", "name", "nicknames", "sex", "born", "died", "village", "father", "mother", "spouses",
-  "godparents",
-]
 
 // A comma won't do as well, since a spreadsheet may write an id as 1,234.
 const list_separator = ';'
 
 // This is kept for a parent or a year of death that's unknown, so it can't be an id.
 const unknown_mark = "?"
-
-const cell_separators: List<csv.Separator> = [',', ';', '\t', '|']
-
-type Row { line: Int, cells: Map<Text, Text> }
 
 type Loader {
   register: Register = Register {},
@@ -30,9 +18,7 @@ type Loader {
 }
 
 pub fn Register.from_csv(text: Str) -> Register {
-  rows = read_rows(text) catch csv.ParseError(error) {
-    fail refusal(error.line, "{error.kind.message()}")
-  }
+  rows = sheet.rows(text) catch problem { fail Refused { problems: [problem] } }
 
   var loader = Loader {}
   for row in rows { loader.add_person(row) }
@@ -47,97 +33,9 @@ pub fn Register.from_csv(text: Str) -> Register {
   loader.register
 }
 
-fn refusal(line: Int, message: Str) -> Refused { Refused { problems: [Problem { line, message }] } }
-
-// Keeps only the cells that are in `columns`.
-fn read_rows(text: Str) -> List<Row> {
-  separator = find_separator(text)
-  var reader = csv.reader(text, separator)
-  positions = read_headings(edit reader, separator)
-  width = reader.row.size
-
-  var rows = List<Row>()
-  while next_filled_row(edit reader, separator) {
-    if reader.row.size != width {
-      fail refusal(reader.line, "a row has a different number of cells than the header")
-    }
-
-    var cells = Map<Text, Text>()
-    for column, at in positions { cells[column] = unicode.trim(reader.row[at]) }
-    if cells.any((_, cell) => not cell.is_empty()) { rows.push(Row { line: reader.line, cells }) }
-  }
-
-  rows
-}
-
-// The headings decide, since a cell may hold anything. If no separator gives them all, the file
-// will be refused, and a guess serves to say why.
-fn find_separator(text: Str) -> csv.Separator {
-  for separator in cell_separators {
-    var reader = csv.reader(text, separator)
-    _ = read_headings(edit reader, separator) catch _ { continue }
-    return separator
-  }
-
-  csv.guess_separator(text)
-}
-
-fn read_headings(edit reader: csv.Reader, separator: csv.Separator) -> Map<Text, Size> {
-  if not next_filled_row(edit reader, separator) { fail refusal(1, "there are no headings") }
-  find_columns(reader.row, reader.line)
-}
-
-// A spreadsheet saves an empty row as a row of empty cells.
-fn next_filled_row(edit reader: csv.Reader, separator: csv.Separator) -> Bool {
-  while reader.next() {
-    refuse_ditto_marks(reader, separator)
-    if reader.row.any(cell => not unicode.trim(cell).is_empty()) { return true }
-  }
-
-  false
-}
-
-fn refuse_ditto_marks(reader: csv.Reader, separator: csv.Separator) {
-  at = reader.row.find_where(cell => may_join_rows(cell, separator)) else return
-  fail refusal(
-    reader.line + reader.row[..at].sum(cell => cell.count("\n")),
-    "a cell that begins here runs over several rows, so its quote may be a ditto mark",
-  )
-}
-
-// CSV takes all that's between two ditto marks for one cell. If they're in one column, it has a
-// whole row's separators, and each of its ends is the edge of a cell.
-fn may_join_rows(cell: Str, separator: csv.Separator) -> Bool {
-  if not cell.has('\n') and not cell.has('\r') { return false }
-  edges = [Char(separator), '\n', '\r']
-  inside = unicode.trim_where(cell, c => c.is_space() and not edges.has(c)).char_list()
-  inside.count(c => c == Char(separator)) >= columns.size - 1
-    and edges.has(inside[0])
-    and edges.has(inside[inside.size - 1])
-}
-
-// Returns where each of `columns` is among the headings.
-fn find_columns(headings: [Text], line: Int) -> Map<Text, Size> {
-  var positions = Map<Text, Size>()
-  for at, heading in headings {
-    column = heading.trim().lower_ascii()
-    if not columns.has(column) { continue }
-    if positions.has(column) { fail refusal(line, "two columns have the same name") }
-    positions[column] = at
-  }
-
-  missing = columns.filter(column => not positions.has(column))
-  if not missing.is_empty() { fail refusal(line, "the headings lack {missing.join(", ")}") }
-  positions
-}
-
-fn Row.cell(self, column: Str) -> Str {
-  @cells.get(column) else panic("find_columns checks the headings")
-}
-
-fn Row.list(self, column: Str) -> List<Text> {
+fn list_in(row: Row, column: Str) -> List<Text> {
   var items = List<Text>()
-  for part in @cell(column).split(list_separator) {
+  for part in row.cell(column).split(list_separator) {
     item = unicode.trim(part)
     if not item.is_empty() { items.push_unique(item) }
   }
@@ -154,7 +52,7 @@ fn Loader.add_person(edit self, row: Row) {
   if row.cell("name").is_empty() { @complain(row, "the name is blank") }
   person = Person {
     name: row.cell("name"),
-    nicknames: row.list("nicknames"),
+    nicknames: list_in(row, "nicknames"),
     sex: @read_sex(row),
     born: @read_date(row, "born", alternatives: "blank"),
     died: @read_death(row),
@@ -224,11 +122,11 @@ fn Loader.read_village(edit self, row: Row) -> Village? {
 
 fn Loader.add_ties(edit self, row: Row, id: Id) {
   for role in ParentRole.all { @add_parent(row, id, role) }
-  for key in row.list("spouses") {
+  for key in list_in(row, "spouses") {
     if @look_up(row, id, "spouse", key) is some(spouse) { @register.add_marriage(id, spouse) }
   }
 
-  for key in row.list("godparents") {
+  for key in list_in(row, "godparents") {
     godparent = @look_up(row, id, "godparent", key) else continue
     @register.add_godparent(id, godparent)
   }

@@ -1,8 +1,10 @@
 // Draws small sheets, some with mistakes, and checks what's refused and what's read against a
 // model.
+import csv
 import random
 import ./helpers { headings, names, pick }
 
+const column_count = 11
 const keys = ["a", "b", "c", "d", "e", "f"]
 const good_dates = ["", "1950", "1950-03-27", "2000-02-29"]
 const bad_dates = ["195", "19500", "1950-13-01", "1900-02-29", "27.3.1950", "-195", "??", "195?"]
@@ -286,7 +288,7 @@ test "a cell never ties anyone but the person whose id it holds" {
   column = each("father", "mother", "spouses", "godparents")
   is_an_id = each(true, false)
   var text = headings + "1,A,,,,,,,,,\n2,B,,,,,,,,,\n"
-  cells = columns.map(name => {
+  cells = headings.trim().split(',').map(name => {
     if name == column { "\"1{joint}2\"" } else if name is "id" | "name" { "me" } else { "" }
   })
 
@@ -322,7 +324,7 @@ test "other columns and empty rows change nothing but the lines of the mistakes"
   plain = csv.rows(as_csv(drawn_sheet(edit rng)), ',')
   var rows = List<List<Text>>(), lines = List<Int>()
   for row in plain {
-    while rng.below(4) == 0 { rows.push(List.filled(columns.size, "")) }
+    while rng.below(4) == 0 { rows.push(List.filled(column_count, "")) }
     rows.push(row)
     lines.push(rows.size)
   }
@@ -347,7 +349,7 @@ test "a sheet is read as it was saved, with any separator, whatever its cells ho
   for id in 0..=rng.below(3) {
     pieces = List.filled_by(rng.below(60), _ => pick(edit rng, cell_pieces))
     var row: List<Text> = ["{id}", "a{pieces.join("")}a"]
-    row.grow_to(columns.size, "")
+    row.grow_to(column_count, "")
     rows.push(row)
   }
 
@@ -361,7 +363,7 @@ fn sound_rows(edit rng: random.Rng) -> List<List<Text>> {
   var rows = csv.rows(headings, ',')
   for id in 0..5 {
     var row: List<Text> = if rng.below(4) == 0 { [] } else { ["{id}", "Ana"] }
-    row.grow_to(columns.size, "")
+    row.grow_to(column_count, "")
     rows.push(row)
   }
 

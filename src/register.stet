@@ -2,11 +2,11 @@
 // been read.
 part reading
 
-import csv
 import graph { Graph }
 import text_search
 import time
 import unicode
+import ./sheet { Problem, Row }
 import ./spelling
 
 pub type Id = index of Register.people
