@@ -54,7 +54,7 @@ fn Loader.add_person(edit self, row: Row) {
     name: row.cell("name"),
     nicknames: list_in(row, "nicknames"),
     sex: @read_sex(row),
-    born: @read_date(row, "born", alternatives: "blank"),
+    born: @read_birth(row),
     died: @read_death(row),
     village: @read_village(row),
   }
@@ -89,22 +89,26 @@ fn Loader.read_sex(edit self, row: Row) -> Sex {
   }
 }
 
-fn Loader.read_death(edit self, row: Row) -> Death? {
-  if row.cell("died") == unknown_mark { return :undated }
-  :dated(try @read_date(row, "died", alternatives: "blank, or {unknown_mark} alone"))
+fn Loader.read_birth(edit self, row: Row) -> RecordedDate? {
+  cell = row.cell("born")
+  if cell.is_empty() { return none }
+  if RecordedDate.parse(cell) is some(date) { return date }
+  @complain(row, "born has to be like 1950 or 1950-03-27, or blank, and not \"{cell}\"")
+  none
 }
 
-// A complaint offers `alternatives`, which are what else the column may hold.
-fn Loader.read_date(edit self, row: Row, column: Str, alternatives: Str) -> RecordedDate? {
-  cell = row.cell(column)
+fn Loader.read_death(edit self, row: Row) -> Death? {
+  cell = row.cell("died")
   if cell.is_empty() { return none }
-  if time.Date.parse(cell) is some(date) { return :on(date) }
-  if cell.size == 4 and cell.parse_digits(10) is some(year) { return :in_year(Int(year)) }
-  @complain(
-    row,
-    "{column} has to be like 1950 or 1950-03-27, or {alternatives}, and not \"{cell}\"",
-  )
+  if cell == unknown_mark { return :undated }
+  if RecordedDate.parse(cell) is some(date) { return :dated(date) }
+  @complain(row, "died has to be like 1950 or 1950-03-27, or blank, or ? alone, and not \"{cell}\"")
   none
+}
+
+fn RecordedDate.parse(cell: Str) -> RecordedDate? {
+  if time.Date.parse(cell) is some(date) { return :on(date) }
+  if cell.size == 4 and cell.parse_digits(10) is some(year) { :in_year(Int(year)) } else { none }
 }
 
 // A village is spelled as it was the first time, whatever its capitals and accents are later.
