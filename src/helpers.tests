@@ -22,6 +22,15 @@ pub fn accepted(text: Str) -> Register {
   Register.from_csv(text) catch refused { panic("{refused.problems}") }
 }
 
+// The mistakes that a file is refused for, each after its line.
+pub fn problems(text: Str) -> List<Text> {
+  _ = Register.from_csv(text) catch refused {
+    return refused.problems.map(problem => "{problem.line}: {problem.message}")
+  }
+
+  []
+}
+
 pub fn sketch(lines: Str) -> Register { accepted(sketch_csv(lines)) }
 
 pub fn id_of(register: Register, name: Str) -> Id {

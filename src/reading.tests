@@ -1,225 +1,148 @@
-// Draws small sheets, some with mistakes, and checks what's refused and what's read against a
-// model.
-import csv
+// How rows become people, or are refused. src/reading_model.tests tries the same on drawn sheets.
 import random
-import ./helpers { headings, names, pick }
+import ./helpers { headings, names, pick, problems, river_csv, river_csv_with, sketch, sketch_csv }
 
-const column_count = 11
-const keys = ["a", "b", "c", "d", "e", "f"]
-const good_dates = ["", "1950", "1950-03-27", "2000-02-29"]
-const bad_dates = ["195", "19500", "1950-13-01", "1900-02-29", "27.3.1950", "-195", "??", "195?"]
-
-// A ? records a death, but says nothing of a birth.
-const marks = ["?", " ? "]
-
-data Entry {
-  id: Text,
-  name: Text,
-  sex: Text,
-  born: Text,
-  died: Text,
-  father: Text,
-  mother: Text,
-  spouses: List<Text>,
-  godparents: List<Text>,
+test "a row becomes a person" {
+  register = Register.from_csv(headings + "a, Ana Ilić ,Anka; Nana,f,1931-04-02,2011,Brod,,,,\n")
+  [ana] = register.people else panic("there's one row")
+  expect ana.full_name() == "Ana Ilić “Anka, Nana”"
+  expect ana.sex == :female and ana.years() == "1931–2011"
+  expect register.village_name(Id.at(register.people, 0)) == "Brod"
 }
 
-// Each kind of mistake, with some words of its message.
-table Mistake    | words: Str {
-  blank_id       | "the id is blank"
-  reserved_id    | "stands for an unknown parent"
-  repeated_id    | "already someone else's"
-  blank_name     | "the name is blank"
-  unreadable_sex | "sex has to be"
-  bad_date       | "has to be like 1950"
-  nobodys_id     | "isn't anyone's id"
-  own_relative   | "can't be their own"
-  wrong_sex      | "elsewhere in the register"
-  own_ancestor   | "their own ancestors"
+test "only the id and the name have to be filled in" {
+  register = Register.from_csv(headings + "a,Ana,,,,,,,,,\n")
+  expect register.people[0].years() == "" and register.people[0].village is none
 }
 
-// Mistakes are rare enough that many sheets have none, or only one.
-fn drawn_cell(edit rng: random.Rng, usual: [Str], odd: [Str], one_in: Size = 80) -> Text {
-  if rng.below(one_in) == 0 { pick(edit rng, odd) } else { pick(edit rng, usual) }
+test "a village is the same one whatever its capitals" {
+  register = Register.from_csv(headings + "a,A,,,,,Ušće,,,,\nb,B,,,,,Brod,,,,\nc,C,,,,,UŠĆE,,,,\n")
+  expect register.villages == ["Ušće", "Brod"]
+  expect register.people[2].village == register.people[0].village
 }
 
-// The last key is seldom named by anyone, so that its id can be the only mistake. That id is odd
-// more often than other cells, so that each kind of bad id is met by itself.
-fn drawn_sheet(edit rng: random.Rng) -> List<Entry> {
-  bad_births: List<Str> = bad_dates[..] + marks[..]
-  good_deaths: List<Str> = good_dates[..] + marks[..]
-  var sheet = List<Entry>()
-  for at, key in keys {
-    var others: List<Str> = keys[..5].filter(other => other != key)
-    var men = List<Str>()
-    var women = List<Str>()
-    for other_at, other in keys {
-      if other_at == at or (other_at > at and rng.below(4) > 0) { continue }
-      if other_at % 2 == 0 { men.push(other) } else { women.push(other) }
-    }
-
-    men.push(if rng.below(2) == 0 { "" } else { "?" })
-    women.push(if rng.below(2) == 0 { "" } else { "?" })
-    odd: List<Str> = [key, "z", "a", "b", "?", "??"]
-    sexes = if at % 2 == 0 { ["", "M", "male"] } else { ["", "f", "Female"] }
-    sheet.push(Entry {
-      id: drawn_cell(edit rng, [key], ["", "a", "f", "?"], if at == 5 { 10 } else { 80 }),
-      name: drawn_cell(edit rng, ["Ana"], [""]),
-      sex: drawn_cell(edit rng, sexes, ["x", "M", "f"]),
-      born: drawn_cell(edit rng, good_dates, bad_births),
-      died: drawn_cell(edit rng, good_deaths, bad_dates),
-      father: drawn_cell(edit rng, men, odd),
-      mother: drawn_cell(edit rng, women, odd),
-      spouses: List.filled_by(rng.below(3), _ => drawn_cell(edit rng, others, odd)),
-      godparents: List.filled_by(rng.below(3), _ => drawn_cell(edit rng, others, odd)),
-    })
-  }
-
-  rng.shuffle(edit sheet)
-  sheet
+test "every problem is reported, with its line" {
+  expect problems(headings + "a,,,x,,,,,,,\n\na,Bo,,,19500,1950-02-30,,,,,\n,Cy,,,,,,,,,\n") == [
+    "2: the name is blank",
+    "2: sex has to be M, F or blank, and not \"x\"",
+    "4: born has to be like 1950 or 1950-03-27, or blank, and not \"19500\"",
+    "4: died has to be like 1950 or 1950-03-27, or blank, or ? alone, and not \"1950-02-30\"",
+    "4: the id \"a\" is already someone else's",
+    "5: the id is blank",
+  ]
 }
 
-fn as_csv(sheet: [Entry]) -> Text {
-  var text: Text = headings
-  for entry in sheet {
-    text.add("{entry.id},{entry.name},,{entry.sex},{entry.born},{entry.died},,")
-    text.add("{entry.father},{entry.mother},")
-    text.add("{entry.spouses.join(";")},{entry.godparents.join(";")}\n")
-  }
-
-  text
+test "no text makes the reader panic" (text: Text) {
+  _ = problems(text)
+  _ = problems(headings + text)
 }
 
-fn row_of(sheet: [Entry], key: Str) -> Int? {
-  if key is "" | "?" { none } else { sheet.find_where(entry => entry.id == key) }
+test "ties are recorded at both ends, and may name a later row" {
+  register = sketch("""
+    kid,,dad,mum,,aunt; aunt
+    dad,,,,mum
+    mum,,,,dad
+    aunt,f,,,dad
+    """)
+  [kid, dad, mum, aunt] = register.people else panic("there are four rows")
+  expect names(register, kid.parents.named()) == "dad mum"
+  expect names(register, dad.children) == "kid" and names(register, mum.children) == "kid"
+  expect names(register, dad.spouses) == "mum aunt" and names(register, mum.spouses) == "dad"
+  expect names(register, kid.godparents) == "aunt" and names(register, aunt.godchildren) == "kid"
+  expect (kid.sex, dad.sex, mum.sex) == (:blank, :male, :female)
 }
 
-// The sex in the person's own row, or else the one that the first row to name them implies.
-fn sex_of(sheet: [Entry], at: Int) -> Sex {
-  if sheet[at].sex is "M" | "male" { return :male }
-  if sheet[at].sex is "f" | "Female" { return :female }
-  for child, entry in sheet {
-    if child != at and row_of(sheet, entry.father) == at { return :male }
-    if child != at and row_of(sheet, entry.mother) == at { return :female }
-  }
-
-  :blank
+test "a tie to nobody, or to oneself, is refused" {
+  expect problems(sketch_csv("a,,x,a,a,y")) == [
+    "2: the father \"x\" isn't anyone's id",
+    "2: \"a\" can't be their own mother",
+    "2: \"a\" can't be their own spouse",
+    "2: the godparent \"y\" isn't anyone's id",
+  ]
 }
 
-// Follows only the parents that aren't mistakes themselves.
-fn ancestors(sheet: [Entry], at: Int) -> Set<Int> {
-  var found = Set<Int>(), waiting: List<Int> = [at]
-  while waiting.pop() is some(child) {
-    for (key, sex) in [(sheet[child].father, Sex.male), (sheet[child].mother, Sex.female)] {
-      parent = row_of(sheet, key) else continue
-      if parent == child or sex_of(sheet, parent) != sex or found.has(parent) { continue }
-      found.add(parent)
-      waiting.push(parent)
-    }
-  }
-
-  found
+test "nobody is both a father and a mother" {
+  expect problems(sketch_csv("a,f\nb,,a"))
+    == ["3: the father \"a\" is female elsewhere in the register"]
+  expect problems(sketch_csv("a\nb,,a,a"))
+    == ["3: the mother \"a\" is male elsewhere in the register"]
 }
 
-fn mistakes_in(sheet: [Entry], at: Int) -> List<Mistake> {
-  entry = sheet[at]
-  var found = List<Mistake>()
-  if entry.id.is_empty() { found.push(:blank_id) }
-  if entry.id == "?" { found.push(:reserved_id) }
-  if row_of(sheet, entry.id) is some(first) and first < at { found.push(:repeated_id) }
-  if entry.name.is_empty() { found.push(:blank_name) }
-  if entry.sex == "x" { found.push(:unreadable_sex) }
-  for date in [entry.born, entry.died] {
-    if bad_dates.has(date) { found.push(:bad_date) }
-  }
-
-  if marks.has(entry.born) { found.push(:bad_date) }
-
-  var named = Set.of(entry.spouses).keys() + Set.of(entry.godparents).keys()
-  for (key, sex) in [(entry.father, Sex.male), (entry.mother, Sex.female)] {
-    if key is not "" | "?" { named.push(key) }
-    if row_of(sheet, key) is some(parent) and parent != at and sex_of(sheet, parent) != sex {
-      found.push(:wrong_sex)
-    }
-  }
-
-  for key in named {
-    if row_of(sheet, key) is none { found.push(:nobodys_id) }
-    if row_of(sheet, key) == at { found.push(:own_relative) }
-  }
-
-  // People who are each other's ancestors are one mistake, on the first of their rows.
-  circle = ancestors(sheet, at).keys().filter(other => ancestors(sheet, other).has(at))
-  if circle.min() == at { found.push(:own_ancestor) }
-  found
+test "nobody is their own ancestor" {
+  expect problems(sketch_csv("d,,a\na,,b\nb,,,c\nc,,a"))
+    == ["3: these would be their own ancestors: \"a\", \"b\", \"c\""]
 }
 
-fn years_of(entry: Entry) -> Text {
-  (born, died) = (entry.born.first_bytes(4), entry.died.trim().first_bytes(4))
-  if died.is_empty() { born } else { "{if born.is_empty() { "?" } else { born }}–{died}" }
+test "each circle of ancestors is reported, on its first line" {
+  expect problems(sketch_csv("kid,,b\na,,b\nb,,a\nc,,d\nd,,c")) == [
+    "3: these would be their own ancestors: \"a\", \"b\"",
+    "5: these would be their own ancestors: \"c\", \"d\"",
+  ]
 }
 
-// Nothing is added to what the cells say, and nothing is lost.
-fn expect_as_written(register: Register, sheet: [Entry]) {
-  expect register.people.size == sheet.size
-  for at, person in register.people {
-    entry = sheet[at]
-    expect person.sex == sex_of(sheet, at)
-    expect (person.died is none) == entry.died.is_empty()
-    expect person.years() == years_of(entry)
-    expect person.parents.father.id().map(id => Int(id)) == row_of(sheet, entry.father)
-    expect person.parents.mother.id().map(id => Int(id)) == row_of(sheet, entry.mother)
-    expect (person.parents.father == :unknown) == (entry.father == "?")
-    expect (person.parents.mother == :unknown) == (entry.mother == "?")
-    for other: Id, _ in register.people {
-      theirs = sheet[Int(other)]
-      expect person.godparents.has(other) == entry.godparents.has(theirs.id)
-      expect person.spouses.has(other)
-        == (entry.spouses.has(theirs.id) or theirs.spouses.has(entry.id))
-    }
-  }
+test "an id with a comma names one person" {
+  register = Register.from_csv(
+    headings + """
+      1,Jovan,,M,,,,,,,
+      234,Mara,,F,,,,,,,
+      "1,234",Stana,,F,,,,,,,
+      "1,235",Petar,,M,,,,,,"1,234",
+      "1,236",Iva,,F,,,,,,,"1,234; 1,235"
+      """
+  )
+  expect names(register, register.people[3].spouses) == "Stana"
+  expect names(register, register.people[4].godparents) == "Stana Petar"
 }
 
-// Returns the kinds of mistake that the sheet has.
-fn check_sheet(sheet: [Entry]) -> Set<Mistake> {
-  var expected = List<(Int, Mistake)>()
-  for at in 0..sheet.size {
-    expected.append(mistakes_in(sheet, at).map(kind => (at + 2, kind)))
-  }
-
-  register = Register.from_csv(as_csv(sheet)) catch refused {
-    reported = refused.problems.map(problem => {
-      kind = Mistake.all.first_where(each => problem.message.contains(each.words))
-      (problem.line, kind else panic("it's a new kind: {problem.message}"))
-    })
-
-    expect reported.map(((line, _)) => line).is_sorted() and not expected.is_empty()
-    expect reported.sorted_by(((line, kind)) => (line, Int(kind)))
-      == expected.sorted_by(((line, kind)) => (line, Int(kind)))
-    return Set.of(expected.map(((_, kind)) => kind))
-  }
-
-  expect expected.is_empty()
-  expect_as_written(register, sheet)
-  Set()
+test "dates that disagree, and a marriage between close kin, aren't refused" {
+  text = headings + "a,Ana,,F,1900,1890,,b,,b,\nb,Bojan,,M,1950,,,,,,\n"
+  expect problems(text).is_empty()
 }
 
-test "a sheet is refused for just its mistakes, on their lines, or else read as written" (
-  seed: u64,
-) {
-  var rng = random.new(seed)
-  for _ in 0..5 { _ = check_sheet(drawn_sheet(edit rng)) }
+test "a row called \"unknown\" is a person like any other" {
+  register = sketch("unknown\nana,,unknown\nbojan,,unknown")
+  expect names(register, register.people[0].children) == "ana bojan"
 }
 
-test "the drawn sheets include good ones, and each kind of mistake by itself" {
-  var rng = random.new(1), met_alone = Set<Mistake>(), accepted = 0
-  for _ in 0..5000 {
-    kinds = check_sheet(drawn_sheet(edit rng))
-    if kinds.size == 0 { accepted += 1 }
-    if kinds.size == 1 { met_alone.add_all(kinds) }
-  }
+test "a row whose id is ? is refused" {
+  expect problems("{river_csv}{each("?", " ? ")},Nepoznat,,M,,,,,,,\n")
+    == ["66: the id can't be \"?\", which stands for an unknown parent"]
+}
 
-  expect accepted >= 1000 and met_alone == Set.of(Mistake.all)
+test "? is no spouse or godparent, and ?? is an id" {
+  expect problems(river_csv_with([("vuk", "spouses", each("?", "ana; ?"))]))
+    == ["44: the spouse \"?\" isn't anyone's id"]
+  expect problems(river_csv_with([("vuk", "godparents", "?")]))
+    == ["44: the godparent \"?\" isn't anyone's id"]
+  expect problems(river_csv_with([("vuk", "father", "??")]))
+    == ["44: the father \"??\" isn't anyone's id"]
+
+  register = sketch("??\nana?\nkid,,??,ana?")
+  expect names(register, register.people[2].parents.named()) == "?? ana?"
+}
+
+test "? alone records a parent as unknown, whatever spaces are around it" {
+  mark = each("?", " ? ", "\u{a0}?\t")
+  expect sketch("a,,{mark}\nb,,,{mark}\nc,,{mark},{mark}").people.map(person => person.parents) == [
+    Parents { father: :unknown },
+    Parents { mother: :unknown },
+    Parents { father: :unknown, mother: :unknown },
+  ]
+}
+
+test "a refused row whose id is ? doesn't become anyone's spouse" {
+  expect problems(sketch_csv("?\na,,?,?,?")) == [
+    "2: the id can't be \"?\", which stands for an unknown parent",
+    "3: the spouse \"?\" isn't anyone's id",
+  ]
+}
+
+test "?? is no death, and ? is no birth" {
+  (years, problem) = each(
+    ("1957,??", "died has to be like 1950 or 1950-03-27, or blank, or ? alone, and not \"??\""),
+    ("?,1990", "born has to be like 1950 or 1950-03-27, or blank, and not \"?\""),
+  )
+  expect problems("{headings}h,Vuk,,M,,,,?,?,w,\nw,Ana,,F,{years},,?,?,,\n") == ["3: {problem}"]
 }
 
 // No two of these are one village, since đ counts only as d.
@@ -307,98 +230,4 @@ test "a cell never ties anyone but the person whose id it holds" {
   expect is_an_id != is_list
   expect names(register, me.parents.named() + me.spouses + me.godparents)
     == if is_an_id { "Meant" } else { "A B" }
-}
-
-const other_cells = ["", "Notes", "notes ", "a", "1;2, 3"]
-
-// The register, or else its mistakes.
-fn outcome(rows: [List<Text>], separator: csv.Separator) -> (Register?, List<Problem>) {
-  var writer = csv.Writer.for_programs(separator)
-  for row in rows { writer.write_row(row) }
-  register = Register.from_csv(writer.take_text()) catch refused { return (none, refused.problems) }
-  (register, [])
-}
-
-test "other columns and empty rows change nothing but the lines of the mistakes" (seed: u64) {
-  var rng = random.new(seed)
-  plain = csv.rows(as_csv(drawn_sheet(edit rng)), ',')
-  var rows = List<List<Text>>(), lines = List<Int>()
-  for row in plain {
-    while rng.below(4) == 0 { rows.push(List.filled(column_count, "")) }
-    rows.push(row)
-    lines.push(rows.size)
-  }
-
-  for _ in 0..rng.below(4) {
-    at = rng.below(rows[0].size + 1)
-    for number, edit row in rows {
-      is_above_headings = number + 1 < lines[0]
-      row.insert(at, if is_above_headings { "" } else { pick(edit rng, other_cells) })
-    }
-  }
-
-  (register, problems) = outcome(plain, ',')
-  moved = problems.map(problem => Problem { ..problem, line: lines[problem.line - 1] })
-  expect outcome(rows, each(',', ';', '\t')) == (register, moved)
-}
-
-const cell_pieces = ["a", ",", ";", "\t", "|", "\n", "\""]
-
-test "a sheet is read as it was saved, with any separator, whatever its cells hold" (seed: u64) {
-  var rng = random.new(seed), rows = csv.rows(headings, ',')
-  for id in 0..=rng.below(3) {
-    pieces = List.filled_by(rng.below(60), _ => pick(edit rng, cell_pieces))
-    var row: List<Text> = ["{id}", "a{pieces.join("")}a"]
-    row.grow_to(column_count, "")
-    rows.push(row)
-  }
-
-  (register, problems) = outcome(rows, each(',', ';', '\t', '|'))
-  expect problems.is_empty()
-  expect register?.people.map(person => person.name) == rows[1..].map(row => row[1])
-}
-
-// The headings and five sound rows, some of them empty, among up to two other columns.
-fn sound_rows(edit rng: random.Rng) -> List<List<Text>> {
-  var rows = csv.rows(headings, ',')
-  for id in 0..5 {
-    var row: List<Text> = if rng.below(4) == 0 { [] } else { ["{id}", "Ana"] }
-    row.grow_to(column_count, "")
-    rows.push(row)
-  }
-
-  for _ in 0..rng.below(3) {
-    at = rng.below(rows[0].size + 1)
-    for edit row in rows { row.insert(at, pick(edit rng, ["", "notes"])) }
-  }
-
-  rows
-}
-
-test "two ditto marks never join anyone's rows, wherever they're typed" (seed: u64) {
-  var rng = random.new(seed)
-  for _ in 0..10 {
-    var rows = sound_rows(edit rng)
-    (separator, ending) = (pick(edit rng, [",", ";", "\t", "|"]), pick(edit rng, ["\n", "\r\n"]))
-    first = rng.below(rows.size - 1)
-    second = first + 1 + rng.below(rows.size - first - 1)
-    column = rng.below(rows[0].size)
-    other_column = if rng.below(4) == 0 { rng.below(rows[0].size) } else { column }
-    are_empty = rows[first..=second].all(row => row.all(cell => cell.is_empty()))
-    rows[first][column] = "\"{pick(edit rng, ["", " ", "\u{a0}"])}"
-    rows[second][other_column] = "{pick(edit rng, ["", " ", "\u{a0}"])}\""
-
-    text = rows.map(row => row.join(separator) + ending).join("")
-    _ = Register.from_csv(text) catch refused {
-      [problem] = refused.problems else panic("it's reported by itself")
-      if other_column == column { expect problem.message.contains("ditto mark") }
-
-      // Marks in two columns can change the headings' width, and then a later row gets the blame.
-      if first > 0 or other_column == column { expect problem.line == first + 1 }
-      continue
-    }
-
-    // Marks in two columns of empty rows can make one cell of white space, which loses nobody.
-    expect other_column != column and are_empty
-  }
 }
