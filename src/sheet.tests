@@ -175,30 +175,44 @@ fn sound_rows(edit rng: random.Rng) -> List<List<Text>> {
   rows
 }
 
+// Types two ditto marks into a sound sheet, and returns whether it still opens.
+fn check_ditto_marks(edit rng: random.Rng) -> Bool {
+  var rows = sound_rows(edit rng)
+  (separator, ending) = (pick(edit rng, [",", ";", "\t", "|"]), pick(edit rng, ["\n", "\r\n"]))
+  first = rng.below(rows.size - 1)
+  second = first + 1 + rng.below(rows.size - first - 1)
+  column = rng.below(rows[0].size)
+  other_column = if rng.below(4) == 0 { rng.below(rows[0].size) } else { column }
+  are_empty = rows[first..=second].all(row => row.all(cell => cell.is_empty()))
+  rows[first][column] = "\"{pick(edit rng, ["", " ", "\u{a0}"])}"
+  rows[second][other_column] = "{pick(edit rng, ["", " ", "\u{a0}"])}\""
+
+  text = rows.map(row => row.join(separator) + ending).join("")
+  _ = Register.from_csv(text) catch refused {
+    [problem] = refused.problems else panic("it's reported by itself")
+    if other_column == column { expect problem.message.contains("ditto mark") }
+
+    // Marks in two columns can change the headings' width, and then a later row gets the blame.
+    if first > 0 or other_column == column { expect problem.line == first + 1 }
+    return false
+  }
+
+  // Marks in two columns of empty rows can make one cell of white space, which loses nobody.
+  expect other_column != column and are_empty
+  true
+}
+
 test "two ditto marks never join anyone's rows, wherever they're typed" (seed: u64) {
   var rng = random.new(seed)
-  for _ in 0..10 {
-    var rows = sound_rows(edit rng)
-    (separator, ending) = (pick(edit rng, [",", ";", "\t", "|"]), pick(edit rng, ["\n", "\r\n"]))
-    first = rng.below(rows.size - 1)
-    second = first + 1 + rng.below(rows.size - first - 1)
-    column = rng.below(rows[0].size)
-    other_column = if rng.below(4) == 0 { rng.below(rows[0].size) } else { column }
-    are_empty = rows[first..=second].all(row => row.all(cell => cell.is_empty()))
-    rows[first][column] = "\"{pick(edit rng, ["", " ", "\u{a0}"])}"
-    rows[second][other_column] = "{pick(edit rng, ["", " ", "\u{a0}"])}\""
+  for _ in 0..10 { _ = check_ditto_marks(edit rng) }
+}
 
-    text = rows.map(row => row.join(separator) + ending).join("")
-    _ = Register.from_csv(text) catch refused {
-      [problem] = refused.problems else panic("it's reported by itself")
-      if other_column == column { expect problem.message.contains("ditto mark") }
-
-      // Marks in two columns can change the headings' width, and then a later row gets the blame.
-      if first > 0 or other_column == column { expect problem.line == first + 1 }
-      continue
-    }
-
-    // Marks in two columns of empty rows can make one cell of white space, which loses nobody.
-    expect other_column != column and are_empty
+// These are so rare that the drawn seeds may miss them.
+test "the drawn ditto marks include some that join only empty rows" {
+  var rng = random.new(1), opened = 0
+  for _ in 0..5000 {
+    if check_ditto_marks(edit rng) { opened += 1 }
   }
+
+  expect opened > 0
 }
