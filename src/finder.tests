@@ -1,4 +1,5 @@
 import random
+import unicode
 import ./helpers { accepted, headings, pick, river }
 
 fn found(query: Str) -> List<Text> {
