@@ -2,7 +2,8 @@
 import ./register { Id, Register, has_no_repeats }
 import ./ties { Chain, Step, Tie, is_recorded, siblinghood_of, steps_from }
 
-// A family is the person, their direct ties, and their parents' children who aren't full siblings.
+// A family is the person, their immediate ties, and their parents' children who aren't full
+// siblings.
 spec fn is_in_family(register: Register, id: Id, chain: Chain) -> Bool {
   chain.start == id and match chain.steps {
     [] => true
@@ -35,8 +36,8 @@ pub fn members(register: Register, id: Id) -> List<Chain> {
       }
   }
 
-  direct = steps_from(register, id).map(step => Chain { start: id, steps: [step] })
-  var chains = direct + siblings_through_one_parent(register, id)
+  immediate = steps_from(register, id).map(step => Chain { start: id, steps: [step] })
+  var chains = immediate + siblings_through_one_parent(register, id)
   chains.sort_by(chain => (section(chain), register.people[chain.end()].birth_order()))
   chains.insert(0, Chain { start: id })
   chains

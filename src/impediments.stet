@@ -6,7 +6,7 @@ import ./lines {
   nobody_is_own_ancestor,
 }
 import ./register { Id, Register }
-import ./routes { connects, is_way }
+import ./routes { connects, is_way_between }
 import ./ties { Chain, Step, is_by_birth, length_of }
 
 pub table Ground | title: Str {
@@ -84,7 +84,7 @@ fn by_lines(
       }
     }
 
-    chain = lines.closest_direct(register, start, beginnings, direction, goal) else continue
+    chain = lines.closest_direct_line(register, start, beginnings, direction, goal) else continue
     found.push(Impediment { chain, degree: chain.distance().generations, gravity: :bars })
   }
 
@@ -145,7 +145,7 @@ fn by_godparents(register: Register, start: Id, goal: Id) -> List<Impediment> {
   for done, godparent in person.godparents {
     invariant every tie in found { tie.is_sound(register, :godparenthood, start, goal) }
     invariant every way: Chain {
-      if is_way(register, :any_tie, way, start, goal)
+      if is_way_between(register, :any_tie, way, start, goal)
           and rank_of_godparents(way.steps) > 0
           and way.steps[0].tie == :godparent
           and person.godparents[..done].has(way.steps[0].to) {
@@ -168,7 +168,7 @@ fn by_godparents(register: Register, start: Id, goal: Id) -> List<Impediment> {
   for done, child in person.children {
     invariant every tie in found { tie.is_sound(register, :godparenthood, start, goal) }
     invariant every way: Chain {
-      if is_way(register, :any_tie, way, start, goal)
+      if is_way_between(register, :any_tie, way, start, goal)
           and rank_of_godparents(way.steps) > 0
           and (way.steps[0].tie == :godparent or person.children[..done].has(way.steps[0].to)) {
         covers(found, way, rank_of_godparents(way.steps))

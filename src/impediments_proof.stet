@@ -44,7 +44,7 @@ pub spec fn is_gravest(
   found: Impediment?,
 ) -> Bool {
   (if found is some(tie) { tie.is_true(register, ground, start, goal) }) and every way: Chain {
-    if is_way(register, :any_tie, way, start, goal) and rank_of(ground, way) > 0 {
+    if is_way_between(register, :any_tie, way, start, goal) and rank_of(ground, way) > 0 {
       found is some(tie) and tie.outweighs(way, rank_of(ground, way))
     }
   }
@@ -66,7 +66,7 @@ spec fn Impediment.is_sound(self, register: Register, ground: Ground, start: Id,
 
 spec fn Impediment.is_between(self, register: Register, start: Id, goal: Id) -> Bool {
   connects(register, :any_tie, @chain, start, goal)
-    and if nobody_is_own_ancestor(register) { @chain.is_direct(register) }
+    and if nobody_is_own_ancestor(register) { @chain.is_way(register) }
 }
 
 spec fn Impediment.has_true_degree(self, ground: Ground) -> Bool {
@@ -98,7 +98,8 @@ spec fn are_found_rightly(
   found: [Impediment],
 ) -> Bool {
   (every tie in found { tie.is_sound(register, ground, start, goal) }) and every way: Chain {
-    if is_way(register, :any_tie, way, start, goal) and one_sided_rank(ground, way.steps) > 0 {
+    if is_way_between(register, :any_tie, way, start, goal)
+        and one_sided_rank(ground, way.steps) > 0 {
       covers(found, way, one_sided_rank(ground, way.steps))
     }
   }
@@ -122,7 +123,7 @@ spec fn LineRule.rank(self, chain: Chain) -> Int {
 }
 
 spec fn LineRule.applies_to(self, way: Chain) -> Bool {
-  is_way(@register, :any_tie, way, @start, @goal)
+  is_way_between(@register, :any_tie, way, @start, @goal)
     and @beginnings.has(beginning_of(way))
     and @rank(way) > 0
 }
@@ -182,8 +183,8 @@ proof fn mirror_is_unique(chain: Chain, mirror: Chain) {
 
 // Each way has a mirror that's just as grave.
 proof fn mirror_is_as_grave(register: Register, ground: Ground, way: Chain, start: Id, goal: Id) {
-  require is_way(register, :any_tie, way, start, goal)
-  claim is_way(register, :any_tie, way.mirror(), goal, start)
+  require is_way_between(register, :any_tie, way, start, goal)
+  claim is_way_between(register, :any_tie, way.mirror(), goal, start)
   claim rank_of(ground, way.mirror()) == rank_of(ground, way)
   claim length_of(way.mirror().steps) == length_of(way.steps)
 
@@ -227,7 +228,7 @@ proof fn both_sides_cover(
 
   claim every tie in from_start + turned { tie.is_true(register, ground, start, goal) }
   claim every way: Chain {
-    if is_way(register, :any_tie, way, start, goal) and rank_of(ground, way) > 0 {
+    if is_way_between(register, :any_tie, way, start, goal) and rank_of(ground, way) > 0 {
       covers(from_start + turned, way, rank_of(ground, way))
     }
   } by {

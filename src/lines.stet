@@ -3,7 +3,7 @@
 part lines_proof
 
 import ./register { Id, Register }
-import ./routes { connects, is_way }
+import ./routes { connects, is_way_between }
 import ./ties { Chain, Step, Tie, is_recorded, length_of, siblinghood_of }
 
 // Returns every line of blood that spans at most this many generations. Some may not be ways, as
@@ -91,7 +91,7 @@ fn next_generation(register: Register, id: Id, direction: Direction) -> List<Id>
 // Returns the closest way that goes on from one of `beginnings` to the goal in a direct line, of
 // any length. The beginnings all leave from `start`, by the same ties. One search does for them
 // all.
-pub fn closest_direct(
+pub fn closest_direct_line(
   register: Register,
   start: Id,
   beginnings: [Chain],
@@ -103,11 +103,12 @@ pub fn closest_direct(
   claim if result is some(chain) {
     connects(register, :any_tie, chain, start, goal)
       and runs_on(chain, beginnings, direction)
-      and if nobody_is_own_ancestor(register) { chain.is_direct(register) }
+      and if nobody_is_own_ancestor(register) { chain.is_way(register) }
   }
 
   claim every way: Chain {
-    if is_way(register, :any_tie, way, start, goal) and runs_on(way, beginnings, direction) {
+    if is_way_between(register, :any_tie, way, start, goal)
+        and runs_on(way, beginnings, direction) {
       result is some(chain) and length_of(chain.steps) <= length_of(way.steps)
     }
   }
@@ -116,7 +117,8 @@ pub fn closest_direct(
   firsts = first_steps(register, beginnings, direction)
   spec search = Search { register, goal, direction, avoided: start }
   prove every way: Chain {
-    if is_way(register, :any_tie, way, start, goal) and runs_on(way, beginnings, direction) {
+    if is_way_between(register, :any_tie, way, start, goal)
+        and runs_on(way, beginnings, direction) {
       any first in firsts {
         is_near(signposts, first.end(), way.steps.size - line_start(way) - 1)
       }
@@ -132,7 +134,8 @@ pub fn closest_direct(
   prove is_first_step(register, first, beginnings, direction)
   proof follower_is_way(search, signposts, first, chain)
   prove every way: Chain {
-    if is_way(register, :any_tie, way, start, goal) and runs_on(way, beginnings, direction) {
+    if is_way_between(register, :any_tie, way, start, goal)
+        and runs_on(way, beginnings, direction) {
       length_of(chain.steps) <= length_of(way.steps)
     }
   } by {

@@ -40,7 +40,7 @@ fn direct_line(rows: Str, from: Str, direction: Direction, to: Str, by_spouse: B
 
   people_in(
     register,
-    try closest_direct(register, start, beginnings, direction, id_of(register, to)),
+    try closest_direct_line(register, start, beginnings, direction, id_of(register, to)),
   )
 }
 

@@ -223,7 +223,7 @@ spec fn Search.is_done(self, signposts: Map<Id, Signpost>) -> Bool {
 
 proof fn way_is_signposted(search: Search, signposts: Map<Id, Signpost>, way: Chain, from: Int) {
   require search.is_sound(signposts), search.is_done(signposts)
-  require is_way(search.register, :any_tie, way, search.avoided, search.goal)
+  require is_way_between(search.register, :any_tie, way, search.avoided, search.goal)
   require 0 < from <= way.steps.size
   require every at in from..way.steps.size { way.steps[at].tie == search.direction.tie }
   decreases way.steps.size - from
@@ -240,7 +240,7 @@ proof fn way_has_first_step(
   way: Chain,
 ) {
   require search.is_sound(signposts), search.is_done(signposts)
-  require is_way(search.register, :any_tie, way, search.avoided, search.goal)
+  require is_way_between(search.register, :any_tie, way, search.avoided, search.goal)
   require runs_on(way, beginnings, search.direction)
   require every chain: Chain {
     if is_first_step(search.register, chain, beginnings, search.direction)
@@ -309,7 +309,7 @@ proof fn follower_is_way(search: Search, signposts: Map<Id, Signpost>, first: Ch
   claim connects(register, :any_tie, chain, search.avoided, search.goal)
   claim beginning_of(chain) == beginning_of(first) and runs(chain, search.direction)
   claim signposts.get(first.end()) is some(far) and chain.steps.size == size + far.generations
-  claim if nobody_is_own_ancestor(register) { chain.is_direct(register) }
+  claim if nobody_is_own_ancestor(register) { chain.is_way(register) }
 
   follower_gets_nearer(search, signposts, first, chain, chain.steps.size)
   prove every at in size..chain.steps.size + 1 {

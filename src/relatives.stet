@@ -1,7 +1,7 @@
 // The list of everyone who is related to the pinned person.
 import ./ancestry { generations_spanned }
 import ./register { Id, Register, Village, has_no_repeats }
-import ./routes { Routes, Scope, connects, is_way }
+import ./routes { Routes, Scope, connects, is_way_between }
 import ./ties { Chain, Distance, length_of }
 
 // The register as one person sees it.
@@ -40,7 +40,7 @@ pub fn Viewpoint.label(self, id: Id, scope: Scope) -> Label? {
 
   // What follows "also" is really by blood, and is no closer than what comes first.
   claim if result is some(label) and label.also is some(also) {
-    is_way(@register(), :blood_only, also, @person(), id)
+    is_way_between(@register(), :blood_only, also, @person(), id)
       and length_of(label.closest.steps) <= length_of(also.steps)
   }
 
@@ -48,7 +48,7 @@ pub fn Viewpoint.label(self, id: Id, scope: Scope) -> Label? {
   claim every other: Chain {
     if connects(@register(), :blood_only, other, @person(), id) {
       result is some(label)
-        and is_way(@register(), :blood_only, label.also else label.closest, @person(), id)
+        and is_way_between(@register(), :blood_only, label.also else label.closest, @person(), id)
         and length_of((label.also else label.closest).steps) <= length_of(other.steps)
     }
   }

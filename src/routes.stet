@@ -27,15 +27,21 @@ pub spec fn connects(register: Register, scope: Scope, chain: Chain, start: Id, 
     and stays_within(scope, chain.steps)
 }
 
-// A way is a chain that has nobody twice, and no detour.
-pub spec fn is_way(register: Register, scope: Scope, chain: Chain, start: Id, end: Id) -> Bool {
-  connects(register, scope, chain, start, end) and chain.is_direct(register)
+// The same, for a chain that also has to be a way.
+pub spec fn is_way_between(
+  register: Register,
+  scope: Scope,
+  chain: Chain,
+  start: Id,
+  end: Id,
+) -> Bool {
+  connects(register, scope, chain, start, end) and chain.is_way(register)
 }
 
 // A way of nothing but parents, children and siblings is a line of blood. To go down and then up
 // again would be a detour.
 pub proof fn way_by_birth_is_blood(register: Register, chain: Chain) {
-  require chain.is_in(register), chain.is_direct(register)
+  require chain.is_in(register), chain.is_way(register)
   claim chain.is_blood() == stays_within(:blood_only, chain.steps)
 }
 
@@ -108,17 +114,15 @@ pub spec fn Bypasses.are_for(self, routes: Routes, people: Set<Id>) -> Bool {
 // person whose routes these are.
 pub fn Routes.finish(self, register: Register, beginning: Chain) -> Chain? {
   spec shared = beginning.steps.size
-  proved require register == @register
-    and beginning.is_in(register)
-    and beginning.is_direct(register)
+  proved require register == @register and beginning.is_in(register) and beginning.is_way(register)
   proved require shared > 0 and stays_within(@scope, beginning.steps)
   claim if result is some(chain) {
-    is_way(register, @scope, chain, beginning.start, @start)
+    is_way_between(register, @scope, chain, beginning.start, @start)
       and beginning.steps.is_prefix_of(chain.steps)
   }
 
   claim every other: Chain {
-    if is_way(register, @scope, other, beginning.start, @start)
+    if is_way_between(register, @scope, other, beginning.start, @start)
         and beginning.steps.is_prefix_of(other.steps) {
       result is some(chain) and length_of(chain.steps) <= length_of(other.steps)
     }
@@ -136,7 +140,7 @@ pub fn Routes.finish(self, register: Register, beginning: Chain) -> Chain? {
   }
 
   prove every other: Chain {
-    if is_way(register, @scope, other, beginning.start, @start)
+    if is_way_between(register, @scope, other, beginning.start, @start)
         and beginning.steps.is_prefix_of(other.steps) {
       goes_on(register, @scope, beginning, shared, other, @start)
     }
@@ -145,7 +149,7 @@ pub fn Routes.finish(self, register: Register, beginning: Chain) -> Chain? {
   rest = try tree.chain_to(@start)
   chain = Chain { start: beginning.start, steps: beginning.steps + rest.steps }
   prove goes_on(register, @scope, beginning, shared, chain, @start)
-  proof closest_is_direct(register, @scope, chain, shared)
+  proof closest_is_way(register, @scope, chain, shared)
   chain
 }
 
@@ -283,7 +287,7 @@ fn Tree.least_distance_from(self, stop: Stop) -> Distance? {
 
 // Returns the closest chain, or none if the two aren't related.
 pub fn Routes.chain_to(self, person: Id) -> Chain? {
-  claim if result is some(chain) { is_way(@register, @scope, chain, @start, person) }
+  claim if result is some(chain) { is_way_between(@register, @scope, chain, @start, person) }
 
   // Nobody whom a chain reaches is missed, and no chain in the register is closer.
   claim every other: Chain {
@@ -308,7 +312,7 @@ pub fn Routes.chain_to(self, person: Id) -> Chain? {
   }
 
   closest = try @tree.chain_to(person)
-  proof closest_is_direct(@register, @scope, closest, 0)
+  proof closest_is_way(@register, @scope, closest, 0)
   closest
 }
 

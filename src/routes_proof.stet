@@ -407,17 +407,18 @@ proof fn detour_can_be_cut(register: Register, scope: Scope, chain: Chain, count
     == chain.steps[..at - 1] + [chain.steps[at - 1], chain.steps[at]] + chain.steps[at + 1..]
 }
 
-// The closest chain on from a direct beginning is direct, since a loop or a detour could be cut.
-proof fn closest_is_direct(register: Register, scope: Scope, chain: Chain, count: Int) {
+// If it begins as a way, the closest chain on from there is one, since a loop or a detour could be
+// cut.
+proof fn closest_is_way(register: Register, scope: Scope, chain: Chain, count: Int) {
   require goes_on(register, scope, chain, count, chain, chain.end())
-  require Chain { start: chain.start, steps: chain.steps[..count] }.is_direct(register)
+  require Chain { start: chain.start, steps: chain.steps[..count] }.is_way(register)
   require every other: Chain {
     if goes_on(register, scope, chain, count, other, chain.end()) {
       length_of(chain.steps) <= length_of(other.steps)
     }
   }
 
-  claim chain.is_direct(register)
+  claim chain.is_way(register)
 
   prove every to in 0..chain.steps.size + 1, from in 0..to {
     chain.person_at(from) != chain.person_at(to)

@@ -1,4 +1,5 @@
-// The direct ties between two people, and the chains that are made of them.
+// The immediate ties, which have nobody between their two people, and the chains that are made of
+// them.
 import ./register { Id, Parent, Parents, Person, Register, has_no_repeats }
 
 pub table Kind  | title: Str {
@@ -169,7 +170,7 @@ pub spec fn is_recorded(register: Register, from: Id, step: Step) -> Bool {
   }
 }
 
-// Returns each direct tie that a person has, once.
+// Returns each immediate tie that a person has, once.
 pub fn steps_from(register: Register, id: Id) -> List<Step> {
   claim every step in result { is_recorded(register, id, step) }
   claim every step: Step {
@@ -276,8 +277,8 @@ pub spec fn Chain.is_roundabout_at(self, register: Register, at: Int) -> Bool {
   0 < at < @steps.size and is_roundabout(register, @person_at(at - 1), @steps[at - 1], @steps[at])
 }
 
-// Whether a chain has nobody twice, and takes no two steps in a row within one household.
-pub spec fn Chain.is_direct(self, register: Register) -> Bool {
+// A way is a chain that has nobody twice, and no detour.
+pub spec fn Chain.is_way(self, register: Register) -> Bool {
   (every later in 0..@steps.size + 1, earlier in 0..later {
     @person_at(earlier) != @person_at(later)
   }) and every at in 0..@steps.size { not @is_roundabout_at(register, at) }
@@ -285,7 +286,7 @@ pub spec fn Chain.is_direct(self, register: Register) -> Bool {
 
 // Tests a chain that the register has, but that may not be a way.
 pub fn Chain.has_loop_or_detour(self, register: Register) -> Bool {
-  claim if @is_in(register) { result == not @is_direct(register) }
+  claim if @is_in(register) { result == not @is_way(register) }
 
   var passed = Set.of([@start])
   for at, step in @steps {
@@ -404,12 +405,12 @@ pub spec fn Chain.mirror(self) -> Chain {
   Chain { start: @end(), steps }
 }
 
-// A chain is as sound, as direct and as long from one end as from the other.
+// Seen from its other end, a chain is still in the register and is as long, and a way is still one.
 pub proof fn mirror_is_alike(register: Register, chain: Chain, mirror: Chain) {
   require mirror.mirrors(chain), chain.is_in(register)
   claim chain.mirrors(mirror) and mirror.start == chain.end() and mirror.end() == chain.start
   claim mirror.is_in(register)
-  claim if chain.is_direct(register) { mirror.is_direct(register) }
+  claim if chain.is_way(register) { mirror.is_way(register) }
   claim length_of(mirror.steps) == length_of(chain.steps)
 
   spec size = chain.steps.size

@@ -44,7 +44,7 @@ expect between("natural", "natural2") == :uncertain and between("natural", "lawf
 expect between("stranger", "stranger2") == :unrelated
   and between("stranger", "natural") == :unrelated
 
-test "only a full sibling is a direct tie" {
+test "only a full sibling is an immediate tie" {
   expect ties_of("me") == "parent dad, parent mum, sibling sister, godparent lover"
   expect ties_of("perhaps") == "parent dad"
 }

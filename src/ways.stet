@@ -29,14 +29,14 @@ pub type Ways {
   queue: Heap<Candidate> = Heap(),
 }
   // Each way leads from the one person to the other, by links that the register has.
-  claim every chain in @found { is_way(@from_goal.value, @start, chain) }
+  claim every chain in @found { is_way_to_goal(@from_goal.value, @start, chain) }
   claim are_the_closest(@from_goal.value, @start, @found)
   // The queue leads to all the others.
   claim has_the_rest(@from_goal.value, @start, @found, @queue.items())
   claim are_sound(@from_goal.value, @start, @found, @queue.items())
 
-spec fn is_way(from_goal: Routes, start: Id, chain: Chain) -> Bool {
-  routes.is_way(from_goal.register, from_goal.scope, chain, start, from_goal.start)
+spec fn is_way_to_goal(from_goal: Routes, start: Id, chain: Chain) -> Bool {
+  routes.is_way_between(from_goal.register, from_goal.scope, chain, start, from_goal.start)
 }
 
 // Whether they come closest first, each once, and no way is skipped for a more distant one.
@@ -46,7 +46,7 @@ spec fn are_the_closest(from_goal: Routes, start: Id, found: [Chain]) -> Bool {
       length_of(found[earlier].steps) <= length_of(found[later].steps)
     })
     and every way: Chain {
-      if is_way(from_goal, start, way) and not found.has(way) {
+      if is_way_to_goal(from_goal, start, way) and not found.has(way) {
         every chain in found { length_of(chain.steps) <= length_of(way.steps) }
       }
     }
@@ -89,7 +89,7 @@ pub fn Ways.scope(self) -> Scope { @from_goal.scope }
 pub fn Ways.are_all_found(self) -> Bool {
   claim if result {
     every way: Chain {
-      if is_way(@from_goal.value, @start, way) { @found.has(way) }
+      if is_way_to_goal(@from_goal.value, @start, way) { @found.has(way) }
     }
   }
 
@@ -107,7 +107,7 @@ pub fn Ways.find_up_to(edit self, register: Register, count: Int) {
     invariant identical(@from_goal, old @from_goal)
       and @start == old @start
       and (old @found).is_prefix_of(@found)
-    invariant every chain in @found { is_way(@from_goal.value, @start, chain) }
+    invariant every chain in @found { is_way_to_goal(@from_goal.value, @start, chain) }
     invariant are_the_closest(@from_goal.value, @start, @found)
     invariant has_the_rest(@from_goal.value, @start, @found, @queue.items())
     invariant are_sound(@from_goal.value, @start, @found, @queue.items())
@@ -149,12 +149,12 @@ fn queue_turns(
   require found.size > 0
   spec last = found[found.size - 1]
   spec start = last.start
-  proved require register == from_goal.register and is_way(from_goal, start, last)
+  proved require register == from_goal.register and is_way_to_goal(from_goal, start, last)
   proved require already_covered <= last.steps.size
   proved require are_sound(from_goal, start, found, queue.items())
   claim are_sound(from_goal, start, found, queue.items())
   claim every way: Chain {
-    if is_way(from_goal, start, way) {
+    if is_way_to_goal(from_goal, start, way) {
       leads_to(queue.items(), way)
         == leads_to((old queue).items(), way)
           + one_if(shares(way, last, already_covered) and way != last)
@@ -170,7 +170,7 @@ fn queue_turns(
 
     invariant walked.length() == length_of(chain.steps[..shared])
     invariant every way: Chain {
-      if is_way(from_goal, start, way) {
+      if is_way_to_goal(from_goal, start, way) {
         leads_to(queue.items(), way)
           == leads_to((old queue).items(), way) + one_if(
             shares(way, chain, already_covered)
@@ -188,7 +188,9 @@ fn queue_turns(
   }
 
   prove every way: Chain {
-    if is_way(from_goal, start, way) { shares(way, chain, chain.steps.size) == (way == chain) }
+    if is_way_to_goal(from_goal, start, way) {
+      shares(way, chain, chain.steps.size) == (way == chain)
+    }
   }
 }
 
@@ -205,7 +207,7 @@ fn queue_turns_at(
   require found.size > 0
   spec last = found[found.size - 1]
   spec start = last.start
-  proved require register == from_goal.register and is_way(from_goal, start, last)
+  proved require register == from_goal.register and is_way_to_goal(from_goal, start, last)
   proved require shared < last.steps.size
   proved require every person: Id {
     passed.has(person) == any at in 0..shared + 1 { last.person_at(at) == person }
@@ -215,7 +217,7 @@ fn queue_turns_at(
   proved require are_sound(from_goal, start, found, queue.items())
   claim are_sound(from_goal, start, found, queue.items())
   claim every other: Chain {
-    if is_way(from_goal, start, other) {
+    if is_way_to_goal(from_goal, start, other) {
       leads_to(queue.items(), other)
         == leads_to((old queue).items(), other)
           + one_if(shares(other, last, shared) and not shares(other, last, shared + 1))
@@ -231,7 +233,7 @@ fn queue_turns_at(
   }
 
   prove every other: Chain {
-    if is_way(from_goal, start, other) and shares(other, chain, shared) {
+    if is_way_to_goal(from_goal, start, other) and shares(other, chain, shared) {
       turns_well(from_goal, bypasses, chain, shared, other)
     }
   } by {
@@ -240,7 +242,7 @@ fn queue_turns_at(
 
   for done, step in steps {
     invariant every other: Chain {
-      if is_way(from_goal, start, other) {
+      if is_way_to_goal(from_goal, start, other) {
         leads_to(queue.items(), other)
           == leads_to((old queue).items(), other) + one_if(
             shares(other, chain, shared)

@@ -23,12 +23,12 @@ spec fn Candidate.is_sound(self, from_goal: Routes, start: Id, found: [Chain]) -
     and can_turn(from_goal, found[@turn.way], @turn.shared, @turn.step)
     and @turn.beginning == found[@turn.way].steps[..@turn.shared] + [@turn.step]
     and (every way: Chain {
-      if is_way(from_goal, start, way) and @leads_to(way) {
+      if is_way_to_goal(from_goal, start, way) and @leads_to(way) {
         @distance.length() <= length_of(way.steps)
       }
     })
     and if @chain is some(chain) {
-      is_way(from_goal, start, chain)
+      is_way_to_goal(from_goal, start, chain)
         and @leads_to(chain)
         and @distance.length() == length_of(chain.steps)
     }
@@ -42,7 +42,7 @@ spec fn are_sound(from_goal: Routes, start: Id, found: [Chain], queue: [Candidat
 // Each way has either been found, or is still to be found from just one candidate.
 spec fn has_the_rest(from_goal: Routes, start: Id, found: [Chain], queue: [Candidate]) -> Bool {
   every way: Chain {
-    if is_way(from_goal, start, way) { leads_to(queue, way) == one_if(not found.has(way)) }
+    if is_way_to_goal(from_goal, start, way) { leads_to(queue, way) == one_if(not found.has(way)) }
   }
 }
 
@@ -55,7 +55,7 @@ spec fn Candidate.was_popped(
   queue: [Candidate],
 ) -> Bool {
   every way: Chain {
-    if is_way(from_goal, start, way) {
+    if is_way_to_goal(from_goal, start, way) {
       leads_to(queue, way) + one_if(@leads_to(way)) == one_if(not found.has(way))
     }
   }
@@ -74,7 +74,7 @@ proof fn comes_next(
   require candidate.is_sound(from_goal, start, found), candidate.chain == chain
   require candidate.was_popped(from_goal, start, found, queue)
   require every other in queue { candidate.distance <= other.distance }
-  claim is_way(from_goal, start, chain)
+  claim is_way_to_goal(from_goal, start, chain)
     and not found.has(chain)
     and candidate.turn.shared < chain.steps.size
   claim are_the_closest(from_goal, start, found + [chain])
@@ -84,7 +84,7 @@ proof fn comes_next(
   }
 
   prove every way: Chain {
-    if is_way(from_goal, start, way) and not found.has(way) {
+    if is_way_to_goal(from_goal, start, way) and not found.has(way) {
       length_of(chain.steps) <= length_of(way.steps)
     }
   } by {
@@ -132,7 +132,7 @@ proof fn way_turns_well(
   shared: Size,
   way: Chain,
 ) {
-  require is_way(from_goal, chain.start, chain), is_way(from_goal, chain.start, way)
+  require is_way_to_goal(from_goal, chain.start, chain), is_way_to_goal(from_goal, chain.start, way)
   require shared < chain.steps.size, shares(way, chain, shared)
   require if bypasses is some(measured) { measured.are_for(from_goal, passed) }
   require every person: Id {

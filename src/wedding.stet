@@ -4,7 +4,7 @@ part wedding_proof
 import ./impediments { Gravity, Ground, Impediment, rank_of }
 import ./lines { nobody_is_own_ancestor }
 import ./register { Id, Parents, Register, has_no_repeats }
-import ./routes { is_way }
+import ./routes { is_way_between }
 import ./ties { Chain, is_child_of }
 
 // Something to ask the family about.
@@ -48,7 +48,7 @@ pub fn Check.impediment(self, ground: Ground) -> read Impediment? { @gravest[Int
 pub fn Check.verdict(self) -> Verdict {
   // It's never milder than any way calls for.
   claim every ground: Ground, way: Chain {
-    if is_way(@register, :any_tie, way, @start, @goal) {
+    if is_way_between(@register, :any_tie, way, @start, @goal) {
       (if rank_of(ground, way) == 2 { result == :barred })
         and if rank_of(ground, way) == 1 { result is :barred | :needs_dispensation }
     }

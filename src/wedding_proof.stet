@@ -81,7 +81,7 @@ pub proof fn nearest_kin_are_barred(check: Check, parent: Id) {
     Chain { start: check.start, steps: [up, ties.Step { tie: :child, to: check.goal }] }
   }
 
-  prove is_way(check.register, :any_tie, way, check.start, check.goal)
+  prove is_way_between(check.register, :any_tie, way, check.start, check.goal)
   prove rank_of(:blood, way) == 2
 }
 
