@@ -105,7 +105,7 @@ fn by_lines(
         short.has(line_of(way))
       }
     } by {
-      line_is_within(rule, way)
+      line_is_short(rule, way)
     }
 
     for at, line in short {
@@ -143,7 +143,10 @@ fn by_godparents(register: Register, start: Id, goal: Id) -> List<Impediment> {
   var found = List<Impediment>()
   person = register.people[start]
   for done, godparent in person.godparents {
-    invariant every tie in found { tie.is_sound(register, :godparenthood, start, goal) }
+    invariant every tie in found {
+      tie.fits_one_sided_rule(register, :godparenthood, start, goal)
+    }
+
     invariant every way: Chain {
       if is_way_between(register, :any_tie, way, start, goal)
           and rank_of_godparents(way.steps) > 0
@@ -166,7 +169,10 @@ fn by_godparents(register: Register, start: Id, goal: Id) -> List<Impediment> {
   }
 
   for done, child in person.children {
-    invariant every tie in found { tie.is_sound(register, :godparenthood, start, goal) }
+    invariant every tie in found {
+      tie.fits_one_sided_rule(register, :godparenthood, start, goal)
+    }
+
     invariant every way: Chain {
       if is_way_between(register, :any_tie, way, start, goal)
           and rank_of_godparents(way.steps) > 0

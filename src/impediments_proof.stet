@@ -34,8 +34,8 @@ spec fn rank_of_godparents(steps: [Step]) -> Int {
   }
 }
 
-// What's found is true, and no way is graver, however many closer ones there are. Nor is one that's
-// as grave any closer.
+// What's found fits the rule, and no way is graver, however many closer ones there are. Nor is one
+// that's as grave any closer.
 pub spec fn is_gravest(
   register: Register,
   ground: Ground,
@@ -43,7 +43,7 @@ pub spec fn is_gravest(
   goal: Id,
   found: Impediment?,
 ) -> Bool {
-  (if found is some(tie) { tie.is_true(register, ground, start, goal) }) and every way: Chain {
+  (if found is some(tie) { tie.fits_rule(register, ground, start, goal) }) and every way: Chain {
     if is_way_between(register, :any_tie, way, start, goal) and rank_of(ground, way) > 0 {
       found is some(tie) and tie.outweighs(way, rank_of(ground, way))
     }
@@ -51,14 +51,26 @@ pub spec fn is_gravest(
 }
 
 // Whether the register has this chain, and it has just this degree and gravity on this ground.
-spec fn Impediment.is_true(self, register: Register, ground: Ground, start: Id, goal: Id) -> Bool {
+spec fn Impediment.fits_rule(
+  self,
+  register: Register,
+  ground: Ground,
+  start: Id,
+  goal: Id,
+) -> Bool {
   @is_between(register, start, goal)
     and @has_true_degree(ground)
     and @rank() == rank_of(ground, @chain)
 }
 
 // The same, by the rule in one direction.
-spec fn Impediment.is_sound(self, register: Register, ground: Ground, start: Id, goal: Id) -> Bool {
+spec fn Impediment.fits_one_sided_rule(
+  self,
+  register: Register,
+  ground: Ground,
+  start: Id,
+  goal: Id,
+) -> Bool {
   @is_between(register, start, goal)
     and @has_true_degree(ground)
     and @rank() == one_sided_rank(ground, @chain.steps)
@@ -97,12 +109,13 @@ spec fn are_found_rightly(
   goal: Id,
   found: [Impediment],
 ) -> Bool {
-  (every tie in found { tie.is_sound(register, ground, start, goal) }) and every way: Chain {
-    if is_way_between(register, :any_tie, way, start, goal)
-        and one_sided_rank(ground, way.steps) > 0 {
-      covers(found, way, one_sided_rank(ground, way.steps))
+  (every tie in found { tie.fits_one_sided_rule(register, ground, start, goal) })
+    and every way: Chain {
+      if is_way_between(register, :any_tie, way, start, goal)
+          and one_sided_rank(ground, way.steps) > 0 {
+        covers(found, way, one_sided_rank(ground, way.steps))
+      }
     }
-  }
 }
 
 // The rule for blood or for marriage, in one direction.
@@ -135,10 +148,10 @@ spec fn LineRule.gives(self, tie: Impediment) -> Bool {
     and tie.rank() == @rank(tie.chain)
 }
 
-proof fn line_is_within(rule: LineRule, way: Chain) {
+proof fn line_is_short(rule: LineRule, way: Chain) {
   require rule.applies_to(way), not is_direct_line(line_of(way).steps)
   require rule.limits.barred <= rule.limits.dispensed
-  claim lines.is_within(
+  claim lines.is_short_line(
     rule.register,
     line_of(way),
     beginning_of(way).end(),
@@ -226,7 +239,7 @@ proof fn both_sides_cover(
       and tie.gravity == from_goal[at].gravity
   }
 
-  claim every tie in from_start + turned { tie.is_true(register, ground, start, goal) }
+  claim every tie in from_start + turned { tie.fits_rule(register, ground, start, goal) }
   claim every way: Chain {
     if is_way_between(register, :any_tie, way, start, goal) and rank_of(ground, way) > 0 {
       covers(from_start + turned, way, rank_of(ground, way))
@@ -238,12 +251,12 @@ proof fn both_sides_cover(
     prove covers(from_start, way, rank_of(ground, way)) or covers(turned, way, rank_of(ground, way))
   }
 
-  prove every tie in from_start { tie.is_true(register, ground, start, goal) } by {
+  prove every tie in from_start { tie.fits_rule(register, ground, start, goal) } by {
     sides_agree(register, ground, tie.chain, tie.chain.mirror())
   }
 
   prove every at, tie in turned {
-    tie.is_true(register, ground, start, goal)
+    tie.fits_rule(register, ground, start, goal)
       and length_of(tie.chain.steps) == length_of(from_goal[at].chain.steps)
   } by {
     ties.mirror_is_alike(register, from_goal[at].chain, tie.chain)

@@ -12,7 +12,7 @@ import ./ties { Chain, Step, Tie, is_recorded, length_of, siblinghood_of }
 pub fn within(register: Register, start: Id, goal: Id, generations: Size) -> List<Chain> {
   require Int(start) < register.people.size and Int(goal) < register.people.size
   claim every line: Chain {
-    result.has(line) == is_within(register, line, start, goal, generations)
+    result.has(line) == is_short_line(register, line, start, goal, generations)
   }
 
   var found = descending_within(register, start, goal, generations)
@@ -21,7 +21,7 @@ pub fn within(register: Register, start: Id, goal: Id, generations: Size) -> Lis
   for done, parent in parents {
     invariant every line: Chain {
       found.has(line)
-        == (is_within(register, line, start, goal, generations)
+        == (is_short_line(register, line, start, goal, generations)
           and (not begins_upward(line) or parents[..done].has(line.steps[0].to)))
     }
 
@@ -40,7 +40,7 @@ fn descending_within(register: Register, start: Id, goal: Id, generations: Size)
   require Int(start) < register.people.size and Int(goal) < register.people.size
   claim every line: Chain {
     result.has(line)
-      == (is_within(register, line, start, goal, generations) and not begins_upward(line))
+      == (is_short_line(register, line, start, goal, generations) and not begins_upward(line))
   }
 
   var found = List<Chain>()
@@ -55,7 +55,7 @@ fn descending_within(register: Register, start: Id, goal: Id, generations: Size)
   for done, parent in parents {
     invariant every line: Chain {
       found.has(line)
-        == (is_within(register, line, start, goal, generations)
+        == (is_short_line(register, line, start, goal, generations)
           and not begins_upward(line)
           and (not ends_downward(line) or parents[..done].has(line.person_at(line.steps.size - 1))))
     }

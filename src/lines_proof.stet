@@ -4,7 +4,8 @@ part of lines
 // The number of generations that these steps span.
 pub spec fn degree_of(steps: [Step]) -> Int { length_of(steps).2 }
 
-pub spec fn is_within(
+// Whether this is a line of blood between the two that spans at most so many generations.
+pub spec fn is_short_line(
   register: Register,
   line: Chain,
   start: Id,
@@ -32,22 +33,22 @@ proof fn lines_go_up(
 ) {
   require up.tie == :parent, is_recorded(register, start, up)
   require every rest: Chain {
-    rests.has(rest) == is_within(register, rest, up.to, goal, generations - 1)
+    rests.has(rest) == is_short_line(register, rest, up.to, goal, generations - 1)
   }
 
   require lines.size == rests.size
   require every at, line in lines { line.start == start and line.steps == [up] + rests[at].steps }
   claim every line: Chain {
     lines.has(line)
-      == (is_within(register, line, start, goal, generations) and line.steps.first() == up)
+      == (is_short_line(register, line, start, goal, generations) and line.steps.first() == up)
   }
 
-  prove every at, line in lines { is_within(register, line, start, goal, generations) } by {
-    prove is_within(register, rests[at], up.to, goal, generations - 1)
+  prove every at, line in lines { is_short_line(register, line, start, goal, generations) } by {
+    prove is_short_line(register, rests[at], up.to, goal, generations - 1)
   }
 
   prove every line: Chain {
-    if is_within(register, line, start, goal, generations) and line.steps.first() == up {
+    if is_short_line(register, line, start, goal, generations) and line.steps.first() == up {
       lines.has(line)
     }
   } by {
@@ -71,7 +72,8 @@ proof fn lines_go_down(
   require is_recorded(register, parent, down)
   require every first: Chain {
     firsts.has(first)
-      == (is_within(register, first, start, parent, generations - 1) and not begins_upward(first))
+      == (is_short_line(register, first, start, parent, generations - 1)
+        and not begins_upward(first))
   }
 
   require lines.size == firsts.size
@@ -86,7 +88,7 @@ proof fn lines_go_down(
   prove every at, line in lines {
     comes_down_from(register, line, start, parent, goal, generations)
   } by {
-    prove is_within(register, firsts[at], start, parent, generations - 1)
+    prove is_short_line(register, firsts[at], start, parent, generations - 1)
       and not begins_upward(firsts[at])
   }
 
@@ -106,7 +108,7 @@ spec fn comes_down_from(
   goal: Id,
   generations: Int,
 ) -> Bool {
-  is_within(register, line, start, goal, generations)
+  is_short_line(register, line, start, goal, generations)
     and not begins_upward(line)
     and ends_downward(line)
     and line.person_at(line.steps.size - 1) == parent
@@ -174,7 +176,7 @@ spec fn is_first_step(
   runs_on(chain, beginnings, direction)
     and chain.steps.size == line_start(chain) + 1
     and chain.is_in(register)
-    and (chain.end() == chain.start or not chain.is_roundabout_at(register, 1))
+    and (chain.end() == chain.start or not chain.has_detour_at(register, 1))
 }
 
 // What a search for direct lines is asked.
@@ -302,7 +304,7 @@ proof fn follower_is_way(search: Search, signposts: Map<Id, Signpost>, first: Ch
   require search.is_sound(signposts), signposts.has(first.end())
   require first.start == search.avoided, first.is_in(register)
   require size == 1 or (size == 2 and first.steps[0].tie == :spouse)
-  require first.steps[size - 1].tie == search.direction.tie, not first.is_roundabout_at(register, 1)
+  require first.steps[size - 1].tie == search.direction.tie, not first.has_detour_at(register, 1)
   require follows(signposts, first, search.direction, chain),
     signposts.get(chain.end())?.next is none
 

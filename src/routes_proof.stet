@@ -54,7 +54,8 @@ spec fn is_tree(register: Register, scope: Scope, origin: Stop, visits: Map<Stop
 
 spec fn longer(length: Length, tie: Tie) -> Length { joined(length, weight_of(tie)) }
 
-spec fn is_within(visits: Map<Stop, Visit>, stop: Stop, length: Length) -> Bool {
+// Whether the search has come to this stop by a chain of at most this length.
+spec fn has_visit_as_close(visits: Map<Stop, Visit>, stop: Stop, length: Length) -> Bool {
   visits.get(stop) is some(visit) and visit.distance.length() <= length
 }
 
@@ -84,7 +85,7 @@ spec fn Quest.allows(self, stop: Stop, step: Step) -> Bool {
   not @beginning.passes(step.to)
     and not @avoided.has(step.to)
     and if stop == @origin() and size > 0 {
-      not ties.is_roundabout(
+      not ties.stay_in_one_household(
         @register,
         @beginning.person_at(size - 1),
         @beginning.steps[size - 1],
@@ -105,7 +106,7 @@ spec fn Quest.left_from(self, stop: Stop) -> Length {
 // Whether `step` goes straight back the way that `stop` was reached, or is a detour after it.
 spec fn Arrival.makes_needless(self, register: Register, stop: Stop, step: Step) -> Bool {
   step.to == @from.person
-    or ties.is_roundabout(register, @from.person, Step { tie: @tie, to: stop.person }, step)
+    or ties.stay_in_one_household(register, @from.person, Step { tie: @tie, to: stop.person }, step)
 }
 
 // Whether taking this step from `stop` could teach the search nothing more.
@@ -120,7 +121,7 @@ spec fn Quest.is_tried(
   not can_take(@register, @scope, stop, step)
     or not @allows(stop, step)
     or (@guide is some(guide) and guide.least_distance_from(next) is none)
-    or is_within(visits, next, longer(visit.distance.length(), step.tie))
+    or has_visit_as_close(visits, next, longer(visit.distance.length(), step.tie))
     or (visit.arrival is some(last) and last.makes_needless(@register, stop, step))
 }
 
@@ -176,7 +177,8 @@ spec fn is_waiting(queue: [Queued], stop: Stop, visit: Visit) -> Bool {
 
 // Someone who is reached going up can go on in every way that they could if reached going down.
 spec fn Tree.reaches(self, stop: Stop, length: Length) -> Bool {
-  is_within(@visits, stop, length) or is_within(@visits, Stop { person: stop.person }, length)
+  has_visit_as_close(@visits, stop, length)
+    or has_visit_as_close(@visits, Stop { person: stop.person }, length)
 }
 
 // Even a step that was passed over as a detour leads nowhere new, since its shortcut was tried.
@@ -359,7 +361,7 @@ spec fn goes_on(
     and 0 <= count <= min(chain.steps.size, other.steps.size)
     and other.steps[..count] == chain.steps[..count]
     and (count == 0
-      or (not other.is_roundabout_at(register, count)
+      or (not other.has_detour_at(register, count)
         and every later in count..other.steps.size, earlier in 0..count + 1 {
           other.steps[later].to != chain.person_at(earlier)
         }))
@@ -393,7 +395,7 @@ proof fn loop_can_be_cut(
 proof fn detour_can_be_cut(register: Register, scope: Scope, chain: Chain, count: Int, at: Int) {
   require goes_on(register, scope, chain, count, chain, chain.end())
   require count < at,
-    chain.is_roundabout_at(register, at),
+    chain.has_detour_at(register, at),
     chain.person_at(at - 1) != chain.person_at(at + 1)
 
   spec bridge =
@@ -428,8 +430,8 @@ proof fn closest_is_way(register: Register, scope: Scope, chain: Chain, count: I
     }
   }
 
-  prove every at in 0..chain.steps.size { not chain.is_roundabout_at(register, at) } by {
-    if at > count and chain.is_roundabout_at(register, at) {
+  prove every at in 0..chain.steps.size { not chain.has_detour_at(register, at) } by {
+    if at > count and chain.has_detour_at(register, at) {
       detour_can_be_cut(register, scope, chain, count, at)
     }
   }

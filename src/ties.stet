@@ -267,21 +267,22 @@ spec fn born_to(register: Register, child: Id) -> (Int, Int)? {
 
 spec fn couple(a: Id, b: Id) -> (Int, Int) { (min(Int(a), Int(b)), max(Int(a), Int(b))) }
 
-// Whether two steps in a row stay within one couple and their children.
-pub spec fn is_roundabout(register: Register, from: Id, first: Step, second: Step) -> Bool {
+// Whether two steps in a row stay within one couple and their children, and so make a detour.
+pub spec fn stay_in_one_household(register: Register, from: Id, first: Step, second: Step) -> Bool {
   household(register, from, first) is some(home) and household(register, first.to, second) == home
 }
 
-// Whether the step at this position is roundabout after the one before it.
-pub spec fn Chain.is_roundabout_at(self, register: Register, at: Int) -> Bool {
-  0 < at < @steps.size and is_roundabout(register, @person_at(at - 1), @steps[at - 1], @steps[at])
+// Whether the step at this position and the one before it make a detour.
+pub spec fn Chain.has_detour_at(self, register: Register, at: Int) -> Bool {
+  0 < at < @steps.size
+    and stay_in_one_household(register, @person_at(at - 1), @steps[at - 1], @steps[at])
 }
 
 // A way is a chain that has nobody twice, and no detour.
 pub spec fn Chain.is_way(self, register: Register) -> Bool {
   (every later in 0..@steps.size + 1, earlier in 0..later {
     @person_at(earlier) != @person_at(later)
-  }) and every at in 0..@steps.size { not @is_roundabout_at(register, at) }
+  }) and every at in 0..@steps.size { not @has_detour_at(register, at) }
 }
 
 // Tests a chain that the register has, but that may not be a way.
@@ -299,7 +300,7 @@ pub fn Chain.has_loop_or_detour(self, register: Register) -> Bool {
     }
 
     invariant if @is_in(register) {
-      every earlier in 0..at { not @is_roundabout_at(register, earlier) }
+      every earlier in 0..at { not @has_detour_at(register, earlier) }
     }
 
     if passed.has(step.to) or @would_detour(register, at, step) { return true }
@@ -316,7 +317,7 @@ pub fn is_detour(register: Register, from: Id, first: Tie, second: Step) -> Bool
     if is_recorded(register, from, Step { tie: first, to: via })
         and is_recorded(register, via, second)
         and second.to != from {
-      result == is_roundabout(register, from, Step { tie: first, to: via }, second)
+      result == stay_in_one_household(register, from, Step { tie: first, to: via }, second)
     }
   }
 
@@ -345,7 +346,7 @@ pub spec fn shortcut(register: Register, from: Id, first: Tie, second: Step) -> 
 // So leaving out detours loses no relative, and no closest chain.
 pub proof fn detour_has_shortcut(register: Register, from: Id, first: Step, second: Step) {
   require is_recorded(register, from, first), is_recorded(register, first.to, second)
-  require is_roundabout(register, from, first, second), second.to != from
+  require stay_in_one_household(register, from, first, second), second.to != from
 
   spec step = shortcut(register, from, first.tie, second)
   claim is_recorded(register, from, step)

@@ -98,7 +98,7 @@ spec fn can_turn(from_goal: Routes, chain: Chain, shared: Size, step: Step) -> B
     and is_recorded(from_goal.register, chain.person_at(shared), step)
     and (every at in 0..shared + 1 { chain.person_at(at) != step.to })
     and (shared == 0
-      or not ties.is_roundabout(
+      or not ties.stay_in_one_household(
         from_goal.register,
         chain.person_at(shared - 1),
         chain.steps[shared - 1],
