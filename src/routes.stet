@@ -147,7 +147,9 @@ pub fn Routes.finish(self, register: Register, beginning: Chain) -> Chain? {
   }
 
   rest = try tree.chain_to(@start)
+  prove every step in rest.steps { not beginning.passes(step.to) }
   chain = Chain { start: beginning.start, steps: beginning.steps + rest.steps }
+  prove every later in shared..chain.steps.size { not beginning.passes(chain.steps[later].to) }
   prove goes_on(register, @scope, beginning, shared, chain, @start)
   proof closest_is_way(register, @scope, chain, shared)
   chain
