@@ -139,16 +139,10 @@ pub fn Routes.finish(self, register: Register, beginning: Chain) -> Chain? {
     ending_is_covered(self, quest, tree, other)
   }
 
-  prove every other: Chain {
-    if is_way_between(register, @scope, other, beginning.start, @start)
-        and beginning.steps.is_prefix_of(other.steps) {
-      goes_on(register, @scope, beginning, shared, other, @start)
-    }
-  }
-
   rest = try tree.chain_to(@start)
-  prove every step in rest.steps { not beginning.passes(step.to) }
   chain = Chain { start: beginning.start, steps: beginning.steps + rest.steps }
+
+  // The search kept clear of the beginning. Without this step, the next takes a long search.
   prove every later in shared..chain.steps.size { not beginning.passes(chain.steps[later].to) }
   prove goes_on(register, @scope, beginning, shared, chain, @start)
   proof closest_is_way(register, @scope, chain, shared)
