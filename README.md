@@ -1,17 +1,28 @@
 # Kin and Godparents
 
-Browses a village family register in the terminal, from anyone's point of view. It names each relationship by blood, marriage or godparenthood, and shows the chain of people behind it.
+This program is for a priest who has to know how the people of his villages are connected. It reads a register of births, marriages and godparents, and shows it from anyone's point of view. It names each relationship by blood, marriage or godparenthood, shows the chain of people behind it, and checks a couple before a wedding. It runs in a terminal, and never changes the register.
+
+## A short tour
+Run these two commands in this folder. The first builds the program, which needs Stet. The second opens a sample register of six river villages. To open your own, give its file instead.
 
     stet build
     tmp/main examples/river.csv
 
-## A short tour
 1. Type `anka` and press Enter, to open Ana Ilić's family.
 2. Press `p` to pin her. Everyone is now labeled by what they are to her, on every screen.
 3. Press `v`, go down to Gornji Brod and press Enter, to see just her relatives there.
-4. Press `/`, type `tica` and press Tab. Tijana is Ana's first cousin's wife, and also her second cousin. Go down the ways to see the chain for each.
-5. Press `/`, type `bojan`, and press Enter and then `m`. Ana can't marry him, since he's her son's godfather.
+4. Press `/`, type `tica` and press Tab. Tijana is Ana's first cousin's wife, and also her second cousin. Each of these is one *way* in which they're related. Go down the ways to see the chain of people for each.
+5. Press `/`, type `bojan`, and press Enter and then `m`, to check the two before a wedding. Ana can't marry him, since he's her son's godfather. The check begins like this:
 
+       Ana Ilić (1979) and Bojan Lazić (1981)
+       Barred
+       Blood          second cousin                   degree 6, needs a dispensation
+       Marriage       no impediment
+       Godparenthood  son's godfather                                           bars
+
+6. Press `q` to quit.
+
+## The keys
 | Key | What it does |
 |-|-|
 | ↑ ↓ PgUp PgDn | Move through a list |
@@ -24,7 +35,7 @@ Browses a village family register in the terminal, from anyone's point of view. 
 | `b` | Show only ties by blood, or all ties again |
 | `/` | Find someone by name or nickname. Capitals, accents and punctuation don't matter, and đ may be typed as d or dj |
 | Esc | Go back |
-| `q` | Quit. While typing a name, use Ctrl-Q |
+| `q` | Quit. While typing a name, use Ctrl-Q. If the menu of villages is open, close it first with Esc |
 
 In a search, `anamarija` finds Ana-Marija. Words with a space between them aren't joined, so it doesn't find Ana Marija, while `ana marija` finds both.
 
@@ -76,46 +87,62 @@ A date is a full one, like `1979-04-02`, or a year alone. Equally close relative
 
 Some slips aren't noticed, so look out for them yourself:
 - **Dates that disagree or lie in the future** aren't refused. A spouse's death that's mistyped as 2090 counts as a recorded death.
+- **A marriage between close kin** isn't refused, since one bad entry in an old book mustn't keep the register from opening.
 - **A person who's entered twice,** under two ids, is taken for two people. That can make full sisters half-sisters, or hide a tie.
 - **Cyrillic and Latin spellings** are different. `djordje` doesn't find Ђорђе, and Ušće and Ушће are two villages.
 
 With 24,000 people, pinning someone or opening a label usually takes about a tenth of a second, and a check takes less.
 
 ## What's proved and what's tested
-The proofs begin with the register as it was read, and end at the lists, labels and checks that are handed to the screen. They hold for registers of any size, but know only of the ties that are recorded. They don't show that a search ends, or that nothing panics.
+When a rule is *proved*, the computer has shown that it holds for every register, of any size. When it's only *tested*, it held in all the examples that were tried, and could still fail in another.
 
-A *way* is a chain that has nobody twice, and doesn't take two steps in a row within one couple and their children. So "father's wife" isn't a way to one's own mother. *Closest* means the fewest steps, then the fewest links outside blood, and then the fewest generations, as NOTES.md counts them. That isn't canon law's count of degrees.
+In short, it's proved that the program finds the right relatives, chains and verdict in the register as it was read. Reading your file, finding a name, choosing most of a label's words and putting it all on the screen are only tested. And no proof knows of a tie that the register doesn't record.
 
-Proved:
-- **The register.** Each tie is held once, and for both of its people.
-- **Ties.** A person's direct ties are just those that the recorded fathers, mothers, spouses and godparents give, each once and of the right kind. A `?` gives none.
-- **Chains.** The chain behind a label is a way, and every link of every way is in the register.
-- **The closest first.** Anyone whom a chain reaches from the pinned person has a label. It's for their closest chain, which is also the first of their ways. The "Family" column and a check needn't show the closest: one gives a person's role, and the other the gravest tie.
-- **The other ways.** They come closest first, each once, and none is skipped. Selecting the last finds more, if there are any. They're only said to be all found when they are.
-- **Blood.** Blood relatives have an ancestor in common, or one is the other's. A way is described as "by blood" just when it has only parents, children and siblings, so never through a godparent or a marriage.
-- **"; also".** A blood relative of the pinned person is always labeled with their closest blood tie, either first or after "also". Nothing else follows "also".
-- **Generations.** Of two ties by blood, the one that spans fewer generations is the closer.
-- **Half.** A label has the word "half" just when its chain goes up to a parent and down again between two children whose other parents are both named and differ.
-- **Cousins and other kin.** The generations up to a common ancestor and down again are counted rightly, and the register has that ancestor. Turning the two counts into "second cousin once removed" is only tested.
-- **Relatives.** The list has each of the pinned person's relatives once, closest first, and nobody else. Narrowed to blood or to a village, it has just those who fit. A new pin opens it with no narrowing. Which spellings are one village is only tested.
-- **Families.** A family has the person, their direct ties and their parents' other children, once for each role, and nobody else.
-- **Age.** Among equally close relatives, or in one part of a family, nobody comes after someone who was certainly born later.
-- **Impediments.** Each ground shows the gravest way between the two, and of equally grave ones the closest, with the degree and gravity that the table gives it. A ground has no impediment only if none of their ways is one.
-- **The verdict.** It's never milder than any way calls for, nor graver than the ties that are shown. One's own parent, brother or sister, full or half, is always barred. With no impediment, it's "Can't tell" just when there's a doubt.
-- **Doubts.** A check has each of the doubts described above once, and no others. So if one of the couple, or a parent, grandparent or spouse of one, has a blank for a father or a mother, the verdict is never "No impediment found". A `?` is never a doubt, and nor is anyone else's blank.
-- **Either pin.** The verdict is the same whichever of the two is pinned.
+Two words have an exact meaning here. A *way* is a chain that has nobody twice, and doesn't take two steps in a row within one couple and their children. So "father's wife" isn't a way to one's own mother. The *closest* way has the fewest steps, then the fewest links outside blood, and then the fewest generations, as NOTES.md counts them. That isn't canon law's count of degrees.
 
-The proofs that either pin gives the same verdict, and that a check's chains are ways, suppose that nobody is their own ancestor. Refusing such a register is only tested.
+### What's proved about a wedding
+No impediment is missed. The program says that a ground has no impediment only if none of the ways between the couple is one. Otherwise it gives the gravest way, and of equally grave ones the closest, with the degree and gravity from the table above.
 
-Checked as the program runs:
-- As each tie is added to the register, that it isn't to oneself, and that a father isn't a woman or a mother a man. The proofs rely on that check. The reader refuses such a file first, which is only tested.
-- The program may only read the file that it's given, by the limits in package.stet.
+The verdict is never milder than any way calls for, and never graver than the ties that are shown. One's own parent, brother or sister, full or half, is always barred. When there's no impediment, the verdict is "Can't tell" if there's a doubt, and "No impediment found" if there isn't.
 
-Only tested:
-- Reading a register, and refusing one, which includes anyone being their own ancestor. On generated sheets of six rows, a model gives each mistake and its line, or else each sex, each tie, each person's years and each parent or death that's marked `?`. Other columns, empty rows, ditto marks and cells with separators in them are generated too, and so are the capitals, accents and spaces that leave a village the same one. Dates, names, odd ids and the other forms of CSV have fixed cases.
-- The words of a label, apart from "half". They're compared with a model for every chain in generated registers of eight people, and for two lines of descent out to 13th cousins. The remarks in a chain have fixed cases, with one for each mix of a name, a `?` and a blank as two siblings' other parent, and generated ones for half siblings.
-- That a check asks about enough people's blanks. In generated registers, no one blank clears a couple who are barred by blood or marriage outside a direct line.
-- The keys and the drawing: that a key opens the right person's family, label or check, and asks for the right scope and village, that going back shows no earlier pin's list or check, and that the screen shows what was worked out. Under generated keys, the rows, counts, labels, chains and checks are read back from the screen and compared with the model. That includes which parent a doubt says is missing. The line that introduces a person has a fixed case for each mix of a name, a `?` and a blank.
-- The rest of the order: which part of a family someone is in and which part comes first, namesakes in a search, where a year alone or no date comes, and equal dates. It's compared with a model, in generated registers with full dates, years alone and blanks.
-- Finding names, with fixed cases, and generated ones for spaces, punctuation that's changed or left out, and the spellings of đ.
-- That the searches end, and soon. The built program is run on 24,000 people, and on a line of 20,000 generations. Finding the ways is also tried for someone with thousands of children, spouses or godchildren, and a check for someone with thousands of spouses.
+A check has each of the doubts described above once, and no others. So a couple is never cleared while either of them, or a parent, grandparent or spouse of either, has a blank for a father or a mother. A `?` is never a doubt, and nor is anyone else's blank.
+
+The verdict is the same whichever of the two is pinned, and each chain in a check is a way. These two proofs suppose that nobody in the register is their own ancestor. The program refuses such a register, but that's only tested.
+
+### What's proved about labels and chains
+Nothing is made up. The program holds each tie once, and for both of its people. A person's immediate ties are just those that the recorded fathers, mothers, spouses and godparents give, each once and of the right kind, and a `?` gives none. The chain behind a label is a way, and every link of every way is in the register.
+
+Anyone whom a chain reaches from the pinned person has a label. It's for their closest chain, which is also the first of their ways. The other ways follow, closest first and each once, and none is skipped. Selecting the last finds more if there are any, and they're only said to be all found when they are. The "Family" column and a check needn't show the closest way, since one gives a person's role and the other the gravest tie.
+
+A tie through a godparent or a marriage is never described as "by blood". Those words are used just when a way has only parents, children and siblings. Blood relatives have an ancestor in common, or one is the other's ancestor. Of two ties by blood, the one that spans fewer generations is the closer.
+
+A blood relative of the pinned person is always labeled with their closest tie by blood. If another kind of tie comes first, the tie by blood follows it, as in "husband; also second cousin". Nothing else ever follows "also".
+
+A label has the word "half" just when its chain goes up to a parent and down again, between two children whose other parents are both named and differ. For cousins and other kin, the generations up to a common ancestor and down again are counted rightly, and the register has that ancestor. Turning those two counts into words such as "second cousin once removed" is only tested.
+
+### What's proved about the lists
+The list of relatives has each of the pinned person's relatives once, closest first, and nobody else. When it's narrowed to blood or to a village, it has just those who fit, and a new pin opens it with no narrowing. Which spellings are one village is only tested.
+
+A family has the person, their immediate ties and their parents' other children, once for each role, and nobody else. In one part of a family, and among equally close relatives, nobody comes after someone who was certainly born later.
+
+### What's checked as the program runs
+As each tie is added to the register, the program checks that it isn't to oneself, that a father isn't a woman and that a mother isn't a man. The proofs rely on that check. A file with such a mistake should be refused before it gets that far, but that's only tested.
+
+The program is also kept from reading any file but the one that it's given, by the limits in package.stet.
+
+### What's only tested
+Some tests are examples written by hand. Others make up many small registers at random, and compare the program's answers with those of a *model*, which is a slow and simple version that was written separately.
+
+**Reading the file is only tested.** On random sheets of six rows, a model says which mistakes should be reported, and on which lines. If there are none, it gives each person's sex, ties and years, and each parent or death that's marked `?`. Random tests also try other columns, empty rows, ditto marks, cells with separators in them, and the spellings of a village. Dates, names, odd ids and the other forms of CSV have examples.
+
+**Finding a name is only tested.** There are examples, and random tests of spaces, of punctuation that's changed or left out, and of the spellings of đ.
+
+**The words of a label are only tested,** apart from "half". They're compared with a model for every chain in random registers of eight people, and for two lines of descent out to 13th cousins. The remarks in a chain have examples, and those on half siblings have random tests too. For those remarks, and for the line that introduces a person, there's an example of each mix of a name, a `?` and a blank.
+
+**It's only tested that a check asks about enough people.** In random registers, no one blank clears a couple who are barred by blood or marriage outside a direct line.
+
+**The rest of the order is only tested.** That means which part of a family someone is in, which part comes first, the order of namesakes in a search, and where a year alone, an equal date or no date comes. It's compared with a model in random registers.
+
+**The keys and the screen are only tested.** The proofs don't show that a key opens the right family, label or check, that it narrows the list as you asked, or that the screen shows what was worked out. So tests press random keys, read back the rows, counts, labels, chains and checks, and compare them with a model. That includes which parent a doubt says is missing. Tests also see that going back shows no earlier pin's list or check.
+
+**It's only tested that the program answers soon, and doesn't crash.** The proofs don't even show that a search ends. The built program is run on 24,000 people, and on a line of 20,000 generations. Finding the ways is also tried for someone with thousands of children, spouses or godchildren, and a check for someone with thousands of spouses.

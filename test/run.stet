@@ -11,5 +11,6 @@ fn main() {
     ("/tica\t", "2. second cousin"),
     ("\x1b[B", "Desanka Lazić"),
     ("/bojan\rm", "Godparenthood  son's godfather"),
+    ("", "Blood          second cousin                   degree 6, needs a dispensation"),
   ])
 }
