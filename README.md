@@ -101,7 +101,7 @@ In short, it's proved that the program finds the right relatives, chains and ver
 Two words have an exact meaning here. A *way* is a chain that has nobody twice, and doesn't take two steps in a row within one couple and their children. So "father's wife" isn't a way to one's own mother. The *closest* way has the fewest steps, then the fewest links outside blood, and then the fewest generations, as NOTES.md counts them. That isn't canon law's count of degrees.
 
 ### What's proved about a wedding
-No impediment is missed. The program says that a ground has no impediment only if none of the ways between the couple is one. Otherwise it gives the gravest way, and of equally grave ones the closest, with the degree and gravity from the table above.
+The program says that a ground has no impediment only if none of the ways between the couple is one. Otherwise it gives the gravest way, and of equally grave ones the closest, with the degree and gravity from the table above.
 
 The verdict is never milder than any way calls for, and never graver than the ties that are shown. One's own parent, brother or sister, full or half, is always barred. When there's no impediment, the verdict is "Can't tell" if there's a doubt, and "No impediment found" if there isn't.
 
@@ -110,7 +110,7 @@ A check has each of the doubts described above once, and no others. So a couple 
 The verdict is the same whichever of the two is pinned, and each chain in a check is a way. These two proofs suppose that nobody in the register is their own ancestor. The program refuses such a register, but that's only tested.
 
 ### What's proved about labels and chains
-Nothing is made up. The program holds each tie once, and for both of its people. A person's immediate ties are just those that the recorded fathers, mothers, spouses and godparents give, each once and of the right kind, and a `?` gives none. The chain behind a label is a way, and every link of every way is in the register.
+The program holds each tie once, and for both of its people. A person's immediate ties, those with nobody in between, are just the ones that the recorded fathers, mothers, spouses and godparents give, each once and of the right kind, and a `?` gives none. The chain behind a label is a way, and every link of every way is in the register.
 
 Anyone whom a chain reaches from the pinned person has a label. It's for their closest chain, which is also the first of their ways. The other ways follow, closest first and each once, and none is skipped. Selecting the last finds more if there are any, and they're only said to be all found when they are. The "Family" column and a check needn't show the closest way, since one gives a person's role and the other the gravest tie.
 
